@@ -1,0 +1,24 @@
+# Notes
+
+## Open questions about the spec
+- **Whose slope shapes a wall that runs through several kinds of rock?** Each block's own slope is
+  used all the way up from that block. So weak rock at the foot of a wall flattens the whole wall,
+  even where it passes through strong rock. That may overstate the waste, but never leaves a wall
+  too steep.
+- **What is a pocket?** Here it's a body of remaining ore whose blocks touch face to face, and ore
+  is any block with a positive value. A pocket is judged whole, so it's trapped if any of it is.
+- **May a pocket count another's ore toward paying?** Only if the other is dug whole along with it.
+  Otherwise a worthless pocket would seem to pay, just by lying under a rich one.
+- **Should a dig that breaks a slope rule be recorded?** It's refused as a likely mistake, unless the
+  surveyor says that the wall really was cut that steep.
+
+## What must always hold
+1. A plan has every remaining block that must come out above any block in it.
+2. A plan has nothing else: no block that's already dug, and none that its targets don't need.
+3. A block that several targets need counts once, so tonnes and value are exact sums over distinct
+   blocks.
+4. No plan touches a haul road. A target that needs a protected block is refused, and the refusal
+   shows a true chain from the target to that block.
+5. Pockets that are said to pay together do pay, and no pockets that would pay together are missed.
+6. A block is dug only once, and never while a road protects it.
+7. Only surveyors and admins change what's known about a pit.
