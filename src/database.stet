@@ -1,0 +1,39 @@
+// The tables. `stet test` checks every statement in the program against them.
+import server/db
+import server/idempotency_sql
+
+pub type Migrations {}
+
+// At startup the server runs any of these that it hasn't run before. To change a table, add a step
+// at the end, and never edit one that has run.
+pub Migrations is db.Schema {
+  steps = [
+    db.app_id("97a7d90f9a56fa09"),
+    idempotency_sql.create_table,
+    db.step(
+      "create_account",
+      """
+        create table account (
+          id bigserial primary key,
+          name text not null,
+          role text not null,
+          token_hash bytea unique);
+        insert into account (name, role) values ('admin', 'admin')
+        """,
+    ),
+    db.step(
+      "create_pit",
+      """
+        create table pit (
+          id bigserial primary key,
+          name text not null unique,
+          x_count integer not null check (x_count > 0),
+          y_count integer not null check (y_count > 0),
+          z_count integer not null check (z_count > 0),
+          x_metres numeric(5, 2) not null check (x_metres > 0),
+          y_metres numeric(5, 2) not null check (y_metres > 0),
+          z_metres numeric(5, 2) not null check (z_metres > 0))
+        """,
+    ),
+  ]
+}

@@ -1,0 +1,74 @@
+// These tests run the real server beside an empty database, on a simulated network and clock.
+import json
+import keys { FakeKeys }
+import server/db { Schema }
+import server/scenarios { Reply, TestClient, anonymous, as_user }
+import server/test_db
+
+with scenarios
+
+const admin_token: Str = "the admin's token for tests"
+
+// The test database accepts any client, so its password is empty.
+with Keys, KeyChecks =
+  FakeKeys.with_keys([("DATABASE_URL", "".bytes), ("ADMIN_TOKEN", admin_token.bytes)])
+
+fn with_server(scene: fn()) { test_db.run(main, database.Migrations.steps, scene) }
+
+fn with_token(name: Str, token: Str) -> TestClient {
+  as_user(name).with_header("authorization", "Bearer {token}")
+}
+
+fn admin() -> TestClient { with_token("admin", admin_token) }
+
+fn add_account(name: Str, role: Role) -> TestClient {
+  body = json.object().text("name", name).text("role", role.name).finish()
+  id = admin().post("/accounts", body).int_at("id")
+  with_token(name, admin().post("/accounts/{id}/token", "").text_at("token"))
+}
+
+// Asks for a pit of 10 m cubes.
+fn post_pit(client: TestClient, name: Str, x_count: Int, y_count: Int, z_count: Int) -> Reply {
+  grid = json.object()
+    .int("x_count", x_count)
+    .int("y_count", y_count)
+    .int("z_count", z_count)
+    .int("x_metres", 10)
+    .int("y_metres", 10)
+    .int("z_metres", 10)
+  client.post("/pits", json.object().text("name", name).object("grid", grid).finish())
+}
+
+// ## Accounts
+
+test "only admins hand out tokens, and a new token ends the last one" {
+  with_server(() => {
+    sue = add_account("sue", :surveyor)
+    expect sue.post("/accounts/2/token", "").status() == 403
+    expect sue.post("/accounts", `{"name":"bo","role":"admin"}`).status() == 403
+    expect admin().post("/accounts/2/token", "").status() == 201
+    expect post_pit(sue, "North", 3, 3, 3).status() == 401
+  })
+}
+
+// ## Pits
+
+test "a surveyor adds a pit, under a name of its own" {
+  with_server(() => {
+    sue = add_account("sue", :surveyor)
+    expect post_pit(anonymous(), "North", 3, 4, 5).status() == 401
+    expect post_pit(add_account("pat", :planner), "North", 3, 4, 5).status() == 403
+    expect post_pit(sue, "North", 3, 4, 5).json_at("grid")
+      == `{"x_count":3,"y_count":4,"z_count":5,"x_metres":10.00,"y_metres":10.00,"z_metres":10.00}`
+    expect post_pit(sue, "North", 3, 4, 5).text_at("code") == "name_taken"
+  })
+}
+
+test "a pit's grid can't be empty or too large" {
+  with_server(() => {
+    expect post_pit(admin(), "North", 0, 1, 1).status() == 400
+    expect post_pit(admin(), "North", 1001, 1, 1).status() == 400
+    expect post_pit(admin(), "North", 100, 100, 51).status() == 400
+    expect post_pit(admin(), "North", 100, 100, 50).status() == 201
+  })
+}
