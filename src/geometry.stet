@@ -1,4 +1,4 @@
-// The shape of a pit's block model.
+// The shape of a pit's block model, and the cone that a slope opens above a block.
 import json { Json }
 import sql { Row }
 
@@ -21,3 +21,41 @@ pub data Grid {
 
 pub Grid is Json
 pub Grid is Row
+
+pub type Coordinate = Int where 0 <= it < max_side
+
+// One cell of a grid.
+pub data Spot { x: Coordinate, y: Coordinate, z: Coordinate }
+pub Spot is Json
+pub Spot is Row
+
+pub fn Grid.has(self, spot: Spot) -> Bool {
+  spot.x < @x_count and spot.y < @y_count and spot.z < @z_count
+}
+
+// The steepest that a wall may stand, from the horizontal.
+pub type Tenths = Decimal(1)
+pub type Degrees = Tenths where 10 <= it <= 90
+
+// How many millimetres a wall steps back with each bench. Cones are worked out from this, in whole
+// numbers, so that a block is either in one or not however it's reached.
+pub type Setback = Int where 0 <= it <= 600_000
+
+// This rounds up, toward the flatter wall.
+pub fn Grid.setback(self, slope: Degrees) -> Setback {
+  exact = F64(millimetres(@z_metres)) / F64(slope).to_radians().tan()
+
+  // Without the allowance, a float's error would add a millimetre at 45 and 90 degrees.
+  (exact - 1e-6).ceil().to_int(0, 600_000) else panic("100 m at 10 degrees is under 600 m")
+}
+
+pub fn millimetres(side: BlockSide) -> Int { side.units * 10 }
+
+// Whether the cell at `spot` is on a higher bench than `apex`, with its centre inside or on the
+// cone that opens upward from the centre of `apex`.
+pub fn Grid.is_in_cone(self, apex: Spot, setback: Setback, spot: Spot) -> Bool {
+  across_x = (spot.x - apex.x) * millimetres(@x_metres)
+  across_y = (spot.y - apex.y) * millimetres(@y_metres)
+  radius = (spot.z - apex.z) * setback
+  spot.z > apex.z and across_x * across_x + across_y * across_y <= radius * radius
+}
