@@ -1,4 +1,6 @@
 // The shape of a pit's block model, and the cone that a slope opens above a block.
+part geometry_lemmas
+
 import json { Json }
 import sql { Row }
 
@@ -53,9 +55,28 @@ pub fn millimetres(side: BlockSide) -> Int { side.units * 10 }
 
 // Whether the cell at `spot` is on a higher bench than `apex`, with its centre inside or on the
 // cone that opens upward from the centre of `apex`.
+pub spec fn in_cone(grid: Grid, apex: Spot, setback: Setback, spot: Spot) -> Bool {
+  opaque
+  spot.z > apex.z
+    and is_within(
+      (spot.x - apex.x) * grid.x_metres.units * 10,
+      (spot.y - apex.y) * grid.y_metres.units * 10,
+      (spot.z - apex.z) * setback,
+    )
+}
+
+spec fn is_within(x: Int, y: Int, radius: Int) -> Bool { x * x + y * y <= radius * radius }
+
 pub fn Grid.is_in_cone(self, apex: Spot, setback: Setback, spot: Spot) -> Bool {
+  claim result == in_cone(self, apex, setback, spot)
+
   across_x = (spot.x - apex.x) * millimetres(@x_metres)
   across_y = (spot.y - apex.y) * millimetres(@y_metres)
   radius = (spot.z - apex.z) * setback
   spot.z > apex.z and across_x * across_x + across_y * across_y <= radius * radius
+}
+
+// How many columns a cone has spread by the top bench, if each is `side` wide.
+pub fn Grid.reach(self, apex: Spot, setback: Setback, side: BlockSide) -> Int {
+  (@z_count - 1 - apex.z) * setback / millimetres(side)
 }

@@ -1,0 +1,68 @@
+// The facts about cones that let cones.stet skip work.
+part of geometry
+
+pub proof fn cone_widens(grid: Grid, apex: Spot, narrow: Setback, wide: Setback, spot: Spot) {
+  require narrow <= wide, in_cone(grid, apex, narrow, spot)
+  claim in_cone(grid, apex, wide, spot)
+
+  rise = spot.z - apex.z
+  product_grows(rise * narrow, rise * narrow, rise * wide, rise * wide)
+}
+
+// A cone that begins inside another of the same slope stays inside it.
+pub proof fn cones_nest(grid: Grid, setback: Setback, a: Spot, b: Spot, c: Spot) {
+  about in_cone(grid, a, setback, b), in_cone(grid, b, setback, c)
+  claim if in_cone(grid, a, setback, b) and in_cone(grid, b, setback, c) {
+    in_cone(grid, a, setback, c)
+  }
+
+  if in_cone(grid, a, setback, b) and in_cone(grid, b, setback, c) {
+    triangle_inequality(
+      (b.x - a.x) * grid.x_metres.units * 10,
+      (b.y - a.y) * grid.y_metres.units * 10,
+      (b.z - a.z) * setback,
+      (c.x - b.x) * grid.x_metres.units * 10,
+      (c.y - b.y) * grid.y_metres.units * 10,
+      (c.z - b.z) * setback,
+    )
+    unfold in_cone(grid, a, setback, c)
+  }
+}
+
+proof fn triangle_inequality(x1: Int, y1: Int, r1: Int, x2: Int, y2: Int, r2: Int) {
+  require r1 >= 0, r2 >= 0, is_within(x1, y1, r1), is_within(x2, y2, r2)
+  claim is_within(x1 + x2, y1 + y2, r1 + r2)
+
+  dot = x1 * x2 + y1 * y2
+  cross = x1 * y2 - y1 * x2
+  prove dot * dot + cross * cross == (x1 * x1 + y1 * y1) * (x2 * x2 + y2 * y2)
+  product_grows(x1 * x1 + y1 * y1, x2 * x2 + y2 * y2, r1 * r1, r2 * r2)
+  prove dot * dot <= (r1 * r2) * (r1 * r2)
+  root_is_bounded(dot, r1 * r2)
+}
+
+pub proof fn cone_stays_in_reach(grid: Grid, apex: Spot, setback: Setback, spot: Spot) {
+  require grid.has(spot), in_cone(grid, apex, setback, spot)
+  claim (spot.x - apex.x).abs() <= grid.reach(apex, setback, grid.x_metres)
+  claim (spot.y - apex.y).abs() <= grid.reach(apex, setback, grid.y_metres)
+
+  radius = (spot.z - apex.z) * setback
+  x = (spot.x - apex.x) * grid.x_metres.units * 10
+  y = (spot.y - apex.y) * grid.y_metres.units * 10
+  prove is_within(x, y, radius)
+  root_is_bounded(x, radius)
+  root_is_bounded(y, radius)
+  prove radius <= (grid.z_count - 1 - apex.z) * setback
+}
+
+proof fn product_grows(a: Int, b: Int, larger_a: Int, larger_b: Int) {
+  require 0 <= a <= larger_a, 0 <= b <= larger_b
+  claim a * b <= larger_a * larger_b
+}
+
+proof fn root_is_bounded(n: Int, bound: Int) {
+  require bound >= 0, n * n <= bound * bound
+  claim -bound <= n <= bound
+
+  if n.abs() > bound { product_grows(bound + 1, bound + 1, n.abs(), n.abs()) }
+}
