@@ -1,0 +1,110 @@
+// The rock that remains in a pit, and which of it must come out to reach a target.
+import ./cones { Cones }
+import ./geometry { Grid, Setback, Spot, in_cone, max_cells, max_side }
+
+pub type Tonnes = Decimal(3)
+pub type Money = Decimal(2)
+
+// These limits let a whole pit be summed exactly.
+pub type BlockTonnes = Tonnes where 0 < it <= 10_000_000
+pub type BlockValue = Money where -1_000_000_000 <= it <= 1_000_000_000
+
+// `value` is what the block earns less what it costs to dig.
+pub data Block {
+  spot: Spot,
+  tonnes: BlockTonnes,
+  value: BlockValue,
+  setback: Setback,
+  is_protected: Bool = false,
+}
+
+pub fn Block.is_ore(self) -> Bool { @value > 0 }
+
+// A block is known by its index in `blocks`, which run from the bottom bench up. A cell that was
+// dug or never surveyed has no block, and cones pass through it.
+pub type Ground { pub readonly grid: Grid, pub readonly blocks: List<Block> }
+  claim @blocks.size <= max_cells
+  claim every block in @blocks { @grid.has(block.spot) }
+  claim every j in 0..@blocks.size {
+    every i in 0..j { rank(@blocks[i].spot) < rank(@blocks[j].spot) }
+  }
+
+// Orders spots by z, then y, then x.
+fn rank(spot: Spot) -> Int { (spot.z * max_side + spot.y) * max_side + spot.x }
+
+// Returns none unless the blocks are in the grid, and in order with no spot repeated.
+pub fn Ground.of(grid: Grid, take blocks: List<Block>) -> Ground? {
+  if blocks.size > max_cells { return none }
+  for at, block in blocks {
+    if not grid.has(block.spot) { return none }
+    if at > 0 and rank(blocks[at - 1].spot) >= rank(block.spot) { return none }
+  }
+
+  Ground { grid, blocks }
+}
+
+// Returns the index of the block at `spot`, if one remains there.
+pub fn Ground.find(self, spot: Spot) -> Size? {
+  claim if result is some(at) { at < @blocks.size and @blocks[at].spot == spot }
+  claim if result is none {
+    every block in @blocks { block.spot != spot }
+  }
+
+  at = @blocks.partition_point(block => rank(block.spot) < rank(spot))
+  if at < @blocks.size and @blocks[at].spot == spot { at } else { none }
+}
+
+// Whether `upper` must come out before `lower`, because it's in that block's cone.
+pub spec fn Ground.needs(self, lower: Int, upper: Int) -> Bool {
+  0 <= lower < @blocks.size
+    and 0 <= upper < @blocks.size
+    and in_cone(@grid, @blocks[lower].spot, @blocks[lower].setback, @blocks[upper].spot)
+}
+
+// Whether `dug` is the targets and all that they need, each once and from the bottom up.
+pub spec fn Ground.is_needed_for(self, targets: [Size], dug: [Size]) -> Bool {
+  (every at in dug { at < @blocks.size })
+    and (every j in 0..dug.size {
+      every i in 0..j { dug[i] < dug[j] }
+    })
+    and (every at in 0..@blocks.size {
+      dug.has(at) == (targets.has(at) or any lower in dug { @needs(lower, at) })
+    })
+}
+
+// Returns the targets, and every block that must come out before them.
+pub fn Ground.needed_for(self, targets: [Size]) -> List<Size> {
+  require targets.all(at => at < @blocks.size)
+  claim @is_needed_for(targets, result)
+
+  var is_target = List.filled(@blocks.size, false)
+  for done, target in targets {
+    invariant every at in 0..@blocks.size { is_target[at] == targets[..done].has(at) }
+
+    is_target[target] = true
+  }
+
+  var dug = List<Size>(), above = Cones(@grid)
+  for at, block in @blocks {
+    invariant above.grid == @grid
+    invariant every done in dug { done < at }
+    invariant every j in 0..dug.size {
+      every i in 0..j { dug[i] < dug[j] }
+    }
+
+    invariant every upper in 0..@blocks.size {
+      above.has(@blocks[upper].spot) == any lower in dug { @needs(lower, upper) }
+    }
+
+    invariant every done in 0..at {
+      dug.has(done) == (targets.has(done) or any lower in dug { @needs(lower, done) })
+    }
+
+    if is_target[at] or above.has(block.spot) {
+      dug.push(at)
+      above.add(block.spot, block.setback)
+    }
+  }
+
+  dug
+}
