@@ -108,3 +108,11 @@ pub fn Ground.needed_for(self, targets: [Size]) -> List<Size> {
 
   dug
 }
+
+pub fn Ground.blocks_at(self, indexes: [Size]) -> List<Block> {
+  require indexes.all(at => at < @blocks.size)
+  claim result.size == indexes.size
+  claim every i in 0..indexes.size { result[i] == @blocks[indexes[i]] }
+
+  indexes.map(at => @blocks[at])
+}

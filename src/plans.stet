@@ -1,0 +1,87 @@
+// What it takes to reach some targets, or why they can't be reached.
+import ./geometry
+import ./ground { Block, Ground }
+import ./totals { Totals }
+
+// `blocks` run from the bottom bench up.
+pub type Plan { pub readonly blocks: List<Block>, pub readonly totals: Totals }
+  claim every block in @blocks { not block.is_protected }
+  claim every j in 0..@blocks.size {
+    every i in 0..j { @blocks[i].spot != @blocks[j].spot }
+  }
+  claim @totals.is_sum_of(@blocks)
+
+// A refusal has a chain of blocks, by their indexes.
+pub type Outcome = planned(Plan) | refused(List<Size>)
+
+pub fn plan(ground: Ground, targets: [Size]) -> Outcome {
+  require targets.all(at => at < ground.blocks.size)
+  claim if result is :planned(made) {
+    every at in targets { made.blocks.has(ground.blocks[at]) }
+  }
+
+  // Nothing is left standing in the cone of a block that comes out.
+  claim if result is :planned(made) {
+    every lower in made.blocks {
+      every upper in ground.blocks {
+        if is_above(ground, lower, upper) { made.blocks.has(upper) }
+      }
+    }
+  }
+
+  // Nothing is dug that isn't there, or that no target needs.
+  claim if result is :planned(made) {
+    every upper in made.blocks {
+      ground.blocks.has(upper)
+        and ((any at in targets { ground.blocks[at] == upper })
+          or any lower in made.blocks { is_above(ground, lower, upper) })
+    }
+  }
+
+  claim if result is :refused(chain) { is_chain_to_road(ground, targets, chain) }
+
+  dug = ground.needed_for(targets)
+  if chain_to_road(ground, targets, dug) is some(chain) { return :refused(chain) }
+  blocks = ground.blocks_at(dug)
+  totals = Totals.of(blocks)
+  :planned(Plan { blocks, totals })
+}
+
+spec fn is_above(ground: Ground, lower: Block, upper: Block) -> Bool {
+  geometry.in_cone(ground.grid, lower.spot, lower.setback, upper.spot)
+}
+
+// Whether `chain` leads from a target to a protected block, and each of its blocks needs the next.
+pub spec fn is_chain_to_road(ground: Ground, targets: [Size], chain: [Size]) -> Bool {
+  chain.size > 0
+    and (every at in chain { at < ground.blocks.size })
+    and targets.has(chain[0])
+    and ground.blocks[chain[chain.size - 1]].is_protected
+    and every link in 1..chain.size { ground.needs(chain[link - 1], chain[link]) }
+}
+
+// Returns a chain to the lowest protected block of `dug`, if it has any.
+pub fn chain_to_road(ground: Ground, targets: [Size], dug: [Size]) -> List<Size>? {
+  proved require ground.is_needed_for(targets, dug)
+  claim (result is not none) == any at in dug { ground.blocks[at].is_protected }
+  claim if result is some(chain) { is_chain_to_road(ground, targets, chain) }
+
+  end = try dug.find_where(at => ground.blocks[at].is_protected)
+
+  // Working down, the first block to need the chain's lowest is on the nearest bench that has one.
+  var chain: List<Size> = [dug[end]]
+  for position in reverse 0..end {
+    invariant chain.size > 0 and chain[chain.size - 1] == dug[end]
+    invariant every at in chain { at < ground.blocks.size }
+    invariant every link in 1..chain.size { ground.needs(chain[link - 1], chain[link]) }
+    invariant dug.has(chain[0])
+    invariant every passed in position..dug.size { not ground.needs(dug[passed], chain[0]) }
+
+    lower = ground.blocks[dug[position]]
+    if ground.grid.is_in_cone(lower.spot, lower.setback, ground.blocks[chain[0]].spot) {
+      chain.insert(0, dug[position])
+    }
+  }
+
+  chain
+}
