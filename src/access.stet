@@ -1,14 +1,17 @@
 // Who is calling, and what they may change. The service is one mine's, so everyone who is signed in
 // may read every pit. A statement takes each table from one of these functions.
 
+import error
 import json { Json }
 import keys
 import sql { Row }
 import server/auth
+import server/db { Tx }
 import server/http { SignedIn, Staff }
 import server/row_ids { Id }
 import server/tables
 import server/verbs
+import ./geometry { Grid }
 
 // ## Callers
 
@@ -65,3 +68,41 @@ pub Pits is row_ids.Table {
 }
 
 pub fn pits_to_add(_: Surveyor) -> sql.Writable<Pits, sql.Everyone> { Pits.rows() }
+
+pub fn pits(_: SignedIn<Text>) -> sql.Rows<Pits> { Pits.rows().read_only() }
+
+// ## One pit's rows
+
+data PitRow is Row { id: Int, grid: Grid }
+
+// A pit that the caller may read.
+pub check OpenPit { pub readonly id: Int, pub readonly grid: Grid }
+
+pub fn open_pit(caller: SignedIn<Text>, edit tx: Tx, id: Int) -> OpenPit {
+  found = error.found(tx.find<PitRow>(pits(caller), id))
+  OpenPit { id: found.id, grid: found.grid }
+}
+
+// A pit that the caller may change. Every write to a pit's rows needs one, and it holds the pit's
+// lock, so what a handler has checked is still true when it commits.
+pub check LockedPit { pub readonly pit: OpenPit }
+
+pub fn lock_pit(_: Surveyor, edit tx: Tx, id: Int) -> LockedPit {
+  found = error.found(tx.find_for_update<PitRow>(Pits.rows(), id))
+  LockedPit { pit: OpenPit { id: found.id, grid: found.grid } }
+}
+
+pub type Slopes {}
+
+Slopes is tables.Shared {
+  name = "slope"
+  fixed = ["pit_id"]
+}
+
+pub fn OpenPit.slopes(self) -> sql.Rows<Slopes> {
+  Slopes.rows().where("pit_id = {@id}").read_only()
+}
+
+pub fn LockedPit.slopes(self) -> sql.Writable<Slopes, sql.Everyone> {
+  Slopes.rows().where("pit_id = {@pit.id}")
+}

@@ -35,5 +35,17 @@ pub Migrations is db.Schema {
           z_metres numeric(5, 2) not null check (z_metres > 0))
         """,
     ),
+    db.step(
+      "create_slope",
+      """
+        create table slope (
+          id bigserial primary key,
+          pit_id bigint not null references pit,
+          name text not null,
+          degrees numeric(3, 1) not null check (degrees between 10 and 90),
+          unique (pit_id, name),
+          unique (pit_id, id))
+        """,
+    ),
   ]
 }

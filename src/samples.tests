@@ -55,7 +55,9 @@ pub fn random_pit(seed: u64) -> Ground {
         blocks.push(Block {
           spot: Spot { x, y, z },
           tonnes: ground.Tonnes.units(1 + rng.below(5_000)),
-          value: ground.Money(if rng.below(9) == 0 { 1 + rng.below(richest) } else { -rng.below(3) }),
+          value: ground.Money(
+            if rng.below(9) == 0 { 1 + rng.below(richest) } else { -rng.below(3) }
+          ),
           setback: [0, 6_000, 10_000, 15_000][rng.below(4)],
           is_protected: has_road and rng.below(25) == 0,
         })

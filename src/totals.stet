@@ -30,6 +30,7 @@ pub fn Totals.of(blocks: [Block]) -> Totals {
   var totals = Totals {}
   for at, block in blocks {
     invariant totals.is_sum_of(blocks[..at])
+
     totals.all.add(block)
     if block.is_ore() { totals.ore.add(block) } else { totals.waste.add(block) }
   }
