@@ -106,3 +106,18 @@ pub fn OpenPit.slopes(self) -> sql.Rows<Slopes> {
 pub fn LockedPit.slopes(self) -> sql.Writable<Slopes, sql.Everyone> {
   Slopes.rows().where("pit_id = {@pit.id}")
 }
+
+pub type Blocks {}
+
+Blocks is tables.Shared {
+  name = "block"
+  fixed = ["pit_id"]
+}
+
+pub fn OpenPit.blocks(self) -> sql.Rows<Blocks> {
+  Blocks.rows().where("pit_id = {@id}").read_only()
+}
+
+pub fn LockedPit.blocks(self) -> sql.Writable<Blocks, sql.Everyone> {
+  Blocks.rows().where("pit_id = {@pit.id}")
+}

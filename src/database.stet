@@ -47,5 +47,20 @@ pub Migrations is db.Schema {
           unique (pit_id, id))
         """,
     ),
+    db.step(
+      "create_block",
+      """
+        create table block (
+          pit_id bigint not null,
+          x integer not null,
+          y integer not null,
+          z integer not null,
+          tonnes numeric(11, 3) not null check (tonnes > 0),
+          value numeric(12, 2) not null,
+          slope_id bigint not null,
+          primary key (pit_id, z, y, x),
+          foreign key (pit_id, slope_id) references slope (pit_id, id))
+        """,
+    ),
   ]
 }

@@ -10,12 +10,14 @@ import server/db { Db, Tx }
 import server/http
 import ./access { Role }
 import ./accounts
+import ./blocks
 import ./database
 import ./pits
 
 fn add_routes(edit router: http.Router<Text>) {
   accounts.add_routes(edit router)
   pits.add_routes(edit router)
+  blocks.add_routes(edit router)
   router.health("/healthz", () => true)
 }
 

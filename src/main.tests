@@ -4,6 +4,8 @@ import keys { FakeKeys }
 import server/db { Schema }
 import server/scenarios { Reply, TestClient, anonymous, as_user }
 import server/test_db
+import ./ground
+import ./samples
 
 with scenarios
 
@@ -106,5 +108,75 @@ test "a pit that has all its slope rules can still change them" {
 
     expect admin().put("/pits/1/slopes/32", `{"degrees":30}`).text_at("code") == "too_many_slopes"
     expect admin().put("/pits/1/slopes/0", `{"degrees":40}`).status() == 204
+  })
+}
+
+// ## Blocks
+
+data SentBlock is json.Json {
+  x: Int,
+  y: Int = 0,
+  z: Int,
+  tonnes: ground.Tonnes = 1,
+  value: ground.Money = -1,
+  slope: Text = "rock",
+}
+
+fn upload(client: TestClient, sent: List<SentBlock>, pit: Int = 1) -> Reply {
+  client.post("/pits/{pit}/blocks", json.object().put("blocks", sent).finish())
+}
+
+// Adds a pit that's drawn as for `samples.section`, and returns its id.
+fn add_section(rows: [Str], name: Str = "North") -> Int {
+  id = post_pit(admin(), name, rows[0].size, 1, rows.size).int_at("id")
+  expect admin().put("/pits/{id}/slopes/rock", `{"degrees":45}`).status() == 204
+  expect admin().put("/pits/{id}/slopes/clay", `{"degrees":26.5}`).status() == 204
+  sent = samples.section(rows).blocks.map(block => SentBlock {
+    x: block.spot.x,
+    z: block.spot.z,
+    value: block.value,
+    slope: if block.setback == 10_000 { "rock" } else { "clay" },
+  })
+
+  expect upload(admin(), sent, id).int_at("saved") == sent.size
+  id
+}
+
+test "blocks are listed by bench, and can be surveyed again or deleted" {
+  with_server(() => {
+    (sue, pat) = (add_account("sue", :surveyor), add_account("pat", :planner))
+    _ = add_section(["...", ".5."])
+    _ = add_section(["...", ".5."], "South")
+    again = SentBlock { x: 1, z: 0, tonnes: 2700.125, value: 0.07, slope: "clay" }
+    expect upload(pat, [again]).status() == 403 and upload(sue, [again]).status() == 200
+    expect pat.get("/pits/1/blocks?x=1&z=0").json_at("items")
+      == `[{"x":1,"y":0,"z":0,"tonnes":2700.125,"value":0.07,"slope":"clay"}]`
+    next = pat.get("/pits/1/blocks?limit=4").text_at("next")
+    expect pat.get("/pits/1/blocks?after={next}").int_at("items.size") == 2
+
+    expect sue.delete("/pits/1/blocks/1/0/0").status() == 204
+    expect sue.delete("/pits/1/blocks/1/0/0").status() == 404
+    expect pat.get("/pits/1/blocks").int_at("items.size") == 5
+    expect pat.get("/pits/2/blocks?x=1&z=0").json_at("items.0.value") == "5.00"
+  })
+}
+
+test "an upload with one bad block saves none" {
+  with_server(() => {
+    _ = add_section(["  "])
+    good = SentBlock { x: 0, z: 0 }
+    for (bad, code) in [
+      (good, "repeated"),
+      (SentBlock { x: 2, z: 0 }, "outside_grid"),
+      (SentBlock { x: 1, z: 0, slope: "sand" }, "unknown_slope"),
+    ] {
+      refusal = upload(admin(), [good, bad])
+      expect refusal.status() == 400 and refusal.text_at("code") == code
+      expect refusal.text_at("field") == "blocks[1]"
+    }
+
+    expect upload(admin(), [good, SentBlock { x: 1, z: 0, tonnes: 0 }]).status() == 400
+    expect upload(admin(), [good, SentBlock { x: -1, z: 0 }]).status() == 400
+    expect admin().get("/pits/1/blocks").int_at("items.size") == 0
   })
 }

@@ -1,0 +1,132 @@
+// The routes for a pit's blocks.
+import error
+import json { Json }
+import sql { Row }
+import server/db { Page, Tx }
+import server/http { SignedIn }
+import server/owned
+import server/verbs { Verbs }
+import ./access { Surveyor }
+import ./geometry { Coordinate, Spot }
+import ./ground { BlockTonnes, BlockValue }
+import ./pits { Name }
+
+// For a route whose body lists blocks. It has room for about 200,000.
+pub const long_list = http.Options { max_body: 16 << 20, memory: 1 << 30, cpu: 10s, time_limit: 2m }
+
+pub fn add_routes(edit router: http.Router<Text>) {
+  router.with(long_list, group => group.change("POST /pits/:id/blocks", upload))
+  router.query("GET /pits/:id/blocks", list_blocks)
+  router.change("DELETE /pits/:id/blocks/:x/:y/:z", delete_block)
+}
+
+// Returns the refusal of a request's item, such as `blocks[3]`.
+pub fn about_item(take refusal: error.Error, list: Str, index: Int) -> error.Error {
+  error.with_field(refusal, "{list}[{index}]")
+}
+
+pub fn check_distinct(spots: [Spot]) {
+  var seen = Set<Spot>()
+  for index, spot in spots {
+    if seen.has(spot) {
+      fail about_item(error.bad_request("is listed twice", code: "repeated"), "blocks", index)
+    }
+
+    seen.add(spot)
+  }
+}
+
+data NewBlock is Json {
+  x: Coordinate,
+  y: Coordinate,
+  z: Coordinate,
+  tonnes: BlockTonnes,
+  value: BlockValue,
+  slope: Name,
+}
+
+fn NewBlock.spot(self) -> Spot { Spot { x: @x, y: @y, z: @z } }
+
+data Upload is Json { blocks: List<NewBlock> }
+data Uploaded is Json { saved: Int }
+
+data BlockRow is Row {
+  pit_id: Int,
+  x: Int,
+  y: Int,
+  z: Int,
+  tonnes: BlockTonnes,
+  value: BlockValue,
+  slope_id: Int,
+}
+
+// A block that's already there gets the new figures.
+fn upload(surveyor: Surveyor, edit tx: Tx, id: Int, new: Upload) -> Uploaded {
+  locked = access.lock_pit(surveyor, edit tx, id)
+  check_distinct(new.blocks.map(block => block.spot()))
+  slope_ids = Map.of(pits.slopes_of(edit tx, locked.pit), slope => (copy slope.name, slope.id))
+
+  var rows = List<BlockRow>()
+  for index, block in new.blocks {
+    if not locked.pit.grid.has(block.spot()) {
+      refusal = error.bad_request("is outside the pit's grid", code: "outside_grid")
+      fail about_item(refusal, "blocks", index)
+    }
+
+    slope_id = slope_ids.get(block.slope) else {
+      refusal = error.bad_request("names a slope rule that the pit lacks", code: "unknown_slope")
+      fail about_item(refusal, "blocks", index)
+    }
+
+    NewBlock { x, y, z, tonnes, value, .. } = block
+    rows.push(BlockRow { pit_id: id, x, y, z, tonnes, value, slope_id })
+  }
+
+  saved = tx.insert_all(locked.blocks(), rows, on_conflict: """
+    (pit_id, z, y, x) do update
+    set tonnes = excluded.tonnes, value = excluded.value, slope_id = excluded.slope_id
+    """)
+  Uploaded { saved }
+}
+
+data Filter is http.Query { x: Coordinate? = none, y: Coordinate? = none, z: Coordinate? = none }
+
+data ShownBlock is Json, Row {
+  x: Int,
+  y: Int,
+  z: Int,
+  tonnes: BlockTonnes,
+  value: BlockValue,
+  slope: Text,
+}
+
+fn list_blocks(
+  caller: SignedIn<Text>,
+  edit tx: Tx,
+  id: Int,
+  filter: Filter,
+  paging: owned.Wanted<1000>,
+) -> Page<ShownBlock> {
+  pit = access.open_pit(caller, edit tx, id)
+  var rows: sql.Rows<ShownBlock> = """
+    select x, y, z, tonnes, value, slope.name as slope
+    from {pit.blocks()} join {pit.slopes()} on slope.id = block.slope_id
+    """
+  if filter.x is some(x) { rows = rows.where("x = {x}") }
+  if filter.y is some(y) { rows = rows.where("y = {y}") }
+  if filter.z is some(z) { rows = rows.where("z = {z}") }
+  tx.page<ShownBlock>(rows, "z, y, x", paging.page())
+}
+
+// This is for a block that was uploaded by mistake.
+fn delete_block(
+  surveyor: Surveyor,
+  edit tx: Tx,
+  id: Int,
+  x: Coordinate,
+  y: Coordinate,
+  z: Coordinate,
+) {
+  locked = access.lock_pit(surveyor, edit tx, id)
+  tx.must_change("delete from {locked.blocks()} where z = {z} and y = {y} and x = {x}")
+}
