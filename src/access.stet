@@ -121,3 +121,18 @@ pub fn OpenPit.blocks(self) -> sql.Rows<Blocks> {
 pub fn LockedPit.blocks(self) -> sql.Writable<Blocks, sql.Everyone> {
   Blocks.rows().where("pit_id = {@pit.id}")
 }
+
+pub type RoadBlocks {}
+
+RoadBlocks is tables.Shared {
+  name = "road_block"
+  fixed = ["pit_id"]
+}
+
+pub fn OpenPit.road_blocks(self) -> sql.Rows<RoadBlocks> {
+  RoadBlocks.rows().where("pit_id = {@id}").read_only()
+}
+
+pub fn LockedPit.road_blocks(self) -> sql.Writable<RoadBlocks, sql.Everyone> {
+  RoadBlocks.rows().where("pit_id = {@pit.id}")
+}

@@ -6,7 +6,7 @@ import server/db { Page, Tx }
 import server/http { SignedIn }
 import server/owned
 import server/verbs { Verbs }
-import ./access { Surveyor }
+import ./access { LockedPit, Surveyor }
 import ./geometry { Coordinate, Spot }
 import ./ground { BlockTonnes, BlockValue }
 import ./pits { Name }
@@ -25,7 +25,7 @@ pub fn about_item(take refusal: error.Error, list: Str, index: Int) -> error.Err
   error.with_field(refusal, "{list}[{index}]")
 }
 
-pub fn check_distinct(spots: [Spot]) {
+fn check_distinct(spots: [Spot]) {
   var seen = Set<Spot>()
   for index, spot in spots {
     if seen.has(spot) {
@@ -34,6 +34,29 @@ pub fn check_distinct(spots: [Spot]) {
 
     seen.add(spot)
   }
+}
+
+pub type Spots = List<Spot> where not it.is_empty(), "can't be empty"
+pub data SpotList is Json { blocks: Spots }
+
+// Refuses the request unless each spot is a different block that's still in the ground.
+pub fn check_remaining(edit tx: Tx, locked: LockedPit, spots: [Spot]) {
+  check_distinct(spots)
+  found = Set.of(tx.all<Spot>("select x, y, z from {locked.pit.blocks()} where {is_among(spots)}"))
+  if spots.find_where(spot => not found.has(spot)) is some(index) {
+    fail about_item(no_block(), "blocks", index)
+  }
+}
+
+pub fn no_block() -> error.Error {
+  error.conflict("has been dug, or was never surveyed", code: "no_block")
+}
+
+pub fn is_among(spots: [Spot]) -> sql.Fragment<Spot> {
+  xs = spots.map(spot => Int(spot.x))
+  ys = spots.map(spot => Int(spot.y))
+  zs = spots.map(spot => Int(spot.z))
+  "(z, y, x) in (select * from unnest({zs}::int[], {ys}::int[], {xs}::int[]))"
 }
 
 data NewBlock is Json {
@@ -128,5 +151,10 @@ fn delete_block(
   z: Coordinate,
 ) {
   locked = access.lock_pit(surveyor, edit tx, id)
-  tx.must_change("delete from {locked.blocks()} where z = {z} and y = {y} and x = {x}")
+  is_there = is_among([Spot { x, y, z }])
+  if tx.one<Int>("select x from {locked.pit.road_blocks()} where {is_there} limit 1") is not none {
+    fail error.conflict("a haul road protects that block", code: "protected")
+  }
+
+  tx.must_change("delete from {locked.blocks()} where {is_there}")
 }

@@ -62,5 +62,19 @@ pub Migrations is db.Schema {
           foreign key (pit_id, slope_id) references slope (pit_id, id))
         """,
     ),
+    db.step(
+      "create_road_block",
+      """
+        create table road_block (
+          pit_id bigint not null,
+          road text not null,
+          x integer not null,
+          y integer not null,
+          z integer not null,
+          primary key (pit_id, road, z, y, x),
+          constraint road_is_on_block foreign key (pit_id, z, y, x) references block);
+        create index road_block_by_spot on road_block (pit_id, z, y, x)
+        """,
+    ),
   ]
 }

@@ -13,11 +13,13 @@ import ./accounts
 import ./blocks
 import ./database
 import ./pits
+import ./roads
 
 fn add_routes(edit router: http.Router<Text>) {
   accounts.add_routes(edit router)
   pits.add_routes(edit router)
   blocks.add_routes(edit router)
+  roads.add_routes(edit router)
   router.health("/healthz", () => true)
 }
 

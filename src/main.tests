@@ -4,6 +4,7 @@ import keys { FakeKeys }
 import server/db { Schema }
 import server/scenarios { Reply, TestClient, anonymous, as_user }
 import server/test_db
+import ./geometry { Spot }
 import ./ground
 import ./samples
 
@@ -126,12 +127,19 @@ fn upload(client: TestClient, sent: List<SentBlock>, pit: Int = 1) -> Reply {
   client.post("/pits/{pit}/blocks", json.object().put("blocks", sent).finish())
 }
 
-// Adds a pit that's drawn as for `samples.section`, and returns its id.
+fn at(x: Int, z: Int) -> Spot { Spot { x, y: 0, z } }
+
+fn put_road(client: TestClient, name: Str, spots: List<Spot>, pit: Int = 1) -> Reply {
+  client.put("/pits/{pit}/roads/{name}", json.object().put("blocks", spots).finish())
+}
+
+// Adds a pit that's drawn as for `samples.section`, and returns its id. Its road is called ramp.
 fn add_section(rows: [Str], name: Str = "North") -> Int {
   id = post_pit(admin(), name, rows[0].size, 1, rows.size).int_at("id")
   expect admin().put("/pits/{id}/slopes/rock", `{"degrees":45}`).status() == 204
   expect admin().put("/pits/{id}/slopes/clay", `{"degrees":26.5}`).status() == 204
-  sent = samples.section(rows).blocks.map(block => SentBlock {
+  drawn = samples.section(rows).blocks
+  sent = drawn.map(block => SentBlock {
     x: block.spot.x,
     z: block.spot.z,
     value: block.value,
@@ -139,6 +147,8 @@ fn add_section(rows: [Str], name: Str = "North") -> Int {
   })
 
   expect upload(admin(), sent, id).int_at("saved") == sent.size
+  road = drawn.filter(block => block.is_protected).map(block => block.spot)
+  if not road.is_empty() { expect put_road(admin(), "ramp", road, id).status() == 204 }
   id
 }
 
@@ -178,5 +188,35 @@ test "an upload with one bad block saves none" {
     expect upload(admin(), [good, SentBlock { x: 1, z: 0, tonnes: 0 }]).status() == 400
     expect upload(admin(), [good, SentBlock { x: -1, z: 0 }]).status() == 400
     expect admin().get("/pits/1/blocks").int_at("items.size") == 0
+  })
+}
+
+// ## Roads
+
+test "a road can be moved and removed, and until then its blocks can't be deleted" {
+  with_server(() => {
+    (sue, pat) = (add_account("sue", :surveyor), add_account("pat", :planner))
+    _ = add_section(["==."])
+    expect put_road(pat, "ramp", [at(2, 0)]).status() == 403
+    expect pat.delete("/pits/1/roads/ramp").status() == 403
+    expect pat.get("/pits/1/roads").json_at("items") == `[{"name":"ramp","block_count":2}]`
+    expect sue.delete("/pits/1/blocks/0/0/0").text_at("code") == "protected"
+
+    expect put_road(sue, "ramp", [at(2, 0)]).status() == 204
+    expect pat.get("/pits/1/roads/ramp").json_at("blocks") == `[{"x":2,"y":0,"z":0}]`
+    expect sue.delete("/pits/1/blocks/0/0/0").status() == 204
+    expect sue.delete("/pits/1/roads/ramp").status() == 204
+    expect pat.get("/pits/1/roads/ramp").status() == 404
+  })
+}
+
+test "a road has to lie on blocks, and stays where it was if it doesn't" {
+  with_server(() => {
+    _ = add_section(["=. "])
+    refusal = put_road(admin(), "ramp", [at(1, 0), at(2, 0)])
+    expect refusal.text_at("code") == "no_block" and refusal.text_at("field") == "blocks[1]"
+    expect put_road(admin(), "ramp", [at(1, 0), at(1, 0)]).text_at("code") == "repeated"
+    expect put_road(admin(), "ramp", []).status() == 400
+    expect admin().get("/pits/1/roads/ramp").json_at("blocks") == `[{"x":0,"y":0,"z":0}]`
   })
 }

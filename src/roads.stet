@@ -1,0 +1,56 @@
+// The routes for haul roads. A road is a name for the blocks that it protects.
+import error
+import json { Json }
+import sql { Row }
+import server/db { Page, Tx }
+import server/http { SignedIn }
+import server/owned
+import server/verbs { Verbs }
+import ./access { Surveyor }
+import ./blocks
+import ./geometry { Spot }
+import ./pits { Name }
+
+pub fn add_routes(edit router: http.Router<Text>) {
+  router.with(blocks.long_list, group => group.change("PUT /pits/:id/roads/:name", set_road))
+  router.query("GET /pits/:id/roads", list_roads)
+  router.with(blocks.long_list, group => group.query("GET /pits/:id/roads/:name", show_road))
+  router.change("DELETE /pits/:id/roads/:name", delete_road)
+}
+
+data RoadBlock is Row { pit_id: Int, road: Text, spot: Spot }
+
+fn set_road(surveyor: Surveyor, edit tx: Tx, id: Int, name: Name, new: blocks.SpotList) {
+  locked = access.lock_pit(surveyor, edit tx, id)
+  blocks.check_remaining(edit tx, locked, new.blocks)
+  tx.execute("delete from {locked.road_blocks()} where road = {name}")
+  rows = new.blocks.map(spot => RoadBlock { pit_id: id, road: name, spot })
+  _ = tx.insert_all(locked.road_blocks(), rows)
+}
+
+data Road is Json, Row { name: Text, block_count: Int }
+
+fn list_roads(
+  caller: SignedIn<Text>,
+  edit tx: Tx,
+  id: Int,
+  paging: owned.Wanted<100>,
+) -> Page<Road> {
+  pit = access.open_pit(caller, edit tx, id)
+  roads: sql.Rows<Road> =
+    "select road as name, count(*) as block_count from {pit.road_blocks()} group by road"
+  tx.page<Road>(roads, "name", paging.page())
+}
+
+fn show_road(caller: SignedIn<Text>, edit tx: Tx, id: Int, name: Name) -> blocks.SpotList {
+  pit = access.open_pit(caller, edit tx, id)
+  spots =
+    tx.all<Spot>("select x, y, z from {pit.road_blocks()} where road = {name} order by z, y, x")
+  if spots.is_empty() { fail error.not_found() }
+  blocks.SpotList { blocks: spots }
+}
+
+fn delete_road(surveyor: Surveyor, edit tx: Tx, id: Int, name: Name) {
+  locked = access.lock_pit(surveyor, edit tx, id)
+  tx.must_change("delete from {locked.road_blocks()} where road = {name}")
+}
