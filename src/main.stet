@@ -13,6 +13,7 @@ import ./accounts
 import ./blocks
 import ./database
 import ./pits
+import ./planning
 import ./roads
 
 fn add_routes(edit router: http.Router<Text>) {
@@ -20,6 +21,7 @@ fn add_routes(edit router: http.Router<Text>) {
   pits.add_routes(edit router)
   blocks.add_routes(edit router)
   roads.add_routes(edit router)
+  planning.add_routes(edit router)
   router.health("/healthz", () => true)
 }
 

@@ -220,3 +220,63 @@ test "a road has to lie on blocks, and stays where it was if it doesn't" {
     expect admin().get("/pits/1/roads/ramp").json_at("blocks") == `[{"x":0,"y":0,"z":0}]`
   })
 }
+
+// ## Plans
+
+fn plan_for(client: TestClient, spots: [Spot], kind: Str = "block") -> Reply {
+  targets = spots.map(spot => json.object().put(kind, spot).finish()).map(text => "{text}")
+  client.post("/pits/1/plan", "\{\"targets\":[{targets.join(",")}]}")
+}
+
+test "a plan counts a shared block once, and lists its blocks from the top down" {
+  with_server(() => {
+    pat = add_account("pat", :planner)
+    _ = add_section([".....", ".3.4."])
+    plan = plan_for(pat, [at(1, 0), at(3, 0)])
+    expect plan.json_at("totals.all") == `{"blocks":7,"tonnes":7.000,"value":2.00}`
+    expect plan.json_at("totals.ore") == `{"blocks":2,"tonnes":2.000,"value":7.00}`
+    expect plan.json_at("totals.waste") == `{"blocks":5,"tonnes":5.000,"value":-5.00}`
+    expect plan.json_at("blocks")
+      == json.encode([at(4, 1), at(3, 1), at(2, 1), at(1, 1), at(0, 1), at(3, 0), at(1, 0)])
+  })
+}
+
+test "a plan follows a change to a slope rule" {
+  with_server(() => {
+    _ = add_section([".....", "..9.."])
+    for (degrees, count) in [(45, 4), (90, 2), (20, 6)] {
+      _ = admin().put("/pits/1/slopes/rock", json.object().int("degrees", degrees).finish())
+      expect plan_for(admin(), [at(2, 0)]).int_at("totals.all.blocks") == count
+    }
+  })
+}
+
+test "a target under a road is refused with its chain, until no road is there" {
+  with_server(() => {
+    _ = add_section(["=...", "..~.", "...9"])
+    _ = add_section(["====", "====", "===="], "South")
+    expect put_road(admin(), "spur", [at(0, 2)]).status() == 204
+    refusal = plan_for(admin(), [at(3, 0)])
+    expect refusal.status() == 409 and refusal.text_at("code") == "protected"
+    expect refusal.text_at("trap.road") == "ramp"
+    expect refusal.json_at("trap.chain") == json.encode([at(3, 0), at(2, 1), at(0, 2)])
+
+    _ = admin().delete("/pits/1/roads/ramp")
+    expect plan_for(admin(), [at(3, 0)]).text_at("trap.road") == "spur"
+    _ = admin().delete("/pits/1/roads/spur")
+    expect plan_for(admin(), [at(3, 0)]).int_at("totals.all.blocks") == 7
+  })
+}
+
+test "a plan needs a pit, and targets that are in it" {
+  with_server(() => {
+    expect plan_for(admin(), [at(0, 0)]).status() == 404
+    _ = add_section([". "])
+    expect plan_for(anonymous(), [at(0, 0)]).status() == 401
+    expect plan_for(admin(), []).status() == 400
+    for spot in [at(1, 0), at(999, 999)] {
+      refusal = plan_for(admin(), [at(0, 0), spot])
+      expect refusal.text_at("code") == "no_block" and refusal.text_at("field") == "targets[1]"
+    }
+  })
+}

@@ -1,0 +1,72 @@
+// The routes that planners ask. They save nothing, so an answer is never older than its request.
+import json { Json }
+import server/db
+import server/http { SignedIn }
+import server/verbs { Verbs }
+import ./access
+import ./blocks
+import ./geometry { Spot }
+import ./ground { Ground }
+import ./plans
+import ./surveys { Survey, Trap }
+import ./totals { Totals }
+
+const whole_pit = http.Options { max_body: 1 << 20, memory: 1 << 30, cpu: 60s, time_limit: 2m }
+
+pub fn add_routes(edit router: http.Router<Text>) {
+  router.with(whole_pit, group => group.read("POST /pits/:id/plan", show_plan))
+}
+
+// The snapshot ends here, so that the work which follows doesn't hold a connection.
+fn load(caller: SignedIn<Text>, id: Int) -> Survey {
+  db.snapshot(tx => surveys.load(edit tx, access.open_pit(caller, edit tx, id)))
+}
+
+// ## Plans
+
+type Target = block(Spot)
+Target is Json
+
+type Targets = List<Target> where 1 <= it.size <= 1_000
+data PlanRequest is Json { targets: Targets }
+
+// `blocks` are in an order that they can be dug in.
+data ShownPlan is Json { totals: Totals, blocks: List<Spot> }
+data Refusal is Json { error: Text, code: Text, trap: Trap }
+type Answer = planned(ShownPlan) | refused(Trap)
+
+fn show_plan(
+  caller: SignedIn<Text>,
+  request: http.Request,
+  id: Int,
+  asked: PlanRequest,
+) -> http.Response {
+  survey = load(caller, id)
+  match request.compute(() => answer(survey, asked.targets)) {
+    :planned(plan) => http.json(200, json.encode(plan))
+    :refused(trap) => {
+      refusal = Refusal { error: "a target needs a protected block", code: "protected", trap }
+      http.json(409, json.encode(refusal))
+    }
+  }
+}
+
+fn answer(survey: Survey, targets: [Target]) -> Answer {
+  match plans.plan(survey.ground, blocks_of(survey.ground, targets)) {
+    :planned(plan) => :planned(ShownPlan {
+      totals: plan.totals,
+      blocks: plan.blocks.map(block => block.spot).reversed(),
+    })
+    :refused(chain) => :refused(survey.trap(chain))
+  }
+}
+
+fn blocks_of(ground: Ground, targets: [Target]) -> List<Size> {
+  var found = List<Size>()
+  for index, target in targets {
+    :block(spot) = target
+    found.push(ground.find(spot) else fail blocks.about_item(blocks.no_block(), "targets", index))
+  }
+
+  found
+}

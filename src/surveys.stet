@@ -1,0 +1,44 @@
+// Reads a pit out of the database, as it stands at one moment.
+import json { Json }
+import sql { Row }
+import server/db { Tx }
+import ./access { OpenPit }
+import ./geometry { Spot }
+import ./ground { Block, BlockTonnes, BlockValue, Ground }
+import ./pits
+
+// `roads` names a road for each protected block. Where roads cross, it's the first by name.
+pub type Survey { pub readonly ground: Ground, roads: Map<Spot, Text> }
+
+data BlockRow is Row { spot: Spot, tonnes: BlockTonnes, value: BlockValue, slope_id: Int }
+data RoadRow is Row { spot: Spot, road: Text }
+
+pub fn load(edit tx: Tx, pit: OpenPit) -> Survey {
+  slopes = pits.slopes_of(edit tx, pit)
+  setbacks = Map.of(slopes, slope => (slope.id, pit.grid.setback(slope.degrees)))
+  road_rows = tx.all<RoadRow>("""
+    select x, y, z, min(road) as road from {pit.road_blocks()} group by z, y, x
+    """)
+  roads = Map.of(road_rows, row => (row.spot, copy row.road))
+
+  rows = tx.all<BlockRow>("select * from {pit.blocks()} order by z, y, x")
+  blocks = rows.map(row => Block {
+    spot: row.spot,
+    tonnes: row.tonnes,
+    value: row.value,
+    setback: setbacks.get(row.slope_id) else panic("a foreign key keeps a block's slope"),
+    is_protected: roads.has(row.spot),
+  })
+
+  ground = Ground.of(pit.grid, blocks) else panic("uploads keep to the grid, and spots are a key")
+  Survey { ground, roads }
+}
+
+// `chain` leads from a target up to a block of the road, and each of its blocks needs the next.
+pub data Trap is Json { road: Text, chain: List<Spot> }
+
+pub fn Survey.trap(self, chain: [Size]) -> Trap {
+  spots = chain.map(at => @ground.blocks[at].spot)
+  road = @roads.get(spots[spots.size - 1]) else panic("a chain ends at a protected block")
+  Trap { road, chain: spots }
+}
