@@ -25,6 +25,10 @@ pub type Surveyor = verbs.HasRole<Text, 1>
 
 expect Int(Role.surveyor) == 1
 
+pub fn account_id(surveyor: Surveyor) -> Int {
+  surveyor.caller.id.to_int() else panic("sign_in names a caller by their account's id")
+}
+
 // The first migration adds this account.
 const admin_id: Str = "1"
 
@@ -135,4 +139,17 @@ pub fn OpenPit.road_blocks(self) -> sql.Rows<RoadBlocks> {
 
 pub fn LockedPit.road_blocks(self) -> sql.Writable<RoadBlocks, sql.Everyone> {
   RoadBlocks.rows().where("pit_id = {@pit.id}")
+}
+
+pub type Digs {}
+
+Digs is tables.Shared {
+  name = "dig"
+  fixed = ["pit_id"]
+}
+
+pub fn OpenPit.digs(self) -> sql.Rows<Digs> { Digs.rows().where("pit_id = {@id}").read_only() }
+
+pub fn LockedPit.digs(self) -> sql.Writable<Digs, sql.Everyone> {
+  Digs.rows().where("pit_id = {@pit.id}")
 }

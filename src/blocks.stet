@@ -42,10 +42,20 @@ pub data SpotList is Json { blocks: Spots }
 // Refuses the request unless each spot is a different block that's still in the ground.
 pub fn check_remaining(edit tx: Tx, locked: LockedPit, spots: [Spot]) {
   check_distinct(spots)
-  found = Set.of(tx.all<Spot>("select x, y, z from {locked.pit.blocks()} where {is_among(spots)}"))
+  found = Set.of(tx.all<Spot>("""
+    select x, y, z from {locked.pit.blocks()} where is_remaining and {is_among(spots)}
+    """))
   if spots.find_where(spot => not found.has(spot)) is some(index) {
     fail about_item(no_block(), "blocks", index)
   }
+}
+
+pub fn check_unprotected(edit tx: Tx, locked: LockedPit, spots: [Spot]) {
+  Spot { x, y, z } = tx.one<Spot>("""
+    select x, y, z from {locked.pit.road_blocks()} where {is_among(spots)} order by z, y, x limit 1
+    """)
+    else return
+  fail error.conflict("a haul road protects x {x}, y {y}, z {z}", code: "protected")
 }
 
 pub fn no_block() -> error.Error {
@@ -83,7 +93,7 @@ data BlockRow is Row {
   slope_id: Int,
 }
 
-// A block that's already there gets the new figures.
+// A block that's already there gets the new figures, and stays dug if it was.
 fn upload(surveyor: Surveyor, edit tx: Tx, id: Int, new: Upload) -> Uploaded {
   locked = access.lock_pit(surveyor, edit tx, id)
   check_distinct(new.blocks.map(block => block.spot()))
@@ -121,6 +131,7 @@ data ShownBlock is Json, Row {
   tonnes: BlockTonnes,
   value: BlockValue,
   slope: Text,
+  dig_id: Int?,
 }
 
 fn list_blocks(
@@ -132,7 +143,7 @@ fn list_blocks(
 ) -> Page<ShownBlock> {
   pit = access.open_pit(caller, edit tx, id)
   var rows: sql.Rows<ShownBlock> = """
-    select x, y, z, tonnes, value, slope.name as slope
+    select x, y, z, tonnes, value, slope.name as slope, dig_id
     from {pit.blocks()} join {pit.slopes()} on slope.id = block.slope_id
     """
   if filter.x is some(x) { rows = rows.where("x = {x}") }
@@ -151,10 +162,14 @@ fn delete_block(
   z: Coordinate,
 ) {
   locked = access.lock_pit(surveyor, edit tx, id)
-  is_there = is_among([Spot { x, y, z }])
-  if tx.one<Int>("select x from {locked.pit.road_blocks()} where {is_there} limit 1") is not none {
-    fail error.conflict("a haul road protects that block", code: "protected")
+  spots = [Spot { x, y, z }]
+  is_dug = error.found(tx.one<Bool>("""
+    select dig_id is not null from {locked.pit.blocks()} where {is_among(spots)}
+    """))
+  if is_dug {
+    fail error.conflict("a dig has recorded that block", code: "dug")
   }
 
-  tx.must_change("delete from {locked.blocks()} where {is_there}")
+  check_unprotected(edit tx, locked, spots)
+  tx.must_change("delete from {locked.blocks()} where {is_among(spots)}")
 }

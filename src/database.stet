@@ -76,5 +76,37 @@ pub Migrations is db.Schema {
         create index road_block_by_spot on road_block (pit_id, z, y, x)
         """,
     ),
+    db.step(
+      "create_dig",
+      """
+        create table dig (
+          id bigserial primary key,
+          pit_id bigint not null references pit,
+          block_count integer not null,
+          despite_slope boolean not null,
+          recorded_by bigint not null references account,
+          recorded_at timestamptz not null default now(),
+          unique (pit_id, id));
+        alter table block
+          add dig_id bigint,
+          add foreign key (pit_id, dig_id) references dig (pit_id, id);
+        create index block_by_dig on block (pit_id, dig_id) where dig_id is not null
+        """,
+    ),
+    // With `is_remaining` in the key, no statement can dig a road's block, or lay a road on a dug
+    // one.
+    db.step(
+      "keep_roads_on_remaining_blocks",
+      """
+        alter table block
+          add is_remaining boolean generated always as (dig_id is null) stored,
+          add unique (pit_id, z, y, x, is_remaining);
+        alter table road_block
+          add is_remaining boolean not null default true check (is_remaining),
+          drop constraint road_is_on_block,
+          add constraint road_is_on_block foreign key (pit_id, z, y, x, is_remaining)
+            references block (pit_id, z, y, x, is_remaining)
+        """,
+    ),
   ]
 }

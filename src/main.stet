@@ -12,6 +12,7 @@ import ./access { Role }
 import ./accounts
 import ./blocks
 import ./database
+import ./digs
 import ./pits
 import ./planning
 import ./roads
@@ -21,6 +22,7 @@ fn add_routes(edit router: http.Router<Text>) {
   pits.add_routes(edit router)
   blocks.add_routes(edit router)
   roads.add_routes(edit router)
+  digs.add_routes(edit router)
   planning.add_routes(edit router)
   router.health("/healthz", () => true)
 }
@@ -42,6 +44,9 @@ fn main() {
 
   // A pit's writes take turns by its lock (access.LockedPit), and its reads use one snapshot.
   var opened = db.open_from_settings(db.all_read_committed())
+
+  // A dig is checked against the whole pit between two of its statements.
+  opened.idle_transaction_timeout = 15s
   opened.migrate<database.Migrations>()
 
   // Up to four cores serve requests. They share what's created above, and the database's

@@ -1,8 +1,10 @@
 // These tests run the real server beside an empty database, on a simulated network and clock.
+import error
 import json
 import keys { FakeKeys }
+import tasks
 import server/db { Schema }
-import server/scenarios { Reply, TestClient, anonymous, as_user }
+import server/scenarios { Reply, TestClient, anonymous, as_user, kill, start }
 import server/test_db
 import ./geometry { Spot }
 import ./ground
@@ -278,5 +280,98 @@ test "a plan needs a pit, and targets that are in it" {
       refusal = plan_for(admin(), [at(0, 0), spot])
       expect refusal.text_at("code") == "no_block" and refusal.text_at("field") == "targets[1]"
     }
+  })
+}
+
+// ## Digs
+
+fn dig(client: TestClient, spots: List<Spot>, despite_slope: Bool = false) -> Reply {
+  body = json.object().put("blocks", spots).put("despite_slope", despite_slope).finish()
+  client.post("/pits/1/digs", body)
+}
+
+fn planned_count(spot: Spot) -> Int { plan_for(admin(), [spot]).int_at("totals.all.blocks") }
+
+test "a dug block leaves the plans, even if it's surveyed again, until its dig is withdrawn" {
+  with_server(() => {
+    (sue, pat) = (add_account("sue", :surveyor), add_account("pat", :planner))
+    _ = add_section(["...", ".9."])
+    expect dig(pat, [at(0, 1)]).status() == 403
+    expect dig(sue, [at(0, 1), at(1, 1)]).int_at("recorded_by") == 2
+    expect upload(sue, [SentBlock { x: 0, z: 1 }]).status() == 200
+    kill()
+    start([])
+    expect planned_count(at(1, 0)) == 2
+    expect plan_for(pat, [at(0, 1)]).text_at("code") == "no_block"
+    expect pat.get("/pits/1/blocks?x=0&z=1").int_at("items.0.dig_id") == 1
+    expect pat.get("/pits/1/digs").int_at("items.0.block_count") == 2
+    expect sue.delete("/pits/1/blocks/0/0/1").text_at("code") == "dug"
+
+    _ = add_section(["."], "South")
+    expect sue.delete("/pits/2/digs/1").status() == 404
+    expect pat.delete("/pits/1/digs/1").status() == 403
+    expect sue.delete("/pits/1/digs/1").status() == 204
+    expect planned_count(at(1, 0)) == 4
+  })
+}
+
+test "a dig under standing rock is refused, unless the surveyor insists" {
+  with_server(() => {
+    _ = add_section([".....", ".....", "..9.."])
+    refusal = dig(admin(), [at(1, 1), at(1, 2)])
+    expect refusal.status() == 409 and refusal.text_at("code") == "covered"
+    expect refusal.contains("(2 in all), starting with x 2, y 0, z 2")
+
+    // The target's cone still passes through the gap that this leaves.
+    expect dig(admin(), [at(1, 1), at(1, 2)], despite_slope: true).status() == 201
+    expect planned_count(at(2, 0)) == 7
+  })
+}
+
+test "a protected block can't be dug, nor a dug block protected" {
+  with_server(() => {
+    _ = add_section(["=.."])
+    expect dig(admin(), [at(1, 0), at(0, 0)], despite_slope: true).text_at("code") == "protected"
+    expect dig(admin(), [at(1, 0)]).status() == 201
+    expect put_road(admin(), "spur", [at(1, 0)]).text_at("code") == "no_block"
+
+    // The database refuses both as well.
+    with db.Pool = db.new_pool(), db.Db = test_db.of_scene() {
+      expect db.execute(db.unchecked("update block set dig_id = 1 where x = 0")) fails error.Error {
+        cause: :foreign_key("road_is_on_block"),
+        ..,
+      }
+
+      expect db.execute(db.unchecked("update road_block set x = 1")) fails error.Error {
+        cause: :foreign_key("road_is_on_block"),
+        ..,
+      }
+    }
+  })
+}
+
+test "when two surveyors dig a block as a third protects it, only one succeeds" {
+  with_server(() => {
+    surveyors = ["sue", "sam", "sid"].map(name => add_account(name, :surveyor))
+    _ = add_section(["."])
+    builder = each(0..3)
+    statuses = tasks.map_index(3, i => {
+      if i == builder { return put_road(surveyors[i], "ramp", [at(0, 0)]).status() }
+      dig(surveyors[i], [at(0, 0)]).status()
+    })
+
+    expect statuses.count(status => status == 409) == 2 and statuses.any(status => status < 300)
+    listed = ["digs", "roads"].map(list => admin().get("/pits/1/{list}").int_at("items.size"))
+    expect listed.sum() == 1
+  })
+}
+
+test "a retry gets the first dig, even if a reply is lost" {
+  with_server(() => {
+    _ = add_section(["."])
+    client = admin().with_header("idempotency-key", "k")
+    _ = simulate(only: [:lost_reply], () => dig(client, [at(0, 0)]))
+    expect dig(client, [at(0, 0)]).status() == 201
+    expect admin().get("/pits/1/digs").int_at("items.size") == 1
   })
 }

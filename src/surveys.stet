@@ -21,7 +21,7 @@ pub fn load(edit tx: Tx, pit: OpenPit) -> Survey {
     """)
   roads = Map.of(road_rows, row => (row.spot, copy row.road))
 
-  rows = tx.all<BlockRow>("select * from {pit.blocks()} order by z, y, x")
+  rows = tx.all<BlockRow>("select * from {pit.blocks()} where is_remaining order by z, y, x")
   blocks = rows.map(row => Block {
     spot: row.spot,
     tonnes: row.tonnes,
