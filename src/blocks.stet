@@ -25,13 +25,12 @@ pub fn about_item(take refusal: error.Error, list: Str, index: Int) -> error.Err
   error.with_field(refusal, "{list}[{index}]")
 }
 
+pub fn repeated() -> error.Error { error.bad_request("is listed twice", code: "repeated") }
+
 fn check_distinct(spots: [Spot]) {
   var seen = Set<Spot>()
   for index, spot in spots {
-    if seen.has(spot) {
-      fail about_item(error.bad_request("is listed twice", code: "repeated"), "blocks", index)
-    }
-
+    if seen.has(spot) { fail about_item(repeated(), "blocks", index) }
     seen.add(spot)
   }
 }

@@ -283,6 +283,20 @@ test "a plan needs a pit, and targets that are in it" {
   })
 }
 
+test "any block of a pocket targets all of it" {
+  with_server(() => {
+    _ = add_section(["=.....", "..23..", "...4.."])
+    expect plan_for(admin(), [at(3, 1)]).int_at("totals.ore.blocks") == 1
+    expect plan_for(admin(), [at(3, 1)], "pocket").json_at("totals.ore.value") == "9.00"
+    expect plan_for(admin(), [at(3, 1), at(3, 0)], "pocket").text_at("code") == "repeated"
+    expect plan_for(admin(), [at(0, 0)], "pocket").text_at("code") == "not_ore"
+
+    _ = upload(admin(), [SentBlock { x: 1, z: 1, value: 1 }])
+    expect plan_for(admin(), [at(3, 1)], "pocket").json_at("trap.chain")
+      == json.encode([at(1, 1), at(0, 2)])
+  })
+}
+
 // ## Digs
 
 fn dig(client: TestClient, spots: List<Spot>, despite_slope: Bool = false) -> Reply {

@@ -1,4 +1,5 @@
 // The routes that planners ask. They save nothing, so an answer is never older than its request.
+import error
 import json { Json }
 import server/db
 import server/http { SignedIn }
@@ -8,6 +9,7 @@ import ./blocks
 import ./geometry { Spot }
 import ./ground { Ground }
 import ./plans
+import ./pockets
 import ./surveys { Survey, Trap }
 import ./totals { Totals }
 
@@ -24,7 +26,8 @@ fn load(caller: SignedIn<Text>, id: Int) -> Survey {
 
 // ## Plans
 
-type Target = block(Spot)
+// A pocket is named by any of its blocks.
+type Target = block(Spot) | pocket(Spot)
 Target is Json
 
 type Targets = List<Target> where 1 <= it.size <= 1_000
@@ -52,7 +55,7 @@ fn show_plan(
 }
 
 fn answer(survey: Survey, targets: [Target]) -> Answer {
-  match plans.plan(survey.ground, blocks_of(survey.ground, targets)) {
+  match plans.plan(survey.ground, blocks_of(survey.ground, targets).flat_map(each => copy each)) {
     :planned(plan) => :planned(ShownPlan {
       totals: plan.totals,
       blocks: plan.blocks.map(block => block.spot).reversed(),
@@ -61,12 +64,30 @@ fn answer(survey: Survey, targets: [Target]) -> Answer {
   }
 }
 
-fn blocks_of(ground: Ground, targets: [Target]) -> List<Size> {
-  var found = List<Size>()
+// Returns each target's blocks.
+fn blocks_of(ground: Ground, targets: [Target]) -> List<List<Size>> {
+  ore = pockets.find(ground)
+  var found = List<List<Size>>()
   for index, target in targets {
-    :block(spot) = target
-    found.push(ground.find(spot) else fail blocks.about_item(blocks.no_block(), "targets", index))
+    wanted = blocks_of_target(ground, ore, target) catch error.Error(refusal) {
+      fail blocks.about_item(refusal, "targets", index)
+    }
+
+    if found.has(wanted) { fail blocks.about_item(blocks.repeated(), "targets", index) }
+    found.push(wanted)
   }
 
   found
+}
+
+fn blocks_of_target(ground: Ground, ore: pockets.Pockets, target: Target) -> List<Size> {
+  match target {
+    :block(spot) => [ground.find(spot) else fail blocks.no_block()]
+    :pocket(spot) => {
+      at = ground.find(spot) else fail blocks.no_block()
+      pocket =
+        ore.pocket_of[at] else fail error.conflict("is waste, and in no pocket", code: "not_ore")
+      ore.all[pocket].blocks
+    }
+  }
 }
