@@ -238,6 +238,9 @@ test "a plan counts a shared block once, and lists its blocks from the top down"
     expect plan.json_at("totals.all") == `{"blocks":7,"tonnes":7.000,"value":2.00}`
     expect plan.json_at("totals.ore") == `{"blocks":2,"tonnes":2.000,"value":7.00}`
     expect plan.json_at("totals.waste") == `{"blocks":5,"tonnes":5.000,"value":-5.00}`
+    expect plan.json_at("shared.all") == `{"blocks":1,"tonnes":1.000,"value":-1.00}`
+    expect plan.json_at("targets.0.alone.all") == `{"blocks":4,"tonnes":4.000,"value":0.00}`
+    expect plan.json_at("targets.1.own.all") == `{"blocks":3,"tonnes":3.000,"value":2.00}`
     expect plan.json_at("blocks")
       == json.encode([at(4, 1), at(3, 1), at(2, 1), at(1, 1), at(0, 1), at(3, 0), at(1, 0)])
   })

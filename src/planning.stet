@@ -10,6 +10,7 @@ import ./geometry { Spot }
 import ./ground { Ground }
 import ./plans
 import ./pockets
+import ./sharing { Share }
 import ./surveys { Survey, Trap }
 import ./totals { Totals }
 
@@ -33,8 +34,8 @@ Target is Json
 type Targets = List<Target> where 1 <= it.size <= 1_000
 data PlanRequest is Json { targets: Targets }
 
-// `blocks` are in an order that they can be dug in.
-data ShownPlan is Json { totals: Totals, blocks: List<Spot> }
+// `targets` are in the request's order, and `blocks` are in an order that they can be dug in.
+data ShownPlan is Json { totals: Totals, shared: Totals, targets: List<Share>, blocks: List<Spot> }
 data Refusal is Json { error: Text, code: Text, trap: Trap }
 type Answer = planned(ShownPlan) | refused(Trap)
 
@@ -55,11 +56,17 @@ fn show_plan(
 }
 
 fn answer(survey: Survey, targets: [Target]) -> Answer {
-  match plans.plan(survey.ground, blocks_of(survey.ground, targets).flat_map(each => copy each)) {
-    :planned(plan) => :planned(ShownPlan {
-      totals: plan.totals,
-      blocks: plan.blocks.map(block => block.spot).reversed(),
-    })
+  wanted = blocks_of(survey.ground, targets)
+  match plans.plan(survey.ground, wanted.flat_map(target => copy target)) {
+    :planned(plan) => {
+      shares = sharing.divide(survey.ground, wanted)
+      :planned(ShownPlan {
+        totals: plan.totals,
+        shared: shares.shared,
+        targets: shares.of_targets,
+        blocks: plan.blocks.map(block => block.spot).reversed(),
+      })
+    }
     :refused(chain) => :refused(survey.trap(chain))
   }
 }
