@@ -5,9 +5,10 @@ import server/db
 import server/http { SignedIn }
 import server/verbs { Verbs }
 import ./access
+import ./appraisal { Verdict, Worth }
 import ./blocks
 import ./geometry { Spot }
-import ./ground { Ground }
+import ./ground { Ground, Money, Tonnes }
 import ./plans
 import ./pockets
 import ./sharing { Share }
@@ -17,7 +18,10 @@ import ./totals { Totals }
 const whole_pit = http.Options { max_body: 1 << 20, memory: 1 << 30, cpu: 60s, time_limit: 2m }
 
 pub fn add_routes(edit router: http.Router<Text>) {
-  router.with(whole_pit, group => group.read("POST /pits/:id/plan", show_plan))
+  router.with(whole_pit, group => {
+    group.read("POST /pits/:id/plan", show_plan)
+    group.read("GET /pits/:id/pockets", show_pockets)
+  })
 }
 
 // The snapshot ends here, so that the work which follows doesn't hold a connection.
@@ -96,5 +100,57 @@ fn blocks_of_target(ground: Ground, ore: pockets.Pockets, target: Target) -> Lis
         ore.pocket_of[at] else fail error.conflict("is waste, and in no pocket", code: "not_ore")
       ore.all[pocket].blocks
     }
+  }
+}
+
+// ## Pockets
+
+const max_pockets = 2_000
+
+type LeastTonnes = Tonnes where it >= 0
+data PocketFilter is http.Query { min_tonnes: LeastTonnes = 0 }
+
+// A pocket is known by its `top`.
+data ShownPocket is Json { top: Spot, verdict: Verdict, alone: Worth, trap: Trap? }
+data ShownGroup is Json { pockets: List<Spot>, together: Worth, saving: Money }
+data Report is Json { pockets: List<ShownPocket>, groups: List<ShownGroup> }
+
+fn show_pockets(
+  caller: SignedIn<Text>,
+  request: http.Request,
+  id: Int,
+  filter: PocketFilter,
+) -> Report {
+  survey = load(caller, id)
+  request.compute(() => report(survey, filter.min_tonnes))
+}
+
+fn report(survey: Survey, min_tonnes: Tonnes) -> Report {
+  ground = survey.ground
+  listed = pockets.find(ground).all.filter(pocket => {
+    Totals.of(ground.blocks_at(pocket.blocks)).ore.tonnes >= min_tonnes
+  })
+
+  if listed.size > max_pockets {
+    fail error.new(
+      422,
+      "{listed.size} pockets are more than the {max_pockets} that can be compared, so raise min_tonnes",
+      code: "too_many_pockets",
+    )
+  }
+
+  found = appraisal.appraise(ground, listed)
+  Report {
+    pockets: List.filled_by(listed.size, index => ShownPocket {
+      top: listed[index].top(ground),
+      verdict: found.pockets[index].verdict,
+      alone: found.pockets[index].alone,
+      trap: found.pockets[index].chain.map(chain => survey.trap(chain)),
+    }),
+    groups: found.groups.map(group => ShownGroup {
+      pockets: group.members.map(member => listed[member].top(ground)),
+      together: group.together,
+      saving: group.saving,
+    }),
   }
 }
