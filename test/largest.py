@@ -1,0 +1,116 @@
+#!/usr/bin/env python3
+"""Runs the built server on a pit of the largest size, and checks it against plain geometry."""
+import json
+import os
+import random
+import subprocess
+import time
+import urllib.error
+import urllib.request
+from decimal import Decimal
+
+TOKEN = "a token for the largest pit"
+SIDE, BENCHES = 100, 50
+POCKETS = 2000
+
+
+def call(method, path, body=None, status=200):
+    request = urllib.request.Request(
+        os.environ["URL"] + path,
+        None if body is None else json.dumps(body, separators=(",", ":")).encode(),
+        {"Authorization": f"Bearer {TOKEN}", "Content-Type": "application/json"},
+        method=method,
+    )
+    began = time.monotonic()
+    try:
+        reply = urllib.request.urlopen(request)
+    except urllib.error.HTTPError as refusal:
+        reply = refusal
+    text = reply.read()
+    print(f"{time.monotonic() - began:5.1f} s  {method} {path}", flush=True)
+    assert reply.status == status, (reply.status, text[:500])
+    return json.loads(text, parse_float=Decimal) if text else None
+
+
+def spot(x, y, z):
+    return {"x": x, "y": y, "z": z}
+
+
+def check(cells):
+    grid = {"x_count": SIDE, "y_count": SIDE, "z_count": BENCHES}
+    grid |= {"x_metres": 10, "y_metres": 10, "z_metres": 10}
+    call("POST", "/pits", {"name": "Largest", "grid": grid}, 201)
+    call("PUT", "/pits/1/slopes/rock", {"degrees": 45}, 204)
+    call("PUT", "/pits/1/slopes/clay", {"degrees": 45}, 204)
+
+    # Each pocket is one block, on a lattice that keeps them apart. It's worth a small part of its
+    # cone, so that most can only pay together.
+    rng = random.Random(1)
+    lattice = [cell for cell in cells if not any(n % 2 for n in cell)]
+    ore = {
+        (x, y, z): rng.randint(1, 2 + (BENCHES - z) ** 2 * 1500 // POCKETS)
+        for x, y, z in rng.sample(lattice, POCKETS)
+    }
+    blocks = [
+        spot(*cell)
+        | {"tonnes": 2700.125, "value": ore.get(cell, -1)}
+        | {"slope": "clay" if cell[2] >= 44 else "rock"}
+        for cell in cells
+    ]
+    for first in range(0, len(blocks), 200_000):
+        call("POST", "/pits/1/blocks", {"blocks": blocks[first : first + 200_000]})
+
+    # With one slope, a plan is just the union of its targets' cones.
+    targets = [(50, 50, 0), (30, 40, 10)]
+    expected = {
+        (x, y, z)
+        for x, y, z in cells
+        for a, b, c in targets
+        if z >= c and (x - a) ** 2 + (y - b) ** 2 <= (z - c) ** 2
+    }
+    plan = call("POST", "/pits/1/plan", {"targets": [{"block": spot(*t)} for t in targets]})
+    assert sorted((b["x"], b["y"], b["z"]) for b in plan["blocks"]) == sorted(expected)
+    assert plan["totals"]["all"]["tonnes"] == Decimal("2700.125") * len(expected)
+    assert plan["totals"]["all"]["value"] == sum(ore.get(cell, -1) for cell in expected)
+
+    call("PUT", "/pits/1/slopes/clay", {"degrees": 30}, 204)
+    many = [{"pocket": spot(*cell)} for cell in list(ore)[:1000]]
+    assert call("POST", "/pits/1/plan", {"targets": many})["totals"]["ore"]["blocks"] >= len(many)
+
+    call("PUT", "/pits/1/roads/ramp", {"blocks": [spot(0, y, 49) for y in range(SIDE)]}, 204)
+    trap = call("POST", "/pits/1/plan", {"targets": [{"block": spot(40, 50, 0)}]}, 409)["trap"]
+    assert trap["chain"][0] == spot(40, 50, 0) and trap["chain"][-1]["x"] == 0
+
+    report = call("GET", "/pits/1/pockets")
+    verdicts = [pocket["verdict"] for pocket in report["pockets"]]
+    print({verdict: verdicts.count(verdict) for verdict in set(verdicts)})
+    assert len(verdicts) == POCKETS and {"trapped", "pays_together"} <= set(verdicts)
+    assert all(group["together"]["value"] > 0 for group in report["groups"])
+
+    call("POST", "/pits/1/blocks", {"blocks": [blocks[0] | spot(1, 1, 1) | {"value": 1}]})
+    assert call("GET", "/pits/1/pockets", status=422)["code"] == "too_many_pockets"
+
+    call("DELETE", "/pits/1/roads/ramp", status=204)
+    dig = call("POST", "/pits/1/digs", {"blocks": plan["blocks"]}, 409)
+    assert dig["code"] == "covered"
+    top = [spot(*cell) for cell in cells if cell[2] >= BENCHES - 5]
+    dig = call("POST", "/pits/1/digs", {"blocks": top}, 201)
+    call("DELETE", f"/pits/1/digs/{dig['id']}", status=204)
+
+
+def main():
+    server = subprocess.Popen([os.environ["PROGRAM"]], env=os.environ | {"ADMIN_TOKEN": TOKEN})
+    try:
+        for _ in range(300):
+            try:
+                urllib.request.urlopen(os.environ["URL"] + "/healthz")
+                break
+            except OSError:
+                time.sleep(0.1)
+        check([(x, y, z) for z in range(BENCHES) for y in range(SIDE) for x in range(SIDE)])
+    finally:
+        server.terminate()
+        server.wait()
+
+
+main()
