@@ -3,7 +3,9 @@ import error
 import json
 import keys { FakeKeys }
 import tasks
+import server/access_test { Customer }
 import server/db { Schema }
+import server/request_search
 import server/scenarios { Reply, TestClient, anonymous, as_user, kill, start }
 import server/test_db
 import ./geometry { Spot }
@@ -437,4 +439,99 @@ test "small pockets can be left out of the report" {
     expect verdicts("?min_tonnes=2").size == 1 and verdicts("?min_tonnes=2.001").is_empty()
     expect admin().get("/pits/1/pockets?min_tonnes=-1").status() == 400
   })
+}
+
+// ## Every route
+
+type Across = Int where 0 <= it < 5
+type Bench = Int where 0 <= it < 3
+
+type Action =
+  | dig(Across, Bench, Bool)
+  | move_road(Across, Bench)
+  | resurvey(Across, Bench)
+  | withdraw
+
+type Actions = List<Action> where it.size <= 10
+
+test "the server's plans agree with a slow model as the pit changes" (actions: Actions) {
+  set_time_limit(120s)
+  with_server(() => {
+    rows = ["....=", ".~...", "..9.."]
+    _ = add_section(rows)
+    var surveyed = samples.section(rows).blocks, dug = List<(Int, Spot)>()
+    for action in actions {
+      left = surveyed.filter(block => not dug.any(record => record.1 == block.spot))
+      match action {
+        :dig(x, z, despite_slope) => {
+          reply = dig(admin(), [at(x, z)], despite_slope)
+          is_allowed = left.any(block => {
+            block.spot == at(x, z)
+              and not block.is_protected
+              and (despite_slope or not left.any(upper => samples.model_needs(block, upper)))
+          })
+
+          expect reply.status() == if is_allowed { 201 } else { 409 }
+          if is_allowed { dug.push((reply.int_at("id"), at(x, z))) }
+        }
+        :move_road(x, z) => {
+          is_allowed = left.any(block => block.spot == at(x, z))
+          expect put_road(admin(), "ramp", [at(x, z)]).status()
+            == if is_allowed { 204 } else { 409 }
+          if is_allowed {
+            for edit block in surveyed { block.is_protected = block.spot == at(x, z) }
+          }
+        }
+        :resurvey(x, z) => {
+          expect upload(admin(), [SentBlock { x, z, tonnes: 2.5, slope: "clay" }]).status() == 200
+          edit block = surveyed[z * 5 + x]
+          block = ground.Block { ..block, tonnes: 2.5, value: -1, setback: 20_000 }
+        }
+        :withdraw => if dug.pop() is some((id, _)) {
+          expect admin().delete("/pits/1/digs/{id}").status() == 204
+        }
+      }
+    }
+
+    left = surveyed.filter(block => not dug.any(record => record.1 == block.spot))
+    pit = ground.Ground.of(samples.section(rows).grid, left) else panic("they're still in order")
+    for target, block in pit.blocks {
+      if block.spot.z > 0 { continue }
+      needed = samples.model_needed(pit, [target]).map(index => pit.blocks[index])
+      plan = plan_for(admin(), [block.spot])
+      if needed.any(upper => upper.is_protected) {
+        expect plan.text_at("code") == "protected"
+      } else {
+        expect plan.json_at("blocks") == json.encode(needed.map(upper => upper.spot).reversed())
+        expect plan.json_at("totals.all.tonnes") == "{needed.sum(upper => upper.tonnes)}"
+      }
+    }
+  })
+}
+
+fn set_up_mine(name: Str) -> Customer {
+  (surveyor, planner) = (add_account(name, :surveyor), add_account("{name} 2", :planner))
+  id = post_pit(surveyor, name, 3, 1, 2).int_at("id")
+  _ = surveyor.put("/pits/{id}/slopes/rock", `{"degrees":45}`)
+  _ = upload(surveyor, List.filled_by(6, n => SentBlock { x: n % 3, z: n / 3, value: 1 }), id)
+  _ = put_road(surveyor, "ramp", [at(2, 1)], id)
+  _ = surveyor.get("/pits/{id}/roads/ramp")
+  _ = surveyor.post("/pits/{id}/digs", `{"blocks":[{"x":0,"y":0,"z":1}]}`)
+  _ = surveyor.delete("/pits/{id}/blocks/2/0/0")
+  _ = planner.post("/pits/{id}/plan", `{"targets":[{"block":{"x":0,"y":0,"z":0}}]}`)
+  Customer {
+    people: [surveyor, planner],
+    refused: [(planner, "POST PUT DELETE /* except /pits/:id/plan"), (surveyor, "/accounts/*")],
+  }
+}
+
+// This finds each route by itself, including any that are added later.
+test "a planner can't change anything, and a stranger can't see anything" {
+  set_time_limit(5m)
+  access_test.run(with_server, set_up_mine, [:shared("/*"), :untested("/accounts/*")])
+}
+
+test "no generated request gets a 500" (seed: request_search.Seed) {
+  set_time_limit(5m)
+  request_search.run(with_server, seed, set_up_mine)
 }
