@@ -11,7 +11,7 @@ from decimal import Decimal
 
 TOKEN = "a token for the largest pit"
 SIDE, BENCHES = 100, 50
-POCKETS = 2000
+POCKETS = int(os.environ.get("POCKETS", 200))  # slow/most_pockets.sh asks for the limit.
 
 
 def call(method, path, body=None, status=200):
@@ -87,7 +87,8 @@ def check(cells):
     assert len(verdicts) == POCKETS and {"trapped", "pays_together"} <= set(verdicts)
     assert all(group["together"]["value"] > 0 for group in report["groups"])
 
-    call("POST", "/pits/1/blocks", {"blocks": [blocks[0] | spot(1, 1, 1) | {"value": 1}]})
+    extra = [cell for cell in lattice if cell not in ore][: 2001 - POCKETS]
+    call("POST", "/pits/1/blocks", {"blocks": [blocks[0] | spot(*c) | {"value": 1} for c in extra]})
     assert call("GET", "/pits/1/pockets", status=422)["code"] == "too_many_pockets"
 
     call("DELETE", "/pits/1/roads/ramp", status=204)
