@@ -19,6 +19,23 @@
    blocks.
 4. No plan touches a haul road. A target that needs a protected block is refused, and the refusal
    shows a true chain from the target to that block.
-5. Pockets that are said to pay together do pay, and no pockets that would pay together are missed.
+5. Pockets that are said to pay together do pay, and no other set of free pockets is worth more than
+   those that are said to pay.
 6. A block is dug only once, and never while a road protects it.
 7. Only surveyors and admins change what's known about a pit.
+
+## Other rules
+- The service is one mine's, so every account can read every pit.
+- Plans aren't saved. Each is worked out from the pit as it stands when it's asked for.
+- A wall's step back for each bench is rounded up to the millimetre, toward the flatter slope.
+- Nothing is known outside a pit's grid, so a cone stops at its edge. The grid has to be wide enough
+  for the walls, and can't be changed once the pit is made.
+- Breaking even doesn't count as paying.
+- A pocket that `min_tonnes` leaves out helps no other to pay.
+- A refusal shows one chain, to the lowest protected block that's needed. If several roads protect
+  that block, it names the first by name.
+- A trapped pocket's `alone` is what it would be worth if no road were there.
+- A block or a target that's listed twice in one request is refused.
+- A block that's uploaded again stays dug or protected. Such a block can't be deleted.
+- `despite_slope` doesn't let a dig take a protected block. The road has to be moved first.
+- Withdrawing a dig puts its blocks back, even if later digs lie under them.

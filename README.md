@@ -1,3 +1,105 @@
 # What Lies Above the Ore
 
 An HTTP service, on Postgres, that follows which blocks of an open pit must come out before others.
+Surveyors upload blocks, slope rules and haul roads, and record what has been dug. A planner picks
+targets and gets the waste and ore that reaching them takes. The service also finds the pockets that
+pay only when dug together, and names those that are trapped under a road.
+
+## Running it
+
+Build it with `stet build`, and give it a database on Postgres 14 or later. It makes its own tables,
+and listens on 127.0.0.1:8080 unless HOST or PORT is set.
+
+    export ADMIN_TOKEN=$(openssl rand -hex 16)
+    DATABASE_URL=postgres://user:password@localhost/mine tmp/main
+
+This makes a small pit, with two pockets that each lose 100 alone and earn 200 together:
+
+    api() { path=$1; shift; curl -s "127.0.0.1:8080$path" -H "Authorization: Bearer $ADMIN_TOKEN" "$@"; }
+
+    api /pits --json '{"name": "North", "grid": {"x_count": 5, "y_count": 1, "z_count": 2,
+      "x_metres": 10, "y_metres": 10, "z_metres": 10}}'
+    api /pits/1/slopes/rock -X PUT --json '{"degrees": 45}'
+    api /pits/1/blocks --json '{"blocks": [
+      {"x": 0, "y": 0, "z": 1, "tonnes": 2700, "value": -400, "slope": "rock"},
+      {"x": 1, "y": 0, "z": 1, "tonnes": 2700, "value": -400, "slope": "rock"},
+      {"x": 2, "y": 0, "z": 1, "tonnes": 2700, "value": -400, "slope": "rock"},
+      {"x": 3, "y": 0, "z": 1, "tonnes": 2700, "value": -400, "slope": "rock"},
+      {"x": 4, "y": 0, "z": 1, "tonnes": 2700, "value": -400, "slope": "rock"},
+      {"x": 1, "y": 0, "z": 0, "tonnes": 3100, "value": 1100, "slope": "rock"},
+      {"x": 3, "y": 0, "z": 0, "tonnes": 3100, "value": 1100, "slope": "rock"}]}'
+
+    api /pits/1/pockets
+    api /pits/1/plan --json '{"targets": [{"pocket": {"x": 1, "y": 0, "z": 0}},
+      {"pocket": {"x": 3, "y": 0, "z": 0}}]}'
+
+With a road over one of them, its plan is refused with the chain. The other can still be uncovered:
+
+    api /pits/1/roads/ramp -X PUT --json '{"blocks": [{"x": 4, "y": 0, "z": 1}]}'
+    api /pits/1/plan --json '{"targets": [{"block": {"x": 3, "y": 0, "z": 0}}]}'
+    api /pits/1/digs --json '{"blocks": [{"x": 0, "y": 0, "z": 1}]}'
+
+## The model
+
+A pit is a grid of cells, numbered from 0, and `z` counts benches from the bottom up. A block's
+`value` is what it earns less what it costs to dig. It's ore if that's positive, and otherwise waste.
+A pocket is a body of ore whose blocks touch face to face.
+
+A block needs every remaining block whose centre is in or on the cone that opens upward from its
+own, at the angle of its slope rule. Those need their own cones in turn. A cone passes through cells
+that are dug or empty.
+
+## Routes
+
+Each takes a bearer token. An account's role is `planner`, `surveyor` or `admin`, and each may do all
+that the one before may. A spot is `{x, y, z}`.
+
+| Route | Role | What it does |
+|-|-|-|
+| `POST /accounts` | admin | Adds `{name, role}` |
+| `POST /accounts/:id/token` | admin | Issues the account's token, and ends its last |
+| `POST /pits` | surveyor | Adds `{name, grid}` |
+| `PUT /pits/:id/slopes/:name` | surveyor | Sets a slope rule to `{degrees}` from the horizontal |
+| `POST /pits/:id/blocks` | surveyor | Adds or replaces `{blocks}`, all or none |
+| `DELETE /pits/:id/blocks/:x/:y/:z` | surveyor | Removes a block that was uploaded by mistake |
+| `PUT`, `DELETE /pits/:id/roads/:name` | surveyor | Protects the spots in `{blocks}`, or removes the road |
+| `POST /pits/:id/digs` | surveyor | Records the spots in `{blocks, despite_slope?}` as dug |
+| `DELETE /pits/:id/digs/:dig_id` | surveyor | Withdraws a dig that was recorded by mistake |
+| `GET /pits`, `/pits/:id` | planner | Shows pits |
+| `GET /pits/:id/slopes`, `/blocks`, `/digs`, `/roads`, `/roads/:name` | planner | Shows what's recorded. Blocks can be filtered by `x`, `y` and `z` |
+| `POST /pits/:id/plan` | planner | Plans for `{targets}`, each `{block: spot}` or `{pocket: spot}` |
+| `GET /pits/:id/pockets` | planner | Judges the pockets, or those of at least `?min_tonnes=` |
+
+Lists of pits, blocks, digs and roads take `limit` and `after`, which is the last page's `next`. A
+write that's repeated under its `idempotency-key` header is done once.
+
+**A plan** has `blocks`, in an order that they can be dug in, and `totals` of blocks, tonnes and value
+for `all`, `ore` and `waste`. For each target it has the totals for reaching it `alone`, and for its
+`own` digging, which no other target needs. The rest is `shared`. If a target needs a protected
+block, the reply is a 409 whose `trap` has the `road`, and the `chain` from that target up to it.
+
+**The report on pockets** gives each one's `top` block, its worth `alone` and a `verdict`:
+`pays_alone`, `pays_together`, `does_not_pay`, or `trapped` with a `trap`. Pockets are worth their
+own ore, less the cost of the waste that they need. One `pays_together` if it doesn't pay alone, but
+is in the most valuable set of free pockets. `groups` lists who it shares waste with, what they're
+worth `together`, and the `saving` from digging that waste once.
+
+**Limits.** A pit has up to 500,000 cells, 1,000 on a side, and 32 slope rules of 10 to 90 degrees. A
+list of blocks may take 16 MiB, a plan 1,000 targets, and a report 2,000 pockets. On the largest pit,
+a plan for a few targets takes under a second, and a report on 2,000 pockets takes 7 to 20 s.
+
+## What's proved, and what's tested
+
+**Proved,** given a pit's remaining blocks and how far each one's wall steps back with each bench:
+- A plan has its targets, and every block in the cone of any block in it.
+- Any other block is left out.
+- No spot is in a plan twice, and its totals are the exact sums over its blocks.
+- No plan has a protected block. A plan is only refused with a chain that starts at a target and ends
+  at a protected block, in which each block needs the next.
+
+**Checked as it runs:** each group of pockets is planned afresh, and isn't reported unless it pays.
+The database refuses to have a block that's both dug and protected.
+
+**Only tested:** turning degrees into a step back; storing and loading a pit, and writing the replies;
+finding pockets; each target's share; the verdicts and groups, against trying every set of pockets;
+the checks on digs, including races; and who may call what.
