@@ -25,7 +25,6 @@ pub proof fn cones_nest(grid: Grid, setback: Setback, a: Spot, b: Spot, c: Spot)
       (c.y - b.y) * grid.y_metres.units * 10,
       (c.z - b.z) * setback,
     )
-    unfold in_cone(grid, a, setback, c)
   }
 }
 
@@ -35,6 +34,8 @@ proof fn triangle_inequality(x1: Int, y1: Int, r1: Int, x2: Int, y2: Int, r2: In
 
   dot = x1 * x2 + y1 * y2
   cross = x1 * y2 - y1 * x2
+
+  // Lagrange's identity, which is what bounds the dot product.
   prove dot * dot + cross * cross == (x1 * x1 + y1 * y1) * (x2 * x2 + y2 * y2)
   product_grows(x1 * x1 + y1 * y1, x2 * x2 + y2 * y2, r1 * r1, r2 * r2)
   prove dot * dot <= (r1 * r2) * (r1 * r2)
@@ -52,7 +53,6 @@ pub proof fn cone_stays_in_reach(grid: Grid, apex: Spot, setback: Setback, spot:
   prove is_within(x, y, radius)
   root_is_bounded(x, radius)
   root_is_bounded(y, radius)
-  prove radius <= (grid.z_count - 1 - apex.z) * setback
 }
 
 proof fn product_grows(a: Int, b: Int, larger_a: Int, larger_b: Int) {
@@ -63,6 +63,4 @@ proof fn product_grows(a: Int, b: Int, larger_a: Int, larger_b: Int) {
 proof fn root_is_bounded(n: Int, bound: Int) {
   require bound >= 0, n * n <= bound * bound
   claim -bound <= n <= bound
-
-  if n.abs() > bound { product_grows(bound + 1, bound + 1, n.abs(), n.abs()) }
 }

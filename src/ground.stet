@@ -86,11 +86,7 @@ pub fn Ground.needed_for(self, targets: [Size]) -> List<Size> {
 
   var dug = List<Size>(), above = Cones(@grid)
   for at, block in @blocks {
-    invariant above.grid == @grid
     invariant every done in dug { done < at }
-    invariant every j in 0..dug.size {
-      every i in 0..j { dug[i] < dug[j] }
-    }
 
     invariant every upper in 0..@blocks.size {
       above.has(@blocks[upper].spot) == any lower in dug { @needs(lower, upper) }

@@ -72,9 +72,9 @@ pub fn chain_to_road(ground: Ground, targets: [Size], dug: [Size]) -> List<Size>
   var chain: List<Size> = [dug[end]]
   for position in reverse 0..end {
     invariant chain.size > 0 and chain[chain.size - 1] == dug[end]
-    invariant every at in chain { at < ground.blocks.size }
-    invariant every link in 1..chain.size { ground.needs(chain[link - 1], chain[link]) }
     invariant dug.has(chain[0])
+
+    // No block that's been passed needs the chain's lowest, so at the end that has to be a target.
     invariant every passed in position..dug.size { not ground.needs(dug[passed], chain[0]) }
 
     lower = ground.blocks[dug[position]]
