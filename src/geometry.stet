@@ -45,10 +45,12 @@ pub type Setback = Int where 0 <= it <= 600_000
 
 // This rounds up, toward the flatter wall.
 pub fn Grid.setback(self, slope: Degrees) -> Setback {
-  exact = F64(millimetres(@z_metres)) / F64(slope).to_radians().tan()
+  // Only these two step back a whole number of millimetres, where a float's error could add one.
+  if slope == 45 { return millimetres(@z_metres) }
+  if slope == 90 { return 0 }
 
-  // Without the allowance, a float's error would add a millimetre at 45 and 90 degrees.
-  (exact - 1e-6).ceil().to_int(0, 600_000) else panic("100 m at 10 degrees is under 600 m")
+  exact = F64(millimetres(@z_metres)) / F64(slope).to_radians().tan()
+  exact.ceil().to_int(0, 600_000) else panic("100 m at 10 degrees is under 600 m")
 }
 
 pub fn millimetres(side: BlockSide) -> Int { side.units * 10 }

@@ -1,3 +1,5 @@
+import ./samples
+
 fn grid_of(x_metres: BlockSide, y_metres: BlockSide, z_metres: BlockSide) -> Grid {
   Grid { x_count: 21, y_count: 21, z_count: 10, x_metres, y_metres, z_metres }
 }
@@ -22,11 +24,22 @@ test "a setback is exact at 45 and 90 degrees, and otherwise rounds up" {
   expect grid.setback(30) == 17_321 and grid.setback(60) == 5_774
   expect grid_of(1, 1, 100).setback(10) == 567_129
   expect grid_of(1, 1, 0.01).setback(89.9) == 1
+
+  // This is less than a millionth of a millimetre over 165,272.
+  expect grid_of(1, 1, 67.11).setback(22.1) == 165_273
 }
 
 test "a flatter slope never steps back less" (height: BlockSide, a: Degrees, b: Degrees) {
   grid = grid_of(1, 1, height)
   expect grid.setback(min(a, b)) >= grid.setback(max(a, b))
+}
+
+test "no wall is steeper than its rule, or flatter than it has to be" (height: BlockSide) {
+  grid = grid_of(3, 7, height)
+  for tenths in 100..=900 {
+    slope = Tenths.units(tenths)
+    expect grid.setback(slope) == samples.model_setback(grid, slope)
+  }
 }
 
 test "a cone is round, and includes the cells on its wall" {

@@ -8,7 +8,7 @@ import server/db { Schema }
 import server/request_search
 import server/scenarios { Reply, TestClient, anonymous, as_user, kill, start }
 import server/test_db
-import ./geometry { Spot }
+import ./geometry { Grid, Spot }
 import ./ground
 import ./samples
 
@@ -258,6 +258,33 @@ test "a plan follows a change to a slope rule" {
   })
 }
 
+// Adds the first pit, with the slope rule "rock" at 45 degrees.
+fn add_grid(grid: Grid) {
+  added = admin().post("/pits", json.object().text("name", "North").put("grid", grid).finish())
+  expect added.json_at("grid") == json.encode(grid)
+  expect admin().put("/pits/1/slopes/rock", `{"degrees":45}`).status() == 204
+}
+
+test "a plan follows each of a block's three sizes" {
+  with_server(() => {
+    grid = Grid { x_count: 7, y_count: 5, z_count: 2, x_metres: 4, y_metres: 7.5, z_metres: 12 }
+    add_grid(grid)
+    expect admin().get("/pits/1").json_at("grid") == json.encode(grid)
+    expect admin().get("/pits").json_at("items.0.grid") == json.encode(grid)
+    _ = upload(admin(), List.filled_by(70, n => SentBlock { x: n % 7, y: n / 7 % 5, z: n / 35 }))
+
+    // A circle of 12 m reaches three cells along x, and two in the rows on either side.
+    target = Spot { x: 3, y: 2, z: 0 }
+    above = json.decode<List<Spot>>(plan_for(admin(), [target]).json_at("blocks"))
+      .filter(spot => spot.z == 1)
+    expect List.filled_by(5, y => above.count(spot => spot.y == y)) == [0, 5, 7, 5, 0]
+
+    // A dig loads the pit in another way, under its lock.
+    expect dig(admin(), [target] + above[1..]).contains("(1 in all), starting with x 5, y 3, z 1")
+    expect dig(admin(), [target] + above).status() == 201
+  })
+}
+
 test "a target under a road is refused with its chain, until no road is there" {
   with_server(() => {
     _ = add_section(["=...", "..~.", "...9"])
@@ -459,6 +486,7 @@ test "the server's plans agree with a slow model as the pit changes" (actions: A
   with_server(() => {
     rows = ["....=", ".~...", "..9.."]
     _ = add_section(rows)
+    grid = samples.section(rows).grid
     var surveyed = samples.section(rows).blocks, dug = List<(Int, Spot)>()
     for action in actions {
       left = surveyed.filter(block => not dug.any(record => record.1 == block.spot))
@@ -468,7 +496,7 @@ test "the server's plans agree with a slow model as the pit changes" (actions: A
           is_allowed = left.any(block => {
             block.spot == at(x, z)
               and not block.is_protected
-              and (despite_slope or not left.any(upper => samples.model_needs(block, upper)))
+              and (despite_slope or not left.any(upper => samples.model_needs(grid, block, upper)))
           })
 
           expect reply.status() == if is_allowed { 201 } else { 409 }
@@ -494,7 +522,7 @@ test "the server's plans agree with a slow model as the pit changes" (actions: A
     }
 
     left = surveyed.filter(block => not dug.any(record => record.1 == block.spot))
-    pit = ground.Ground.of(samples.section(rows).grid, left) else panic("they're still in order")
+    pit = ground.Ground.of(grid, left) else panic("they're still in order")
     for target, block in pit.blocks {
       if block.spot.z > 0 { continue }
       needed = samples.model_needed(pit, [target]).map(index => pit.blocks[index])

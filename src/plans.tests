@@ -40,7 +40,7 @@ test "a plan agrees with a slow model" (pit_seed: u64, target_seed: u64) {
     :refused(chain) => {
       expect targets.has(chain[0]) and pit.blocks[chain[chain.size - 1]].is_protected
       for link in 1..chain.size {
-        expect samples.model_needs(pit.blocks[chain[link - 1]], pit.blocks[chain[link]])
+        expect samples.model_needs(pit.grid, pit.blocks[chain[link - 1]], pit.blocks[chain[link]])
       }
     }
   }

@@ -1,6 +1,6 @@
 // Pits for tests, and a slow model of what a target needs, written from the spec's words.
 import random
-import ./geometry { Grid, Spot }
+import ./geometry { Degrees, Grid, Spot }
 import ./ground { Block, Ground }
 
 // Returns a section through a pit of 10 m cubes, drawn with its top bench first. Each block weighs
@@ -43,10 +43,22 @@ pub fn drawn(pit: Ground, chosen: [Size]) -> List<Text> {
   rows.reversed().map(row => row.utf8_lossy())
 }
 
-// Returns a pit of up to 7 by 4 by 5 cells, with gaps, four slopes, some ore and perhaps a road.
+pub const slopes: List<Degrees> = [90, 59, 45, 33.5]
+const sides: List<geometry.BlockSide> = [5, 7.25, 10, 10, 12.5, 20]
+
+// Returns a pit of up to 7 by 4 by 5 cells, which are seldom cubes. It has gaps, four slopes, some
+// ore and perhaps a road.
 pub fn random_pit(seed: u64) -> Ground {
   var rng = random.new(seed), blocks = List<Block>()
-  grid = cubes(1 + rng.below(7), 1 + rng.below(4), 1 + rng.below(5))
+  grid = Grid {
+    x_count: 1 + rng.below(7),
+    y_count: 1 + rng.below(4),
+    z_count: 1 + rng.below(5),
+    x_metres: sides[rng.below(sides.size)],
+    y_metres: sides[rng.below(sides.size)],
+    z_metres: sides[rng.below(sides.size)],
+  }
+
   (has_road, richest) = (rng.below(2) == 0, 1 + rng.below(20))
   for z in 0..grid.z_count {
     for y in 0..grid.y_count {
@@ -58,7 +70,7 @@ pub fn random_pit(seed: u64) -> Ground {
           value: ground.Money(
             if rng.below(9) == 0 { 1 + rng.below(richest) } else { -rng.below(3) }
           ),
-          setback: [0, 6_000, 10_000, 15_000][rng.below(4)],
+          setback: model_setback(grid, slopes[rng.below(slopes.size)]),
           is_protected: has_road and rng.below(25) == 0,
         })
       }
@@ -75,17 +87,31 @@ pub fn random_targets(pit: Ground, seed: u64) -> List<Size> {
   targets
 }
 
-pub fn model_needs(lower: Block, upper: Block) -> Bool {
-  (x, y) = (upper.spot.x - lower.spot.x, upper.spot.y - lower.spot.y)
+// The fewest millimetres that keep a bench's wall from being steeper than `slope`.
+pub fn model_setback(grid: Grid, slope: Degrees) -> Int {
+  height = F64(grid.z_metres) * 1000.0
+  var low = 0, high = 600_000
+  while low < high {
+    middle = (low + high) / 2
+    is_steeper = height.atan2(F64(middle)).to_degrees() > F64(slope) + 1e-13
+    if is_steeper { low = middle + 1 } else { high = middle }
+  }
+
+  low
+}
+
+pub fn model_needs(grid: Grid, lower: Block, upper: Block) -> Bool {
+  x = F64((upper.spot.x - lower.spot.x) * grid.x_metres.units)
+  y = F64((upper.spot.y - lower.spot.y) * grid.y_metres.units)
   rise = upper.spot.z - lower.spot.z
-  rise > 0 and 10_000.0 * F64(x * x + y * y).sqrt() <= F64(rise * lower.setback)
+  rise > 0 and 10.0 * (x * x + y * y).sqrt() <= F64(rise * lower.setback)
 }
 
 pub fn model_needed(pit: Ground, targets: [Size]) -> List<Size> {
   var found = Set.of(targets), waiting = copy targets
   while waiting.pop() is some(lower) {
     for upper, block in pit.blocks {
-      if model_needs(pit.blocks[lower], block) and not found.has(upper) {
+      if model_needs(pit.grid, pit.blocks[lower], block) and not found.has(upper) {
         found.add(upper)
         waiting.push(upper)
       }
