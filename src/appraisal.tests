@@ -1,3 +1,4 @@
+import ./model
 import ./pockets as finder
 import ./samples { section }
 
@@ -40,67 +41,27 @@ test "pockets that share nothing are in different groups" {
   expect found.groups.map(group => copy group.members) == [[0, 1], [2, 3]]
 }
 
-fn model_value(pit: Ground, chosen: [Pocket]) -> Int {
-  targets = chosen.flat_map(pocket => copy pocket.blocks)
-  costs = samples.model_needed(pit, targets).sum(at => min(pit.blocks[at].value.units, 0))
-  targets.sum(at => pit.blocks[at].value.units) + costs
-}
-
-fn model_is_trapped(pit: Ground, pocket: Pocket) -> Bool {
-  samples.model_needed(pit, pocket.blocks).any(at => pit.blocks[at].is_protected)
-}
-
-// Tries every set. A set's subsets come before it, so the first of the best is the smallest.
-fn model_best(pit: Ground, all: [Pocket]) -> List<Pocket> {
-  free = all.filter(pocket => not model_is_trapped(pit, pocket))
-  var winner = List<Pocket>(), most = 0
-  for bits in 0..1 << free.size {
-    var chosen = List<Pocket>()
-    for index, pocket in free {
-      if ((bits >> index) & 1) == 1 { chosen.push(pocket) }
-    }
-
-    value = model_value(pit, chosen)
-    if value > most {
-      winner = chosen
-      most = value
-    }
-  }
-
-  winner
-}
-
 // Returns how many groups the pit has.
 fn compare_with_model(pit: Ground) -> Int {
   every_pocket = finder.find(pit).all
   all = every_pocket.first_items(7)
-  (found, best) = (appraise(pit, all), model_best(pit, all))
+  bodies = all.map(pocket => copy pocket.blocks)
+  (found, best) = (appraise(pit, all), model.best(pit, bodies))
   for index, pocket in found.pockets {
-    alone = model_value(pit, [all[index]])
-    expected: Verdict = if model_is_trapped(pit, all[index]) {
-      :trapped
-    } else if alone > 0 {
-      :pays_alone
-    } else if best.has(all[index]) {
-      :pays_together
-    } else {
-      :does_not_pay
-    }
-
-    expect pocket.verdict == expected and pocket.alone.value.units == alone
-    if expected is :pays_together {
+    expect pocket.verdict == model.verdict(pit, bodies[index], best)
+    expect pocket.alone == model.worth(pit, [bodies[index]])
+    if pocket.verdict is :pays_together {
       expect found.groups.count(group => group.members.has(index)) == 1
     }
   }
 
   for group in found.groups {
-    members = group.members.map(member => all[member])
-    value = model_value(pit, members)
-    expect group.together.value.units == value and value > 0
+    members = group.members.map(member => bodies[member])
+    expect group.together == model.worth(pit, members) and group.together.value > 0
 
     // The group shares no cost with the rest of the best set.
     rest = best.filter(pocket => not members.has(pocket))
-    expect value + model_value(pit, rest) == model_value(pit, best)
+    expect group.together.value + model.worth(pit, rest).value == model.worth(pit, best).value
   }
 
   found.groups.size

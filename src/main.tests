@@ -2,14 +2,17 @@
 import error
 import json
 import keys { FakeKeys }
+import random
 import tasks
 import server/access_test { Customer }
 import server/db { Schema }
 import server/request_search
 import server/scenarios { Reply, TestClient, anonymous, as_user, kill, start }
 import server/test_db
+import ./appraisal
 import ./geometry { Grid, Spot }
-import ./ground
+import ./ground { Block, Ground }
+import ./model
 import ./samples
 
 with scenarios
@@ -227,9 +230,14 @@ test "a road has to lie on blocks, and stays where it was if it doesn't" {
 
 // ## Plans
 
-fn plan_for(client: TestClient, spots: [Spot], kind: Str = "block") -> Reply {
-  targets = spots.map(spot => json.object().put(kind, spot).finish()).map(text => "{text}")
+// Each target is its kind, "block" or "pocket", and a spot.
+fn post_plan(client: TestClient, asked: [(Text, Spot)]) -> Reply {
+  targets = asked.map(((kind, spot)) => "\{\"{kind}\":{json.encode(spot)}}")
   client.post("/pits/1/plan", "\{\"targets\":[{targets.join(",")}]}")
+}
+
+fn plan_for(client: TestClient, spots: [Spot], kind: Str = "block") -> Reply {
+  post_plan(client, spots.map(spot => (copy kind, spot)))
 }
 
 test "a plan counts a shared block once, and lists its blocks from the top down" {
@@ -513,7 +521,7 @@ test "the server's plans agree with a slow model as the pit changes" (actions: A
         :resurvey(x, z) => {
           expect upload(admin(), [SentBlock { x, z, tonnes: 2.5, slope: "clay" }]).status() == 200
           edit block = surveyed[z * 5 + x]
-          block = ground.Block { ..block, tonnes: 2.5, value: -1, setback: 20_000 }
+          block = Block { ..block, tonnes: 2.5, value: -1, setback: 20_000 }
         }
         :withdraw => if dug.pop() is some((id, _)) {
           expect admin().delete("/pits/1/digs/{id}").status() == 204
@@ -522,7 +530,7 @@ test "the server's plans agree with a slow model as the pit changes" (actions: A
     }
 
     left = surveyed.filter(block => not dug.any(record => record.1 == block.spot))
-    pit = ground.Ground.of(grid, left) else panic("they're still in order")
+    pit = Ground.of(grid, left) else panic("they're still in order")
     for target, block in pit.blocks {
       if block.spot.z > 0 { continue }
       needed = samples.model_needed(pit, [target]).map(index => pit.blocks[index])
@@ -535,6 +543,157 @@ test "the server's plans agree with a slow model as the pit changes" (actions: A
       }
     }
   })
+}
+
+fn sent_as(grid: Grid, block: Block) -> SentBlock {
+  rule = samples.slopes.find_where(slope => samples.model_setback(grid, slope) == block.setback)
+  Spot { x, y, z } = block.spot
+  slope = "rule{rule else panic("a drawn block has one of those slopes")}"
+  SentBlock { x, y, z, tonnes: block.tonnes, value: block.value, slope }
+}
+
+fn spots_of(pit: Ground, indexes: [Size]) -> List<Spot> { indexes.map(at => pit.blocks[at].spot) }
+
+fn add_drawn_pit(pit: Ground) {
+  add_grid(pit.grid)
+  for rule, degrees in samples.slopes {
+    body = json.object().put("degrees", degrees).finish()
+    expect admin().put("/pits/1/slopes/rule{rule}", body).status() == 204
+  }
+
+  // A request needn't be in any order.
+  expect upload(admin(), pit.blocks.map(block => sent_as(pit.grid, block)).reversed()).status()
+    == 200
+  road = pit.blocks.filter(block => block.is_protected).map(block => block.spot)
+  if not road.is_empty() { expect put_road(admin(), "ramp", road).status() == 204 }
+}
+
+// Compares the plan for a few blocks and pockets with the model, and returns what kind it was.
+fn compare_plan(pit: Ground, seed: u64) -> Text {
+  var asked = List<(Text, Spot)>(), wanted = List<List<Size>>()
+  for at in samples.random_targets(pit, seed) {
+    if not wanted.has([at]) {
+      asked.push(("block", pit.blocks[at].spot))
+      wanted.push([at])
+    }
+  }
+
+  all_pockets = model.pockets(pit)
+  for pocket in all_pockets.last_items(Int(seed % 3)) {
+    if not wanted.has(pocket) {
+      asked.push(("pocket", pit.blocks[pocket[pocket.size / 2]].spot))
+      wanted.push(pocket)
+    }
+  }
+
+  if asked.is_empty() { return "no plan" }
+  (plan, targets) = (post_plan(admin(), asked), wanted.flat_map(target => copy target))
+  if model.is_trapped(pit, targets) {
+    expect plan.status() == 409 and plan.text_at("trap.road") == "ramp"
+    expect model.is_true_chain(pit, targets, json.decode<List<Spot>>(plan.json_at("trap.chain")))
+    return "refused plan"
+  }
+
+  needed = samples.model_needed(pit, targets)
+  alone = wanted.map(target => samples.model_needed(pit, target))
+  shared = needed.filter(at => alone.count(dug => dug.has(at)) > 1)
+  expect plan.json_at("blocks") == json.encode(spots_of(pit, needed.reversed()))
+  expect plan.json_at("totals") == json.encode(model.totals_of(pit, needed))
+  expect plan.json_at("shared") == json.encode(model.totals_of(pit, shared))
+  expect plan.int_at("targets.size") == wanted.size
+  for index, dug in alone {
+    own = dug.filter(at => not shared.has(at))
+    expect plan.json_at("targets.{index}.alone") == json.encode(model.totals_of(pit, dug))
+    expect plan.json_at("targets.{index}.own") == json.encode(model.totals_of(pit, own))
+  }
+
+  if shared.is_empty() { "plan" } else { "shared plan" }
+}
+
+// Compares the report with the model, and returns its verdicts. The model tries every set, so the
+// report is only asked for the seven heaviest pockets.
+fn compare_report(pit: Ground) -> List<Text> {
+  weights = model.pockets(pit).map(pocket => model.totals_of(pit, pocket).all.tonnes)
+  least = (weights.sorted().reversed().get(7) else 0) + 0.001
+  listed = model.pockets(pit).filter(pocket => model.totals_of(pit, pocket).all.tonnes >= least)
+  (report, best) = (admin().get("/pits/1/pockets?min_tonnes={least}"), model.best(pit, listed))
+  expect report.int_at("pockets.size") == listed.size
+
+  var grouped = List<List<Size>>()
+  for index in 0..report.int_at("groups.size") {
+    tops = json.decode<List<Spot>>(report.json_at("groups.{index}.pockets"))
+    members = best.filter(pocket => tops.has(pit.blocks[pocket[0]].spot))
+    together = model.worth(pit, members)
+    saving = together.value - members.sum(member => model.worth(pit, [member]).value)
+    expect members.size == tops.size and together.value > 0
+    expect report.json_at("groups.{index}.together") == json.encode(together)
+    expect report.json_at("groups.{index}.saving") == "{saving}"
+    grouped.extend(members)
+  }
+
+  List.filled_by(listed.size, index => {
+    pocket = listed[index]
+    verdict = model.verdict(pit, pocket, best)
+    expect report.json_at("pockets.{index}.top") == json.encode(pit.blocks[pocket[0]].spot)
+    expect report.text_at("pockets.{index}.verdict") == verdict.name
+    expect report.json_at("pockets.{index}.alone") == json.encode(model.worth(pit, [pocket]))
+    if verdict is :pays_together { expect grouped.count(member => member == pocket) == 1 }
+    if verdict is :trapped {
+      chain = json.decode<List<Spot>>(report.json_at("pockets.{index}.trap.chain"))
+      expect model.is_true_chain(pit, pocket, chain)
+    }
+
+    copy verdict.name
+  })
+}
+
+// Tries to dig a few blocks, often with all that they need. Returns how that went, and what's left.
+fn compare_dig(pit: Ground, seed: u64) -> (Text, Ground) {
+  var rng = random.new(seed), taken = Set.of(samples.random_targets(pit, seed)).keys()
+  if taken.is_empty() { return ("no dig", copy pit) }
+  if rng.below(2) == 0 { taken = samples.model_needed(pit, taken) }
+  despite_slope = rng.below(4) == 0
+  reply = dig(admin(), spots_of(pit, taken), despite_slope)
+  is_protected = taken.any(at => pit.blocks[at].is_protected)
+  if is_protected or (not despite_slope and samples.model_needed(pit, taken).size > taken.size) {
+    expect reply.text_at("code") == if is_protected { "protected" } else { "covered" }
+    return (reply.text_at("code"), copy pit)
+  }
+
+  expect reply.status() == 201
+  left = pit.blocks.filter(block => not spots_of(pit, taken).has(block.spot))
+  ("dug", Ground.of(pit.grid, left) else panic("they're still in order"))
+}
+
+// Returns the kinds of answer that were compared.
+fn compare_drawn_pit(seed: u64) -> List<Text> {
+  var pit = samples.random_pit(seed), kinds = List<Text>()
+  add_drawn_pit(pit)
+  for round in 0..3 {
+    kinds.push(compare_plan(pit, seed +% u64(round)))
+    kinds.extend(compare_report(pit))
+    (kind, left) = compare_dig(pit, seed +% u64(round + 3))
+    kinds.push(kind)
+    pit = left
+  }
+
+  kinds
+}
+
+test "on a drawn pit, the server's plans, reports and digs agree with the model" (seed: u64) {
+  set_time_limit(120s)
+  with_server(() => { _ = compare_drawn_pit(seed) })
+}
+
+test "the drawn pits get every kind of answer from the server" {
+  set_time_limit(120s)
+  var seen = Set<Text>()
+  for seed in 0..100 { with_server(() => seen.extend(compare_drawn_pit(u64(seed)))) }
+  for kind in ["plan", "shared plan", "refused plan", "dug", "covered", "protected"] {
+    expect seen.has(kind)
+  }
+
+  for verdict in appraisal.Verdict.all { expect seen.has(verdict.name) }
 }
 
 fn set_up_mine(name: Str) -> Customer {

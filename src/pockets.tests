@@ -1,3 +1,4 @@
+import ./model { touches }
 import ./samples { drawn, section }
 
 test "ore that meets only at an edge is two pockets, and the higher comes first" {
@@ -9,10 +10,6 @@ test "ore that meets only at an edge is two pockets, and the higher comes first"
 
 test "a gap or a worthless block splits a pocket" {
   expect find(section(["1 101"])).all.size == 3 and find(section(["..."])).all.is_empty()
-}
-
-fn touches(a: Spot, b: Spot) -> Bool {
-  (a.x - b.x).abs() + (a.y - b.y).abs() + (a.z - b.z).abs() == 1
 }
 
 test "each ore block is in one pocket, with all the ore that it touches" (seed: u64) {

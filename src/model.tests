@@ -1,0 +1,87 @@
+// A slow model of totals, pockets and verdicts, written from README.md's words. A pocket is a list
+// of its blocks, from the highest down.
+import ./appraisal { Verdict, Worth }
+import ./geometry { Spot }
+import ./ground { Block, Ground }
+import ./samples { model_needed }
+import ./totals { Tally, Totals }
+
+fn tally(blocks: [Block]) -> Tally {
+  Tally {
+    blocks: blocks.size,
+    tonnes: blocks.sum(block => ground.Tonnes(block.tonnes)),
+    value: blocks.sum(block => ground.Money(block.value)),
+  }
+}
+
+pub fn totals_of(pit: Ground, indexes: [Size]) -> Totals {
+  blocks = indexes.map(at => pit.blocks[at])
+  Totals {
+    all: tally(blocks),
+    ore: tally(blocks.filter(block => block.value > 0)),
+    waste: tally(blocks.filter(block => block.value <= 0)),
+  }
+}
+
+pub fn touches(a: Spot, b: Spot) -> Bool {
+  (a.x - b.x).abs() + (a.y - b.y).abs() + (a.z - b.z).abs() == 1
+}
+
+pub fn pockets(pit: Ground) -> List<List<Size>> {
+  var all = List<List<Size>>()
+  for at, block in pit.blocks {
+    if block.value <= 0 { continue }
+    joined = all.filter(pocket => pocket.any(other => touches(pit.blocks[other].spot, block.spot)))
+    all.retain(pocket => not joined.has(pocket))
+    all.insert(0, [at] + joined.flat_map(pocket => copy pocket).sorted().reversed())
+  }
+
+  all
+}
+
+pub fn worth(pit: Ground, chosen: [List<Size>]) -> Worth {
+  targets = chosen.flat_map(pocket => copy pocket)
+  (ore, waste) = (totals_of(pit, targets).ore, totals_of(pit, model_needed(pit, targets)).waste)
+  Worth { ore, waste, value: ore.value + waste.value }
+}
+
+pub fn is_trapped(pit: Ground, targets: [Size]) -> Bool {
+  model_needed(pit, targets).any(at => pit.blocks[at].is_protected)
+}
+
+// Tries every set. A set's subsets come before it, so the first of the best is the smallest.
+pub fn best(pit: Ground, all: [List<Size>]) -> List<List<Size>> {
+  free = all.filter(pocket => not is_trapped(pit, pocket))
+  var winner = List<List<Size>>(), most = ground.Money(0)
+  for bits in 0..1 << free.size {
+    var chosen = List<List<Size>>()
+    for index, pocket in free {
+      if ((bits >> index) & 1) == 1 { chosen.push(pocket) }
+    }
+
+    value = worth(pit, chosen).value
+    if value > most {
+      winner = chosen
+      most = value
+    }
+  }
+
+  winner
+}
+
+pub fn verdict(pit: Ground, pocket: List<Size>, winners: [List<Size>]) -> Verdict {
+  if is_trapped(pit, pocket) { return :trapped }
+  if worth(pit, [pocket]).value > 0 { return :pays_alone }
+  if winners.has(pocket) { :pays_together } else { :does_not_pay }
+}
+
+// Whether `chain` leads from a target to a protected block, and each of its blocks needs the next.
+pub fn is_true_chain(pit: Ground, targets: [Size], chain: [Spot]) -> Bool {
+  links = chain.filter_map(spot => pit.blocks.find_where(block => block.spot == spot))
+  links.size == chain.size
+    and targets.has(links[0])
+    and pit.blocks[links[links.size - 1]].is_protected
+    and every i in 1..links.size {
+      samples.model_needs(pit.grid, pit.blocks[links[i - 1]], pit.blocks[links[i]])
+    }
+}
