@@ -9,6 +9,16 @@ pub proof fn cone_widens(grid: Grid, apex: Spot, narrow: Setback, wide: Setback,
   product_grows(rise * narrow, rise * narrow, rise * wide, rise * wide)
 }
 
+// Sliding a cone along x, toward a cell that it has, keeps that cell in it.
+pub proof fn nearer_cone_has_it(grid: Grid, setback: Setback, far: Spot, near: Spot, spot: Spot) {
+  require near.y == far.y, near.z == far.z, (spot.x - near.x).abs() <= (spot.x - far.x).abs()
+  claim if in_cone(grid, far, setback, spot) { in_cone(grid, near, setback, spot) }
+
+  less = (spot.x - near.x).abs() * grid.x_metres.units * 10
+  more = (spot.x - far.x).abs() * grid.x_metres.units * 10
+  product_grows(less, less, more, more)
+}
+
 // A cone that begins inside another of the same slope stays inside it.
 pub proof fn cones_nest(grid: Grid, setback: Setback, a: Spot, b: Spot, c: Spot) {
   about in_cone(grid, a, setback, b), in_cone(grid, b, setback, c)

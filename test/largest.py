@@ -10,8 +10,11 @@ import urllib.request
 from decimal import Decimal
 
 TOKEN = "a token for the largest pit"
-SIDE, BENCHES = 100, 50
-POCKETS = int(os.environ.get("POCKETS", 200))  # slow/most_pockets.sh asks for the limit.
+SIDE, BENCHES, RULES = 100, 50, 32
+
+# slow/most_pockets.sh asks for the most pockets, and for the slow slopes as well.
+POCKETS = int(os.environ.get("POCKETS", 200))
+FLATTENING = "FLATTENING" in os.environ
 
 
 def call(method, path, body=None, status=200):
@@ -36,12 +39,31 @@ def spot(x, y, z):
     return {"x": x, "y": y, "z": z}
 
 
+def set_slopes(degrees_of_rule):
+    for rule in range(RULES):
+        call("PUT", f"/pits/1/slopes/{rule}", {"degrees": degrees_of_rule(rule)}, 204)
+
+
+def check_plan_for(targets):
+    plan = call("POST", "/pits/1/plan", {"targets": targets})
+    assert plan["totals"]["ore"]["blocks"] >= len(targets)
+    parts = [plan["shared"]] + [share["own"] for share in plan["targets"]]
+    assert sum(part["all"]["tonnes"] for part in parts) == plan["totals"]["all"]["tonnes"]
+
+
+def check_report():
+    report = call("GET", "/pits/1/pockets")
+    verdicts = [pocket["verdict"] for pocket in report["pockets"]]
+    print({verdict: verdicts.count(verdict) for verdict in set(verdicts)})
+    assert len(verdicts) == POCKETS and {"trapped", "pays_together"} <= set(verdicts)
+    assert all(group["together"]["value"] > 0 for group in report["groups"])
+
+
 def check(cells):
     grid = {"x_count": SIDE, "y_count": SIDE, "z_count": BENCHES}
     grid |= {"x_metres": 10, "y_metres": 10, "z_metres": 10}
     call("POST", "/pits", {"name": "Largest", "grid": grid}, 201)
-    call("PUT", "/pits/1/slopes/rock", {"degrees": 45}, 204)
-    call("PUT", "/pits/1/slopes/clay", {"degrees": 45}, 204)
+    set_slopes(lambda rule: 45)
 
     # Each pocket is one block, on a lattice that keeps them apart. It's worth a small part of its
     # cone, so that most can only pay together.
@@ -54,7 +76,7 @@ def check(cells):
     blocks = [
         spot(*cell)
         | {"tonnes": 2700.125, "value": ore.get(cell, -1)}
-        | {"slope": "clay" if cell[2] >= 44 else "rock"}
+        | {"slope": str(cell[2] * RULES // BENCHES)}
         for cell in cells
     ]
     for first in range(0, len(blocks), 200_000):
@@ -73,19 +95,25 @@ def check(cells):
     assert plan["totals"]["all"]["tonnes"] == Decimal("2700.125") * len(expected)
     assert plan["totals"]["all"]["value"] == sum(ore.get(cell, -1) for cell in expected)
 
-    call("PUT", "/pits/1/slopes/clay", {"degrees": 30}, 204)
     many = [{"pocket": spot(*cell)} for cell in list(ore)[:1000]]
-    assert call("POST", "/pits/1/plan", {"targets": many})["totals"]["ore"]["blocks"] >= len(many)
+    road = {"blocks": [spot(0, y, 49) for y in range(SIDE)]}
 
-    call("PUT", "/pits/1/roads/ramp", {"blocks": [spot(0, y, 49) for y in range(SIDE)]}, 204)
+    # Slopes that flatten with each bench are slow, since no cone is inside an earlier one.
+    if FLATTENING:
+        set_slopes(lambda rule: 66 - rule)
+        check_plan_for(many)
+        call("PUT", "/pits/1/roads/ramp", road, 204)
+        check_report()
+        call("DELETE", "/pits/1/roads/ramp", status=204)
+
+    set_slopes(lambda rule: 30 if rule >= 28 else 45)
+    check_plan_for(many)
+
+    call("PUT", "/pits/1/roads/ramp", road, 204)
     trap = call("POST", "/pits/1/plan", {"targets": [{"block": spot(40, 50, 0)}]}, 409)["trap"]
     assert trap["chain"][0] == spot(40, 50, 0) and trap["chain"][-1]["x"] == 0
 
-    report = call("GET", "/pits/1/pockets")
-    verdicts = [pocket["verdict"] for pocket in report["pockets"]]
-    print({verdict: verdicts.count(verdict) for verdict in set(verdicts)})
-    assert len(verdicts) == POCKETS and {"trapped", "pays_together"} <= set(verdicts)
-    assert all(group["together"]["value"] > 0 for group in report["groups"])
+    check_report()
 
     extra = [cell for cell in lattice if cell not in ore][: 2001 - POCKETS]
     call("POST", "/pits/1/blocks", {"blocks": [blocks[0] | spot(*c) | {"value": 1} for c in extra]})
