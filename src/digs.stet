@@ -34,6 +34,14 @@ data Dig is Json, Row {
 }
 
 fn record_dig(surveyor: Surveyor, edit tx: Tx, id: Int, new: NewDig) -> Created<Dig> {
+  // Nothing is saved until these blocks have passed each check, under the pit's lock.
+  claim before save_dig(_, _, _, saved) {
+    saved == new
+      and (any blocks.check_remaining(_, _, spots) returned _ { spots == new.blocks })
+      and (any blocks.check_unprotected(_, _, spots) returned _ { spots == new.blocks })
+      and (new.despite_slope or any check_uncovered(_, spots) returned _ { spots == new.blocks })
+  }
+
   locked = access.lock_pit(surveyor, edit tx, id)
   blocks.check_remaining(edit tx, locked, new.blocks)
   blocks.check_unprotected(edit tx, locked, new.blocks)
@@ -41,6 +49,11 @@ fn record_dig(surveyor: Surveyor, edit tx: Tx, id: Int, new: NewDig) -> Created<
     check_uncovered(surveys.load(edit tx, locked.pit).ground, new.blocks)
   }
 
+  Created(save_dig(surveyor, edit tx, locked, new))
+}
+
+fn save_dig(surveyor: Surveyor, edit tx: Tx, locked: access.LockedPit, new: NewDig) -> Dig {
+  id = locked.pit.id
   dig = row.required(tx.execute_one<Dig>("""
     insert into {locked.digs()} (pit_id, block_count, despite_slope, recorded_by)
     values ({id}, {new.blocks.size}, {new.despite_slope}, {access.account_id(surveyor)})
@@ -49,14 +62,20 @@ fn record_dig(surveyor: Surveyor, edit tx: Tx, id: Int, new: NewDig) -> Created<
   tx.must_change(
     "update {locked.blocks()} set dig_id = {dig.id} where {blocks.is_among(new.blocks)}"
   )
-  Created(dig)
+  dig
 }
 
 // Refuses a dig that leaves a block standing in the cone of one that it takes.
 fn check_uncovered(ground: Ground, spots: [Spot]) {
+  claim succeeds == every lower in ground.blocks {
+    every upper in ground.blocks {
+      if spots.has(lower.spot) and ground.is_above(lower, upper) { spots.has(upper.spot) }
+    }
+  }
+
   taken = spots.map(spot => ground.find(spot) else panic("it was found under the same lock"))
-  is_taken = Set.of(taken)
-  standing = ground.needed_for(taken).filter(at => not is_taken.has(at))
+  prove every at in 0..ground.blocks.size { taken.has(at) == spots.has(ground.blocks[at].spot) }
+  standing = ground.standing_over(taken)
   Spot { x, y, z } = ground.blocks[standing.last() else return].spot
   fail error.conflict(
     "more must come out first ({standing.size} in all), starting with x {x}, y {y}, z {z}",

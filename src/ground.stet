@@ -1,4 +1,6 @@
 // The rock that remains in a pit, and which of it must come out to reach a target.
+part ground_lemmas
+
 import ./cones { Cones }
 import ./geometry { Grid, Setback, Spot, in_cone, max_cells, max_side }
 
@@ -61,6 +63,19 @@ pub spec fn Ground.needs(self, lower: Int, upper: Int) -> Bool {
     and in_cone(@grid, @blocks[lower].spot, @blocks[lower].setback, @blocks[upper].spot)
 }
 
+pub spec fn Ground.is_above(self, lower: Block, upper: Block) -> Bool {
+  in_cone(@grid, lower.spot, lower.setback, upper.spot)
+}
+
+// Whether reaching the targets takes out the block at `at`. It does if that's one of them, or is in
+// the cone of another block that it takes out.
+pub spec fn Ground.takes(self, targets: [Size], at: Int) -> Bool {
+  decreases at
+
+  0 <= at < @blocks.size
+    and (targets.has(at) or any lower in 0..at { @takes(targets, lower) and @needs(lower, at) })
+}
+
 // Whether `dug` is the targets and all that they need, each once and from the bottom up.
 pub spec fn Ground.is_needed_for(self, targets: [Size], dug: [Size]) -> Bool {
   (every at in dug { at < @blocks.size })
@@ -76,6 +91,7 @@ pub spec fn Ground.is_needed_for(self, targets: [Size], dug: [Size]) -> Bool {
 pub fn Ground.needed_for(self, targets: [Size]) -> List<Size> {
   require targets.all(at => at < @blocks.size)
   claim @is_needed_for(targets, result)
+  claim every at in 0..@blocks.size { result.has(at) == @takes(targets, at) }
 
   var is_target = List.filled(@blocks.size, false)
   for done, target in targets {
@@ -102,7 +118,35 @@ pub fn Ground.needed_for(self, targets: [Size]) -> List<Size> {
     }
   }
 
+  proof needed_is_taken(self, targets, dug, @blocks.size)
   dug
+}
+
+// Returns the other blocks that must come out before those of `taken` can.
+pub fn Ground.standing_over(self, taken: [Size]) -> List<Size> {
+  require taken.all(at => at < @blocks.size)
+  claim every at in result { @takes(taken, at) and not taken.has(at) }
+  claim result.is_empty() == @is_closed(taken)
+
+  is_taken = Set.of(taken)
+  prove if @is_closed(taken) {
+    every at in 0..@blocks.size {
+      if @takes(taken, at) { taken.has(at) }
+    }
+  } by {
+    takes_no_more(self, taken, taken, @blocks.size)
+  }
+
+  @needed_for(taken).filter(at => not is_taken.has(at))
+}
+
+// Whether `set` has every block that's in the cone of one of its own.
+pub spec fn Ground.is_closed(self, set: [Size]) -> Bool {
+  every lower in set {
+    every upper in 0..@blocks.size {
+      if @needs(lower, upper) { set.has(upper) }
+    }
+  }
 }
 
 pub fn Ground.blocks_at(self, indexes: [Size]) -> List<Block> {

@@ -1,5 +1,4 @@
 // What it takes to reach some targets, or why they can't be reached.
-import ./geometry
 import ./ground { Block, Ground }
 import ./totals { Totals }
 
@@ -24,7 +23,7 @@ pub fn plan(ground: Ground, targets: [Size]) -> Outcome {
   claim if result is :planned(made) {
     every lower in made.blocks {
       every upper in ground.blocks {
-        if is_above(ground, lower, upper) { made.blocks.has(upper) }
+        if ground.is_above(lower, upper) { made.blocks.has(upper) }
       }
     }
   }
@@ -34,7 +33,7 @@ pub fn plan(ground: Ground, targets: [Size]) -> Outcome {
     every upper in made.blocks {
       ground.blocks.has(upper)
         and ((any at in targets { ground.blocks[at] == upper })
-          or any lower in made.blocks { is_above(ground, lower, upper) })
+          or any lower in made.blocks { ground.is_above(lower, upper) })
     }
   }
 
@@ -45,10 +44,6 @@ pub fn plan(ground: Ground, targets: [Size]) -> Outcome {
   blocks = ground.blocks_at(dug)
   totals = Totals.of(blocks)
   :planned(Plan { blocks, totals })
-}
-
-spec fn is_above(ground: Ground, lower: Block, upper: Block) -> Bool {
-  geometry.in_cone(ground.grid, lower.spot, lower.setback, upper.spot)
 }
 
 // Whether `chain` leads from a target to a protected block, and each of its blocks needs the next.

@@ -1,0 +1,26 @@
+// The facts about `Ground.takes` that the claims on plans, digs and pockets rest on.
+part of ground
+
+// Blocks run from the bottom up, so `takes` misses nothing by looking only at earlier ones.
+pub proof fn needs_come_later(ground: Ground, lower: Int, upper: Int) {
+  about ground.needs(lower, upper)
+  claim if ground.needs(lower, upper) { lower < upper }
+}
+
+proof fn needed_is_taken(ground: Ground, targets: [Size], dug: [Size], end: Int) {
+  require ground.is_needed_for(targets, dug), 0 <= end <= ground.blocks.size
+  claim every at in 0..end { dug.has(at) == ground.takes(targets, at) }
+
+  if end > 0 { needed_is_taken(ground, targets, dug, end - 1) }
+}
+
+// A set that has the targets, and all that its own blocks need, has all that the targets take.
+pub proof fn takes_no_more(ground: Ground, targets: [Size], set: [Size], end: Int) {
+  require end >= 0, every at in targets { set.has(at) }
+  require ground.is_closed(set)
+  claim every at in 0..end {
+    if ground.takes(targets, at) { set.has(at) }
+  }
+
+  if end > 0 { takes_no_more(ground, targets, set, end - 1) }
+}
