@@ -7,7 +7,7 @@ pub proof fn needs_come_later(ground: Ground, lower: Int, upper: Int) {
   claim if ground.needs(lower, upper) { lower < upper }
 }
 
-proof fn needed_is_taken(ground: Ground, targets: [Size], dug: [Size], end: Int) {
+pub proof fn needed_is_taken(ground: Ground, targets: [Size], dug: [Size], end: Int) {
   require ground.is_needed_for(targets, dug), 0 <= end <= ground.blocks.size
   claim every at in 0..end { dug.has(at) == ground.takes(targets, at) }
 
@@ -23,4 +23,18 @@ pub proof fn takes_no_more(ground: Ground, targets: [Size], set: [Size], end: In
   }
 
   if end > 0 { takes_no_more(ground, targets, set, end - 1) }
+}
+
+// Several targets take just what one or another of them takes alone.
+pub proof fn takes_each(ground: Ground, each_target: [List<Size>], all: [Size], end: Int) {
+  require end >= 0
+  require every at in 0..ground.blocks.size {
+    all.has(at) == any target in each_target { target.has(at) }
+  }
+
+  claim every at in 0..end {
+    ground.takes(all, at) == any target in each_target { ground.takes(target, at) }
+  }
+
+  if end > 0 { takes_each(ground, each_target, all, end - 1) }
 }

@@ -1,12 +1,15 @@
 // What it takes to reach some targets, or why they can't be reached.
 import ./ground { Block, Ground }
-import ./totals { Totals }
+import ./totals { Totals, taken_blocks_add_up }
 
 // `blocks` run from the bottom bench up.
 pub type Plan { pub readonly blocks: List<Block>, pub readonly totals: Totals }
   claim every block in @blocks { not block.is_protected }
   claim every j in 0..@blocks.size {
     every i in 0..j { @blocks[i].spot != @blocks[j].spot }
+  }
+  claim every j in 0..@blocks.size {
+    every i in 0..j { @blocks[i].spot.z <= @blocks[j].spot.z }
   }
   claim @totals.is_sum_of(@blocks)
 
@@ -37,13 +40,26 @@ pub fn plan(ground: Ground, targets: [Size]) -> Outcome {
     }
   }
 
+  claim if result is :planned(made) {
+    made.totals.is_sum_where(ground, at => ground.takes(targets, at))
+      and every at in 0..ground.blocks.size {
+        made.blocks.has(ground.blocks[at]) == ground.takes(targets, at)
+      }
+  }
+
+  claim (result is :refused(_)) == is_trapped(ground, targets)
   claim if result is :refused(chain) { is_chain_to_road(ground, targets, chain) }
 
   dug = ground.needed_for(targets)
   if chain_to_road(ground, targets, dug) is some(chain) { return :refused(chain) }
   blocks = ground.blocks_at(dug)
+  proof taken_blocks_add_up(ground, targets, dug, blocks)
   totals = Totals.of(blocks)
   :planned(Plan { blocks, totals })
+}
+
+pub spec fn is_trapped(ground: Ground, targets: [Size]) -> Bool {
+  any at in 0..ground.blocks.size { ground.takes(targets, at) and ground.blocks[at].is_protected }
 }
 
 // Whether `chain` leads from a target to a protected block, and each of its blocks needs the next.
