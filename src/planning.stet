@@ -8,12 +8,12 @@ import ./access
 import ./appraisal { Verdict, Worth }
 import ./blocks
 import ./geometry { Spot }
-import ./ground { Ground, Money, Tonnes }
+import ./ground { Ground, Money, Tonnes, takes_each }
 import ./plans
 import ./pockets
 import ./sharing { Share }
 import ./surveys { Survey, Trap }
-import ./totals { Totals }
+import ./totals { Figure, Totals }
 
 const whole_pit = http.Options { max_body: 1 << 20, memory: 1 << 30, cpu: 60s, time_limit: 2m }
 
@@ -50,7 +50,7 @@ fn show_plan(
   asked: PlanRequest,
 ) -> http.Response {
   survey = load(caller, id)
-  match request.compute(() => answer(survey, asked.targets)) {
+  match request.compute(() => answer(survey, blocks_of(survey.ground, asked.targets))) {
     :planned(plan) => http.json(200, json.encode(plan))
     :refused(trap) => {
       refusal = Refusal { error: "a target needs a protected block", code: "protected", trap }
@@ -59,19 +59,77 @@ fn show_plan(
   }
 }
 
-fn answer(survey: Survey, targets: [Target]) -> Answer {
-  wanted = blocks_of(survey.ground, targets)
-  match plans.plan(survey.ground, wanted.flat_map(target => copy target)) {
+// Takes the blocks of each target.
+fn answer(survey: Survey, wanted: [List<Size>]) -> Answer {
+  claim (result is :refused(_)) == any target in wanted { plans.is_trapped(survey.ground, target) }
+  claim if result is :refused(trap) {
+    any target in wanted { trap.is_true(survey, target) }
+  }
+
+  claim if result is :planned(shown) { lists_what_is_taken(survey.ground, wanted, shown.blocks) }
+  claim if result is :planned(shown) { can_be_dug_in_order(survey.ground, shown.blocks) }
+  claim if result is :planned(shown) {
+    shown.totals.is_sum_where(survey.ground, at => sharing.is_taken(survey.ground, wanted, at))
+      and sharing.are_exact(survey.ground, wanted, shown.targets, shown.shared)
+  }
+
+  claim if result is :planned(shown) {
+    every figure: Figure {
+      shown.targets.sum(share => share.own.get(figure)) + shown.shared.get(figure)
+        == shown.totals.get(figure)
+    }
+  }
+
+  spec pit = survey.ground
+  all = wanted.flat_map(target => copy target)
+  proof takes_each(pit, wanted, all, pit.blocks.size)
+  match plans.plan(survey.ground, all) {
     :planned(plan) => {
       shares = sharing.divide(survey.ground, wanted)
+      prove every figure: Figure {
+        figure.sum_where(pit, pit.blocks.size, at => pit.takes(all, at))
+          == figure.sum_where(pit, pit.blocks.size, at => sharing.is_taken(pit, wanted, at))
+      }
+
       :planned(ShownPlan {
         totals: plan.totals,
         shared: shares.shared,
         targets: shares.of_targets,
-        blocks: plan.blocks.map(block => block.spot).reversed(),
+        blocks: from_the_top(plan),
       })
     }
     :refused(chain) => :refused(survey.trap(chain))
+  }
+}
+
+fn from_the_top(plan: plans.Plan) -> List<Spot> {
+  claim result.size == plan.blocks.size
+  claim every i in 0..result.size { result[i] == plan.blocks[result.size - 1 - i].spot }
+  claim every block in plan.blocks { result.has(block.spot) }
+
+  plan.blocks.map(block => block.spot).reversed()
+}
+
+spec fn lists_what_is_taken(ground: Ground, wanted: [List<Size>], spots: [Spot]) -> Bool {
+  (every spot in spots {
+    any block in ground.blocks { block.spot == spot }
+  })
+    and every at in 0..ground.blocks.size {
+      spots.has(ground.blocks[at].spot) == sharing.is_taken(ground, wanted, at)
+    }
+}
+
+// Whether a crew that follows the list would never be sent to a block that it has already dug, that
+// holds up a road, or that still has rock standing in its cone.
+spec fn can_be_dug_in_order(ground: Ground, spots: [Spot]) -> Bool {
+  every step in 0..spots.size {
+    not spots[..step].has(spots[step]) and every block in ground.blocks {
+      if block.spot == spots[step] {
+        not block.is_protected and every upper in ground.blocks {
+          if ground.is_above(block, upper) { spots[..step].has(upper.spot) }
+        }
+      }
+    }
   }
 }
 

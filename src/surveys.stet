@@ -6,6 +6,7 @@ import ./access { OpenPit }
 import ./geometry { Spot }
 import ./ground { Block, BlockTonnes, BlockValue, Ground }
 import ./pits
+import ./plans
 
 // `roads` names a road for each protected block. Where roads cross, it's the first by name.
 pub type Survey { pub readonly ground: Ground, roads: Map<Spot, Text> }
@@ -37,7 +38,25 @@ pub fn load(edit tx: Tx, pit: OpenPit) -> Survey {
 // `chain` leads from a target up to a block of the road, and each of its blocks needs the next.
 pub data Trap is Json { road: Text, chain: List<Spot> }
 
+// Whether it shows a chain from one of the targets to a protected block, and that block's road.
+pub spec fn Trap.is_true(self, survey: Survey, targets: [Size]) -> Bool {
+  any chain: List<Size> {
+    plans.is_chain_to_road(survey.ground, targets, chain) and @shows(survey, chain)
+  }
+}
+
+pub spec fn Trap.shows(self, survey: Survey, chain: [Size]) -> Bool {
+  @chain.size == chain.size
+    and chain.size > 0
+    and survey.roads.get(@chain[chain.size - 1]) == @road
+    and every i in 0..chain.size {
+      chain[i] < survey.ground.blocks.size and @chain[i] == survey.ground.blocks[chain[i]].spot
+    }
+}
+
 pub fn Survey.trap(self, chain: [Size]) -> Trap {
+  claim result.shows(self, chain)
+
   spots = chain.map(at => @ground.blocks[at].spot)
   road = @roads.get(spots[spots.size - 1]) else panic("a chain ends at a protected block")
   Trap { road, chain: spots }
