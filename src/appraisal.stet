@@ -3,7 +3,7 @@
 // A set of pockets is worth its own ore, less the cost of the waste that it needs. Other ore that
 // comes out on the way counts as nothing, or a pocket would seem to pay just by lying under a rich
 // one.
-import graph { Graph, UnionFind }
+import graph { UnionFind }
 import json { Json }
 import ./closure
 import ./geometry { Spot }
@@ -36,8 +36,7 @@ pub fn appraise(ground: Ground, pockets: [Pocket]) -> Appraisal {
     dug = ground.needed_for(pocket.blocks)
     alone = worth_of(ground, pocket.blocks, dug)
     chain = plans.chain_to_road(ground, pocket.blocks, dug)
-    if chain is none { needs.add_all(lowest_costs(ground, dug)) }
-    needs.end_node()
+    needs.push(if chain is none { lowest_costs(ground, dug) } else { [] })
     values.push(if chain is none { alone.ore.value.units } else { 0 })
     appraised.push(Appraised { verdict: verdict_alone(alone, chain is not none), alone, chain })
   }
@@ -86,21 +85,23 @@ fn column_of(ground: Ground, at: Size) -> Size {
 fn column_count(ground: Ground) -> Size { ground.grid.x_count * ground.grid.y_count }
 
 // Links each block that has a cost to the next such block above it.
-fn columns_of(ground: Ground) -> Graph {
+fn columns_of(ground: Ground) -> List<List<u32>> {
   var lowest: List<Size?> = List.filled(column_count(ground), none)
-  var above: List<Size?> = List.filled(ground.blocks.size, none)
+  var above = List.filled(ground.blocks.size, List<u32>())
   for at, block in reverse ground.blocks {
-    if block.value < 0 { above[at] = replace(edit lowest[column_of(ground, at)], at) }
+    if block.value < 0 and replace(edit lowest[column_of(ground, at)], at) is some(next) {
+      above[at] = [u32(next)]
+    }
   }
 
-  Graph.of(above, (edges, next) => if next is some(at) { edges.add(at) })
+  above
 }
 
-fn lowest_costs(ground: Ground, dug: [Size]) -> List<Int> {
-  var lowest = List<Int>(), is_found = List.filled(column_count(ground), false)
+fn lowest_costs(ground: Ground, dug: [Size]) -> List<u32> {
+  var lowest = List<u32>(), is_found = List.filled(column_count(ground), false)
   for at in dug {
     if ground.blocks[at].value < 0 and not replace(edit is_found[column_of(ground, at)], true) {
-      lowest.push(at)
+      lowest.push(u32(at))
     }
   }
 
@@ -109,13 +110,13 @@ fn lowest_costs(ground: Ground, dug: [Size]) -> List<Int> {
 
 // Splits the best pockets into sets that share no cost. Two that pay for anything in one column
 // both pay for its highest cost.
-fn sharing_sets(ground: Ground, needs: Graph, is_best: [Bool]) -> List<List<Size>> {
+fn sharing_sets(ground: Ground, needs: [List<u32>], is_best: [Bool]) -> List<List<Size>> {
   var sets = UnionFind(), best = List<Size>(), first_payers = Map<Size, Size>()
-  for node in ground.blocks.size..needs.node_count {
+  for node in ground.blocks.size..needs.size {
     if not is_best[node] { continue }
     pocket = node - ground.blocks.size
     best.push(pocket)
-    for at in needs.successors(node) {
+    for at in needs[node] {
       _ = sets.union(pocket, first_payers.get_or_insert(column_of(ground, at), pocket))
     }
   }

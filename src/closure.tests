@@ -1,7 +1,9 @@
 import random
 
 fn best_of(values: [Int], edges: [(Int, Int)]) -> List<Bool> {
-  best(Graph.from_edges(values.size, edges) else panic("the edges are between nodes"), values)
+  var needs = List.filled(values.size, List<u32>())
+  for (from, to) in edges { needs[from].push(u32(to)) }
+  best(needs, values)
 }
 
 test "two gains can pay for a loss that neither could alone, but breaking even isn't enough" {
