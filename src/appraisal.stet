@@ -6,7 +6,7 @@
 import graph { UnionFind }
 import json { Json }
 import ./closure
-import ./geometry { Spot }
+import ./columns { column_of }
 import ./ground { Ground, Money }
 import ./plans
 import ./pockets { Pocket }
@@ -28,7 +28,7 @@ pub data Group { members: List<Size>, together: Worth, saving: Money }
 pub data Appraisal { pockets: List<Appraised>, groups: List<Group> }
 
 pub fn appraise(ground: Ground, pockets: [Pocket]) -> Appraisal {
-  var appraised = List<Appraised>(), needs = columns_of(ground)
+  var appraised = List<Appraised>(), needs = columns.links_upward(ground)
   var values = ground.blocks.map(block => min(block.value.units, 0))
 
   // In `needs` and `values`, the pockets come after the blocks.
@@ -36,7 +36,9 @@ pub fn appraise(ground: Ground, pockets: [Pocket]) -> Appraisal {
     dug = ground.needed_for(pocket.blocks)
     alone = worth_of(ground, pocket.blocks, dug)
     chain = plans.chain_to_road(ground, pocket.blocks, dug)
-    needs.push(if chain is none { lowest_costs(ground, dug) } else { [] })
+    needs.push(
+      if chain is none { columns.lowest_costs(ground, proof_only(pocket.blocks), dug) } else { [] }
+    )
     values.push(if chain is none { alone.ore.value.units } else { 0 })
     appraised.push(Appraised { verdict: verdict_alone(alone, chain is not none), alone, chain })
   }
@@ -71,41 +73,6 @@ fn group_of(ground: Ground, pockets: [Pocket], appraised: [Appraised], members: 
   if together.value <= 0 { panic("each part of the best set pays") }
   saving = together.value - members.sum(member => appraised[member].alone.value)
   Group { members: copy members, together, saving }
-}
-
-// ## Columns
-// Whoever needs a block needs all those straight above it. So in each column, a pocket only has to
-// be linked to the lowest block that it must pay for.
-
-fn column_of(ground: Ground, at: Size) -> Size {
-  Spot { x, y, .. } = ground.blocks[at].spot
-  y * ground.grid.x_count + x
-}
-
-fn column_count(ground: Ground) -> Size { ground.grid.x_count * ground.grid.y_count }
-
-// Links each block that has a cost to the next such block above it.
-fn columns_of(ground: Ground) -> List<List<u32>> {
-  var lowest: List<Size?> = List.filled(column_count(ground), none)
-  var above = List.filled(ground.blocks.size, List<u32>())
-  for at, block in reverse ground.blocks {
-    if block.value < 0 and replace(edit lowest[column_of(ground, at)], at) is some(next) {
-      above[at] = [u32(next)]
-    }
-  }
-
-  above
-}
-
-fn lowest_costs(ground: Ground, dug: [Size]) -> List<u32> {
-  var lowest = List<u32>(), is_found = List.filled(column_count(ground), false)
-  for at in dug {
-    if ground.blocks[at].value < 0 and not replace(edit is_found[column_of(ground, at)], true) {
-      lowest.push(u32(at))
-    }
-  }
-
-  lowest
 }
 
 // Splits the best pockets into sets that share no cost. Two that pay for anything in one column
