@@ -5,20 +5,48 @@
 // one.
 import graph { UnionFind }
 import json { Json }
-import ./closure
+import ./choosing { Choice }
 import ./columns { column_of }
-import ./ground { Ground, Money }
+import ./ground { Ground, Money, needed_is_taken }
 import ./plans
 import ./pockets { Pocket }
-import ./totals { Tally, Totals }
+import ./totals { Figure, Measure, Tally, Totals }
 
 pub data Worth is Json { ore: Tally, waste: Tally, value: Money }
+
+// Whether it has the targets' own ore, and all the waste that they take.
+pub spec fn Worth.is_of(self, ground: Ground, targets: [Size]) -> Bool {
+  @value.units == @ore.value.units + @waste.value.units and every measure: Measure {
+    @ore.get(measure) == targets.sum(at => Figure { rock: :ore, measure }.at(ground, at))
+      and @waste.get(measure) == Figure { rock: :waste, measure }.sum_where(
+        ground,
+        ground.blocks.size,
+        at => ground.takes(targets, at),
+      )
+  }
+}
 
 pub type Verdict = pays_alone | pays_together | does_not_pay | trapped
 pub Verdict is Json
 
+pub spec fn Verdict.pays(self) -> Bool { self is :pays_alone | :pays_together }
+
 // A trapped pocket has a chain, and its `alone` is what it would be worth if no road were there.
 pub data Appraised { verdict: Verdict, alone: Worth, chain: List<Size>? }
+
+spec fn Appraised.is_of(self, ground: Ground, targets: [Size]) -> Bool {
+  is_judged(ground, targets, @verdict, @alone)
+    and (@chain is not none) == (@verdict is :trapped)
+    and if @chain is some(chain) { plans.is_chain_to_road(ground, targets, chain) }
+}
+
+// Whether a pocket is trapped just if it needs a protected block, and otherwise pays alone just if
+// it's worth more than nothing.
+pub spec fn is_judged(ground: Ground, targets: [Size], verdict: Verdict, alone: Worth) -> Bool {
+  alone.is_of(ground, targets)
+    and (verdict is :trapped) == plans.is_trapped(ground, targets)
+    and (verdict is :pays_alone) == (verdict is not :trapped and alone.value > 0)
+}
 
 // Pockets that share waste and pay together, of which at least one doesn't pay alone. `saving` is
 // the cost that they avoid by digging that waste once.
@@ -28,48 +56,102 @@ pub data Group { members: List<Size>, together: Worth, saving: Money }
 pub data Appraisal { pockets: List<Appraised>, groups: List<Group> }
 
 pub fn appraise(ground: Ground, pockets: [Pocket]) -> Appraisal {
-  var appraised = List<Appraised>(), needs = columns.links_upward(ground)
-  var values = ground.blocks.map(block => min(block.value.units, 0))
+  claim result.pockets.size == pockets.size
+  claim every index in 0..pockets.size {
+    result.pockets[index].is_of(ground, pockets[index].blocks)
+  }
 
-  // In `needs` and `values`, the pockets come after the blocks.
-  for pocket in pockets {
+  claim choosing.is_best(ground, pockets, result.pockets.map(pocket => pocket.verdict.pays()))
+
+  var appraised = List<Appraised>(), choice = Choice(ground)
+  for done, pocket in pockets {
+    invariant appraised.size == done
+      and choice.ground == ground
+      and choice.pockets == pockets[..done]
+    invariant every index in 0..done {
+      appraised[index].is_of(ground, pockets[index].blocks)
+        and appraised[index].verdict is not :pays_together
+    }
+
     dug = ground.needed_for(pocket.blocks)
-    alone = worth_of(ground, pocket.blocks, dug)
-    chain = plans.chain_to_road(ground, pocket.blocks, dug)
-    needs.push(
-      if chain is none { columns.lowest_costs(ground, proof_only(pocket.blocks), dug) } else { [] }
-    )
-    values.push(if chain is none { alone.ore.value.units } else { 0 })
-    appraised.push(Appraised { verdict: verdict_alone(alone, chain is not none), alone, chain })
+    found = appraise_alone(ground, pocket.blocks, dug)
+    choice.add(pocket, dug, found.verdict is not :trapped)
+    appraised.push(found)
   }
 
-  is_best = closure.best(needs, values)
-  var groups = List<Group>()
-  for members in sharing_sets(ground, needs, is_best) {
-    helped = members.filter(member => appraised[member].verdict is :does_not_pay)
-    for member in helped { appraised[member].verdict = :pays_together }
-    if not helped.is_empty() { groups.push(group_of(ground, pockets, appraised, members)) }
+  prove choice.pockets == pockets
+  is_best = choice.best()
+  prove every index in 0..pockets.size {
+    if appraised[index].verdict is :pays_alone { is_best[index] }
+  } by {
+    worth_is_value_alone(appraised[index].alone, ground, pockets[index].blocks)
+    choosing.paying_alone_is_best(ground, pockets, is_best, index)
   }
 
+  for done in 0..pockets.size {
+    invariant appraised.size == pockets.size
+    invariant every index in 0..pockets.size {
+      appraised[index].is_of(ground, pockets[index].blocks)
+    }
+
+    invariant every index in 0..pockets.size {
+      if index < done or appraised[index].verdict.pays() {
+        appraised[index].verdict.pays() == is_best[index]
+      }
+    }
+
+    if is_best[done] and appraised[done].verdict is :does_not_pay {
+      appraised[done].verdict = :pays_together
+    }
+  }
+
+  prove appraised.map(pocket => pocket.verdict.pays()) == is_best
+  groups = sharing_sets(choice, is_best)
+    .filter(members => members.any(member => appraised[member].verdict is :pays_together))
+    .map(members => group_of(ground, pockets, appraised, members))
   Appraisal { pockets: appraised, groups }
+}
+
+fn appraise_alone(ground: Ground, targets: [Size], dug: [Size]) -> Appraised {
+  proved require ground.is_needed_for(targets, dug)
+  claim result.is_of(ground, targets) and result.verdict is not :pays_together
+
+  proof needed_is_taken(ground, targets, dug, ground.blocks.size)
+  alone = worth_of(ground, targets, Totals.taken(ground, targets, dug))
+  chain = plans.chain_to_road(ground, targets, dug)
+  Appraised { verdict: verdict_alone(alone, chain is not none), alone, chain }
 }
 
 fn verdict_alone(worth: Worth, is_trapped: Bool) -> Verdict {
   if is_trapped { :trapped } else if worth.value > 0 { :pays_alone } else { :does_not_pay }
 }
 
-fn worth_of(ground: Ground, targets: [Size], dug: [Size]) -> Worth {
-  ore = Totals.of(ground.blocks_at(targets)).ore
-  waste = Totals.of(ground.blocks_at(dug)).waste
-  Worth { ore, waste, value: ore.value + waste.value }
+fn worth_of(ground: Ground, targets: [Size], taken: Totals) -> Worth {
+  proved require taken.is_sum_where(ground, at => ground.takes(targets, at))
+  claim result.is_of(ground, targets)
+
+  own = Totals.at(ground, targets)
+  prove every measure: Measure {
+    own.ore.get(measure) == own.get(Figure { rock: :ore, measure })
+      and taken.waste.get(measure) == taken.get(Figure { rock: :waste, measure })
+  }
+
+  Worth { ore: own.ore, waste: taken.waste, value: own.ore.value + taken.waste.value }
+}
+
+proof fn worth_is_value_alone(worth: Worth, ground: Ground, targets: [Size]) {
+  require worth.is_of(ground, targets)
+  claim worth.value.units == choosing.value_alone(ground, targets)
+
+  prove worth.ore.get(:value) == choosing.ore_value(ground, targets)
+  prove worth.waste.get(:value) == worth.waste.value.units
 }
 
 // Asks for the group's plan afresh, so that its figures don't rest on the search.
 fn group_of(ground: Ground, pockets: [Pocket], appraised: [Appraised], members: [Size]) -> Group {
   targets = members.flat_map(member => copy pockets[member].blocks)
   :planned(plan) = plans.plan(ground, targets) else panic("no member of a group is trapped")
-  ore = Totals.of(ground.blocks_at(targets)).ore
-  together = Worth { ore, waste: plan.totals.waste, value: ore.value + plan.totals.waste.value }
+  together = worth_of(ground, targets, plan.totals)
   if together.value <= 0 { panic("each part of the best set pays") }
   saving = together.value - members.sum(member => appraised[member].alone.value)
   Group { members: copy members, together, saving }
@@ -77,14 +159,13 @@ fn group_of(ground: Ground, pockets: [Pocket], appraised: [Appraised], members: 
 
 // Splits the best pockets into sets that share no cost. Two that pay for anything in one column
 // both pay for its highest cost.
-fn sharing_sets(ground: Ground, needs: [List<u32>], is_best: [Bool]) -> List<List<Size>> {
+fn sharing_sets(choice: Choice, is_best: [Bool]) -> List<List<Size>> {
   var sets = UnionFind(), best = List<Size>(), first_payers = Map<Size, Size>()
-  for node in ground.blocks.size..needs.size {
-    if not is_best[node] { continue }
-    pocket = node - ground.blocks.size
+  for pocket in 0..is_best.size {
+    if not is_best[pocket] { continue }
     best.push(pocket)
-    for at in needs[node] {
-      _ = sets.union(pocket, first_payers.get_or_insert(column_of(ground, at), pocket))
+    for at in choice.lowest_costs(pocket) {
+      _ = sets.union(pocket, first_payers.get_or_insert(column_of(choice.ground, at), pocket))
     }
   }
 

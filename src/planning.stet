@@ -185,9 +185,8 @@ fn show_pockets(
 
 fn report(survey: Survey, min_tonnes: Tonnes) -> Report {
   ground = survey.ground
-  listed = pockets.find(ground).all.filter(pocket => {
-    Totals.of(ground.blocks_at(pocket.blocks)).ore.tonnes >= min_tonnes
-  })
+  listed = pockets.find(ground).all
+    .filter(pocket => { Totals.at(ground, pocket.blocks).ore.tonnes >= min_tonnes })
 
   if listed.size > max_pockets {
     fail error.new(

@@ -1,6 +1,6 @@
 // What it takes to reach some targets, or why they can't be reached.
 import ./ground { Block, Ground }
-import ./totals { Totals, taken_blocks_add_up }
+import ./totals { Totals, figures_are_sums }
 
 // `blocks` run from the bottom bench up.
 pub type Plan { pub readonly blocks: List<Block>, pub readonly totals: Totals }
@@ -53,8 +53,8 @@ pub fn plan(ground: Ground, targets: [Size]) -> Outcome {
   dug = ground.needed_for(targets)
   if chain_to_road(ground, targets, dug) is some(chain) { return :refused(chain) }
   blocks = ground.blocks_at(dug)
-  proof taken_blocks_add_up(ground, targets, dug, blocks)
-  totals = Totals.of(blocks)
+  totals = Totals.taken(ground, targets, dug)
+  proof figures_are_sums(totals, ground, dug, blocks)
   :planned(Plan { blocks, totals })
 }
 

@@ -1,4 +1,6 @@
 // What a set of blocks adds up to.
+part totals_lemmas
+
 import json { Json }
 import ./ground { Block, Ground, Money, Tonnes, needed_is_taken }
 
@@ -24,23 +26,6 @@ pub spec fn Totals.is_sum_of(self, blocks: [Block]) -> Bool {
     and @waste.is_sum_of(blocks.filter(block => block.value <= 0))
 }
 
-pub fn Totals.of(blocks: [Block]) -> Totals {
-  claim result.is_sum_of(blocks)
-  claim every figure: Figure { result.get(figure) == blocks.sum(block => figure.of(block)) }
-
-  var totals = Totals {}
-  for at, block in blocks {
-    invariant totals.is_sum_of(blocks[..at])
-    invariant every figure: Figure {
-      totals.get(figure) == blocks[..at].sum(done => figure.of(done))
-    }
-
-    totals.add(block)
-  }
-
-  totals
-}
-
 pub fn Totals.add(edit self, block: Block) {
   claim every figure: Figure { @get(figure) == (old self).get(figure) + figure.of(block) }
 
@@ -48,14 +33,37 @@ pub fn Totals.add(edit self, block: Block) {
   if block.is_ore() { @ore.add(block) } else { @waste.add(block) }
 }
 
+pub fn Totals.at(ground: Ground, indexes: [Size]) -> Totals {
+  claim every figure: Figure {
+    result.get(figure) == indexes.sum(at => figure.at(ground, at))
+  }
+
+  var totals = Totals {}
+  for done, next in indexes {
+    invariant every figure: Figure {
+      totals.get(figure) == indexes[..done].sum(at => figure.at(ground, at))
+    }
+
+    totals.add(ground.blocks[next])
+  }
+
+  totals
+}
+
 // Returns the totals of `dug`, which is all that the targets take.
 pub fn Totals.taken(ground: Ground, targets: [Size], dug: [Size]) -> Totals {
   proved require ground.is_needed_for(targets, dug)
   claim result.is_sum_where(ground, at => ground.takes(targets, at))
+  claim every figure: Figure { result.get(figure) == dug.sum(at => figure.at(ground, at)) }
 
-  blocks = ground.blocks_at(dug)
-  proof taken_blocks_add_up(ground, targets, dug, blocks)
-  Totals.of(blocks)
+  prove every figure: Figure {
+    dug.sum(at => figure.at(ground, at))
+      == figure.sum_where(ground, ground.blocks.size, at => ground.takes(targets, at))
+  } by {
+    prefix_adds_up(figure, ground, targets, dug, dug.size, ground.blocks.size)
+  }
+
+  Totals.at(ground, dug)
 }
 
 // ## Figures
@@ -66,16 +74,18 @@ pub type Measure = blocks | tonnes | value
 pub data Figure { rock: Rock, measure: Measure }
 
 pub spec fn Totals.get(self, figure: Figure) -> Int {
-  tally = match figure.rock {
-    :all => @all
-    :ore => @ore
-    :waste => @waste
+  match figure.rock {
+    :all => @all.get(figure.measure)
+    :ore => @ore.get(figure.measure)
+    :waste => @waste.get(figure.measure)
   }
+}
 
-  match figure.measure {
-    :blocks => tally.blocks
-    :tonnes => tally.tonnes.units
-    :value => tally.value.units
+pub spec fn Tally.get(self, measure: Measure) -> Int {
+  match measure {
+    :blocks => @blocks
+    :tonnes => @tonnes.units
+    :value => @value.units
   }
 }
 
@@ -101,45 +111,5 @@ pub spec fn Figure.sum_where(self, ground: Ground, end: Int, is_counted: fn(Int)
 pub spec fn Totals.is_sum_where(self, ground: Ground, is_counted: fn(Int) -> Bool) -> Bool {
   every figure: Figure {
     @get(figure) == figure.sum_where(ground, ground.blocks.size, is_counted)
-  }
-}
-
-pub proof fn taken_blocks_add_up(ground: Ground, targets: [Size], dug: [Size], blocks: [Block]) {
-  require ground.is_needed_for(targets, dug), blocks.size == dug.size
-  require every i in 0..dug.size { blocks[i] == ground.blocks[dug[i]] }
-  claim every figure: Figure {
-    blocks.sum(block => figure.of(block))
-      == figure.sum_where(ground, ground.blocks.size, at => ground.takes(targets, at))
-  } by {
-    prefix_adds_up(figure, ground, targets, dug, blocks, dug.size, ground.blocks.size)
-  }
-}
-
-// The first `count` of `dug` are those that come before `end`.
-proof fn prefix_adds_up(
-  figure: Figure,
-  ground: Ground,
-  targets: [Size],
-  dug: [Size],
-  blocks: [Block],
-  count: Int,
-  end: Int,
-) {
-  require ground.is_needed_for(targets, dug), blocks.size == dug.size
-  require every i in 0..dug.size { blocks[i] == ground.blocks[dug[i]] }
-  require 0 <= count <= dug.size, 0 <= end <= ground.blocks.size
-  require every i in 0..dug.size { (i < count) == (dug[i] < end) }
-  decreases end
-  claim blocks[..count].sum(block => figure.of(block))
-    == figure.sum_where(ground, end, at => ground.takes(targets, at))
-
-  needed_is_taken(ground, targets, dug, end)
-  if end > 0 {
-    if count > 0 and dug[count - 1] == end - 1 {
-      prefix_adds_up(figure, ground, targets, dug, blocks, count - 1, end - 1)
-    } else {
-      prove not dug.has(end - 1)
-      prefix_adds_up(figure, ground, targets, dug, blocks, count, end - 1)
-    }
   }
 }
