@@ -34,6 +34,7 @@
 - A pocket that `min_tonnes` leaves out helps no other to pay.
 - A refusal shows one chain, to the lowest protected block that's needed. If several roads protect
   that block, it names the first by name.
+- A group's `saving` is left out if it's too large to count, at over 92,000,000,000,000,000.
 - A trapped pocket's `alone` is what it would be worth if no road were there.
 - A block or a target that's listed twice in one request is refused.
 - A block that's uploaded again stays dug or protected. Such a block can't be deleted.

@@ -49,8 +49,25 @@ pub spec fn is_judged(ground: Ground, targets: [Size], verdict: Verdict, alone: 
 }
 
 // Pockets that share waste and pay together, of which at least one doesn't pay alone. `saving` is
-// the cost that they avoid by digging that waste once.
-pub data Group { members: List<Size>, together: Worth, saving: Money }
+// the cost that they avoid by digging that waste once, or none if that's too large for Money.
+pub data Group { members: List<Size>, together: Worth, saving: Money? }
+
+// Whether its members are different pockets, whose worth is `together` and is more than nothing.
+pub spec fn Group.pays(self, ground: Ground, pockets: [Pocket]) -> Bool {
+  are_among(@members, pockets.size)
+    and @together.is_of(ground, blocks_of(pockets, @members))
+    and @together.value > 0
+}
+
+spec fn are_among(members: [Size], count: Int) -> Bool {
+  every j in 0..members.size {
+    members[j] < count and every i in 0..j { members[i] < members[j] }
+  }
+}
+
+spec fn blocks_of(pockets: [Pocket], members: [Size]) -> [Size] {
+  members.flat_map(member => if member < pockets.size { pockets[member].blocks } else { [] })
+}
 
 // `pockets` are in the order that they were given, and a group's members are indexes in it.
 pub data Appraisal { pockets: List<Appraised>, groups: List<Group> }
@@ -62,6 +79,16 @@ pub fn appraise(ground: Ground, pockets: [Pocket]) -> Appraisal {
   }
 
   claim choosing.is_best(ground, pockets, result.pockets.map(pocket => pocket.verdict.pays()))
+  claim every group in result.groups {
+    group.pays(ground, pockets)
+      and every member in group.members { result.pockets[member].verdict.pays() }
+  }
+
+  claim every index in 0..pockets.size {
+    if result.pockets[index].verdict is :pays_together {
+      any group in result.groups { group.members.has(index) }
+    }
+  }
 
   var appraised = List<Appraised>(), choice = Choice(ground)
   for done, pocket in pockets {
@@ -106,9 +133,7 @@ pub fn appraise(ground: Ground, pockets: [Pocket]) -> Appraisal {
   }
 
   prove appraised.map(pocket => pocket.verdict.pays()) == is_best
-  groups = sharing_sets(choice, is_best)
-    .filter(members => members.any(member => appraised[member].verdict is :pays_together))
-    .map(members => group_of(ground, pockets, appraised, members))
+  groups = groups_of(ground, pockets, appraised, sharing_sets(choice, is_best))
   Appraisal { pockets: appraised, groups }
 }
 
@@ -147,21 +172,82 @@ proof fn worth_is_value_alone(worth: Worth, ground: Ground, targets: [Size]) {
   prove worth.waste.get(:value) == worth.waste.value.units
 }
 
+// ## Groups
+
+// Makes a group of each set that has a pocket which only pays together.
+fn groups_of(
+  ground: Ground,
+  pockets: [Pocket],
+  appraised: [Appraised],
+  sets: [List<Size>],
+) -> List<Group> {
+  proved require appraised.size == pockets.size
+    and every set in sets { are_among(set, pockets.size) }
+  claim every group in result { group.pays(ground, pockets) and sets.has(group.members) }
+  claim every set in sets {
+    if any member in set { appraised[member].verdict is :pays_together } {
+      any group in result { group.members == set }
+    }
+  }
+
+  var groups = List<Group>()
+  for done, members in sets {
+    invariant every group in groups { group.pays(ground, pockets) and sets.has(group.members) }
+    invariant every set in sets[..done] {
+      if any member in set { appraised[member].verdict is :pays_together } {
+        any group in groups { group.members == set }
+      }
+    }
+
+    if not members.any(member => appraised[member].verdict is :pays_together) { continue }
+    together = worth_together(ground, pockets, members)
+    if together.value <= 0 { panic("each part of the best set pays") }
+    saving = saving_of(together.value, members.map(member => appraised[member].alone.value))
+    groups.push(Group { members, together, saving })
+  }
+
+  groups
+}
+
 // Asks for the group's plan afresh, so that its figures don't rest on the search.
-fn group_of(ground: Ground, pockets: [Pocket], appraised: [Appraised], members: [Size]) -> Group {
+fn worth_together(ground: Ground, pockets: [Pocket], members: [Size]) -> Worth {
+  proved require are_among(members, pockets.size)
+  claim result.is_of(ground, blocks_of(pockets, members))
+
   targets = members.flat_map(member => copy pockets[member].blocks)
+  prove targets == blocks_of(pockets, members)
   :planned(plan) = plans.plan(ground, targets) else panic("no member of a group is trapped")
-  together = worth_of(ground, targets, plan.totals)
-  if together.value <= 0 { panic("each part of the best set pays") }
-  saving = together.value - members.sum(member => appraised[member].alone.value)
-  Group { members: copy members, together, saving }
+  worth_of(ground, targets, plan.totals)
+}
+
+// This counts shared waste once for each pocket, so it can be more than the whole pit's cost.
+fn saving_of(together: Money, alone: [Money]) -> Money? {
+  claim if result is some(saving) {
+    saving.units == together.units - alone.sum(value => value.units)
+  }
+
+  cents = i128(together.units) - alone.sum(value => i128(value.units))
+  Money.units(try Int.of(cents))
 }
 
 // Splits the best pockets into sets that share no cost. Two that pay for anything in one column
 // both pay for its highest cost.
 fn sharing_sets(choice: Choice, is_best: [Bool]) -> List<List<Size>> {
+  claim every set in result {
+    are_among(set, is_best.size) and every member in set { is_best[member] }
+  }
+
+  claim every index in 0..is_best.size {
+    if is_best[index] {
+      any set in result { set.has(index) }
+    }
+  }
+
   var sets = UnionFind(), best = List<Size>(), first_payers = Map<Size, Size>()
   for pocket in 0..is_best.size {
+    invariant are_among(best, pocket)
+    invariant every index in 0..pocket { best.has(index) == is_best[index] }
+
     if not is_best[pocket] { continue }
     best.push(pocket)
     for at in choice.lowest_costs(pocket) {
@@ -169,7 +255,7 @@ fn sharing_sets(choice: Choice, is_best: [Bool]) -> List<List<Size>> {
     }
   }
 
-  var by_root = Map<Int, List<Size>>()
-  for pocket in best { by_root.get_or_insert(sets.find(pocket), []).push(pocket) }
-  by_root.values()
+  var roots = List<Int>()
+  for pocket in 0..is_best.size { roots.push(sets.find(pocket)) }
+  best.group_by(pocket => roots[pocket]).values()
 }

@@ -75,3 +75,9 @@ test "the random pits often have pockets that pay only together" {
   set_time_limit(120s)
   expect List.filled_by(600, seed => compare_with_model(samples.random_pit(u64(seed)))).sum() >= 20
 }
+
+// 2,000 pockets may each need the same 50,000 blocks, which may each cost 1,000,000,000.
+test "a saving that's too large to count is left out, and doesn't stop the report" {
+  expect saving_of(1, List.filled(2_000, Money(-50_000_000_000_000))) is none
+  expect saving_of(1, List.filled(1_000, Money(-50_000_000_000_000))) == 50_000_000_000_000_001
+}

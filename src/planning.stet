@@ -170,7 +170,7 @@ data PocketFilter is http.Query { min_tonnes: LeastTonnes = 0 }
 
 // A pocket is known by its `top`.
 data ShownPocket is Json { top: Spot, verdict: Verdict, alone: Worth, trap: Trap? }
-data ShownGroup is Json { pockets: List<Spot>, together: Worth, saving: Money }
+data ShownGroup is Json { pockets: List<Spot>, together: Worth, saving: Money? }
 data Report is Json { pockets: List<ShownPocket>, groups: List<ShownGroup> }
 
 fn show_pockets(

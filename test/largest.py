@@ -12,9 +12,9 @@ from decimal import Decimal
 TOKEN = "a token for the largest pit"
 SIDE, BENCHES, RULES = 100, 50, 32
 
-# slow/most_pockets.sh asks for the most pockets, and for the slow slopes as well.
+# slow/most_pockets.sh asks for the most pockets, and for the slow cases as well.
 POCKETS = int(os.environ.get("POCKETS", 200))
-FLATTENING = "FLATTENING" in os.environ
+IS_SLOW_RUN = "SLOW" in os.environ
 
 
 def call(method, path, body=None, status=200):
@@ -99,7 +99,7 @@ def check(cells):
     road = {"blocks": [spot(0, y, 49) for y in range(SIDE)]}
 
     # Slopes that flatten with each bench are slow, since no cone is inside an earlier one.
-    if FLATTENING:
+    if IS_SLOW_RUN:
         set_slopes(lambda rule: 66 - rule)
         check_plan_for(many)
         call("PUT", "/pits/1/roads/ramp", road, 204)
@@ -127,6 +127,24 @@ def check(cells):
     call("DELETE", f"/pits/1/digs/{dig['id']}", status=204)
 
 
+def check_huge_saving():
+    """2,000 columns of the richest ore each need all of 50,000 blocks of the dearest waste."""
+    grid = {"x_count": SIDE, "y_count": SIDE, "z_count": BENCHES}
+    grid |= {"x_metres": 1, "y_metres": 1, "z_metres": 100}
+    call("POST", "/pits", {"name": "Dearest", "grid": grid}, 201)
+    call("PUT", "/pits/2/slopes/ore", {"degrees": 45}, 204)
+    call("PUT", "/pits/2/slopes/waste", {"degrees": 90}, 204)
+    ore = [(x, y, z) for z in range(30) for y in range(0, 80, 2) for x in range(0, SIDE, 2)]
+    waste = [(x, y, z) for z in range(45, BENCHES) for y in range(SIDE) for x in range(SIDE)]
+    for cells, value, slope in (ore, 10**9, "ore"), (waste, -(10**9), "waste"):
+        blocks = [spot(*cell) | {"tonnes": 1, "value": value, "slope": slope} for cell in cells]
+        call("POST", "/pits/2/blocks", {"blocks": blocks})
+
+    [group] = call("GET", "/pits/2/pockets")["groups"]
+    assert len(group["pockets"]) == 2000 and "saving" not in group
+    assert group["together"]["value"] == (len(ore) - len(waste)) * 10**9
+
+
 def main():
     server = subprocess.Popen([os.environ["PROGRAM"]], env=os.environ | {"ADMIN_TOKEN": TOKEN})
     try:
@@ -137,6 +155,8 @@ def main():
             except OSError:
                 time.sleep(0.1)
         check([(x, y, z) for z in range(BENCHES) for y in range(SIDE) for x in range(SIDE)])
+        if IS_SLOW_RUN:
+            check_huge_saving()
     finally:
         server.terminate()
         server.wait()
