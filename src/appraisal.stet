@@ -34,7 +34,7 @@ pub spec fn Verdict.pays(self) -> Bool { self is :pays_alone | :pays_together }
 // A trapped pocket has a chain, and its `alone` is what it would be worth if no road were there.
 pub data Appraised { verdict: Verdict, alone: Worth, chain: List<Size>? }
 
-spec fn Appraised.is_of(self, ground: Ground, targets: [Size]) -> Bool {
+pub spec fn Appraised.is_of(self, ground: Ground, targets: [Size]) -> Bool {
   is_judged(ground, targets, @verdict, @alone)
     and (@chain is not none) == (@verdict is :trapped)
     and if @chain is some(chain) { plans.is_chain_to_road(ground, targets, chain) }

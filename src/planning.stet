@@ -5,12 +5,13 @@ import server/db
 import server/http { SignedIn }
 import server/verbs { Verbs }
 import ./access
-import ./appraisal { Verdict, Worth }
+import ./appraisal { Appraised, Group, Verdict, Worth }
 import ./blocks
+import ./choosing
 import ./geometry { Spot }
 import ./ground { Ground, Money, Tonnes, takes_each }
 import ./plans
-import ./pockets
+import ./pockets { Pocket }
 import ./sharing { Share }
 import ./surveys { Survey, Trap }
 import ./totals { Figure, Totals }
@@ -180,11 +181,10 @@ fn show_pockets(
   filter: PocketFilter,
 ) -> Report {
   survey = load(caller, id)
-  request.compute(() => report(survey, filter.min_tonnes))
+  request.compute(() => report(survey, pockets_to_judge(survey.ground, filter.min_tonnes)))
 }
 
-fn report(survey: Survey, min_tonnes: Tonnes) -> Report {
-  ground = survey.ground
+fn pockets_to_judge(ground: Ground, min_tonnes: Tonnes) -> List<Pocket> {
   listed = pockets.find(ground).all
     .filter(pocket => { Totals.at(ground, pocket.blocks).ore.tonnes >= min_tonnes })
 
@@ -196,18 +196,66 @@ fn report(survey: Survey, min_tonnes: Tonnes) -> Report {
     )
   }
 
-  found = appraisal.appraise(ground, listed)
-  Report {
-    pockets: List.filled_by(listed.size, index => ShownPocket {
-      top: listed[index].top(ground),
-      verdict: found.pockets[index].verdict,
-      alone: found.pockets[index].alone,
-      trap: found.pockets[index].chain.map(chain => survey.trap(chain)),
-    }),
-    groups: found.groups.map(group => ShownGroup {
-      pockets: group.members.map(member => listed[member].top(ground)),
-      together: group.together,
-      saving: group.saving,
-    }),
+  listed
+}
+
+fn report(survey: Survey, listed: [Pocket]) -> Report {
+  claim result.pockets.size == listed.size
+  claim every index in 0..listed.size { result.pockets[index].is_of(survey, listed[index]) }
+  claim choosing.is_best(survey.ground, listed, result.pockets.map(shown => shown.verdict.pays()))
+  claim every shown in result.groups {
+    any group: Group {
+      group.pays(survey.ground, listed) and shown.shows(group, result.pockets)
+    }
   }
+
+  claim every pocket in result.pockets {
+    if pocket.verdict is :pays_together {
+      any group in result.groups { group.pockets.has(pocket.top) }
+    }
+  }
+
+  found = appraisal.appraise(survey.ground, listed)
+  judged =
+    List.filled_by(listed.size, index => show_pocket(survey, listed[index], found.pockets[index]))
+  prove judged.map(shown => shown.verdict.pays())
+    == found.pockets.map(pocket => pocket.verdict.pays())
+  groups = found.groups.map(group => ShownGroup {
+    pockets: group.members.map(member => judged[member].top),
+    together: group.together,
+    saving: group.saving,
+  })
+
+  prove every i in 0..groups.size { groups[i].shows(found.groups[i], judged) }
+  Report { pockets: judged, groups }
+}
+
+fn show_pocket(survey: Survey, pocket: Pocket, found: Appraised) -> ShownPocket {
+  claim result.verdict == found.verdict
+  claim if found.is_of(survey.ground, pocket.blocks) { result.is_of(survey, pocket) }
+
+  ShownPocket {
+    top: pocket.top(survey.ground),
+    verdict: found.verdict,
+    alone: found.alone,
+    trap: found.chain.map(chain => survey.trap(chain)),
+  }
+}
+
+spec fn ShownPocket.is_of(self, survey: Survey, pocket: Pocket) -> Bool {
+  survey.ground.blocks.get(pocket.blocks[0]) is some(first)
+    and first.spot == @top
+    and appraisal.is_judged(survey.ground, pocket.blocks, @verdict, @alone)
+    and (@trap is not none) == (@verdict is :trapped)
+    and if @trap is some(trap) { trap.is_true(survey, pocket.blocks) }
+}
+
+spec fn ShownGroup.shows(self, group: Group, judged: [ShownPocket]) -> Bool {
+  @together == group.together
+    and @pockets.size == group.members.size
+    and every i in 0..@pockets.size {
+      judged.get(group.members[i]) is some(member)
+        and member.top == @pockets[i]
+        and member.verdict.pays()
+    }
 }
