@@ -36,6 +36,17 @@ fn load(caller: SignedIn<Text>, id: Int) -> Survey {
 type Target = block(Spot) | pocket(Spot)
 Target is Json
 
+spec fn Target.means(self, ground: Ground, wanted: [Size]) -> Bool {
+  match self {
+    :block(spot) => wanted.size == 1 and has_spot(ground, wanted, spot)
+    :pocket(spot) => pockets.is_pocket(ground, wanted) and has_spot(ground, wanted, spot)
+  }
+}
+
+spec fn has_spot(ground: Ground, wanted: [Size], spot: Spot) -> Bool {
+  any at in wanted { at < ground.blocks.size and ground.blocks[at].spot == spot }
+}
+
 type Targets = List<Target> where 1 <= it.size <= 1_000
 data PlanRequest is Json { targets: Targets }
 
@@ -136,9 +147,16 @@ spec fn can_be_dug_in_order(ground: Ground, spots: [Spot]) -> Bool {
 
 // Returns each target's blocks.
 fn blocks_of(ground: Ground, targets: [Target]) -> List<List<Size>> {
+  claim if succeeds {
+    result.size == targets.size
+      and every i in 0..targets.size { targets[i].means(ground, result[i]) }
+  }
+
   ore = pockets.find(ground)
   var found = List<List<Size>>()
   for index, target in targets {
+    invariant found.size == index and every i in 0..index { targets[i].means(ground, found[i]) }
+
     wanted = blocks_of_target(ground, ore, target) catch error.Error(refusal) {
       fail blocks.about_item(refusal, "targets", index)
     }
@@ -151,6 +169,9 @@ fn blocks_of(ground: Ground, targets: [Target]) -> List<List<Size>> {
 }
 
 fn blocks_of_target(ground: Ground, ore: pockets.Pockets, target: Target) -> List<Size> {
+  proved require ore.are_of(ground)
+  claim if succeeds { target.means(ground, result) }
+
   match target {
     :block(spot) => [ground.find(spot) else fail blocks.no_block()]
     :pocket(spot) => {
@@ -185,9 +206,26 @@ fn show_pockets(
 }
 
 fn pockets_to_judge(ground: Ground, min_tonnes: Tonnes) -> List<Pocket> {
-  listed = pockets.find(ground).all
-    .filter(pocket => { Totals.at(ground, pocket.blocks).ore.tonnes >= min_tonnes })
+  claim if succeeds {
+    every pocket in result { pockets.is_pocket(ground, pocket.blocks) }
+  }
 
+  // No ore is counted twice, and none is left out unless its pocket is too light.
+  claim if succeeds {
+    every j in 0..result.size {
+      every i in 0..j {
+        every at in result[i].blocks { not result[j].blocks.has(at) }
+      }
+    }
+  }
+
+  claim if succeeds {
+    every pocket in pockets.find(ground).all {
+      result.has(pocket) == (weight(ground, pocket) >= min_tonnes.units)
+    }
+  }
+
+  listed = pockets.find(ground).all.filter(pocket => is_heavy_enough(ground, pocket, min_tonnes))
   if listed.size > max_pockets {
     fail error.new(
       422,
@@ -197,6 +235,18 @@ fn pockets_to_judge(ground: Ground, min_tonnes: Tonnes) -> List<Pocket> {
   }
 
   listed
+}
+
+fn is_heavy_enough(ground: Ground, pocket: Pocket, min_tonnes: Tonnes) -> Bool {
+  claim result == (weight(ground, pocket) >= min_tonnes.units)
+
+  totals = Totals.at(ground, pocket.blocks)
+  prove totals.get(Figure { rock: :ore, measure: :tonnes }) == weight(ground, pocket)
+  totals.ore.tonnes >= min_tonnes
+}
+
+spec fn weight(ground: Ground, pocket: Pocket) -> Int {
+  pocket.blocks.sum(at => Figure { rock: :ore, measure: :tonnes }.at(ground, at))
 }
 
 fn report(survey: Survey, listed: [Pocket]) -> Report {
