@@ -101,7 +101,7 @@ pub fn Ground.needed_for(self, targets: [Size]) -> List<Size> {
   }
 
   var dug = List<Size>(), above = Cones(@grid)
-  for at, block in @blocks {
+  for at in (targets.min() else @blocks.size)..@blocks.size {
     invariant every done in dug { done < at }
 
     invariant every upper in 0..@blocks.size {
@@ -112,6 +112,7 @@ pub fn Ground.needed_for(self, targets: [Size]) -> List<Size> {
       dug.has(done) == (targets.has(done) or any lower in dug { @needs(lower, done) })
     }
 
+    block = @blocks[at]
     if is_target[at] or above.has(block.spot) {
       dug.push(at)
       above.add(block.spot, block.setback)
