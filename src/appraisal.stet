@@ -106,7 +106,6 @@ pub fn appraise(ground: Ground, pockets: [Pocket]) -> Appraisal {
     appraised.push(found)
   }
 
-  prove choice.pockets == pockets
   is_best = choice.best()
   prove every index in 0..pockets.size {
     if appraised[index].verdict is :pays_alone { is_best[index] }
@@ -116,17 +115,6 @@ pub fn appraise(ground: Ground, pockets: [Pocket]) -> Appraisal {
   }
 
   for done in 0..pockets.size {
-    invariant appraised.size == pockets.size
-    invariant every index in 0..pockets.size {
-      appraised[index].is_of(ground, pockets[index].blocks)
-    }
-
-    invariant every index in 0..pockets.size {
-      if index < done or appraised[index].verdict.pays() {
-        appraised[index].verdict.pays() == is_best[index]
-      }
-    }
-
     if is_best[done] and appraised[done].verdict is :does_not_pay {
       appraised[done].verdict = :pays_together
     }
@@ -167,9 +155,6 @@ fn worth_of(ground: Ground, targets: [Size], taken: Totals) -> Worth {
 proof fn worth_is_value_alone(worth: Worth, ground: Ground, targets: [Size]) {
   require worth.is_of(ground, targets)
   claim worth.value.units == choosing.value_alone(ground, targets)
-
-  prove worth.ore.get(:value) == choosing.ore_value(ground, targets)
-  prove worth.waste.get(:value) == worth.waste.value.units
 }
 
 // ## Groups
@@ -191,14 +176,7 @@ fn groups_of(
   }
 
   var groups = List<Group>()
-  for done, members in sets {
-    invariant every group in groups { group.pays(ground, pockets) and sets.has(group.members) }
-    invariant every set in sets[..done] {
-      if any member in set { appraised[member].verdict is :pays_together } {
-        any group in groups { group.members == set }
-      }
-    }
-
+  for members in sets {
     if not members.any(member => appraised[member].verdict is :pays_together) { continue }
     together = worth_together(ground, pockets, members)
     if together.value <= 0 { panic("each part of the best set pays") }
@@ -215,7 +193,6 @@ fn worth_together(ground: Ground, pockets: [Pocket], members: [Size]) -> Worth {
   claim result.is_of(ground, blocks_of(pockets, members))
 
   targets = members.flat_map(member => copy pockets[member].blocks)
-  prove targets == blocks_of(pockets, members)
   :planned(plan) = plans.plan(ground, targets) else panic("no member of a group is trapped")
   worth_of(ground, targets, plan.totals)
 }

@@ -123,7 +123,6 @@ pub fn Choice.best(self) -> List<Bool> {
     if is_free(@ground, @pockets, set) { is_no_better(@ground, @pockets, set, winner) }
   } by {
     pockets_make_a_closed_set(self, set, nodes_of(self, set))
-    prove closure.is_no_better(@values, nodes_of(self, set), nodes)
   }
 
   winner

@@ -98,7 +98,6 @@ pub proof fn paying_alone_is_best(ground: Ground, pockets: [Pocket], winner: [Bo
   if not winner[index] {
     more = winner.with_item_at(index, true)
     targets = pockets[index].blocks
-    prove is_free(ground, pockets, more)
     sum_differs_at(
       range_list(0, pockets.size),
       index,
@@ -107,13 +106,8 @@ pub proof fn paying_alone_is_best(ground: Ground, pockets: [Pocket], winner: [Bo
     )
     prove earnings(ground, pockets, more)
       == earnings(ground, pockets, winner) + ore_value(ground, targets)
-    prove every at in 0..ground.blocks.size {
-      is_taken(ground, pockets, more, at)
-        == (is_taken(ground, pockets, winner, at) or ground.takes(targets, at))
-    }
 
     prove value_of(ground, pockets, more)
       >= value_of(ground, pockets, winner) + value_alone(ground, targets)
-    prove is_no_better(ground, pockets, more, winner)
   }
 }

@@ -41,11 +41,8 @@ pub fn best(needs: [List<u32>], values: [Int]) -> List<Bool> {
   }
 
   received = List.filled(values.size, List<Payment>())
-  prove every set: List<Bool> { inflow(received, set) == 0 }
   var payments = Payments { needs, values, balances: copy values, received }
   loop {
-    invariant payments.needs == needs and payments.values == values
-
     levels = payments.levels()
     can_pay = any node in 0..values.size {
       levels[node] is not none and payments.balances[node] < 0
@@ -53,7 +50,6 @@ pub fn best(needs: [List<u32>], values: [Int]) -> List<Bool> {
 
     if not can_pay {
       reached = levels.map(level => level is not none)
-      prove reached == flags(levels)
       prove every set: List<Bool> {
         if is_closed(needs, set) { is_no_better(values, set, reached) }
       } by {
@@ -146,7 +142,6 @@ fn Payments.levels(self) -> List<u32?> {
   var levels: List<u32?> = List.filled(@balances.size, none), queue = List<(Size, u32)>()
   for node, balance in @balances {
     invariant levels.size == @needs.size and is_queued(levels, queue) and @are_forced(levels)
-    invariant every done in 0..node { @balances[done] <= 0 or levels[done] is not none }
 
     if balance > 0 {
       levels[node] = 0
@@ -158,14 +153,10 @@ fn Payments.levels(self) -> List<u32?> {
   while searched < queue.size {
     invariant levels.size == @needs.size and is_queued(levels, queue) and @are_forced(levels)
     invariant every done in 0..@needs.size { @balances[done] <= 0 or levels[done] is not none }
-    invariant 0 <= searched <= queue.size
     invariant every i in 0..searched { @steps_stay_in(flags(levels), queue[i].0) }
 
     (node, level) = queue[searched]
     for step in 0..@step_count(node) {
-      invariant levels.size == @needs.size and is_queued(levels, queue) and @are_forced(levels)
-      invariant every done in 0..@needs.size { @balances[done] <= 0 or levels[done] is not none }
-      invariant searched < queue.size and queue[searched].0 == node
       invariant every i in 0..searched { @steps_stay_in(flags(levels), queue[i].0) }
       invariant every i in 0..min(step, @needs[node].size) { is_in(flags(levels), @needs[node][i]) }
       invariant every i in 0..step - @needs[node].size {
@@ -265,11 +256,8 @@ fn Payments.change(edit self, to: Size, index: Size, more: Int) {
       worth(@balances, set) == worth(@values, set) + inflow(@received, set)
     }
   } by {
-    worth_changes(old @balances, between, from, set)
-    worth_changes(between, @balances, to, set)
+    worth_changes(old @balances, between, from, set)  // The money leaves one node,
+    worth_changes(between, @balances, to, set)        // and reaches the other.
     inflow_changes(old @received, @received, to, set)
-    prove from_outside(@received[to], set)
-      == from_outside((old @received)[to], set) + if is_in(set, from) { 0 } else { more }
-    prove if is_in(set, from) { is_in(set, to) }
   }
 }

@@ -28,12 +28,6 @@ proof fn inflow_is_a_cost(received: [List<Payment>], set: [Bool]) {
       every payment in received[to] { payment.amount == 0 or is_in(set, payment.from) }
     }
   }
-
-  prove every to in 0..received.size { from_outside(received[to], set) >= 0 }
-  prove every to in 0..received.size {
-    (from_outside(received[to], set) == 0)
-      == every payment in received[to] { payment.amount == 0 or is_in(set, payment.from) }
-  }
 }
 
 // No set's balances come to more than all the money that's left. Those of `reached` come to just
@@ -52,7 +46,6 @@ proof fn settled_set_is_best(payments: Payments, reached: List<Bool>, set: List<
   inflow_is_a_cost(payments.received, set)
   inflow_is_a_cost(payments.received, reached)
   prove is_closed(payments.needs, reached)
-  prove worth(payments.values, reached) == worth(payments.balances, reached)
   prove worth(payments.balances, set) <= worth(payments.balances, reached)
   prove every node in 0..set.size {
     if payments.balances[node] > 0 and not set[node] {

@@ -51,9 +51,8 @@ pub fn links_upward(ground: Ground) -> List<List<u32>> {
   var lowest: List<Size?> = List.filled(column_count(ground), none)
   var above = List.filled(ground.blocks.size, List<u32>())
   for at, block in reverse ground.blocks {
-    invariant above.size == ground.blocks.size
+    // The blocks that have been passed are linked, and `lowest` has each column's latest cost.
     invariant every done in at..above.size { are_links_of(ground, done, above[done]) }
-    invariant every left in 0..at { above[left].size == 0 }
     invariant every place in 0..lowest.size {
       if lowest[place] is some(low) {
         low >= at and has_cost(ground, low) and column(ground, low) == place
@@ -119,7 +118,6 @@ proof fn needs_what_is_straight_above(ground: Ground, lower: Int, upper: Int) {
 
   (a, b) = (ground.blocks[lower].spot, ground.blocks[upper].spot)
   prove a.y == b.y and a.x == b.x
-  prove a.z < b.z
 }
 
 // The shortcut loses nothing: a closed set that has a pocket's links has every cost that it takes.

@@ -43,7 +43,6 @@ pub fn Cones.add(edit self, apex: Spot, setback: Setback) {
       longer.covers(@grid, spot) == (run.covers(@grid, spot) or in_cone(@grid, apex, setback, spot))
     } by {
       nearest_cone_is_enough(@grid, longer, apex, spot)
-      nearest_cone_is_enough(@grid, longer, run.nearest(spot.x), spot)
     }
 
     @run = longer
@@ -137,6 +136,7 @@ fn Layer.add(edit self, run: Run) {
       }
     }
   } by {
+    // The cone that has `lower` has `upper` too, and so the one nearest to `upper` does.
     geometry.cones_nest(grid, @setback, run.nearest(lower.x), lower, upper)
     nearest_cone_is_enough(grid, run, run.nearest(lower.x), upper)
   }
@@ -187,8 +187,6 @@ fn Floors.add(edit self, run: Run) {
   }
 
   for y in max(first.y - y_reach, 0)..min(first.y + y_reach + 1, @grid.y_count) {
-    invariant is_stamped_before(old self, @rows, run, 0, y)
-
     for x in max(first.x - x_reach, 0)..min(last_x + x_reach + 1, @grid.x_count) {
       invariant is_stamped_before(old self, @rows, run, x, y)
 

@@ -102,12 +102,13 @@ pub fn Ground.needed_for(self, targets: [Size]) -> List<Size> {
 
   var dug = List<Size>(), above = Cones(@grid)
   for at in (targets.min() else @blocks.size)..@blocks.size {
+    // `above` has the cones of `dug`, which is in order.
     invariant every done in dug { done < at }
-
     invariant every upper in 0..@blocks.size {
       above.has(@blocks[upper].spot) == any lower in dug { @needs(lower, upper) }
     }
 
+    // A block only needs later ones, so each that's been passed is settled.
     invariant every done in 0..at {
       dug.has(done) == (targets.has(done) or any lower in dug { @needs(lower, done) })
     }

@@ -241,7 +241,6 @@ fn is_heavy_enough(ground: Ground, pocket: Pocket, min_tonnes: Tonnes) -> Bool {
   claim result == (weight(ground, pocket) >= min_tonnes.units)
 
   totals = Totals.at(ground, pocket.blocks)
-  prove totals.get(Figure { rock: :ore, measure: :tonnes }) == weight(ground, pocket)
   totals.ore.tonnes >= min_tonnes
 }
 
@@ -268,8 +267,6 @@ fn report(survey: Survey, listed: [Pocket]) -> Report {
   found = appraisal.appraise(survey.ground, listed)
   judged =
     List.filled_by(listed.size, index => show_pocket(survey, listed[index], found.pockets[index]))
-  prove judged.map(shown => shown.verdict.pays())
-    == found.pockets.map(pocket => pocket.verdict.pays())
   groups = found.groups.map(group => ShownGroup {
     pockets: group.members.map(member => judged[member].top),
     together: group.together,

@@ -57,13 +57,15 @@ pub fn find(ground: Ground) -> Pockets {
 
   var found = Pockets { all: [], pocket_of: List.filled(ground.blocks.size, none) }
   for top, block in reverse ground.blocks {
+    // Each pocket is finished before the next is begun.
     invariant found.are_of(ground)
+
+    // No ore is passed over.
     invariant every at in top..ground.blocks.size {
       if is_ore(ground, at) { found.pocket_of[at] is not none }
     }
 
     if not block.is_ore() or found.pocket_of[top] is not none { continue }
-    prove is_whole(ground, found.pocket_of)
     blocks = spread(ground, edit found.pocket_of, top, found.all.size)
     found.all.push(Pocket { blocks })
   }
@@ -106,11 +108,6 @@ fn spread(ground: Ground, edit pocket_of: [Size?], top: Size, index: Size) -> Li
         and blocks.has(top)
         and is_one_body(ground, blocks)
       invariant are_marked(old pocket_of, pocket_of, blocks, index)
-      invariant every i in 0..searched {
-        every other in 0..ground.blocks.size {
-          if are_joined(ground, blocks[i], other) { blocks.has(other) }
-        }
-      }
 
       invariant every other in joined[..done] { blocks.has(other) }
 

@@ -137,12 +137,6 @@ fn trace_each(ground: Ground, targets: [List<Size>]) -> (List<Totals>, List<Need
       one_more_taker(ground, targets, needed_by[at], index, at)
     }
 
-    prove every at in 0..ground.blocks.size {
-      if not dug.has(at) { needed_by[at].is_right(ground, targets, index + 1, at) }
-    } by {
-      cases needed_by[at]
-    }
-
     mark(edit needed_by, dug, index)
   }
 
@@ -159,18 +153,7 @@ fn mark(edit needed_by: [NeededBy], dug: [Size], index: Size) {
       == if dug.has(at) { (old needed_by)[at].with_also(index) } else { (old needed_by)[at] }
   }
 
-  for done, next in dug {
-    invariant every at in 0..needed_by.size {
-      needed_by[at]
-        == if dug[..done].has(at) {
-          (old needed_by)[at].with_also(index)
-        } else {
-          (old needed_by)[at]
-        }
-    }
-
-    needed_by[next] = needed_by[next].with_also(index)
-  }
+  for next in dug { needed_by[next] = needed_by[next].with_also(index) }
 }
 
 fn NeededBy.with_also(self, index: Size) -> NeededBy {
@@ -188,8 +171,5 @@ proof fn one_more_taker(
   require ground.takes(targets[index], at)
   claim was.with_also(index).is_right(ground, targets, index + 1, at)
 
-  if was is :one(first) {
-    prove ground.takes(targets[first], at)
-    prove is_shared(ground, targets, at)
-  }
+  if was is :one(first) { prove ground.takes(targets[first], at) }
 }

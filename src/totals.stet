@@ -39,13 +39,7 @@ pub fn Totals.at(ground: Ground, indexes: [Size]) -> Totals {
   }
 
   var totals = Totals {}
-  for done, next in indexes {
-    invariant every figure: Figure {
-      totals.get(figure) == indexes[..done].sum(at => figure.at(ground, at))
-    }
-
-    totals.add(ground.blocks[next])
-  }
+  for next in indexes { totals.add(ground.blocks[next]) }
 
   totals
 }

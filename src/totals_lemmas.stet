@@ -22,7 +22,6 @@ proof fn prefix_adds_up(
     if count > 0 and dug[count - 1] == end - 1 {
       prefix_adds_up(figure, ground, targets, dug, count - 1, end - 1)
     } else {
-      prove not dug.has(end - 1)
       prefix_adds_up(figure, ground, targets, dug, count, end - 1)
     }
   }
@@ -55,8 +54,6 @@ pub proof fn figures_are_sums(totals: Totals, ground: Ground, indexes: [Size], b
   }
 
   tally_is_sum(totals.all, blocks)
-  tally_is_sum(totals.ore, ore)
-  tally_is_sum(totals.waste, waste)
 }
 
 spec fn sum_of(blocks: [Block], rock: Rock, measure: Measure) -> Int {
@@ -77,8 +74,4 @@ proof fn filters_add_up(blocks: [Block], measure: Measure) {
 proof fn tally_is_sum(tally: Tally, blocks: [Block]) {
   require every measure: Measure { tally.get(measure) == sum_of(blocks, :all, measure) }
   claim tally.is_sum_of(blocks)
-
-  prove tally.get(:blocks) == blocks.size
-  prove tally.get(:tonnes) == blocks.sum(block => block.tonnes.units)
-  prove tally.get(:value) == blocks.sum(block => block.value.units)
 }
