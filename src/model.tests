@@ -75,12 +75,15 @@ pub fn verdict(pit: Ground, pocket: List<Size>, winners: [List<Size>]) -> Verdic
   if winners.has(pocket) { :pays_together } else { :does_not_pay }
 }
 
-// Whether `chain` leads from a target to a protected block, and each of its blocks needs the next.
+// Whether `chain` leads from a target to the lowest protected block that's needed, and each of its
+// blocks needs the next.
 pub fn is_true_chain(pit: Ground, targets: [Size], chain: [Spot]) -> Bool {
   links = chain.filter_map(spot => pit.blocks.find_where(block => block.spot == spot))
+  needed = model_needed(pit, targets)
+  lowest = needed.first_where(at => pit.blocks[at].is_protected) else return false
   links.size == chain.size
     and targets.has(links[0])
-    and pit.blocks[links[links.size - 1]].is_protected
+    and links[links.size - 1] == lowest
     and every i in 1..links.size {
       samples.model_needs(pit.grid, pit.blocks[links[i - 1]], pit.blocks[links[i]])
     }

@@ -1,3 +1,4 @@
+import ./model
 import ./samples { at, section }
 import ./totals { Tally }
 
@@ -39,6 +40,7 @@ test "a plan agrees with a slow model" (pit_seed: u64, target_seed: u64) {
     }
     :refused(chain) => {
       expect targets.has(chain[0]) and pit.blocks[chain[chain.size - 1]].is_protected
+      expect model.is_true_chain(pit, targets, chain.map(index => pit.blocks[index].spot))
       for link in 1..chain.size {
         expect samples.model_needs(pit.grid, pit.blocks[chain[link - 1]], pit.blocks[chain[link]])
       }
