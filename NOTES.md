@@ -23,6 +23,10 @@
    those that are said to pay.
 6. A block is dug only once, and never while a road protects it.
 7. Only surveyors and admins change what's known about a pit.
+8. A plan lists each block after all that must come out before it.
+9. Each target's `own` and the `shared` add up to the whole plan.
+10. A pocket is called trapped exactly when it needs a protected block.
+11. A dig leaves no block standing in the cone of one that it takes, unless it's `despite_slope`.
 
 ## Other rules
 - The service is one mine's, so every account can read every pit.

@@ -85,21 +85,60 @@ is in the most valuable set of free pockets. `groups` lists who it shares waste 
 worth `together`, and the `saving` from digging that waste once.
 
 **Limits.** A pit has up to 500,000 cells, 1,000 on a side, and 32 slope rules of 10 to 90 degrees. A
-list of blocks may take 16 MiB, a plan 1,000 targets, and a report 2,000 pockets. On the largest pit,
-a plan for a few targets takes under a second, and a report on 2,000 pockets takes 7 to 20 s.
+list of blocks may take 16 MiB, a plan 1,000 targets, and a report 2,000 pockets.
+
+**Time** grows with the number of targets or pockets, and depends on the slopes. These were measured
+on 100 by 100 by 50 cubes of 10 m, with scattered pockets of one block. A plan for two targets took
+about a second.
+
+| Slopes | Plan for 1,000 pockets | Report on 2,000 |
+|-|-|-|
+| 45 degrees, and 30 on the top six benches | 5 s | 11 s |
+| 32 that flatten by bench, from 66 degrees at the bottom to 35 at the top | 13 s | 27 s |
+| The same, but alternating between two of them from each block to the next | 39 s | 78 s |
+
+Cones that span more cells take longer still. A request is ended with a 504 after 2 minutes, as that
+last plan was with blocks 4 m wide. Then ask for fewer targets, or raise `min_tonnes`.
+slow/most_pockets.sh runs the first two pits.
 
 ## What's proved, and what's tested
 
-**Proved,** given a pit's remaining blocks and how far each one's wall steps back with each bench:
-- A plan has its targets, and every block in the cone of any block in it.
-- Any other block is left out.
-- No spot is in a plan twice, and its totals are the exact sums over its blocks.
-- No plan has a protected block. A plan is only refused with a chain that starts at a target and ends
-  at a protected block, in which each block needs the next.
+The proofs start from a pit's remaining blocks, how far each one's wall steps back with each bench,
+and which are protected. They end at the answer that's about to be written as JSON. They cover every
+answer that's given, at any size, but don't show that the work ends in time or without a panic.
 
-**Checked as it runs:** each group of pockets is planned afresh, and isn't reported unless it pays.
+**Proved of a plan:**
+- A target is the block at its spot, or the whole pocket that has that block.
+- The plan has its targets, and every block in the cone of any block in it. Any other is left out.
+- Its blocks are in an order that they can be dug in: each comes once, and after all that's in its
+  cone. None is protected.
+- Its `totals`, its `shared`, and each target's `alone` and `own` are the exact sums over the blocks
+  that belong in them. The targets' `own` and the `shared` add up to the `totals`.
+- It's refused for a road exactly when a target needs a protected block. The chain then starts at a
+  target and ends at a protected block, and each of its blocks needs the next.
+
+**Proved of the report on pockets:**
+- It lists each pocket of at least `min_tonnes` once, and no other. Each is one whole body of ore.
+- A pocket's `alone` is exactly its own ore and the waste that it needs.
+- It's `trapped` exactly when it needs a protected block, and then it has a true chain. Otherwise it
+  `pays_alone` exactly when it's worth more than nothing.
+- No set of the listed free pockets is worth more than those that are said to pay, alone or together.
+  Any set that's worth as much has all of them.
+- Each pocket that `pays_together` is in a group. A group has only pockets that are said to pay, and
+  its `together` is exactly their worth.
+
+**Proved of a dig:** the check for standing rock refuses it exactly when it would leave a block in
+the cone of one that it takes. The route saves a dig only once it has passed that check, unless it's
+`despite_slope`, and the checks for dug and protected blocks. Those two are SQL, and only tested.
+
+**Checked as it runs:** each group is planned afresh, and the report fails unless that group pays.
 The database refuses to have a block that's both dug and protected.
 
-**Only tested:** turning degrees into a step back; storing and loading a pit, and writing the replies;
-finding pockets; each target's share; the verdicts and groups, against trying every set of pockets;
-the checks on digs, including races; and who may call what.
+**Only tested:**
+- Turning degrees into a step back, storing and loading a pit, reading requests and writing replies.
+  The server's plans, reports and digs are compared with a slow model, on small random pits whose
+  blocks are seldom cubes.
+- How the paying pockets are split into groups, and each group's `saving`.
+- The order of the pockets, which block is a pocket's `top`, and which chain and road a refusal names.
+- That a valid request is accepted, and that the largest pits get their answers.
+- Races between surveyors, and who may call what.
