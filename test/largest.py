@@ -1,42 +1,16 @@
 #!/usr/bin/env python3
 """Runs the built server on a pit of the largest size, and checks it against plain geometry."""
-import json
 import os
 import random
-import subprocess
-import time
-import urllib.error
-import urllib.request
 from decimal import Decimal
 
-TOKEN = "a token for the largest pit"
+from serving import call, server, spot
+
 SIDE, BENCHES, RULES = 100, 50, 32
 
 # slow/most_pockets.sh asks for the most pockets, and for the slow cases as well.
 POCKETS = int(os.environ.get("POCKETS", 200))
 IS_SLOW_RUN = "SLOW" in os.environ
-
-
-def call(method, path, body=None, status=200):
-    request = urllib.request.Request(
-        os.environ["URL"] + path,
-        None if body is None else json.dumps(body, separators=(",", ":")).encode(),
-        {"Authorization": f"Bearer {TOKEN}", "Content-Type": "application/json"},
-        method=method,
-    )
-    began = time.monotonic()
-    try:
-        reply = urllib.request.urlopen(request)
-    except urllib.error.HTTPError as refusal:
-        reply = refusal
-    text = reply.read()
-    print(f"{time.monotonic() - began:5.1f} s  {method} {path}", flush=True)
-    assert reply.status == status, (reply.status, text[:500])
-    return json.loads(text, parse_float=Decimal) if text else None
-
-
-def spot(x, y, z):
-    return {"x": x, "y": y, "z": z}
 
 
 def set_slopes(degrees_of_rule):
@@ -145,21 +119,7 @@ def check_huge_saving():
     assert group["together"]["value"] == (len(ore) - len(waste)) * 10**9
 
 
-def main():
-    server = subprocess.Popen([os.environ["PROGRAM"]], env=os.environ | {"ADMIN_TOKEN": TOKEN})
-    try:
-        for _ in range(300):
-            try:
-                urllib.request.urlopen(os.environ["URL"] + "/healthz")
-                break
-            except OSError:
-                time.sleep(0.1)
-        check([(x, y, z) for z in range(BENCHES) for y in range(SIDE) for x in range(SIDE)])
-        if IS_SLOW_RUN:
-            check_huge_saving()
-    finally:
-        server.terminate()
-        server.wait()
-
-
-main()
+with server():
+    check([(x, y, z) for z in range(BENCHES) for y in range(SIDE) for x in range(SIDE)])
+    if IS_SLOW_RUN:
+        check_huge_saving()
