@@ -93,6 +93,10 @@ pub check LockedPit { pub readonly pit: OpenPit }
 
 pub fn lock_pit(_: Surveyor, edit tx: Tx, id: Int) -> LockedPit {
   found = error.found(tx.find_for_update<PitRow>(Pits.rows(), id))
+
+  // Postgres takes a pit that it hasn't analyzed for an empty one, and would then join its blocks
+  // to a request's spots by trying every pair. This lasts until the transaction ends.
+  tx.execute("set local enable_nestloop = off")
   LockedPit { pit: OpenPit { id: found.id, grid: found.grid } }
 }
 
