@@ -11,16 +11,23 @@ from decimal import Decimal
 TOKEN = "a token for the scripts"
 
 
+def is_healthy():
+    """The server says that it isn't once any of its cores has been held up for a second."""
+    try:
+        urllib.request.urlopen(os.environ["URL"] + "/healthz", timeout=1)
+        return True
+    except OSError:
+        return False
+
+
 @contextlib.contextmanager
 def server():
     process = subprocess.Popen([os.environ["PROGRAM"]], env=os.environ | {"ADMIN_TOKEN": TOKEN})
     try:
         for _ in range(300):
-            try:
-                urllib.request.urlopen(os.environ["URL"] + "/healthz")
+            if is_healthy():
                 break
-            except OSError:
-                time.sleep(0.1)
+            time.sleep(0.1)
         yield
     finally:
         process.terminate()
