@@ -3,9 +3,11 @@ import contextlib
 import json
 import os
 import subprocess
+import threading
 import time
 import urllib.error
 import urllib.request
+from concurrent.futures import ThreadPoolExecutor
 from decimal import Decimal
 
 TOKEN = "a token for the scripts"
@@ -20,15 +22,33 @@ def is_healthy():
         return False
 
 
+def longest_outage(is_over):
+    """Watches until `is_over` is set, and returns the most seconds in a row of bad health."""
+    longest, last_healthy = 0, time.monotonic()
+    while not is_over.wait(0.2):
+        if is_healthy():
+            last_healthy = time.monotonic()
+        longest = max(longest, time.monotonic() - last_healthy)
+    return longest
+
+
 @contextlib.contextmanager
 def server():
+    """Fails if anything that the script sends keeps the server from its other callers."""
     process = subprocess.Popen([os.environ["PROGRAM"]], env=os.environ | {"ADMIN_TOKEN": TOKEN})
     try:
         for _ in range(300):
             if is_healthy():
                 break
             time.sleep(0.1)
-        yield
+        with ThreadPoolExecutor() as threads:
+            is_over = threading.Event()
+            outage = threads.submit(longest_outage, is_over)
+            try:
+                yield
+            finally:
+                is_over.set()
+                assert outage.result() < 3, f"unhealthy for {outage.result():.1f} s"
     finally:
         process.terminate()
         process.wait()

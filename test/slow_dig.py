@@ -1,9 +1,6 @@
 #!/usr/bin/env python3
 """Sends a dig whose slopes take many seconds to check."""
-import time
-from concurrent.futures import ThreadPoolExecutor
-
-from serving import call, is_healthy, server, spot
+from serving import call, server, spot
 
 with server():
     # Each block's cone covers the whole grid, and no two side by side have the same slope.
@@ -16,9 +13,4 @@ with server():
     blocks = [at | {"tonnes": 1, "value": -1, "slope": str(at["x"] % 2)} for at in spots]
     call("POST", "/pits/1/blocks", {"blocks": blocks})
 
-    with ThreadPoolExecutor() as threads:
-        dig = threads.submit(call, "POST", "/pits/1/digs", {"blocks": spots}, 201)
-        time.sleep(3)
-        assert is_healthy()
-
-    assert dig.result()["block_count"] == len(spots)
+    assert call("POST", "/pits/1/digs", {"blocks": spots}, 201)["block_count"] == len(spots)
