@@ -101,6 +101,11 @@ Cones that span more cells take longer still. A request is ended with a 504 afte
 last plan was with blocks 4 m wide. Then ask for fewer targets, or raise `min_tonnes`.
 slow/most_pockets.sh runs the first two pits.
 
+A dig's slopes are checked in the same way, which takes about 2 s on that pit. If that runs past 2
+minutes, it gets a 503 and nothing is saved, so record fewer blocks at a time, from the top down. If
+the pit gains blocks or its slopes change during the check, it's done again. That holds up a core,
+and gets a 500 after 10 s.
+
 ## What's proved, and what's tested
 
 The proofs start from a pit's remaining blocks, how far each one's wall steps back with each bench,
@@ -128,8 +133,9 @@ answer that's given, at any size, but don't show that the work ends in time or w
   its `together` is exactly their worth.
 
 **Proved of a dig:** the check for standing rock refuses it exactly when it would leave a block in
-the cone of one that it takes. The route saves a dig only once it has passed that check, unless it's
-`despite_slope`, and the checks for dug and protected blocks. Those two are SQL, and only tested.
+the cone of one that it takes. Unless it's `despite_slope`, the route saves a dig only if it leaves no
+such block in the pit as that was loaded under its lock. It also has to pass the checks for dug and
+protected blocks, which are SQL, and only tested.
 
 **Checked as it runs:** each group is planned afresh, and the report fails unless that group pays.
 The database refuses to have a block that's both dug and protected.

@@ -9,13 +9,13 @@ import server/row
 import server/verbs { Verbs }
 import ./access { Surveyor }
 import ./blocks { Spots }
+import ./cover { Look, Standing }
 import ./geometry { Spot }
-import ./ground { Ground }
 import ./surveys
 
 pub fn add_routes(edit router: http.Router<Text>) {
   router.with(blocks.long_list, group => {
-    group.change("POST /pits/:id/digs", record_dig)
+    group.change_after("POST /pits/:id/digs", look_ahead, record_dig)
     group.change("DELETE /pits/:id/digs/:dig_id", withdraw_dig)
   })
 
@@ -33,23 +33,64 @@ data Dig is Json, Row {
   recorded_at: Moment,
 }
 
-fn record_dig(surveyor: Surveyor, edit tx: Tx, id: Int, new: NewDig) -> Created<Dig> {
-  // Nothing is saved until these blocks have passed each check, under the pit's lock.
-  claim before save_dig(_, _, _, saved) {
-    saved == new
-      and (any blocks.check_remaining(_, _, spots) returned _ { spots == new.blocks })
-      and (any blocks.check_unprotected(_, _, spots) returned _ { spots == new.blocks })
-      and (new.despite_slope or any check_uncovered(_, spots) returned _ { spots == new.blocks })
+// `look` is none if the dig is `despite_slope`.
+data Asked { pit_id: Int, new: NewDig, look: Look? }
+
+// Following cones can take many seconds, and a transaction can't share its core. So that's done
+// first, and the transaction only has to see that it still holds.
+fn look_ahead(
+  surveyor: Surveyor,
+  take _key: http.CallKey,
+  request: http.Request,
+  id: Int,
+  new: NewDig,
+) -> Asked {
+  if new.despite_slope { return Asked { pit_id: id, new, look: none } }
+  survey = surveys.snapshot(surveyor.caller, id)
+  Asked { pit_id: id, new, look: request.compute(() => Look(survey.ground, new.blocks)) }
+}
+
+fn record_dig(surveyor: Surveyor, edit tx: Tx, asked: Asked) -> Created<Dig> {
+  // Nothing is saved until these blocks have passed each check, in the pit that's locked.
+  claim before save_dig(_, _, held, saved) {
+    saved == asked.new
+      and (any blocks.check_remaining(_, checked, spots) returned _ {
+        checked == held and spots == saved.blocks
+      })
+      and (any blocks.check_unprotected(_, checked, spots) returned _ {
+        checked == held and spots == saved.blocks
+      })
+      and (saved.despite_slope or any surveys.load(_, pit) returned survey {
+        pit == held.pit and cover.is_uncovered(survey.ground, saved.blocks)
+      })
   }
 
-  locked = access.lock_pit(surveyor, edit tx, id)
+  claim before surveys.load(_, pit) {
+    any access.lock_pit(_, _, _) returned held { held.pit == pit }
+  }
+
+  new = asked.new
+  locked = access.lock_pit(surveyor, edit tx, asked.pit_id)
   blocks.check_remaining(edit tx, locked, new.blocks)
   blocks.check_unprotected(edit tx, locked, new.blocks)
   if not new.despite_slope {
-    check_uncovered(surveys.load(edit tx, locked.pit).ground, new.blocks)
+    look = asked.look else panic("only a dig that's despite_slope has none")
+    refuse_if_covered(look.standing)
+    refuse_if_covered(look.again(surveys.load(edit tx, locked.pit).ground, new.blocks))
   }
 
   Created(save_dig(surveyor, edit tx, locked, new))
+}
+
+fn refuse_if_covered(standing: Standing?) {
+  claim succeeds == (standing is none)
+
+  Standing { count, highest } = standing else return
+  Spot { x, y, z } = highest
+  fail error.conflict(
+    "more must come out first ({count} in all), starting with x {x}, y {y}, z {z}",
+    code: "covered",
+  )
 }
 
 fn save_dig(surveyor: Surveyor, edit tx: Tx, locked: access.LockedPit, new: NewDig) -> Dig {
@@ -63,24 +104,6 @@ fn save_dig(surveyor: Surveyor, edit tx: Tx, locked: access.LockedPit, new: NewD
     "update {locked.blocks()} set dig_id = {dig.id} where {blocks.is_among(new.blocks)}"
   )
   dig
-}
-
-// Refuses a dig that leaves a block standing in the cone of one that it takes.
-fn check_uncovered(ground: Ground, spots: [Spot]) {
-  claim succeeds == every lower in ground.blocks {
-    every upper in ground.blocks {
-      if spots.has(lower.spot) and ground.is_above(lower, upper) { spots.has(upper.spot) }
-    }
-  }
-
-  taken = spots.map(spot => ground.find(spot) else panic("it was found under the same lock"))
-  prove every at in 0..ground.blocks.size { taken.has(at) == spots.has(ground.blocks[at].spot) }
-  standing = ground.standing_over(taken)
-  Spot { x, y, z } = ground.blocks[standing.last() else return].spot
-  fail error.conflict(
-    "more must come out first ({standing.size} in all), starting with x {x}, y {y}, z {z}",
-    code: "covered",
-  )
 }
 
 // This is for a dig that was recorded by mistake. Its blocks are back in the ground.

@@ -45,7 +45,7 @@ fn main() {
   // A pit's writes take turns by its lock (access.LockedPit), and its reads use one snapshot.
   var opened = db.open_from_settings(db.all_read_committed())
 
-  // A dig is checked against the whole pit between two of its statements.
+  // If a pit has gained rock while a dig was checked, that's done again between two statements.
   opened.idle_transaction_timeout = 15s
   opened.migrate<database.Migrations>()
 

@@ -420,6 +420,24 @@ test "when two surveyors dig a block as a third protects it, only one succeeds" 
   })
 }
 
+test "digs that are sent with other changes to their pit are all recorded" {
+  with_server(() => {
+    surveyors = ["sue", "sam", "sid", "sal"].map(name => add_account(name, :surveyor))
+    _ = add_section(["... "])
+    uploader = each(0..4)
+    statuses = tasks.map_index(4, i => {
+      if i == uploader {
+        return upload(surveyors[i], [SentBlock { x: 3, z: 0 }]).status()
+      }
+
+      dig(surveyors[i], [at((i + 3 - uploader) % 4, 0)]).status()
+    })
+
+    expect statuses.sorted() == [200, 201, 201, 201]
+    expect admin().get("/pits/1/digs").int_at("items.size") == 3
+  })
+}
+
 test "a retry gets the first dig, even if a reply is lost" {
   with_server(() => {
     _ = add_section(["."])

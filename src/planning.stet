@@ -1,10 +1,8 @@
 // The routes that planners ask. They save nothing, so an answer is never older than its request.
 import error
 import json { Json }
-import server/db
 import server/http { SignedIn }
 import server/verbs { Verbs }
-import ./access
 import ./appraisal { Appraised, Group, Verdict, Worth }
 import ./blocks
 import ./choosing
@@ -23,11 +21,6 @@ pub fn add_routes(edit router: http.Router<Text>) {
     group.read("POST /pits/:id/plan", show_plan)
     group.read("GET /pits/:id/pockets", show_pockets)
   })
-}
-
-// The snapshot ends here, so that the work which follows doesn't hold a connection.
-fn load(caller: SignedIn<Text>, id: Int) -> Survey {
-  db.snapshot(tx => surveys.load(edit tx, access.open_pit(caller, edit tx, id)))
 }
 
 // ## Plans
@@ -61,7 +54,7 @@ fn show_plan(
   id: Int,
   asked: PlanRequest,
 ) -> http.Response {
-  survey = load(caller, id)
+  survey = surveys.snapshot(caller, id)
   match request.compute(() => answer(survey, blocks_of(survey.ground, asked.targets))) {
     :planned(plan) => http.json(200, json.encode(plan))
     :refused(trap) => {
@@ -201,7 +194,7 @@ fn show_pockets(
   id: Int,
   filter: PocketFilter,
 ) -> Report {
-  survey = load(caller, id)
+  survey = surveys.snapshot(caller, id)
   request.compute(() => report(survey, pockets_to_judge(survey.ground, filter.min_tonnes)))
 }
 

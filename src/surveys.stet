@@ -2,6 +2,7 @@
 import json { Json }
 import sql { Row }
 import server/db { Tx }
+import server/http { SignedIn }
 import ./access { OpenPit }
 import ./geometry { Spot }
 import ./ground { Block, BlockTonnes, BlockValue, Ground }
@@ -13,6 +14,11 @@ pub type Survey { pub readonly ground: Ground, roads: Map<Spot, Text> }
 
 data BlockRow is Row { spot: Spot, tonnes: BlockTonnes, value: BlockValue, slope_id: Int }
 data RoadRow is Row { spot: Spot, road: Text }
+
+// The snapshot ends here, so that the work which follows doesn't hold a connection.
+pub fn snapshot(caller: SignedIn<Text>, id: Int) -> Survey {
+  db.snapshot(tx => load(edit tx, access.open_pit(caller, edit tx, id)))
+}
 
 pub fn load(edit tx: Tx, pit: OpenPit) -> Survey {
   slopes = pits.slopes_of(edit tx, pit)

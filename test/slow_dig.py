@@ -1,5 +1,7 @@
 #!/usr/bin/env python3
 """Sends a dig whose slopes take many seconds to check."""
+import time
+
 from serving import call, server, spot
 
 with server():
@@ -9,8 +11,16 @@ with server():
     call("POST", "/pits", {"name": "Needles", "grid": grid}, 201)
     for rule in range(2):
         call("PUT", f"/pits/1/slopes/{rule}", {"degrees": 35 + rule}, 204)
-    spots = [spot(x, y, 0) for y in range(15) for x in range(1000)]
+    spots = [spot(x, y, 0) for y in range(32) for x in range(1000)]
     blocks = [at | {"tonnes": 1, "value": -1, "slope": str(at["x"] % 2)} for at in spots]
     call("POST", "/pits/1/blocks", {"blocks": blocks})
 
-    assert call("POST", "/pits/1/digs", {"blocks": spots}, 201)["block_count"] == len(spots)
+    # The dig grows until it's slow, whatever the build and the machine.
+    count, seconds = 125, 0
+    while seconds < 5 and count <= len(spots):
+        began = time.monotonic()
+        dig = call("POST", "/pits/1/digs", {"blocks": spots[:count]}, 201)
+        seconds = time.monotonic() - began
+        assert dig["block_count"] == count
+        call("DELETE", f"/pits/1/digs/{dig['id']}", status=204)
+        count *= 2
