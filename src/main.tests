@@ -61,6 +61,13 @@ test "only admins hand out tokens, and a new token ends the last one" {
   })
 }
 
+test "the first admin isn't issued a token, which couldn't end ADMIN_TOKEN" {
+  with_server(() => {
+    refusal = admin().post("/accounts/1/token", "")
+    expect refusal.status() == 409 and refusal.text_at("code") == "token_is_setting"
+  })
+}
+
 // ## Pits
 
 test "a surveyor adds a pit, under a name of its own" {
