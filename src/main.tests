@@ -68,6 +68,29 @@ test "the first admin isn't issued a token, which couldn't end ADMIN_TOKEN" {
   })
 }
 
+type AccountIds = List<AccountId> where it.size <= 8
+type AccountId = Int where 1 <= it <= 4
+
+test "an account's only working token is the last that it was given" (asked: AccountIds) {
+  with_server(() => {
+    var given: List<List<TestClient>> = [[admin()]]
+    for role in Role.all { given.push([add_account(role.name, role)]) }
+
+    for id in asked {
+      reply = admin().post("/accounts/{id}/token", "")
+      if reply.status() == 201 {
+        given[id - 1].push(with_token("{id}", reply.text_at("token")))
+      }
+
+      for clients in given {
+        for index, client in clients {
+          expect client.get("/pits").status() == if index == clients.size - 1 { 200 } else { 401 }
+        }
+      }
+    }
+  })
+}
+
 // ## Pits
 
 test "a surveyor adds a pit, under a name of its own" {
