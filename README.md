@@ -52,7 +52,8 @@ that are dug or empty.
 ## Routes
 
 Each takes a bearer token. An account's role is `planner`, `surveyor` or `admin`, and each may do all
-that the one before may. A spot is `{x, y, z}`.
+that the one before may. Account 1 is an admin whose token is ADMIN_TOKEN, and only changing that
+setting replaces it. A spot is `{x, y, z}`.
 
 | Route | Role | What it does |
 |-|-|-|

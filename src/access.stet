@@ -29,8 +29,8 @@ pub fn account_id(surveyor: Surveyor) -> Int {
   surveyor.caller.id.to_int() else panic("sign_in names a caller by their account's id")
 }
 
-// The first migration adds this account.
-const admin_id: Str = "1"
+// The first migration adds this account, whose only token is ADMIN_TOKEN.
+pub const first_admin_id = 1
 
 data TokenOwner is Row { id: Int, role: Role }
 
@@ -41,7 +41,7 @@ pub fn sign_in(request: http.SignInRequest, admin_token: keys.Key) -> auth.SignI
   }
 
   if proof is not none {
-    return auth.by_proof_lookup(proof, _ => :found(copy admin_id, Int(Role.admin)))
+    return auth.by_proof_lookup(proof, _ => :found("{first_admin_id}", Int(Role.admin)))
   }
 
   auth.by_hash(request.bearer(), hash => {

@@ -108,5 +108,14 @@ pub Migrations is db.Schema {
             references block (pit_id, z, y, x, is_remaining)
         """,
     ),
+    // Changing ADMIN_TOKEN has to end all use of that account's last token.
+    db.step(
+      "keep_first_admin_to_its_setting",
+      """
+        update account set token_hash = null where id = 1;
+        alter table account
+          add constraint first_admin_has_no_stored_token check (id <> 1 or token_hash is null)
+        """,
+    ),
   ]
 }

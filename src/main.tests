@@ -3,6 +3,7 @@ import error
 import json
 import keys { FakeKeys }
 import random
+import sql
 import tasks
 import server/access_test { Customer }
 import server/db { Schema }
@@ -65,6 +66,17 @@ test "the first admin isn't issued a token, which couldn't end ADMIN_TOKEN" {
   with_server(() => {
     refusal = admin().post("/accounts/1/token", "")
     expect refusal.status() == 409 and refusal.text_at("code") == "token_is_setting"
+  })
+}
+
+test "an upgrade ends a token that was stored for the first admin, and no other" {
+  steps = database.Migrations.steps
+  stored: sql.Sql = """
+    insert into account (name, role) values ('sue', 'surveyor');
+    update account set token_hash = sha256(name::bytea)
+    """
+  test_db.run(main, steps[..9], inserts: [stored], () => {
+    expect test_db.rows("select name from account where token_hash is not null") == [["sue"]]
   })
 }
 
