@@ -768,6 +768,8 @@ fn set_up_mine(name: Str) -> Customer {
   _ = planner.post("/pits/{id}/plan", `{"targets":[{"block":{"x":0,"y":0,"z":0}}]}`)
   Customer {
     people: [surveyor, planner],
+    staff: [admin()],
+    staff_only: ["/accounts/*"],
     refused: [(planner, "POST PUT DELETE /* except /pits/:id/plan"), (surveyor, "/accounts/*")],
   }
 }
@@ -775,7 +777,7 @@ fn set_up_mine(name: Str) -> Customer {
 // This finds each route by itself, including any that are added later.
 test "a planner can't change anything, and a stranger can't see anything" {
   set_time_limit(5m)
-  access_test.run(with_server, set_up_mine, [:shared("/*"), :untested("/accounts/*")])
+  access_test.run(with_server, set_up_mine, [:shared("/*")])
 }
 
 test "no generated request gets a 500" (seed: request_search.Seed) {
