@@ -62,6 +62,16 @@ fn compare_with_model(pit: Ground) -> Int {
     // The group shares no cost with the rest of the best set.
     rest = best.filter(pocket => not members.has(pocket))
     expect group.together.value + model.worth(pit, rest).value == model.worth(pit, best).value
+
+    // It can't be split in two that share none.
+    for bits in 1..(1 << members.size) - 1 {
+      var one = List<List<Size>>(), other = List<List<Size>>()
+      for index, member in members {
+        if ((bits >> index) & 1) == 1 { one.push(member) } else { other.push(member) }
+      }
+
+      expect model.worth(pit, one).value + model.worth(pit, other).value < group.together.value
+    }
   }
 
   found.groups.size
