@@ -200,7 +200,9 @@ fn show_pockets(
 
 fn pockets_to_judge(ground: Ground, min_tonnes: Tonnes) -> List<Pocket> {
   claim if succeeds {
-    every pocket in result { pockets.is_pocket(ground, pocket.blocks) }
+    every pocket in result {
+      pockets.is_pocket(ground, pocket.blocks) and weight(ground, pocket) >= min_tonnes.units
+    }
   }
 
   // No ore is counted twice, and none is left out unless its pocket is too light.
@@ -213,12 +215,21 @@ fn pockets_to_judge(ground: Ground, min_tonnes: Tonnes) -> List<Pocket> {
   }
 
   claim if succeeds {
-    every pocket in pockets.find(ground).all {
-      result.has(pocket) == (weight(ground, pocket) >= min_tonnes.units)
+    every at in 0..ground.blocks.size {
+      if pockets.is_ore(ground, at) {
+        any pocket: Pocket { accounts_for(ground, result, min_tonnes, pocket, at) }
+      }
     }
   }
 
-  listed = pockets.find(ground).all.filter(pocket => is_heavy_enough(ground, pocket, min_tonnes))
+  ore = pockets.find(ground)
+  listed = ore.all.filter(pocket => is_heavy_enough(ground, pocket, min_tonnes))
+  prove every at in 0..ground.blocks.size {
+    if ore.pocket_of[at] is some(index) {
+      accounts_for(ground, listed, min_tonnes, ore.all[index], at)
+    }
+  }
+
   if listed.size > max_pockets {
     fail error.new(
       422,
@@ -228,6 +239,19 @@ fn pockets_to_judge(ground: Ground, min_tonnes: Tonnes) -> List<Pocket> {
   }
 
   listed
+}
+
+// Whether the block at `at` is in this pocket, which is either listed or too light to be.
+spec fn accounts_for(
+  ground: Ground,
+  listed: [Pocket],
+  min_tonnes: Tonnes,
+  pocket: Pocket,
+  at: Int,
+) -> Bool {
+  pockets.is_pocket(ground, pocket.blocks)
+    and pocket.blocks.has(at)
+    and (listed.has(pocket) or weight(ground, pocket) < min_tonnes.units)
 }
 
 fn is_heavy_enough(ground: Ground, pocket: Pocket, min_tonnes: Tonnes) -> Bool {
