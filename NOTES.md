@@ -3,14 +3,25 @@
 ## Open questions about the spec
 - **Whose slope shapes a wall that runs through several kinds of rock?** Each block's own slope is
   used all the way up from that block. So weak rock at the foot of a wall flattens the whole wall,
-  even where it passes through strong rock. That may overstate the waste, but never leaves a wall
-  too steep.
+  even where it passes through strong rock. But only the rules of blocks that come out count, so
+  **weak rock that's left standing can be steeper than its own rule.** A column of granite at 80
+  degrees, with clay at 20 on each side, is planned as a bare shaft with clay walls. The alternative
+  is to apply a standing block's rule too, which would add waste wherever weak rock lies beside
+  strong. Until then, give blocks near weak rock its slope.
 - **What is a pocket?** Here it's a body of remaining ore whose blocks touch face to face, and ore
   is any block with a positive value. A pocket is judged whole, so it's trapped if any of it is.
 - **May a pocket count another's ore toward paying?** Only if the other is dug whole along with it.
   Otherwise a worthless pocket would seem to pay, just by lying under a rich one.
 - **Should a dig that breaks a slope rule be recorded?** It's refused as a likely mistake, unless the
   surveyor says that the wall really was cut that steep.
+- **Should a refusal name every target that's trapped?** It shows one chain. For a pocket, that may
+  start at a block other than the one that the planner named. The alternative is a chain for each
+  trapped target, with its place in the request.
+- **Must a pit that takes over 2 minutes still get its answer?** Today it gets a 504, and README.md
+  says which pits do. The alternative is to work plans and reports out as jobs, and save them.
+- **Should admins be able to list and close accounts?** They can only shut one out, by issuing a token
+  for its id and giving that to nobody. So an account that was added with a leaked token is hard to
+  find.
 
 ## What must always hold
 1. A plan has every remaining block that must come out above any block in it.
@@ -27,6 +38,7 @@
 9. Each target's `own` and the `shared` add up to the whole plan.
 10. A pocket is called trapped exactly when it needs a protected block.
 11. A dig leaves no block standing in the cone of one that it takes, unless it's `despite_slope`.
+12. An account has at most one token that works.
 
 ## Other rules
 - The service is one mine's, so every account can read every pit.

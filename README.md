@@ -98,14 +98,16 @@ about a second.
 | 32 that flatten by bench, from 66 degrees at the bottom to 35 at the top | 13 s | 27 s |
 | The same, but alternating between two of them from each block to the next | 39 s | 78 s |
 
-Cones that span more cells take longer still. A request is ended with a 504 after 2 minutes, as that
-last plan was with blocks 4 m wide. Then ask for fewer targets, or raise `min_tonnes`.
-slow/most_pockets.sh runs the first two pits.
+slow/most_pockets.sh runs the first two pits. Cones that span more cells take longer still, and so do
+reports on deep pits: 2,000 pockets took 19 s with 100 benches, and 65 s with 200.
 
-A dig's slopes are checked in the same way, which takes about 2 s on that pit. If that runs past 2
-minutes, it gets a 503 and nothing is saved, so record fewer blocks at a time, from the top down. If
-the pit gains blocks or its slopes change during the check, it's done again. That holds up a core,
-and gets a 500 after 10 s.
+A request is ended with a 504 after 2 minutes, as the table's last plan was with blocks 4 m wide, and
+a report was with 1,000 benches. Then ask for fewer targets, or raise `min_tonnes`.
+
+A dig in a pit of the largest size takes about 2 s, but checking its cones can be as slow as a plan.
+After 2 minutes it gets a 503 and nothing is saved, so record fewer blocks at a time, from the top
+down. If the pit gains blocks or its slopes change during that check, the check is done again under
+the pit's lock. That holds up a core, and gets a 500 after 10 s.
 
 ## What's proved, and what's tested
 
@@ -143,9 +145,11 @@ The database refuses to have a block that's both dug and protected.
 
 **Only tested:**
 - Turning degrees into a step back, storing and loading a pit, reading requests and writing replies.
+  So is the line in each route that hands a request's targets or `min_tonnes` to the proved code.
   The server's plans, reports and digs are compared with a slow model, on small random pits whose
   blocks are seldom cubes.
 - How the paying pockets are split into groups, and each group's `saving`.
 - The order of the pockets, which block is a pocket's `top`, and which chain and road a refusal names.
 - That a valid request is accepted, and that the largest pits get their answers.
-- Races between surveyors, and who may call what.
+- That a new pit is as quick as an old one, and that slow requests don't hold up the server.
+- Races between surveyors, who may call what, and that a new token ends the last.
