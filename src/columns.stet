@@ -116,6 +116,7 @@ proof fn needs_what_is_straight_above(ground: Ground, lower: Int, upper: Int) {
   require lower < upper, is_under(ground, lower, upper)
   claim ground.needs(lower, upper)
 
+  // Blocks in one column differ only in height, so the upper is on the axis of the lower's cone.
   (a, b) = (ground.blocks[lower].spot, ground.blocks[upper].spot)
   prove a.y == b.y and a.x == b.x
 }
