@@ -536,6 +536,121 @@ test "small pockets can be left out of the report" {
   })
 }
 
+// ## Weak rock beside strong
+
+// Adds the first pit, of 10 m cubes. Each has 1,000 tonnes of granite or clay that costs 100.
+fn add_granite_and_clay(x_count: Int, y_count: Int, z_count: Int, is_clay: fn(Spot) -> Bool) {
+  expect post_pit(admin(), "North", x_count, y_count, z_count).status() == 201
+  set_slopes(granite: 80, clay: 45)
+  sent = List.filled_by(x_count * y_count * z_count, n => {
+    spot = Spot { x: n % x_count, y: n / x_count % y_count, z: n / x_count / y_count }
+    rock_at(spot, if is_clay(spot) { "clay" } else { "granite" })
+  })
+
+  expect upload(admin(), sent).status() == 200
+}
+
+fn set_slopes(granite: Int, clay: Int) {
+  for (name, degrees) in [("granite", granite), ("clay", clay)] {
+    body = json.object().int("degrees", degrees).finish()
+    expect admin().put("/pits/1/slopes/{name}", body).status() == 204
+  }
+}
+
+fn rock_at(spot: Spot, slope: Str, value: ground.Money = -100) -> SentBlock {
+  SentBlock { x: spot.x, y: spot.y, z: spot.z, tonnes: 1_000, value, slope }
+}
+
+fn planned_spots(target: Spot) -> List<Spot> {
+  json.decode<List<Spot>>(plan_for(admin(), [target]).json_at("blocks"))
+}
+
+test "a footwall of clay isn't left standing at granite's slope" {
+  with_server(() => {
+    add_granite_and_clay(80, 1, 20, spot => 10 * spot.x + 7 * spot.z < 400)
+    set_slopes(granite: 55, clay: 30)
+    spots = planned_spots(at(40, 0))
+    expect spots.size == 658
+    expect spots.filter(spot => spot.z == 19) == List.filled_by(65, n => at(72 - n, 19))
+  })
+}
+
+test "a column of granite in clay is planned at clay's slope, and is still granite" {
+  with_server(() => {
+    add_granite_and_clay(5, 1, 3, spot => spot.x != 2)
+    expect plan_for(admin(), [at(2, 0)]).json_at("totals.all")
+      == `{"blocks":9,"tonnes":9000.000,"value":-900.00}`
+    expect planned_spots(at(2, 0))
+      == List.filled_by(5, n => at(4 - n, 2)) + [at(3, 1), at(2, 1), at(1, 1), at(2, 0)]
+    expect admin().get("/pits/1/blocks?x=2&z=0").text_at("items.0.slope") == "granite"
+  })
+}
+
+test "a shaft with clay walls is only recorded if the surveyor insists" {
+  with_server(() => {
+    add_granite_and_clay(5, 1, 3, spot => spot.x != 2)
+    shaft = List.filled_by(3, z => at(2, z))
+    refusal = dig(admin(), shaft)
+    expect refusal.status() == 409 and refusal.text_at("code") == "covered"
+    expect refusal.contains("(6 in all)")
+    expect dig(admin(), shaft, despite_slope: true).status() == 201
+  })
+}
+
+test "a pocket pays for its clay walls, and is trapped by a road on them" {
+  with_server(() => {
+    add_granite_and_clay(5, 1, 3, spot => spot.x != 2)
+    expect upload(admin(), [rock_at(at(2, 0), "granite", 500)]).status() == 200
+    expect verdicts() == ["does_not_pay"]
+    expect admin().get("/pits/1/pockets").json_at("pockets.0.alone.value") == "-300.00"
+
+    expect put_road(admin(), "ramp", [at(0, 2)]).status() == 204
+    expect verdicts() == ["trapped"]
+    refusal = plan_for(admin(), [at(2, 0)], "pocket")
+    expect refusal.status() == 409 and refusal.text_at("trap.road") == "ramp"
+    expect refusal.json_at("trap.chain") == json.encode([at(2, 0), at(1, 1), at(0, 2)])
+  })
+}
+
+test "a flat slope doesn't spread on from block to block" {
+  with_server(() => {
+    add_granite_and_clay(7, 1, 3, spot => spot.x < 2 or spot.x > 4)
+    expect planned_spots(at(3, 0)) == [at(3, 2), at(3, 1), at(3, 0)]
+    expect planned_count(at(2, 0)) == 9
+  })
+}
+
+test "clay has a say at a block's side, but not above, below or at a corner" {
+  with_server(() => {
+    (target, above) = (Spot { x: 1, y: 1, z: 1 }, Spot { x: 1, y: 1, z: 2 })
+    add_granite_and_clay(3, 3, 3, spot => [at(0, 1), Spot { x: 1, y: 1, z: 0 }, above].has(spot))
+    expect planned_spots(target) == [above, target]
+
+    (x, y) = each((1, 0), (1, 2), (0, 1), (2, 1))
+    expect upload(admin(), [rock_at(Spot { x, y, z: 1 }, "clay")]).status() == 200
+    expect planned_spots(target) == [
+      Spot { ..above, y: 2 },
+      Spot { ..above, x: 2 },
+      above,
+      Spot { ..above, x: 0 },
+      Spot { ..above, y: 0 },
+      target,
+    ]
+  })
+}
+
+test "clay that's been dug has no say, until its dig is withdrawn" {
+  with_server(() => {
+    add_granite_and_clay(5, 1, 2, spot => spot == at(1, 0))
+    beside_clay = [at(3, 1), at(2, 1), at(1, 1), at(2, 0)]
+    expect planned_spots(at(2, 0)) == beside_clay
+    expect dig(admin(), [at(1, 0), at(0, 1), at(1, 1), at(2, 1)]).status() == 201
+    expect planned_spots(at(2, 0)) == [at(2, 0)]
+    expect admin().delete("/pits/1/digs/1").status() == 204
+    expect planned_spots(at(2, 0)) == beside_clay
+  })
+}
+
 // ## Every route
 
 type Across = Int where 0 <= it < 5
