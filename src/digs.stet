@@ -61,7 +61,9 @@ fn record_dig(surveyor: Surveyor, edit tx: Tx, asked: Asked) -> Created<Dig> {
         checked == held and spots == saved.blocks
       })
       and (saved.despite_slope or any surveys.load(_, pit) returned survey {
-        pit == held.pit and cover.is_uncovered(survey.ground, saved.blocks)
+        pit == held.pit
+          and cover.is_uncovered(survey.ground, saved.blocks)
+          and survey.ground.keeps_walls_safe(saved.blocks)
       })
   }
 

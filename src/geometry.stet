@@ -35,6 +35,11 @@ pub fn Grid.has(self, spot: Spot) -> Bool {
   spot.x < @x_count and spot.y < @y_count and spot.z < @z_count
 }
 
+// Whether two cells are on one bench, and touch face to face.
+pub fn Spot.is_beside(self, other: Spot) -> Bool {
+  @z == other.z and (@x - other.x).abs() + (@y - other.y).abs() == 1
+}
+
 // The steepest that a wall may stand, from the horizontal.
 pub type Tenths = Decimal(1)
 pub type Degrees = Tenths where 10 <= it <= 90

@@ -151,6 +151,20 @@ pub spec fn Ground.is_closed(self, set: [Size]) -> Bool {
   }
 }
 
+// Whether taking the blocks at `spots` leaves no wall steeper than the rule of the rock that stands
+// at its foot.
+pub spec fn Ground.keeps_walls_safe(self, spots: [Spot]) -> Bool {
+  every taken in @blocks {
+    every wall in @blocks {
+      if spots.has(taken.spot) and not spots.has(wall.spot) and wall.spot.is_beside(taken.spot) {
+        every upper in @blocks {
+          if in_cone(@grid, taken.spot, wall.setback, upper.spot) { spots.has(upper.spot) }
+        }
+      }
+    }
+  }
+}
+
 pub fn Ground.blocks_at(self, indexes: [Size]) -> List<Block> {
   require indexes.all(at => at < @blocks.size)
   claim result.size == indexes.size

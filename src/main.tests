@@ -673,13 +673,14 @@ test "the server's plans agree with a slow model as the pit changes" (actions: A
     var surveyed = samples.section(rows).blocks, dug = List<(Int, Spot)>()
     for action in actions {
       left = surveyed.filter(block => not dug.any(record => record.1 == block.spot))
+      pit = Ground.of(grid, left) else panic("they're still in order")
       match action {
         :dig(x, z, despite_slope) => {
           reply = dig(admin(), [at(x, z)], despite_slope)
           is_allowed = left.any(block => {
             block.spot == at(x, z)
               and not block.is_protected
-              and (despite_slope or not left.any(upper => samples.model_needs(grid, block, upper)))
+              and (despite_slope or not left.any(upper => samples.model_needs(pit, block, upper)))
           })
 
           expect reply.status() == if is_allowed { 201 } else { 409 }

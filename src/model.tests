@@ -85,6 +85,6 @@ pub fn is_true_chain(pit: Ground, targets: [Size], chain: [Spot]) -> Bool {
     and targets.has(links[0])
     and links[links.size - 1] == lowest
     and every i in 1..links.size {
-      samples.model_needs(pit.grid, pit.blocks[links[i - 1]], pit.blocks[links[i]])
+      samples.model_needs(pit, pit.blocks[links[i - 1]], pit.blocks[links[i]])
     }
 }

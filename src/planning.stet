@@ -73,6 +73,7 @@ fn answer(survey: Survey, wanted: [List<Size>]) -> Answer {
 
   claim if result is :planned(shown) { lists_what_is_taken(survey.ground, wanted, shown.blocks) }
   claim if result is :planned(shown) { can_be_dug_in_order(survey.ground, shown.blocks) }
+  claim if result is :planned(shown) { survey.ground.keeps_walls_safe(shown.blocks) }
   claim if result is :planned(shown) {
     shown.totals.is_sum_where(survey.ground, at => sharing.is_taken(survey.ground, wanted, at))
       and sharing.are_exact(survey.ground, wanted, shown.targets, shown.shared)

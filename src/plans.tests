@@ -42,7 +42,23 @@ test "a plan agrees with a slow model" (pit_seed: u64, target_seed: u64) {
       expect targets.has(chain[0]) and pit.blocks[chain[chain.size - 1]].is_protected
       expect model.is_true_chain(pit, targets, chain.map(index => pit.blocks[index].spot))
       for link in 1..chain.size {
-        expect samples.model_needs(pit.grid, pit.blocks[chain[link - 1]], pit.blocks[chain[link]])
+        expect samples.model_needs(pit, pit.blocks[chain[link - 1]], pit.blocks[chain[link]])
+      }
+    }
+  }
+}
+
+test "no rock that stands beside a plan is left steeper than its rule" (seed: u64) {
+  pit = samples.random_pit(seed)
+  for target in 0..pit.blocks.size {
+    :planned(made) = plan(pit, [target]) else continue
+    left = pit.blocks.filter(block => not made.blocks.has(block))
+    for taken in made.blocks {
+      for wall in left {
+        if wall.spot.z != taken.spot.z or not model.touches(wall.spot, taken.spot) { continue }
+        expect not left.any(upper => {
+          samples.model_in_cone(pit.grid, taken.spot, wall.setback, upper.spot)
+        })
       }
     }
   }

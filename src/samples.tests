@@ -47,7 +47,8 @@ pub const slopes: List<Degrees> = [90, 59, 45, 33.5]
 const sides: List<geometry.BlockSide> = [5, 7.25, 10, 10, 12.5, 20]
 
 // Returns a pit of up to 7 by 4 by 5 cells, which are seldom cubes. It has gaps, four slopes, some
-// ore and perhaps a road.
+// ore and perhaps a road. Half of these pits are mostly of one rock, since few steep cones are left
+// where the four are evenly mixed.
 pub fn random_pit(seed: u64) -> Ground {
   var rng = random.new(seed), blocks = List<Block>()
   grid = Grid {
@@ -60,17 +61,19 @@ pub fn random_pit(seed: u64) -> Ground {
   }
 
   (has_road, richest) = (rng.below(2) == 0, 1 + rng.below(20))
+  (is_mixed, usual) = (rng.below(2) == 0, rng.below(slopes.size))
   for z in 0..grid.z_count {
     for y in 0..grid.y_count {
       for x in 0..grid.x_count {
         if rng.below(6) == 0 { continue }
+        rule = if is_mixed or rng.below(6) == 0 { rng.below(slopes.size) } else { usual }
         blocks.push(Block {
           spot: Spot { x, y, z },
           tonnes: ground.Tonnes.units(1 + rng.below(5_000)),
           value: ground.Money(
             if rng.below(9) == 0 { 1 + rng.below(richest) } else { -rng.below(3) }
           ),
-          setback: model_setback(grid, slopes[rng.below(slopes.size)]),
+          setback: model_setback(grid, slopes[rule]),
           is_protected: has_road and rng.below(25) == 0,
         })
       }
@@ -100,18 +103,36 @@ pub fn model_setback(grid: Grid, slope: Degrees) -> Int {
   low
 }
 
-pub fn model_needs(grid: Grid, lower: Block, upper: Block) -> Bool {
-  x = F64((upper.spot.x - lower.spot.x) * grid.x_metres.units)
-  y = F64((upper.spot.y - lower.spot.y) * grid.y_metres.units)
-  rise = upper.spot.z - lower.spot.z
-  rise > 0 and 10.0 * (x * x + y * y).sqrt() <= F64(rise * lower.setback)
+// The flattest of a block's own rule, and those of the remaining blocks at its four sides.
+pub fn model_cone(pit: Ground, block: Block) -> Int {
+  var flattest = block.setback
+  for other in pit.blocks {
+    step = (other.spot.x - block.spot.x, other.spot.y - block.spot.y, other.spot.z - block.spot.z)
+    if [(1, 0, 0), (-1, 0, 0), (0, 1, 0), (0, -1, 0)].has(step) {
+      flattest = max(flattest, other.setback)
+    }
+  }
+
+  flattest
+}
+
+pub fn model_in_cone(grid: Grid, apex: Spot, setback: Int, spot: Spot) -> Bool {
+  x = F64((spot.x - apex.x) * grid.x_metres.units)
+  y = F64((spot.y - apex.y) * grid.y_metres.units)
+  rise = spot.z - apex.z
+  rise > 0 and 10.0 * (x * x + y * y).sqrt() <= F64(rise * setback)
+}
+
+pub fn model_needs(pit: Ground, lower: Block, upper: Block) -> Bool {
+  model_in_cone(pit.grid, lower.spot, model_cone(pit, lower), upper.spot)
 }
 
 pub fn model_needed(pit: Ground, targets: [Size]) -> List<Size> {
   var found = Set.of(targets), waiting = copy targets
   while waiting.pop() is some(lower) {
+    (apex, setback) = (pit.blocks[lower].spot, model_cone(pit, pit.blocks[lower]))
     for upper, block in pit.blocks {
-      if model_needs(pit.grid, pit.blocks[lower], block) and not found.has(upper) {
+      if model_in_cone(pit.grid, apex, setback, block.spot) and not found.has(upper) {
         found.add(upper)
         waiting.push(upper)
       }
