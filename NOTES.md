@@ -1,13 +1,6 @@
 # Notes
 
 ## Open questions about the spec
-- **Whose slope shapes a wall that runs through several kinds of rock?** Each block's own slope is
-  used all the way up from that block. So weak rock at the foot of a wall flattens the whole wall,
-  even where it passes through strong rock. But only the rules of blocks that come out count, so
-  **weak rock that's left standing can be steeper than its own rule.** A column of granite at 80
-  degrees, with clay at 20 on each side, is planned as a bare shaft with clay walls. The alternative
-  is to apply a standing block's rule too, which would add waste wherever weak rock lies beside
-  strong. Until then, give blocks near weak rock its slope.
 - **What is a pocket?** Here it's a body of remaining ore whose blocks touch face to face, and ore
   is any block with a positive value. A pocket is judged whole, so it's trapped if any of it is.
 - **May a pocket count another's ore toward paying?** Only if the other is dug whole along with it.
@@ -39,10 +32,15 @@
 10. A pocket is called trapped exactly when it needs a protected block.
 11. A dig leaves no block standing in the cone of one that it takes, unless it's `despite_slope`.
 12. An account has at most one token that works.
+13. Where a plan takes a block and leaves its side neighbour standing, it leaves nothing in the cone
+    that opens from the taken block at that neighbour's slope. The same goes for a dig that isn't
+    `despite_slope`.
 
 ## Other rules
 - The service is one mine's, so every account can read every pit.
 - Plans aren't saved. Each is worked out from the pit as it stands when it's asked for.
+- A block's cone keeps one angle all the way up. So weak rock at the foot of a wall flattens the
+  whole wall, even where it passes through strong rock.
 - A wall's step back for each bench is rounded up to the millimetre, toward the flatter slope.
 - Nothing is known outside a pit's grid, so a cone stops at its edge. The grid has to be wide enough
   for the walls, and can't be changed once the pit is made.

@@ -46,8 +46,18 @@ A pit is a grid of cells, numbered from 0, and `z` counts benches from the botto
 A pocket is a body of ore whose blocks touch face to face.
 
 A block needs every remaining block whose centre is in or on the cone that opens upward from its
-own, at the angle of its slope rule. Those need their own cones in turn. A cone passes through cells
-that are dug or empty.
+own. Those need their own cones in turn. A cone passes through cells that are dug or empty.
+
+A cone opens at the flattest of the block's own slope rule and the rules of the remaining blocks at
+its four sides, which touch it face to face on its bench. Such a neighbour counts whether or not it's
+taken too, and whether it's ore, waste or protected. A dug block or an empty cell has no say, and nor
+has a block that's above, below or only at a corner. So digging weak rock away can narrow the cone
+beside it. Plans, refusals, the report on pockets and the check of a dig all use this cone, but a
+block still shows the `slope` that it was uploaded with.
+
+**Weak rock behind one standing block of strong rock doesn't flatten the wall.** It's a neighbour's
+own rule that counts, so a flat slope doesn't spread on from block to block. If one block of strong
+rock is too thin to hold the weak rock back, upload it with the weaker slope.
 
 ## Routes
 

@@ -1,6 +1,6 @@
 // Whether a dig would leave rock standing over the blocks that it takes.
-import ./geometry { Spot }
-import ./ground { Ground }
+import ./geometry { Spot, in_cone }
+import ./ground { Ground, cone_allows_for_side, cones_only_narrow }
 
 // Whether taking the blocks at `spots` leaves no block in the cone of one of them.
 pub spec fn is_uncovered(ground: Ground, spots: [Spot]) -> Bool {
@@ -8,6 +8,34 @@ pub spec fn is_uncovered(ground: Ground, spots: [Spot]) -> Bool {
     every upper in ground.blocks {
       if spots.has(lower.spot) and ground.is_above(lower, upper) { spots.has(upper.spot) }
     }
+  }
+}
+
+pub proof fn uncovered_walls_are_safe(ground: Ground, spots: [Spot]) {
+  claim if is_uncovered(ground, spots) { ground.keeps_walls_safe(spots) }
+
+  prove every taken in ground.blocks {
+    every wall in ground.blocks {
+      every upper in ground.blocks {
+        if wall.spot.is_beside(taken.spot)
+            and in_cone(ground.grid, taken.spot, wall.setback, upper.spot) {
+          ground.is_above(taken, upper)
+        }
+      }
+    }
+  } by {
+    cone_allows_for_side(ground, taken, wall, upper)
+  }
+}
+
+proof fn stays_uncovered(earlier: Ground, later: Ground, spots: [Spot]) {
+  require later.remains_of(earlier), is_uncovered(earlier, spots)
+  claim every lower in later.blocks {
+    every upper in later.blocks {
+      if spots.has(lower.spot) and later.is_above(lower, upper) { spots.has(upper.spot) }
+    }
+  } by {
+    cones_only_narrow(earlier, later, lower, upper)
   }
 }
 
@@ -29,17 +57,17 @@ pub fn Look.new(ground: Ground, spots: [Spot]) -> Look {
 pub fn Look.again(self, ground: Ground, spots: [Spot]) -> Standing? {
   claim (result is none) == is_uncovered(ground, spots)
 
-  if @standing is none and spots == @spots and is_within(ground, @ground) { return none }
+  if @standing is none and spots == @spots and is_within(ground, @ground) {
+    proof stays_uncovered(@ground, ground, spots)
+    return none
+  }
+
   standing_in(ground, spots)
 }
 
-// Whether each block of `later` was in `earlier`, with the same cone.
+// This compares the blocks' own rules and not their cones, which narrow as weak rock is dug.
 fn is_within(later: Ground, earlier: Ground) -> Bool {
-  claim if result {
-    later.grid == earlier.grid and every block in later.blocks {
-      any was in earlier.blocks { was.spot == block.spot and was.setback == block.setback }
-    }
-  }
+  claim result == later.remains_of(earlier)
 
   later.grid == earlier.grid and later.blocks.all(block => {
     earlier.find(block.spot) is some(at) and earlier.blocks[at].setback == block.setback

@@ -60,10 +60,10 @@ fn record_dig(surveyor: Surveyor, edit tx: Tx, asked: Asked) -> Created<Dig> {
       and (any blocks.check_unprotected(_, checked, spots) returned _ {
         checked == held and spots == saved.blocks
       })
-      and (saved.despite_slope or any surveys.load(_, pit) returned survey {
+      and (saved.despite_slope or any surveys.load(_, pit) returned loaded {
         pit == held.pit
-          and cover.is_uncovered(survey.ground, saved.blocks)
-          and survey.ground.keeps_walls_safe(saved.blocks)
+          and cover.is_uncovered(loaded.ground, saved.blocks)
+          and loaded.ground.keeps_walls_safe(saved.blocks)
       })
   }
 
@@ -78,7 +78,9 @@ fn record_dig(surveyor: Surveyor, edit tx: Tx, asked: Asked) -> Created<Dig> {
   if not new.despite_slope {
     look = asked.look else panic("only a dig that's despite_slope has none")
     refuse_if_covered(look.standing)
-    refuse_if_covered(look.again(surveys.load(edit tx, locked.pit).ground, new.blocks))
+    survey = surveys.load(edit tx, locked.pit)
+    refuse_if_covered(look.again(survey.ground, new.blocks))
+    proof cover.uncovered_walls_are_safe(survey.ground, new.blocks)
   }
 
   Created(save_dig(surveyor, edit tx, locked, new))

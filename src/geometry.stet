@@ -36,7 +36,7 @@ pub fn Grid.has(self, spot: Spot) -> Bool {
 }
 
 // Whether two cells are on one bench, and touch face to face.
-pub fn Spot.is_beside(self, other: Spot) -> Bool {
+pub spec fn Spot.is_beside(self, other: Spot) -> Bool {
   @z == other.z and (@x - other.x).abs() + (@y - other.y).abs() == 1
 }
 

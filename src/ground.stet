@@ -1,5 +1,5 @@
 // The rock that remains in a pit, and which of it must come out to reach a target.
-part ground_lemmas
+part ground_lemmas, ground_sides
 
 import ./cones { Cones }
 import ./geometry { Grid, Setback, Spot, in_cone, max_cells, max_side }
@@ -11,7 +11,8 @@ pub type Money = Decimal(2)
 pub type BlockTonnes = Tonnes where 0 < it <= 10_000_000
 pub type BlockValue = Money where -1_000_000_000 <= it <= 1_000_000_000
 
-// `value` is what the block earns less what it costs to dig.
+// `value` is what the block earns less what it costs to dig. `setback` is from its own slope rule,
+// and its cone may be wider.
 pub data Block {
   spot: Spot,
   tonnes: BlockTonnes,
@@ -23,13 +24,24 @@ pub data Block {
 pub fn Block.is_ore(self) -> Bool { @value > 0 }
 
 // A block is known by its index in `blocks`, which run from the bottom bench up. A cell that was
-// dug or never surveyed has no block, and cones pass through it.
-pub type Ground { pub readonly grid: Grid, pub readonly blocks: List<Block> }
+// dug or never surveyed has no block, and cones pass through it. `cone_setbacks` says how wide each
+// block's cone opens.
+pub type Ground {
+  pub readonly grid: Grid,
+  pub readonly blocks: List<Block>,
+  cone_setbacks: List<Setback>,
+}
   claim @blocks.size <= max_cells
   claim every block in @blocks { @grid.has(block.spot) }
-  claim every j in 0..@blocks.size {
-    every i in 0..j { rank(@blocks[i].spot) < rank(@blocks[j].spot) }
+  claim are_in_order(@blocks)
+  claim @cone_setbacks.size == @blocks.size
+  claim every at in 0..@blocks.size { @cone_setbacks[at] == flattest(@blocks, @blocks[at]) }
+
+spec fn are_in_order(blocks: [Block]) -> Bool {
+  every j in 0..blocks.size {
+    every i in 0..j { rank(blocks[i].spot) < rank(blocks[j].spot) }
   }
+}
 
 // Orders spots by z, then y, then x.
 fn rank(spot: Spot) -> Int { (spot.z * max_side + spot.y) * max_side + spot.x }
@@ -42,7 +54,8 @@ pub fn Ground.of(grid: Grid, take blocks: List<Block>) -> Ground? {
     if at > 0 and rank(blocks[at - 1].spot) >= rank(block.spot) { return none }
   }
 
-  Ground { grid, blocks }
+  cone_setbacks = flattest_of_each(blocks)
+  Ground { grid, blocks, cone_setbacks }
 }
 
 // Returns the index of the block at `spot`, if one remains there.
@@ -60,11 +73,17 @@ pub fn Ground.find(self, spot: Spot) -> Size? {
 pub spec fn Ground.needs(self, lower: Int, upper: Int) -> Bool {
   0 <= lower < @blocks.size
     and 0 <= upper < @blocks.size
-    and in_cone(@grid, @blocks[lower].spot, @blocks[lower].setback, @blocks[upper].spot)
+    and @is_above(@blocks[lower], @blocks[upper])
 }
 
 pub spec fn Ground.is_above(self, lower: Block, upper: Block) -> Bool {
-  in_cone(@grid, lower.spot, lower.setback, upper.spot)
+  in_cone(@grid, lower.spot, flattest(@blocks, lower), upper.spot)
+}
+
+pub fn Ground.is_in_cone(self, lower: Size, upper: Size) -> Bool {
+  claim result == @needs(lower, upper)
+
+  @grid.is_in_cone(@blocks[lower].spot, @cone_setbacks[lower], @blocks[upper].spot)
 }
 
 // Whether reaching the targets takes out the block at `at`. It does if that's one of them, or is in
@@ -116,7 +135,7 @@ pub fn Ground.needed_for(self, targets: [Size]) -> List<Size> {
     block = @blocks[at]
     if is_target[at] or above.has(block.spot) {
       dug.push(at)
-      above.add(block.spot, block.setback)
+      above.add(block.spot, @cone_setbacks[at])
     }
   }
 
@@ -154,6 +173,7 @@ pub spec fn Ground.is_closed(self, set: [Size]) -> Bool {
 // Whether taking the blocks at `spots` leaves no wall steeper than the rule of the rock that stands
 // at its foot.
 pub spec fn Ground.keeps_walls_safe(self, spots: [Spot]) -> Bool {
+  opaque
   every taken in @blocks {
     every wall in @blocks {
       if spots.has(taken.spot) and not spots.has(wall.spot) and wall.spot.is_beside(taken.spot) {
@@ -162,6 +182,13 @@ pub spec fn Ground.keeps_walls_safe(self, spots: [Spot]) -> Bool {
         }
       }
     }
+  }
+}
+
+// Whether each of these blocks was in `earlier`, with the same rule.
+pub spec fn Ground.remains_of(self, earlier: Ground) -> Bool {
+  @grid == earlier.grid and every block in @blocks {
+    any was in earlier.blocks { was.spot == block.spot and was.setback == block.setback }
   }
 }
 

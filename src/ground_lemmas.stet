@@ -1,4 +1,4 @@
-// The facts about `Ground.takes` that the claims on plans, digs and pockets rest on.
+// The facts about cones and `Ground.takes` that the claims on plans, digs and pockets rest on.
 part of ground
 
 // Blocks run from the bottom up, so `takes` misses nothing by looking only at earlier ones.
@@ -37,4 +37,36 @@ pub proof fn takes_each(ground: Ground, each_target: [List<Size>], all: [Size], 
   }
 
   if end > 0 { takes_each(ground, each_target, all, end - 1) }
+}
+
+// A block's cone is at least as wide as the rule of a block at its side.
+pub proof fn cone_allows_for_side(ground: Ground, lower: Block, side: Block, upper: Block) {
+  require ground.blocks.has(side)
+  claim if side.spot.is_beside(lower.spot)
+      and in_cone(ground.grid, lower.spot, side.setback, upper.spot) {
+    ground.is_above(lower, upper)
+  } by {
+    geometry.cone_widens(
+      ground.grid,
+      lower.spot,
+      side.setback,
+      flattest(ground.blocks, lower),
+      upper.spot,
+    )
+  }
+}
+
+// Taking rock away widens no cone.
+pub proof fn cones_only_narrow(earlier: Ground, later: Ground, lower: Block, upper: Block) {
+  require later.remains_of(earlier)
+  claim every was in earlier.blocks {
+    if was.spot == lower.spot and was.setback == lower.setback and later.is_above(lower, upper) {
+      earlier.is_above(was, upper)
+    }
+  } by {
+    (narrow, wide) = (flattest(later.blocks, lower), flattest(earlier.blocks, was))
+    if was.spot == lower.spot and was.setback == lower.setback and later.is_above(lower, upper) {
+      geometry.cone_widens(later.grid, lower.spot, narrow, wide, upper.spot)
+    }
+  }
 }

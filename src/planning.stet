@@ -6,6 +6,7 @@ import server/verbs { Verbs }
 import ./appraisal { Appraised, Group, Verdict, Worth }
 import ./blocks
 import ./choosing
+import ./cover
 import ./geometry { Spot }
 import ./ground { Ground, Money, Tonnes, takes_each }
 import ./plans
@@ -97,11 +98,13 @@ fn answer(survey: Survey, wanted: [List<Size>]) -> Answer {
           == figure.sum_where(pit, pit.blocks.size, at => sharing.is_taken(pit, wanted, at))
       }
 
+      spots = from_the_top(plan)
+      prove pit.keeps_walls_safe(spots) by { cover.uncovered_walls_are_safe(pit, spots) }
       :planned(ShownPlan {
         totals: plan.totals,
         shared: shares.shared,
         targets: shares.of_targets,
-        blocks: from_the_top(plan),
+        blocks: spots,
       })
     }
     :refused(chain) => :refused(survey.trap(chain))

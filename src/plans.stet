@@ -88,10 +88,7 @@ pub fn chain_to_road(ground: Ground, targets: [Size], dug: [Size]) -> List<Size>
     // No block that's been passed needs the chain's lowest, so at the end that has to be a target.
     invariant every passed in position..dug.size { not ground.needs(dug[passed], chain[0]) }
 
-    lower = ground.blocks[dug[position]]
-    if ground.grid.is_in_cone(lower.spot, lower.setback, ground.blocks[chain[0]].spot) {
-      chain.insert(0, dug[position])
-    }
+    if ground.is_in_cone(dug[position], chain[0]) { chain.insert(0, dug[position]) }
   }
 
   chain
