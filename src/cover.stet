@@ -56,6 +56,9 @@ pub fn Look.new(ground: Ground, spots: [Spot]) -> Look {
 // lost rock since, as it does to other digs.
 pub fn Look.again(self, ground: Ground, spots: [Spot]) -> Standing? {
   claim (result is none) == is_uncovered(ground, spots)
+  claim if @standing is none and spots == @spots and ground.remains_of(@ground) {
+    standing_in never called
+  }
 
   if @standing is none and spots == @spots and is_within(ground, @ground) {
     proof stays_uncovered(@ground, ground, spots)

@@ -12,6 +12,14 @@ test "a clear look stops holding once rock is put over the dig, or its slope is 
     == Standing { count: 1, highest: Spot { x: 3, y: 0, z: 1 } }
 }
 
+test "a clear look stops holding once weak rock is put beside the dig" {
+  (with_clay, without) = (section(["   .", "~..."]), section(["   .", " ..."]))
+  expect Look(without, middle).again(with_clay, middle)
+    == Standing { count: 1, highest: Spot { x: 3, y: 0, z: 1 } }
+  expect Look(with_clay, middle).again(without, middle) is none
+  expect is_within(without, with_clay)
+}
+
 test "looking again finds what the model does, however the pit has changed" (seed: u64, gone: u64) {
   whole = samples.random_pit(seed)
   lost =

@@ -651,6 +651,17 @@ test "clay that's been dug has no say, until its dig is withdrawn" {
   })
 }
 
+test "granite and the clay beside it can be dug at the same moment" {
+  with_server(() => {
+    surveyors = ["sue", "sam"].map(name => add_account(name, :surveyor))
+    add_granite_and_clay(3, 1, 2, spot => spot == at(0, 0))
+    expect dig(admin(), [at(0, 1), at(1, 1), at(2, 1)]).status() == 201
+    first = each(0..2)
+    statuses = tasks.map_index(2, i => dig(surveyors[i], [at((first + i) % 2, 0)]).status())
+    expect statuses == [201, 201]
+  })
+}
+
 // ## Every route
 
 type Across = Int where 0 <= it < 5
