@@ -35,6 +35,8 @@
 13. Where a plan takes a block and leaves its side neighbour standing, it leaves nothing in the cone
     that opens from the taken block at that neighbour's slope. The same goes for a dig that isn't
     `despite_slope`.
+14. On an unchanged pit, a plan's blocks can be recorded as dug, all at once or one by one in the
+    plan's order, without `despite_slope`.
 
 ## Other rules
 - The service is one mine's, so every account can read every pit.

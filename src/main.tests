@@ -883,6 +883,21 @@ test "the drawn pits get every kind of answer from the server" {
   for verdict in appraisal.Verdict.all { expect seen.has(verdict.name) }
 }
 
+test "on a drawn pit, a plan can be recorded all at once, or block by block" (seed: u64) {
+  set_time_limit(120s)
+  with_server(() => {
+    pit = samples.random_pit(seed)
+    add_drawn_pit(pit)
+    targets = Set.of(samples.random_targets(pit, seed)).keys()
+    if targets.is_empty() or model.is_trapped(pit, targets) { return }
+
+    spots = json.decode<List<Spot>>(plan_for(admin(), spots_of(pit, targets)).json_at("blocks"))
+    expect dig(admin(), spots).status() == 201
+    expect admin().delete("/pits/1/digs/1").status() == 204
+    for spot in spots { expect dig(admin(), [spot]).status() == 201 }
+  })
+}
+
 fn set_up_mine(name: Str) -> Customer {
   (surveyor, planner) = (add_account(name, :surveyor), add_account("{name} 2", :planner))
   id = post_pit(surveyor, name, 3, 1, 2).int_at("id")

@@ -8,7 +8,7 @@ import ./blocks
 import ./choosing
 import ./cover
 import ./geometry { Spot }
-import ./ground { Ground, Money, Tonnes, takes_each }
+import ./ground { Ground, Money, Tonnes, cones_only_narrow, takes_each }
 import ./plans
 import ./pockets { Pocket }
 import ./sharing { Share }
@@ -139,6 +139,21 @@ spec fn can_be_dug_in_order(ground: Ground, spots: [Spot]) -> Bool {
         }
       }
     }
+  }
+}
+
+// A plan passes a dig's check for standing rock all at once. So does each of its blocks in `later`,
+// which is the pit once those before that block are dug.
+pub proof fn plan_can_be_recorded(ground: Ground, spots: [Spot], step: Size, later: Ground) {
+  require can_be_dug_in_order(ground, spots), step < spots.size, later.remains_of(ground)
+  require every block in later.blocks { not spots[..step].has(block.spot) }
+  claim cover.is_uncovered(ground, spots)
+  claim every lower in later.blocks {
+    every upper in later.blocks {
+      lower.spot != spots[step] or not later.is_above(lower, upper)
+    }
+  } by {
+    cones_only_narrow(ground, later, lower, upper)
   }
 }
 
