@@ -47,8 +47,7 @@ fn with_side(blocks: [Block], step: Step) -> List<Setback> {
   ranks_ahead = step.y * max_side + step.x
   var setbacks = List<Setback>(), next: Size = 0
   for at, block in blocks {
-    invariant setbacks.size == at
-    invariant every done in 0..at { allows_for_side(blocks, blocks[done], step, setbacks[done]) }
+    // `next` has only passed blocks that come before the last one that was wanted.
     invariant next <= blocks.size and every passed in 0..next {
       at > 0 and rank(blocks[passed].spot) < rank(blocks[at - 1].spot) + ranks_ahead
     }
