@@ -1,20 +1,7 @@
 # Notes
 
 ## Open questions about the spec
-- **What is a pocket?** Here it's a body of remaining ore whose blocks touch face to face, and ore
-  is any block with a positive value. A pocket is judged whole, so it's trapped if any of it is.
-- **May a pocket count another's ore toward paying?** Only if the other is dug whole along with it.
-  Otherwise a worthless pocket would seem to pay, just by lying under a rich one.
-- **Should a dig that breaks a slope rule be recorded?** It's refused as a likely mistake, unless the
-  surveyor says that the wall really was cut that steep.
-- **Should a refusal name every target that's trapped?** It shows one chain. For a pocket, that may
-  start at a block other than the one that the planner named. The alternative is a chain for each
-  trapped target, with its place in the request.
-- **Must a pit that takes over 2 minutes still get its answer?** Today it gets a 504, and README.md
-  says which pits do. The alternative is to work plans and reports out as jobs, and save them.
-- **Should admins be able to list and close accounts?** They can only shut one out, by issuing a token
-  for its id and giving that to nobody. So an account that was added with a leaked token is hard to
-  find.
+None.
 
 ## What must always hold
 1. A plan has every remaining block that must come out above any block in it.
@@ -40,19 +27,26 @@
 
 ## Other rules
 - The service is one mine's, so every account can read every pit.
+- Admins don't list or close accounts. They shut one out by issuing a token for its id, and giving
+  that to nobody.
 - Plans aren't saved. Each is worked out from the pit as it stands when it's asked for.
+- A request that takes over 2 minutes gets its 504.
 - A block's cone keeps one angle all the way up. So weak rock at the foot of a wall flattens the
   whole wall, even where it passes through strong rock.
 - A wall's step back for each bench is rounded up to the millimetre, toward the flatter slope.
 - Nothing is known outside a pit's grid, so a cone stops at its edge. The grid has to be wide enough
   for the walls, and can't be changed once the pit is made.
+- A pocket is ore that touches face to face. It's judged whole, so it's trapped if any of it is.
+- A pocket counts another's ore only if that one is dug whole with it.
 - Breaking even doesn't count as paying.
 - A pocket that `min_tonnes` leaves out helps no other to pay.
-- A refusal shows one chain, to the lowest protected block that's needed. If several roads protect
-  that block, it names the first by name.
+- A refusal shows one chain, to the lowest protected block that's needed. For a pocket, that may
+  start at a block other than the one that the planner named. If several roads protect the chain's
+  last block, it names the first by name.
 - A group's `saving` is left out if it's too large to count, at over 92,000,000,000,000,000.
 - A trapped pocket's `alone` is what it would be worth if no road were there.
 - A block or a target that's listed twice in one request is refused.
 - A block that's uploaded again stays dug or protected. Such a block can't be deleted.
+- A dig that breaks a slope rule is refused unless it's `despite_slope`.
 - `despite_slope` doesn't let a dig take a protected block. The road has to be moved first.
 - Withdrawing a dig puts its blocks back, even if later digs lie under them.
