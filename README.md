@@ -100,36 +100,46 @@ list of blocks may take 16 MiB, a plan 1,000 targets, and a report 2,000 pockets
 
 **Time** grows with the number of targets or pockets, and depends on the slopes. These were measured
 on 100 by 100 by 50 cubes of 10 m, with scattered pockets of one block. A plan for two targets took
-about a second.
+about half a second.
 
 | Slopes | Plan for 1,000 pockets | Report on 2,000 |
 |-|-|-|
-| 45 degrees, and 30 on the top six benches | 5 s | 11 s |
-| 32 that flatten by bench, from 66 degrees at the bottom to 35 at the top | 13 s | 27 s |
-| The same, but alternating between two of them from each block to the next | 39 s | 78 s |
+| 45 degrees, and 30 on the top six benches | 3 s | 5 s |
+| 32 that flatten by bench, from 66 degrees at the bottom to 35 at the top | 4 s | 9 s |
+| The same, but with every fourth block along x a degree flatter than the rest | 10 s | 21 s |
+| The same, but with a scattered tenth of the blocks a degree flatter | 14 s | 27 s |
 
 slow/most_pockets.sh runs the first two pits. Cones that span more cells take longer still, and so do
-reports on deep pits: 2,000 pockets took 19 s with 100 benches, and 65 s with 200.
+reports on deep pits: on a machine half as fast, 2,000 pockets took 19 s with 100 benches, and 65 s
+with 200.
 
-A request is ended with a 504 after 2 minutes, as the table's last plan was with blocks 4 m wide, and
+A request is ended with a 504 after 2 minutes, as the table's third plan was with blocks 4 m wide, and
 a report was with 1,000 benches. Then ask for fewer targets, or raise `min_tonnes`.
 
-A dig in a pit of the largest size takes about 2 s, but checking its cones can be as slow as a plan.
-After 2 minutes it gets a 503 and nothing is saved, so record fewer blocks at a time, from the top
-down. If the pit gains blocks or its slopes change during that check, the check is done again under
-the pit's lock. That holds up a core, and gets a 500 after 10 s.
+A small dig in a pit of the largest size takes about a second, and one of 144,000 blocks took 6 s.
+But checking its cones can be as slow as a plan. After 2 minutes it gets a 503 and nothing is saved,
+so record fewer blocks at a time, from the top down. If the pit gains blocks or its slopes change
+during that check, the check is done again under the pit's lock. That holds up a core, and gets a 500
+after 10 s. Another dig doesn't cause that, even if it narrows a cone.
 
 ## What's proved, and what's tested
 
-The proofs start from a pit's remaining blocks, how far each one's wall steps back with each bench,
-and which are protected. They end at the answer that's about to be written as JSON. They cover every
-answer that's given, at any size, but don't show that the work ends in time or without a panic.
+The proofs start from a pit's remaining blocks, how far each one's own rule steps back with each
+bench, and which are protected. They end at the answer that's about to be written as JSON. They cover
+every answer that's given, at any size, but don't show that the work ends in time or without a panic.
+
+**Proved of a cone:** it steps back exactly as far as the flattest of its block's own rule and those
+of the remaining blocks at its four sides. That's the cone in all that follows. Taking rock away
+widens no cone.
 
 **Proved of a plan:**
 - A target is the block at its spot, or the whole pocket that has that block.
 - The plan has its targets, and every block in the cone of any block in it. Any other is left out.
 - Its blocks are in an order that they can be dug in: each comes once, and after all that's in its
   cone. None is protected.
+- Where it takes a block and leaves one at its side standing, it leaves nothing in the cone that opens
+  from the taken block at that neighbour's slope.
+- It passes a dig's check for standing rock, all at once or one block at a time in its order.
 - Its `totals`, its `shared`, and each target's `alone` and `own` are the exact sums over the blocks
   that belong in them. The targets' `own` and the `shared` add up to the `totals`.
 - It's refused for a road exactly when a target needs a protected block. The chain then starts at a
@@ -147,8 +157,10 @@ answer that's given, at any size, but don't show that the work ends in time or w
 
 **Proved of a dig:** the check for standing rock refuses it exactly when it would leave a block in
 the cone of one that it takes. Unless it's `despite_slope`, the route saves a dig only if it leaves no
-such block in the pit as that was loaded under its lock. It also has to pass the checks for dug and
-protected blocks, which are SQL, and only tested.
+such block in the pit as that was loaded under its lock. Nor does it then leave one in the cone that
+opens from a taken block at the slope of a neighbour that's left standing. A check that has passed
+doesn't follow the cones again if the pit has only lost rock since. A dig also has to pass the checks
+for dug and protected blocks, which are SQL, and only tested.
 
 **Checked as it runs:** each group is planned afresh, and the report fails unless that group pays.
 The database refuses to have a block that's both dug and protected.
