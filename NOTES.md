@@ -24,12 +24,19 @@ None.
     `despite_slope`.
 14. On an unchanged pit, a plan's blocks can be recorded as dug, all at once or one by one in the
     plan's order, without `despite_slope`.
+15. No set of blocks that can be dug is worth more than the best pit, and any that's worth as much
+    has all of it. A set can be dug if it has whole cones and no protected block.
+16. Every rule for a plan's blocks holds for the best pit: whole cones, no road touched, safe walls,
+    exact sums, and an order that can be recorded.
+17. The blocks up to any stage's end are exactly the pit at that percent, and the stages add up to
+    the `totals`.
+18. Asking what roads lock up changes no road, and nothing in the reply but `gain`.
 
 ## Other rules
 - The service is one mine's, so every account can read every pit.
 - Admins don't list or close accounts. They shut one out by issuing a token for its id, and giving
   that to nobody.
-- Plans aren't saved. Each is worked out from the pit as it stands when it's asked for.
+- Plans and best pits aren't saved. Each is worked out from the pit as it stands when it's asked for.
 - A request that takes over 2 minutes gets its 504.
 - A block's cone keeps one angle all the way up. So weak rock at the foot of a wall flattens the
   whole wall, even where it passes through strong rock.
@@ -45,7 +52,11 @@ None.
   last block, it names the first by name.
 - A group's `saving` is left out if it's too large to count, at over 92,000,000,000,000,000.
 - A trapped pocket's `alone` is what it would be worth if no road were there.
-- A block or a target that's listed twice in one request is refused.
+- A block, a target or a road that's listed twice in one request is refused.
+- A road that's listed twice in `if_moved` gets its 400 even if the pit lacks it. Any other name that
+  the pit lacks gets `no_road`, even one that no road could have, such as an empty one.
+- Within a stage, the best pit's blocks run from the top bench down, as a plan's do.
+- `gain` compares the best pits at 100 percent, whatever the `stages` are.
 - A block that's uploaded again stays dug or protected. Such a block can't be deleted.
 - A dig that breaks a slope rule is refused unless it's `despite_slope`.
 - `despite_slope` doesn't let a dig take a protected block. The road has to be moved first.
