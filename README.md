@@ -89,6 +89,9 @@ for `all`, `ore` and `waste`. For each target it has the totals for reaching it 
 `own` digging, which no other target needs. The rest is `shared`. If a target needs a protected
 block, the reply is a 409 whose `trap` has the `road`, and the `chain` from that target up to it.
 
+**`on_edge`** counts a reply's blocks that have the first or last x or y. A cone stops silently at the
+grid's edge, so unless it's 0, waste may be missing from the totals. An axis of one cell has no edge.
+
 **The report on pockets** gives each one's `top` block, its worth `alone` and a `verdict`:
 `pays_alone`, `pays_together`, `does_not_pay`, or `trapped` with a `trap`. Pockets are worth their
 own ore, less the cost of the waste that they need. One `pays_together` if it doesn't pay alone, but

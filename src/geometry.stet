@@ -35,6 +35,21 @@ pub fn Grid.has(self, spot: Spot) -> Bool {
   spot.x < @x_count and spot.y < @y_count and spot.z < @z_count
 }
 
+// Counts the spots that have the first or last x or y, where a cone stops short.
+pub fn Grid.count_on_edge(self, spots: [Spot]) -> Size {
+  claim result == spots.count(spot => is_on_edge(self, spot))
+
+  spots.count(spot => is_at_end(spot.x, @x_count) or is_at_end(spot.y, @y_count))
+}
+
+// An axis of one cell has no ends.
+fn is_at_end(at: Coordinate, count: Side) -> Bool { count > 1 and (at == 0 or at == count - 1) }
+
+pub spec fn is_on_edge(grid: Grid, spot: Spot) -> Bool {
+  (grid.x_count != 1 and (spot.x == 0 or spot.x + 1 == grid.x_count))
+    or (grid.y_count != 1 and (spot.y == 0 or spot.y + 1 == grid.y_count))
+}
+
 // Whether two cells are on one bench, and touch face to face.
 pub spec fn Spot.is_beside(self, other: Spot) -> Bool {
   @z == other.z and (@x - other.x).abs() + (@y - other.y).abs() == 1

@@ -335,6 +335,16 @@ test "a plan follows each of a block's three sizes" {
   })
 }
 
+test "a plan counts its blocks on the grid's edge, and a corner once" {
+  with_server(() => {
+    add_grid(Grid { x_count: 3, y_count: 3, z_count: 2, x_metres: 10, y_metres: 10, z_metres: 10 })
+    _ = upload(admin(), List.filled_by(18, n => SentBlock { x: n % 3, y: n / 3 % 3, z: n / 9 }))
+    plan = plan_for(admin(), [Spot { x: 1, y: 1, z: 0 }])
+    expect plan.int_at("blocks.size") == 6 and plan.int_at("on_edge") == 4
+    expect plan_for(admin(), [at(0, 1)]).int_at("on_edge") == 1
+  })
+}
+
 test "a target under a road is refused with its chain, until no road is there" {
   with_server(() => {
     _ = add_section(["=...", "..~.", "...9"])
@@ -787,6 +797,7 @@ fn compare_plan(pit: Ground, seed: u64) -> Text {
   expect plan.json_at("blocks") == json.encode(spots_of(pit, needed.reversed()))
   expect plan.json_at("totals") == json.encode(model.totals_of(pit, needed))
   expect plan.json_at("shared") == json.encode(model.totals_of(pit, shared))
+  expect plan.int_at("on_edge") == model.on_edge(pit, needed)
   expect plan.int_at("targets.size") == wanted.size
   for index, dug in alone {
     own = dug.filter(at => not shared.has(at))

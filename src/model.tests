@@ -23,6 +23,18 @@ pub fn totals_of(pit: Ground, indexes: [Size]) -> Totals {
   }
 }
 
+pub fn on_edge(pit: Ground, indexes: [Size]) -> Int {
+  var edge = Set<Size>()
+  for at in indexes {
+    Spot { x, y, .. } = pit.blocks[at].spot
+    for (place, count) in [(x, pit.grid.x_count), (y, pit.grid.y_count)] {
+      if count > 1 and [0, count - 1].has(place) { edge.add(at) }
+    }
+  }
+
+  edge.size
+}
+
 pub fn touches(a: Spot, b: Spot) -> Bool {
   (a.x - b.x).abs() + (a.y - b.y).abs() + (a.z - b.z).abs() == 1
 }

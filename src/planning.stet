@@ -45,7 +45,14 @@ type Targets = List<Target> where 1 <= it.size <= 1_000
 data PlanRequest is Json { targets: Targets }
 
 // `targets` are in the request's order, and `blocks` are in an order that they can be dug in.
-data ShownPlan is Json { totals: Totals, shared: Totals, targets: List<Share>, blocks: List<Spot> }
+data ShownPlan is Json {
+  totals: Totals,
+  shared: Totals,
+  targets: List<Share>,
+  on_edge: Size,
+  blocks: List<Spot>,
+}
+
 data Refusal is Json { error: Text, code: Text, trap: Trap }
 type Answer = planned(ShownPlan) | refused(Trap)
 
@@ -87,6 +94,10 @@ fn answer(survey: Survey, wanted: [List<Size>]) -> Answer {
     }
   }
 
+  claim if result is :planned(shown) {
+    shown.on_edge == shown.blocks.count(spot => geometry.is_on_edge(survey.ground.grid, spot))
+  }
+
   spec pit = survey.ground
   all = wanted.flat_map(target => copy target)
   proof takes_each(pit, wanted, all, pit.blocks.size)
@@ -104,6 +115,7 @@ fn answer(survey: Survey, wanted: [List<Size>]) -> Answer {
         totals: plan.totals,
         shared: shares.shared,
         targets: shares.of_targets,
+        on_edge: survey.ground.grid.count_on_edge(spots),
         blocks: spots,
       })
     }
