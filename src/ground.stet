@@ -29,7 +29,7 @@ pub fn Block.is_ore(self) -> Bool { @value > 0 }
 pub type Ground {
   pub readonly grid: Grid,
   pub readonly blocks: List<Block>,
-  cone_setbacks: List<Setback>,
+  pub readonly cone_setbacks: List<Setback>,
 }
   claim @blocks.size <= max_cells
   claim every block in @blocks { @grid.has(block.spot) }
