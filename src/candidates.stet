@@ -1,6 +1,6 @@
 // Finds blocks in a cone without trying them all. A deep cone has over 100,000 blocks, so there's
 // no room to list what each block needs.
-import ./geometry { Coordinate, Spot }
+import ./geometry { Spot }
 import ./ground { Ground }
 
 // A binary tree over some blocks. Its root is node 1, and node n has 2n and 2n + 1 below it. The

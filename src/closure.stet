@@ -69,8 +69,8 @@ pub fn best(needs: [List<u32>], values: [Int]) -> List<Bool> {
   }
 }
 
-type Amount = Int where it >= 0
-data Payment { from: Size, amount: Amount }
+pub type Amount = Int where it >= 0
+pub data Payment { from: Size, amount: Amount }
 
 // Money takes a step either to a node that's needed, without limit, or back to a node that has paid
 // this one, up to what that paid. A node's steps are numbered with the first kind first.
@@ -96,7 +96,7 @@ type Payments {
     }
   }
 
-spec fn inflow(received: [List<Payment>], set: [Bool]) -> Int {
+pub spec fn inflow(received: [List<Payment>], set: [Bool]) -> Int {
   range_list(0, received.size)
     .sum(to => if is_in(set, to) { from_outside(received[to], set) } else { 0 })
 }
@@ -122,7 +122,7 @@ spec fn Payments.steps_stay_in(self, set: [Bool], node: Int) -> Bool {
     and every payment in @received[node] { payment.amount == 0 or is_in(set, payment.from) }
 }
 
-spec fn flags(levels: [u32?]) -> [Bool] { levels.map(level => level is not none) }
+pub spec fn flags(levels: [u32?]) -> [Bool] { levels.map(level => level is not none) }
 
 fn Payments.step_count(self, node: Size) -> Int { @needs[node].size + @received[node].size }
 

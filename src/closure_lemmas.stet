@@ -1,14 +1,14 @@
 // Why the payments' end shows which set is best.
 part of closure
 
-proof fn worth_changes(before: [Int], after: [Int], at: Int, set: [Bool]) {
+pub proof fn worth_changes(before: [Int], after: [Int], at: Int, set: [Bool]) {
   require before.size == after.size, 0 <= at < before.size
   require every node in 0..before.size { node == at or before[node] == after[node] }
   claim worth(after, set)
     == worth(before, set) + if is_in(set, at) { after[at] - before[at] } else { 0 }
 }
 
-proof fn inflow_changes(before: [List<Payment>], after: [List<Payment>], at: Int, set: [Bool]) {
+pub proof fn inflow_changes(before: [List<Payment>], after: [List<Payment>], at: Int, set: [Bool]) {
   require before.size == after.size, 0 <= at < before.size
   require every node in 0..before.size { node == at or before[node] == after[node] }
   claim inflow(after, set)
@@ -21,7 +21,7 @@ proof fn inflow_changes(before: [List<Payment>], after: [List<Payment>], at: Int
 }
 
 // What comes in is never negative, and it's 0 just if no payment comes from outside.
-proof fn inflow_is_a_cost(received: [List<Payment>], set: [Bool]) {
+pub proof fn inflow_is_a_cost(received: [List<Payment>], set: [Bool]) {
   claim inflow(received, set) >= 0
   claim (inflow(received, set) == 0) == every to in 0..received.size {
     if is_in(set, to) {

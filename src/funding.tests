@@ -1,0 +1,41 @@
+import random
+import ./samples { drawn, section }
+
+fn drawn_best(rows: [Str]) -> List<Text> {
+  pit = section(rows)
+  set = best(pit, pit.blocks.map(block => block.value.units))
+  drawn(pit, List.filled_by(set.size, at => Size(at)).filter(at => set[at]))
+}
+
+test "blocks can pay together, but breaking even isn't enough" {
+  expect drawn_best([".....", ".3.3."]) == ["#####", ".#.#."]
+  expect drawn_best([".....", ".3.2."]) == [".....", "....."]
+  expect drawn_best([" "]) == [" "]
+}
+
+test "rich ore doesn't carry poor ore that touches it" {
+  expect drawn_best([".......", "...9...", "...1..."]) == ["..###..", "...#...", "......."]
+}
+
+test "ore pays for the wider cones of the weak rock above it" {
+  expect drawn_best([".......", "  .~.  ", "   9   "]) == [".......", "  ...  ", "   .   "]
+  expect drawn_best(["..1.1..", "  .~.  ", "   9   "]) == ["#######", "  ###  ", "   #   "]
+}
+
+// Values that nearly balance make money take long paths, and small ones make ties.
+test "the best set is the one found from a list of all that each block needs" (seed: u64) {
+  pit = samples.random_pit(seed)
+  var rng = random.new(seed)
+  most = 2 + rng.below(30)
+  values = pit.blocks.map(block => {
+    if rng.below(2 + block.spot.z * 3) == 0 { rng.below(most) } else { -rng.below(4) }
+  })
+
+  needs = pit.blocks.map(lower => {
+    List
+      .filled_by(values.size, at => u32(at))
+      .filter(upper => samples.model_needs(pit, lower, pit.blocks[upper]))
+  })
+
+  expect best(pit, values) == closure.best(needs, values)
+}
