@@ -4,7 +4,7 @@ import ./samples { drawn, section }
 fn drawn_best(rows: [Str]) -> List<Text> {
   pit = section(rows)
   set = best(pit, pit.blocks.map(block => block.value.units))
-  drawn(pit, List.filled_by(set.size, at => Size(at)).filter(at => set[at]))
+  drawn(pit, samples.members(set))
 }
 
 test "blocks can pay together, but breaking even isn't enough" {

@@ -1,6 +1,7 @@
 // A slow model of totals, pockets and verdicts, written from README.md's words. A pocket is a list
 // of its blocks, from the highest down.
 import ./appraisal { Verdict, Worth }
+import ./closure
 import ./geometry { Spot }
 import ./ground { Block, Ground }
 import ./samples { model_needed }
@@ -99,4 +100,17 @@ pub fn is_true_chain(pit: Ground, targets: [Size], chain: [Spot]) -> Bool {
     and every i in 1..links.size {
       samples.model_needs(pit, pit.blocks[links[i - 1]], pit.blocks[links[i]])
     }
+}
+
+// Lists all that each block needs, and gives ore nothing if it needs a road.
+pub fn best_pit(pit: Ground) -> List<Size> {
+  all = List.filled_by(pit.blocks.size, at => Size(at))
+  needs = all.map(at => model_needed(pit, [at]).map(upper => u32(upper)))
+  values = all.map(at => {
+    is_free = needs[at].all(upper => not pit.blocks[upper].is_protected)
+    if is_free { pit.blocks[at].value.units } else { 0 }
+  })
+
+  set = closure.best(needs, values)
+  all.filter(at => set[at])
 }

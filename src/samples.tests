@@ -141,3 +141,7 @@ pub fn model_needed(pit: Ground, targets: [Size]) -> List<Size> {
 
   found.keys().sorted()
 }
+
+pub fn members(set: [Bool]) -> List<Size> {
+  List.filled_by(set.size, index => Size(index)).filter(index => set[index])
+}
