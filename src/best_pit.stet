@@ -17,7 +17,6 @@ pub spec fn value_of(ground: Ground, set: [Bool]) -> Int {
 
 // Whether `pit` can be dug, and each other set that can is either worth less or has all of it.
 pub spec fn is_best(ground: Ground, pit: [Bool]) -> Bool {
-  opaque
   can_be_dug(ground, pit) and every set: List<Bool> {
     if can_be_dug(ground, set) {
       value_of(ground, set) <= value_of(ground, pit)

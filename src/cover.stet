@@ -11,6 +11,20 @@ pub spec fn is_uncovered(ground: Ground, spots: [Spot]) -> Bool {
   }
 }
 
+// Whether a crew that follows the list would never be sent to a block that it has already dug, that
+// holds up a road, or that still has rock standing in its cone.
+pub spec fn can_be_dug_in_order(ground: Ground, spots: [Spot]) -> Bool {
+  every step in 0..spots.size {
+    not spots[..step].has(spots[step]) and every block in ground.blocks {
+      if block.spot == spots[step] {
+        not block.is_protected and every upper in ground.blocks {
+          if ground.is_above(block, upper) { spots[..step].has(upper.spot) }
+        }
+      }
+    }
+  }
+}
+
 pub proof fn uncovered_walls_are_safe(ground: Ground, spots: [Spot]) {
   claim if is_uncovered(ground, spots) { ground.keeps_walls_safe(spots) }
 

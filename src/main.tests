@@ -15,6 +15,8 @@ import ./geometry { Grid, Spot }
 import ./ground { Block, Ground }
 import ./model
 import ./samples
+import ./staging { Stage }
+import ./totals { Tally, Totals }
 
 with scenarios
 
@@ -672,6 +674,99 @@ test "granite and the clay beside it can be dug at the same moment" {
   })
 }
 
+// ## The best pit
+
+// Adds the first pit, one cell thick and at 45 degrees. It's all waste until `set_values`.
+fn add_waste(x_count: Int, z_count: Int) { add_granite_and_clay(x_count, 1, z_count, _ => true) }
+
+fn set_values(spots: [Spot], value: ground.Money) {
+  expect upload(admin(), spots.map(spot => rock_at(spot, "clay", value))).status() == 200
+}
+
+fn ask_best(body: Str = "\{}") -> Reply { admin().post("/pits/1/best", body) }
+
+fn blocks_in(reply: Reply) -> List<Spot> { json.decode<List<Spot>>(reply.json_at("blocks")) }
+
+// Returns how many blocks the tally at `path` has, and their value.
+fn tally_at(reply: Reply, path: Str) -> (Int, ground.Money) {
+  tally = json.decode<Tally>(reply.json_at(path))
+  (tally.blocks, tally.value)
+}
+
+// From `last` back to `first`, as replies list them.
+fn row(first: Int, last: Int, z: Int) -> List<Spot> {
+  List.filled_by(last - first + 1, n => at(last - n, z))
+}
+
+test "the best pit leaves a pocket's deep ore, unless that does better than break even" {
+  with_server(() => {
+    add_waste(7, 3)
+    set_values([at(3, 1)], 500)
+    set_values([at(3, 0)], 100)
+    expect verdicts() == ["does_not_pay"]
+    expect admin().get("/pits/1/pockets").json_at("pockets.0.alone.value") == "-100.00"
+    reply = ask_best()
+    expect reply.json_at("totals.all") == `{"blocks":4,"tonnes":4000.000,"value":200.00}`
+    expect blocks_in(reply) == row(2, 4, 2) + [at(3, 1)]
+    expect reply.json_at("stages") == "[\{\"percent\":100,\"totals\":{reply.json_at("totals")}}]"
+    expect reply.int_at("on_edge") == 0 and not reply.contains("gain")
+
+    set_values([at(3, 0)], 400)
+    expect blocks_in(ask_best()) == blocks_in(reply)
+    set_values([at(3, 0)], 400.01)
+    expect tally_at(ask_best(), "totals.all") == (9, 200.01)
+  })
+}
+
+test "a road can leave the best pit empty, but doesn't get it refused" {
+  with_server(() => {
+    add_waste(5, 2)
+    set_values([at(1, 0), at(3, 0)], 275)
+    expect tally_at(ask_best(), "totals.all") == (7, 50) and ask_best().int_at("on_edge") == 2
+
+    expect put_road(admin(), "ramp", [at(4, 1)]).status() == 204
+    reply = ask_best()
+    expect reply.status() == 200 and blocks_in(reply).is_empty()
+    expect reply.json_at("stages") == json.encode([Stage { percent: 100, totals: Totals {} }])
+  })
+}
+
+fn add_pocket_under_two_roads() {
+  add_waste(7, 2)
+  set_values(row(1, 5, 0), 300)
+  for name in ["ramp", "spur"] { expect put_road(admin(), name, [at(6, 1)]).status() == 204 }
+}
+
+test "the best pit takes what it can of a trapped pocket" {
+  with_server(() => {
+    add_pocket_under_two_roads()
+    expect verdicts() == ["trapped"]
+    reply = ask_best()
+    expect tally_at(reply, "totals.all") == (10, 600) and reply.int_at("on_edge") == 1
+    expect blocks_in(reply) == row(0, 5, 1) + row(1, 4, 0)
+  })
+}
+
+test "the best pit follows a cone that narrows as clay is dug" {
+  with_server(() => {
+    add_granite_and_clay(5, 1, 2, spot => spot == at(1, 0))
+    expect upload(admin(), [rock_at(at(2, 0), "granite", 250)]).status() == 200
+    expect blocks_in(ask_best()).is_empty()
+    expect dig(admin(), [at(1, 0)] + row(0, 2, 1)).status() == 201
+    expect blocks_in(ask_best()) == [at(2, 0)] and tally_at(ask_best(), "totals.all") == (1, 250)
+  })
+}
+
+test "anyone who is signed in can ask for the best pit" {
+  with_server(() => {
+    add_pocket_under_two_roads()
+    pat = add_account("pat", :planner)
+    expect pat.post("/pits/1/best", "\{}").body == ask_best().body
+    expect anonymous().post("/pits/1/best", "\{}").status() == 401
+    expect pat.post("/pits/2/best", "\{}").status() == 404
+  })
+}
+
 // ## Every route
 
 type Across = Int where 0 <= it < 5
@@ -845,6 +940,15 @@ fn compare_report(pit: Ground) -> List<Text> {
   })
 }
 
+// Compares the best pit with the model, and returns what kind it was.
+fn compare_best(pit: Ground) -> Text {
+  (reply, expected) = (ask_best(), model.best_pit(pit))
+  expect blocks_in(reply) == spots_of(pit, expected.reversed())
+  expect reply.json_at("totals") == json.encode(model.totals_of(pit, expected))
+  expect reply.int_at("on_edge") == model.on_edge(pit, expected)
+  if expected.is_empty() { "no best pit" } else { "best pit" }
+}
+
 // Tries to dig a few blocks, often with all that they need. Returns how that went, and what's left.
 fn compare_dig(pit: Ground, seed: u64) -> (Text, Ground) {
   var rng = random.new(seed), taken = Set.of(samples.random_targets(pit, seed)).keys()
@@ -870,6 +974,7 @@ fn compare_drawn_pit(seed: u64) -> List<Text> {
   for round in 0..3 {
     kinds.push(compare_plan(pit, seed +% u64(round)))
     kinds.extend(compare_report(pit))
+    kinds.push(compare_best(pit))
     (kind, left) = compare_dig(pit, seed +% u64(round + 3))
     kinds.push(kind)
     pit = left
@@ -891,6 +996,7 @@ test "the drawn pits get every kind of answer from the server" {
     expect seen.has(kind)
   }
 
+  for kind in ["no best pit", "best pit"] { expect seen.has(kind) }
   for verdict in appraisal.Verdict.all { expect seen.has(verdict.name) }
 }
 
@@ -919,11 +1025,15 @@ fn set_up_mine(name: Str) -> Customer {
   _ = surveyor.post("/pits/{id}/digs", `{"blocks":[{"x":0,"y":0,"z":1}]}`)
   _ = surveyor.delete("/pits/{id}/blocks/2/0/0")
   _ = planner.post("/pits/{id}/plan", `{"targets":[{"block":{"x":0,"y":0,"z":0}}]}`)
+  _ = planner.post("/pits/{id}/best", "\{}")
   Customer {
     people: [surveyor, planner],
     staff: [admin()],
     staff_only: ["/accounts/*"],
-    refused: [(planner, "POST PUT DELETE /* except /pits/:id/plan"), (surveyor, "/accounts/*")],
+    refused: [
+      (planner, "POST PUT DELETE /* except /pits/:id/plan /pits/:id/best"),
+      (surveyor, "/accounts/*"),
+    ],
   }
 }
 

@@ -4,14 +4,16 @@ import json { Json }
 import server/http { SignedIn }
 import server/verbs { Verbs }
 import ./appraisal { Appraised, Group, Verdict, Worth }
+import ./best_pit
 import ./blocks
 import ./choosing
-import ./cover
+import ./cover { can_be_dug_in_order }
 import ./geometry { Spot }
 import ./ground { Ground, Money, Tonnes, cones_only_narrow, takes_each }
 import ./plans
 import ./pockets { Pocket }
 import ./sharing { Share }
+import ./staging { Schedule, Stage, set_of }
 import ./surveys { Survey, Trap }
 import ./totals { Figure, Totals }
 
@@ -21,6 +23,7 @@ pub fn add_routes(edit router: http.Router<Text>) {
   router.with(whole_pit, group => {
     group.read("POST /pits/:id/plan", show_plan)
     group.read("GET /pits/:id/pockets", show_pockets)
+    group.read("POST /pits/:id/best", show_best)
   })
 }
 
@@ -138,20 +141,6 @@ spec fn lists_what_is_taken(ground: Ground, wanted: [List<Size>], spots: [Spot])
     and every at in 0..ground.blocks.size {
       spots.has(ground.blocks[at].spot) == sharing.is_taken(ground, wanted, at)
     }
-}
-
-// Whether a crew that follows the list would never be sent to a block that it has already dug, that
-// holds up a road, or that still has rock standing in its cone.
-spec fn can_be_dug_in_order(ground: Ground, spots: [Spot]) -> Bool {
-  every step in 0..spots.size {
-    not spots[..step].has(spots[step]) and every block in ground.blocks {
-      if block.spot == spots[step] {
-        not block.is_protected and every upper in ground.blocks {
-          if ground.is_above(block, upper) { spots[..step].has(upper.spot) }
-        }
-      }
-    }
-  }
 }
 
 // A plan passes a dig's check for standing rock all at once. So does each of its blocks in `later`,
@@ -353,4 +342,40 @@ spec fn ShownGroup.shows(self, group: Group, judged: [ShownPocket]) -> Bool {
         and member.top == @pockets[i]
         and member.verdict.pays()
     }
+}
+
+// ## The best pit
+
+data BestRequest is Json {}
+
+// `blocks` run stage by stage, in an order that they can be dug in.
+data ShownBest is Json { totals: Totals, stages: List<Stage>, on_edge: Size, blocks: List<Spot> }
+
+fn show_best(
+  caller: SignedIn<Text>,
+  request: http.Request,
+  id: Int,
+  _asked: BestRequest,
+) -> ShownBest {
+  survey = surveys.snapshot(caller, id)
+  request.compute(() => best_of(survey.ground))
+}
+
+fn best_of(ground: Ground) -> ShownBest {
+  claim best_pit.is_best(ground, set_of(ground, result.blocks))
+  claim staging.are_blocks(ground, result.blocks) and can_be_dug_in_order(ground, result.blocks)
+  claim ground.keeps_walls_safe(result.blocks)
+  claim staging.are_totals_of(ground, result.totals, result.blocks)
+  claim result.on_edge == result.blocks.count(spot => geometry.is_on_edge(ground.grid, spot))
+
+  pit = best_pit.find(ground)
+  var schedule = Schedule(ground)
+  schedule.add(100, pit)
+  proof cover.uncovered_walls_are_safe(ground, schedule.blocks)
+  ShownBest {
+    totals: schedule.totals(),
+    stages: schedule.stages,
+    on_edge: ground.grid.count_on_edge(schedule.blocks),
+    blocks: schedule.blocks,
+  }
 }

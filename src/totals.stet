@@ -2,6 +2,7 @@
 part totals_lemmas
 
 import json { Json }
+import ./closure { is_in }
 import ./ground { Block, Ground, Money, Tonnes, needed_is_taken }
 
 pub data Tally is Json { blocks: Int = 0, tonnes: Tonnes = 0, value: Money = 0 }
@@ -40,6 +41,23 @@ pub fn Totals.at(ground: Ground, indexes: [Size]) -> Totals {
 
   var totals = Totals {}
   for next in indexes { totals.add(ground.blocks[next]) }
+
+  totals
+}
+
+// `set` has a flag for each block.
+pub fn Totals.of_set(ground: Ground, set: [Bool]) -> Totals {
+  require set.size == ground.blocks.size
+  claim result.is_sum_where(ground, at => is_in(set, at))
+
+  var totals = Totals {}
+  for next, block in ground.blocks {
+    invariant every figure: Figure {
+      totals.get(figure) == figure.sum_where(ground, next, at => is_in(set, at))
+    }
+
+    if set[next] { totals.add(block) }
+  }
 
   totals
 }
