@@ -10,57 +10,87 @@ pub spec fn can_be_dug(ground: Ground, set: [Bool]) -> Bool {
   }
 }
 
-pub spec fn value_of(ground: Ground, set: [Bool]) -> Int {
-  range_list(0, ground.blocks.size)
-    .sum(at => if is_in(set, at) { ground.blocks[at].value.units } else { 0 })
+pub type Percent = Int where 1 <= it <= 100
+
+// In hundredths of a cent, so that nothing is rounded. Ore counts for `percent` of its value.
+pub spec fn value_of(ground: Ground, percent: Percent, set: [Bool]) -> Int {
+  range_list(0, ground.blocks.size).sum(at => {
+    cents = if is_in(set, at) { ground.blocks[at].value.units } else { 0 }
+    if cents > 0 { cents * percent } else { cents * 100 }
+  })
 }
 
 // Whether `pit` can be dug, and each other set that can is either worth less or has all of it.
-pub spec fn is_best(ground: Ground, pit: [Bool]) -> Bool {
+pub spec fn is_best(ground: Ground, percent: Percent, pit: [Bool]) -> Bool {
+  opaque
   can_be_dug(ground, pit) and every set: List<Bool> {
     if can_be_dug(ground, set) {
-      value_of(ground, set) <= value_of(ground, pit)
-        and if value_of(ground, set) == value_of(ground, pit) { is_part_of(pit, set) }
+      value_of(ground, percent, set) <= value_of(ground, percent, pit)
+        and if value_of(ground, percent, set) == value_of(ground, percent, pit) {
+          is_part_of(pit, set)
+        }
     }
   }
 }
 
-pub fn find(ground: Ground) -> List<Bool> {
-  claim is_best(ground, result)
+pub type BestPit {
+  pub readonly ground: read Ground,
+  pub readonly percent: Percent,
+  pub readonly set: List<Bool>,
+  weights: List<Int>,
+}
+  claim can_be_dug(@ground, @set) and is_best(@ground, @percent, @set)
+  claim are_weights(@ground, @percent, @weights) and funding.is_best(@ground, @weights, @set)
 
-  values = ground.blocks.map(block => weight(block))
-  pit = funding.best(ground, values)
-  proof heaviest_is_best(ground, values, pit)
-  pit
+pub fn BestPit.new(ground: Ground) -> BestPit {
+  claim result.ground == ground and result.percent == 100
+
+  weights = ground.blocks.map(block => weight(block, 100))
+  set = funding.best(ground, weights)
+  proof heaviest_is_best(ground, 100, weights, set)
+  BestPit { ground, percent: 100, set, weights }
 }
 
-// The most that a block can weigh.
-const heaviest = 1_000_000_000 * 100
+// The pit at a lower percent lies inside this one, which makes it quicker to find.
+pub fn BestPit.at(self, percent: Percent) -> BestPit {
+  require percent <= @percent
+  claim result.ground == @ground and result.percent == percent and is_part_of(result.set, @set)
 
-// What a block counts for in the search. A road costs more than a whole grid of ore could earn.
-fn weight(block: Block) -> Int {
-  if block.is_protected { -max_cells * heaviest } else { block.value.units }
+  weights = @ground.blocks.map(block => weight(block, percent))
+  set = funding.best_inside(@ground, weights, @weights, @set)
+  proof heaviest_is_best(@ground, percent, weights, set)
+  BestPit { ground: @ground, percent, set, weights }
 }
 
-spec fn are_weights(ground: Ground, values: [Int]) -> Bool {
-  values.size == ground.blocks.size
-    and every at in 0..values.size { values[at] == weight(ground.blocks[at]) }
+// The weight of the richest ore, in hundredths of a cent.
+const heaviest = 1_000_000_000 * 100 * 100
+
+// What a block counts for in the search. A road costs more than the rest of a grid could earn.
+fn weight(block: Block, percent: Percent) -> Int {
+  if block.is_protected { return -max_cells * heaviest }
+  block.value.units * if block.is_ore() { percent } else { 100 }
 }
 
-proof fn heaviest_is_best(ground: Ground, values: [Int], pit: List<Bool>) {
-  require are_weights(ground, values), funding.is_best(ground, values, pit)
-  claim is_best(ground, pit)
+spec fn are_weights(ground: Ground, percent: Percent, weights: [Int]) -> Bool {
+  weights.size == ground.blocks.size
+    and every at in 0..weights.size { weights[at] == weight(ground.blocks[at], percent) }
+}
 
+proof fn heaviest_is_best(ground: Ground, percent: Percent, weights: [Int], pit: List<Bool>) {
+  require are_weights(ground, percent, weights), funding.is_best(ground, weights, pit)
+  claim can_be_dug(ground, pit) and is_best(ground, percent, pit)
+
+  // A set with a road in it is worth less than nothing.
   nothing = ground.blocks.map(_ => false)
-  prove has_whole_cones(ground, nothing) and worth(values, nothing) == 0
+  prove has_whole_cones(ground, nothing) and worth(weights, nothing) == 0
   prove every at in 0..pit.size {
     if pit[at] { not ground.blocks[at].is_protected }
   } by {
-    worth_is_bounded(values, pit, at, values.size)
+    worth_is_bounded(weights, pit, at, weights.size)
   }
 
   prove every set: List<Bool> {
-    if can_be_dug(ground, set) { worth(values, set) == value_of(ground, set) }
+    if can_be_dug(ground, set) { worth(weights, set) == value_of(ground, percent, set) }
   }
 }
 

@@ -4,7 +4,7 @@ import ./samples { drawn, members, section }
 
 fn drawn_best(rows: [Str]) -> List<Text> {
   pit = section(rows)
-  drawn(pit, members(find(pit)))
+  drawn(pit, members(BestPit(pit).set))
 }
 
 test "the best pit takes the part of a pocket that keeps off the road" {
@@ -31,13 +31,15 @@ test "a whole grid of the richest ore doesn't pay for a road" {
   })
 
   pit = Ground.of(grid, blocks) else panic("they're in order")
-  expect members(find(pit)).map(at => pit.blocks[at].spot.z)
+  expect members(BestPit(pit).set).map(at => pit.blocks[at].spot.z)
     == List.filled(499, geometry.Coordinate(999))
 }
 
-test "the best pit agrees with a slow model" (seed: u64) {
+test "the best pit agrees with a slow model, at any percent" (seed: u64, percent: Percent) {
   pit = samples.random_pit(seed)
-  expect members(find(pit)) == model.best_pit(pit)
+  full = BestPit(pit)
+  expect members(full.set) == model.best_pit(pit)
+  expect members(full.at(percent).set) == model.best_pit(pit, percent)
 }
 
 // Returns up to ten blocks of a drawn pit, with values that often tie.
@@ -51,7 +53,7 @@ fn tiny_pit(seed: u64) -> Ground {
 
 test "of all the sets that can be dug, none is better than the best pit" (seed: u64) {
   pit = tiny_pit(seed)
-  best = members(find(pit))
+  best = members(BestPit(pit).set)
   most = model.totals_of(pit, best).all.value
   expect samples.model_needed(pit, best) == best and not model.is_trapped(pit, best)
   for bits in 0..1 << pit.blocks.size {

@@ -32,11 +32,40 @@ pub fn best(ground: Ground, values: [Int]) -> List<Bool> {
   require values.size == ground.blocks.size
   claim is_best(ground, values, result)
 
+  search(ground, values, List.filled(values.size, true))
+}
+
+// `outer` was best when no block was worth less than it is now, so nothing outside it is searched.
+pub fn best_inside(ground: Ground, values: [Int], richer: [Int], outer: List<Bool>) -> List<Bool> {
+  require values.size == ground.blocks.size, richer.size == values.size
+  proved require is_best(ground, richer, outer)
+  proved require every at in 0..values.size { values[at] <= richer[at] }
+  claim is_best(ground, values, result) and is_part_of(result, outer)
+
+  inside = List.filled_by(values.size, at => if outer[at] { values[at] } else { 0 })
+  found = search(ground, inside, outer)
+  prove worth(values, found) == worth(inside, found)
+  prove every set: List<Bool> {
+    if has_whole_cones(ground, set) { worth(values, set) <= worth(inside, set) }
+  } by {
+    outside_adds_nothing(ground, values, richer, inside, outer, set, joined(outer, set))
+  }
+
+  found
+}
+
+fn search(ground: Ground, values: [Int], outer: [Bool]) -> List<Bool> {
+  require values.size == ground.blocks.size
+  proved require has_whole_cones(ground, outer)
+  proved require every at in 0..values.size { outer[at] or values[at] <= 0 }
+  claim is_best(ground, values, result) and is_part_of(result, outer)
+
   received = List.filled(values.size, List<Payment>())
-  levels: List<u32?> = List.filled(values.size, 0)
+  levels: List<u32?> = outer.map(is_inside => if is_inside { 0 } else { none })
   var funding = Funding { ground, values, balances: copy values, received, levels }
   loop {
     invariant funding.ground == ground and funding.values == values
+    invariant is_part_of(flags(funding.levels), outer)
 
     funding.find_levels()
     can_pay = any at in 0..values.size {
@@ -103,6 +132,10 @@ spec fn are_paid_from(payments: [Payment], set: [Bool]) -> Bool {
   every payment in payments { payment.amount == 0 or is_in(set, payment.from) }
 }
 
+pub spec fn Funding.is_same_search(self, before: Funding) -> Bool {
+  @ground == before.ground and @values == before.values and @levels == before.levels
+}
+
 // Whether each block of `blocks` is in every settled set.
 spec fn Funding.are_forced(self, blocks: [Bool]) -> Bool {
   every set: List<Bool> {
@@ -112,6 +145,7 @@ spec fn Funding.are_forced(self, blocks: [Bool]) -> Bool {
 
 fn Funding.find_levels(edit self) {
   claim @ground == old @ground and @values == old @values and @are_forced(flags(@levels))
+  claim is_part_of(flags(@levels), flags(old @levels))
 
   @levels = @reach()
 }
@@ -189,7 +223,7 @@ fn mark_payers(payments: [Payment], edit marks: List<Bool>) {
 // Looking only at the last payment keeps this quick for a road, which a whole pit may pay.
 pub fn Funding.pay(edit self, from: Size, to: Size, amount: Amount) {
   require @levels[from] is not none, @ground.is_in_cone(from, to)
-  claim @ground == old @ground and @values == old @values
+  claim @is_same_search(old self)
 
   if @received[to].last()?.from != from {
     @received[to].push(Payment { from, amount: 0 })
@@ -204,7 +238,7 @@ pub fn Funding.pay(edit self, from: Size, to: Size, amount: Amount) {
 // Returns part of one of the payments that `to` has received.
 pub fn Funding.refund(edit self, to: Size, index: Size, amount: Amount) {
   require @levels[to] is not none, 0 < amount <= @received[to][index].amount
-  claim @ground == old @ground and @values == old @values
+  claim @is_same_search(old self)
 
   @change(to, index, -amount)
 }
@@ -212,7 +246,7 @@ pub fn Funding.refund(edit self, to: Size, index: Size, amount: Amount) {
 fn Funding.change(edit self, to: Size, index: Size, more: Int) {
   proved require to < @received.size and index < @received[to].size
   proved require @levels[to] is not none and is_in(flags(@levels), @received[to][index].from)
-  claim @ground == old @ground and @values == old @values
+  claim @is_same_search(old self)
 
   from = @received[to][index].from
   @received[to][index].amount += more

@@ -24,3 +24,29 @@ proof fn settled_set_is_best(funding: Funding, reached: List<Bool>, set: List<Bo
     }
   }
 }
+
+spec fn joined(a: [Bool], b: [Bool]) -> [Bool] {
+  range_list(0, a.size).map(at => is_in(a, at) or is_in(b, at))
+}
+
+// If the part of `set` that's outside `outer` paid, then `outer` would have been better with it.
+proof fn outside_adds_nothing(
+  ground: Ground,
+  values: [Int],
+  richer: [Int],
+  inside: [Int],
+  outer: [Bool],
+  set: [Bool],
+  both: List<Bool>,
+) {
+  require is_best(ground, richer, outer), has_whole_cones(ground, set), both == joined(outer, set)
+  require values.size == outer.size, richer.size == outer.size, inside.size == outer.size
+  require every at in 0..outer.size {
+    values[at] <= richer[at] and inside[at] == if outer[at] { values[at] } else { 0 }
+  }
+
+  claim worth(values, set) <= worth(inside, set)
+
+  prove has_whole_cones(ground, both)
+  prove worth(values, set) + worth(richer, outer) <= worth(inside, set) + worth(richer, both)
+}

@@ -757,6 +757,59 @@ test "the best pit follows a cone that narrows as clay is dug" {
   })
 }
 
+test "stages say what to dig first, and can be recorded in their order" {
+  with_server(() => {
+    add_waste(11, 3)
+    for (spot, value) in [(at(2, 1), 1_000), (at(7, 1), 500), (at(2, 0), 450)] {
+      set_values([spot], ground.Money(value))
+    }
+
+    reply = ask_best(`{"stages":[30,31,60,61]}`)
+    stages = json.decode<List<Stage>>(reply.json_at("stages"))
+    expect stages.map(stage => Int(stage.percent)) == [30, 31, 60, 61, 100]
+    expect stages.map(stage => stage.totals.all.blocks) == [0, 4, 0, 4, 5]
+    expect stages.map(stage => stage.totals.all.value) == [0, 700, 0, 200, 50]
+    expect tally_at(reply, "totals.all") == (13, 950)
+
+    spots = blocks_in(reply)
+    expect spots[..4] == row(1, 3, 2) + [at(2, 1)]
+    for stage in [spots[..4], spots[4..8], spots[8..]] {
+      expect dig(admin(), stage).status() == 201
+    }
+
+    expect blocks_in(ask_best()).is_empty()
+  })
+}
+
+test "a percent of ore's value isn't rounded to the cent" {
+  with_server(() => {
+    add_waste(1, 2)
+    (value, count) = each((ground.Money(1_000), 0), (ground.Money(1_000.01), 2))
+    set_values([at(0, 0)], value)
+    expect ask_best(`{"stages":[10]}`).int_at("stages.0.totals.all.blocks") == count
+  })
+}
+
+test "there are up to five stages, at whole percents that rise from 1 to 99" {
+  with_server(() => {
+    add_pocket_under_two_roads()
+    for (percents, field) in [
+      ("0", "stages[0]"),
+      ("100", "stages[0]"),
+      ("50.5", "stages[0]"),
+      ("60,40", "stages[1]"),
+      ("40,40", "stages[1]"),
+      ("10,20,30,40,50,60", "stages"),
+    ] {
+      refusal = ask_best("\{\"stages\":[{percents}]}")
+      expect refusal.status() == 400 and refusal.text_at("field") == field
+    }
+
+    expect ask_best(`{"stages":[1,2,3,98,99]}`).int_at("stages.size") == 6
+    expect ask_best(`{"stages":[]}`).body == ask_best().body
+  })
+}
+
 test "anyone who is signed in can ask for the best pit" {
   with_server(() => {
     add_pocket_under_two_roads()
@@ -940,13 +993,31 @@ fn compare_report(pit: Ground) -> List<Text> {
   })
 }
 
-// Compares the best pit with the model, and returns what kind it was.
-fn compare_best(pit: Ground) -> Text {
-  (reply, expected) = (ask_best(), model.best_pit(pit))
-  expect blocks_in(reply) == spots_of(pit, expected.reversed())
-  expect reply.json_at("totals") == json.encode(model.totals_of(pit, expected))
-  expect reply.int_at("on_edge") == model.on_edge(pit, expected)
-  if expected.is_empty() { "no best pit" } else { "best pit" }
+fn random_percents(seed: u64) -> List<Int> {
+  var rng = random.new(seed)
+  Set.of(List.filled_by(rng.below(6), _ => 1 + rng.below(99))).keys().sorted()
+}
+
+// Compares the best pit and its stages with the model, and returns what kind it was.
+fn compare_best(pit: Ground, seed: u64) -> Text {
+  percents = random_percents(seed)
+  reply = ask_best(json.object().put("stages", percents).finish())
+  var taken = List<Size>(), stages = List<Stage>()
+  for percent in percents + [100] {
+    added = model.best_pit(pit, percent).filter(at => not taken.has(at))
+    stages.push(Stage { percent, totals: model.totals_of(pit, added) })
+    taken.extend(added.reversed())
+  }
+
+  expect taken.sorted() == model.best_pit(pit) and blocks_in(reply) == spots_of(pit, taken)
+  expect reply.json_at("stages") == json.encode(stages)
+  expect reply.json_at("totals") == json.encode(model.totals_of(pit, taken))
+  expect reply.int_at("on_edge") == model.on_edge(pit, taken)
+  match stages.count(stage => stage.totals.all.blocks > 0) {
+    0 => "no best pit"
+    1 => "best pit"
+    else => "staged pit"
+  }
 }
 
 // Tries to dig a few blocks, often with all that they need. Returns how that went, and what's left.
@@ -974,7 +1045,7 @@ fn compare_drawn_pit(seed: u64) -> List<Text> {
   for round in 0..3 {
     kinds.push(compare_plan(pit, seed +% u64(round)))
     kinds.extend(compare_report(pit))
-    kinds.push(compare_best(pit))
+    kinds.push(compare_best(pit, seed +% u64(round)))
     (kind, left) = compare_dig(pit, seed +% u64(round + 3))
     kinds.push(kind)
     pit = left
@@ -996,7 +1067,7 @@ test "the drawn pits get every kind of answer from the server" {
     expect seen.has(kind)
   }
 
-  for kind in ["no best pit", "best pit"] { expect seen.has(kind) }
+  for kind in ["no best pit", "best pit", "staged pit"] { expect seen.has(kind) }
   for verdict in appraisal.Verdict.all { expect seen.has(verdict.name) }
 }
 
@@ -1015,6 +1086,19 @@ test "on a drawn pit, a plan can be recorded all at once, or block by block" (se
   })
 }
 
+test "on a drawn pit, the best pit can be recorded all at once, or block by block" (seed: u64) {
+  set_time_limit(120s)
+  with_server(() => {
+    add_drawn_pit(samples.random_pit(seed))
+    spots = blocks_in(ask_best(json.object().put("stages", random_percents(seed)).finish()))
+    if spots.is_empty() { return }
+
+    expect dig(admin(), spots).status() == 201
+    expect admin().delete("/pits/1/digs/1").status() == 204
+    for spot in spots { expect dig(admin(), [spot]).status() == 201 }
+  })
+}
+
 fn set_up_mine(name: Str) -> Customer {
   (surveyor, planner) = (add_account(name, :surveyor), add_account("{name} 2", :planner))
   id = post_pit(surveyor, name, 3, 1, 2).int_at("id")
@@ -1025,7 +1109,7 @@ fn set_up_mine(name: Str) -> Customer {
   _ = surveyor.post("/pits/{id}/digs", `{"blocks":[{"x":0,"y":0,"z":1}]}`)
   _ = surveyor.delete("/pits/{id}/blocks/2/0/0")
   _ = planner.post("/pits/{id}/plan", `{"targets":[{"block":{"x":0,"y":0,"z":0}}]}`)
-  _ = planner.post("/pits/{id}/best", "\{}")
+  _ = planner.post("/pits/{id}/best", `{"stages":[50]}`)
   Customer {
     people: [surveyor, planner],
     staff: [admin()],

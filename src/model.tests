@@ -103,12 +103,13 @@ pub fn is_true_chain(pit: Ground, targets: [Size], chain: [Spot]) -> Bool {
 }
 
 // Lists all that each block needs, and gives ore nothing if it needs a road.
-pub fn best_pit(pit: Ground) -> List<Size> {
+pub fn best_pit(pit: Ground, percent: Int = 100) -> List<Size> {
   all = List.filled_by(pit.blocks.size, at => Size(at))
   needs = all.map(at => model_needed(pit, [at]).map(upper => u32(upper)))
   values = all.map(at => {
     is_free = needs[at].all(upper => not pit.blocks[upper].is_protected)
-    if is_free { pit.blocks[at].value.units } else { 0 }
+    cents = pit.blocks[at].value.units
+    if cents <= 0 { cents * 100 } else if is_free { cents * percent } else { 0 }
   })
 
   set = closure.best(needs, values)

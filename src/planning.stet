@@ -4,7 +4,7 @@ import json { Json }
 import server/http { SignedIn }
 import server/verbs { Verbs }
 import ./appraisal { Appraised, Group, Verdict, Worth }
-import ./best_pit
+import ./best_pit { BestPit, Percent }
 import ./blocks
 import ./choosing
 import ./cover { can_be_dug_in_order }
@@ -346,7 +346,9 @@ spec fn ShownGroup.shows(self, group: Group, judged: [ShownPocket]) -> Bool {
 
 // ## The best pit
 
-data BestRequest is Json {}
+type StagePercent = Percent where it <= 99
+type Percents = List<StagePercent> where it.size <= 5
+data BestRequest is Json { stages: Percents = [] }
 
 // `blocks` run stage by stage, in an order that they can be dug in.
 data ShownBest is Json { totals: Totals, stages: List<Stage>, on_edge: Size, blocks: List<Spot> }
@@ -355,25 +357,39 @@ fn show_best(
   caller: SignedIn<Text>,
   request: http.Request,
   id: Int,
-  _asked: BestRequest,
+  asked: BestRequest,
 ) -> ShownBest {
+  check_rising(asked.stages)
   survey = surveys.snapshot(caller, id)
-  request.compute(() => best_of(survey.ground))
+  request.compute(() => best_of(survey.ground, asked))
 }
 
-fn best_of(ground: Ground) -> ShownBest {
-  claim best_pit.is_best(ground, set_of(ground, result.blocks))
+fn check_rising(percents: Percents) {
+  for index in 1..percents.size {
+    if percents[index] <= percents[index - 1] {
+      refusal = error.bad_request("must be larger than the percent before it", code: "not_rising")
+      fail blocks.about_item(refusal, "stages", index)
+    }
+  }
+}
+
+fn best_of(ground: Ground, asked: BestRequest) -> ShownBest {
+  claim best_pit.is_best(ground, 100, set_of(ground, result.blocks))
   claim staging.are_blocks(ground, result.blocks) and can_be_dug_in_order(ground, result.blocks)
   claim ground.keeps_walls_safe(result.blocks)
   claim staging.are_totals_of(ground, result.totals, result.blocks)
   claim result.on_edge == result.blocks.count(spot => geometry.is_on_edge(ground.grid, spot))
+  claim result.stages.map(stage => stage.percent)
+    == asked.stages.map(percent => Percent(percent)) + [100]
+  claim staging.are_stages_of(ground, result.stages, result.blocks)
+  claim every figure: Figure {
+    result.stages.sum(stage => stage.totals.get(figure)) == result.totals.get(figure)
+  }
 
-  pit = best_pit.find(ground)
-  var schedule = Schedule(ground)
-  schedule.add(100, pit)
+  schedule = Schedule(BestPit(ground), asked.stages.map(percent => Percent(percent)))
   proof cover.uncovered_walls_are_safe(ground, schedule.blocks)
   ShownBest {
-    totals: schedule.totals(),
+    totals: schedule.totals,
     stages: schedule.stages,
     on_edge: ground.grid.count_on_edge(schedule.blocks),
     blocks: schedule.blocks,

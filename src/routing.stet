@@ -6,7 +6,7 @@ import ./funding { Funding }
 import ./ground { Ground }
 
 pub fn pay_round(edit funding: Funding) {
-  claim funding.ground == old funding.ground and funding.values == old funding.values
+  claim funding.is_same_search(old funding)
 
   var round = Round(funding.ground, funding.levels)
 
@@ -72,7 +72,7 @@ fn Round.step(edit self, funding: Funding, path: [Size]) -> Size? {
 // Moves as much as it can from the path's first block to its last. Blocks are numbered from the
 // bottom up, so a step to an earlier one is a refund.
 fn pay_along(edit funding: Funding, refunds: [Size], path: [Size]) {
-  claim funding.ground == old funding.ground and funding.values == old funding.values
+  claim funding.is_same_search(old funding)
 
   var amount = min(funding.balances[path[0]], -funding.balances[path[path.size - 1]])
   for step in 1..path.size {

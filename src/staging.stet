@@ -1,6 +1,6 @@
 // Lists a pit's blocks stage by stage, in an order that they can be dug in.
 import json { Json }
-import ./best_pit { can_be_dug }
+import ./best_pit { BestPit, Percent, can_be_dug }
 import ./closure { is_in, is_part_of }
 import ./cover { can_be_dug_in_order }
 import ./geometry { Spot }
@@ -8,7 +8,7 @@ import ./ground { Ground }
 import ./totals { Figure, Totals }
 
 // `totals` cover only the blocks that the stage adds, at their full values.
-pub data Stage is Json { percent: Int, totals: Totals }
+pub data Stage is Json { percent: Percent, totals: Totals }
 
 pub spec fn set_of(ground: Ground, spots: [Spot]) -> [Bool] {
   ground.blocks.map(block => spots.has(block.spot))
@@ -24,50 +24,82 @@ pub spec fn are_totals_of(ground: Ground, totals: Totals, spots: [Spot]) -> Bool
   totals.is_sum_where(ground, at => is_in(set_of(ground, spots), at))
 }
 
+// Whether the stages' counts divide up `spots`, so that those up to each stage's end are the pit at
+// its percent, and its totals are those of its own.
+pub spec fn are_stages_of(ground: Ground, stages: [Stage], spots: [Spot]) -> Bool {
+  end_of(stages) == spots.size and every index in 0..stages.size {
+    stages[index].lies_at(ground, spots, end_of(stages[..index]))
+  }
+}
+
+spec fn end_of(stages: [Stage]) -> Int { stages.sum(stage => stage.totals.all.blocks) }
+
+spec fn Stage.lies_at(self, ground: Ground, spots: [Spot], start: Int) -> Bool {
+  opaque
+  end = start + @totals.all.blocks
+  0 <= start <= end <= spots.size
+    and best_pit.is_best(ground, @percent, set_of(ground, spots[..end]))
+    and are_totals_of(ground, @totals, spots[start..end])
+}
+
 pub type Schedule {
-  pub readonly ground: read Ground,
+  pub readonly ground: ProofOnly<Ground>,
   pub readonly blocks: List<Spot> = [],
   pub readonly stages: List<Stage> = [],
+  pub readonly totals: Totals = Totals {},
   pub readonly taken: List<Bool>,
 }
   claim @taken == set_of(@ground, @blocks)
   claim are_blocks(@ground, @blocks) and can_be_dug_in_order(@ground, @blocks)
+  claim are_totals_of(@ground, @totals, @blocks)
   claim every figure: Figure {
-    @stages.sum(stage => stage.totals.get(figure))
-      == figure.sum_where(@ground, @ground.blocks.size, at => is_in(@taken, at))
+    @stages.sum(stage => stage.totals.get(figure)) == @totals.get(figure)
+  }
+  claim are_stages_of(@ground, @stages, @blocks)
+
+// Has a stage for each of `percents`, which rise, and then one for the rest of `pit`.
+pub fn Schedule.new(pit: BestPit, percents: [Percent]) -> Schedule {
+  decreases percents.size
+  claim result.ground == pit.ground and result.taken == pit.set
+  claim result.stages.map(stage => stage.percent) == percents + [pit.percent]
+
+  var schedule = if percents.last() is some(percent) {
+    Schedule(pit.at(percent), percents[..percents.size - 1])
+  } else {
+    Schedule { ground: proof_only(pit.ground), taken: List.filled(pit.set.size, false) }
   }
 
-pub fn Schedule.new(ground: Ground) -> Schedule {
-  claim result.ground == ground and result.stages.is_empty() and result.blocks.is_empty()
-
-  Schedule { ground, taken: List.filled(ground.blocks.size, false) }
+  schedule.add(pit)
+  schedule
 }
 
 // Adds a stage that takes the rest of `pit`.
-pub fn Schedule.add(edit self, percent: Int, pit: [Bool]) {
-  proved require can_be_dug(@ground, pit) and is_part_of(@taken, pit)
-  claim @ground == old @ground and @taken == pit
+fn Schedule.add(edit self, pit: BestPit) {
+  proved require pit.ground == @ground and is_part_of(@taken, pit.set)
+  claim @ground == old @ground and @taken == pit.set
+  claim @stages.map(stage => stage.percent)
+    == (old @stages).map(stage => stage.percent) + [pit.percent]
 
-  added = List.filled_by(pit.size, at => pit[at] and not @taken[at])
-  spots = from_the_top(@ground, added)
-  proof order_goes_on(@ground, @blocks, spots, pit)
-  @stages.push(Stage { percent, totals: Totals.of_set(@ground, added) })
+  ground = pit.ground
+  added = List.filled_by(pit.set.size, at => pit.set[at] and not @taken[at])
+  spots = from_the_top(ground, added)
+  stage = Stage { percent: pit.percent, totals: Totals.of_set(ground, added) }
+  proof order_goes_on(ground, @blocks, spots, pit.set)
+  prove set_of(ground, @blocks + spots) == pit.set
+  prove stage.totals.get(count) == spots.size
+  proof stages_go_on(ground, @stages, @blocks, stage, spots)
+  @stages.push(stage)
   @blocks.extend(spots)
-  @taken = copy pit
+  @totals = Totals.of_set(ground, pit.set)
+  @taken = pit.set
 }
 
-pub fn Schedule.totals(self) -> Totals {
-  claim are_totals_of(@ground, result, @blocks)
-  claim every figure: Figure {
-    result.get(figure) == @stages.sum(stage => stage.totals.get(figure))
-  }
-
-  Totals.of_set(@ground, @taken)
-}
+const count = Figure { rock: :all, measure: :blocks }
 
 fn from_the_top(ground: Ground, set: [Bool]) -> List<Spot> {
   require set.size == ground.blocks.size
   claim set_of(ground, result) == set and are_blocks(ground, result) and run_downward(result)
+  claim result.size == count.sum_where(ground, set.size, at => is_in(set, at))
 
   var spots = List<Spot>()
   for next, block in reverse ground.blocks {
@@ -80,6 +112,8 @@ fn from_the_top(ground: Ground, set: [Bool]) -> List<Spot> {
     }
 
     invariant run_downward(spots)
+    invariant spots.size + count.sum_where(ground, next, at => is_in(set, at))
+      == count.sum_where(ground, set.size, at => is_in(set, at))
 
     if set[next] { spots.push(block.spot) }
   }
@@ -102,4 +136,22 @@ proof fn order_goes_on(ground: Ground, earlier: [Spot], added: [Spot], pit: [Boo
   }
 
   claim can_be_dug_in_order(ground, earlier + added)
+}
+
+proof fn stages_go_on(
+  ground: Ground,
+  stages: [Stage],
+  earlier: [Spot],
+  stage: Stage,
+  added: [Spot],
+) {
+  require are_stages_of(ground, stages, earlier), stage.totals.all.blocks == added.size
+  require best_pit.is_best(ground, stage.percent, set_of(ground, earlier + added))
+  require are_totals_of(ground, stage.totals, added)
+  claim are_stages_of(ground, stages + [stage], earlier + added)
+
+  prove stage.lies_at(ground, earlier + added, earlier.size)
+  prove every index in 0..stages.size {
+    stages[index].lies_at(ground, earlier + added, end_of(stages[..index]))
+  }
 }
