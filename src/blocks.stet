@@ -27,11 +27,11 @@ pub fn about_item(take refusal: error.Error, list: Str, index: Int) -> error.Err
 
 pub fn repeated() -> error.Error { error.bad_request("is listed twice", code: "repeated") }
 
-fn check_distinct(spots: [Spot]) {
-  var seen = Set<Spot>()
-  for index, spot in spots {
-    if seen.has(spot) { fail about_item(repeated(), "blocks", index) }
-    seen.add(spot)
+pub fn check_distinct<T: Key + Copy>(items: [T], list: Str = "blocks") {
+  var seen = Set<T>()
+  for index, item in items {
+    if seen.has(item) { fail about_item(repeated(), list, index) }
+    seen.add(item)
   }
 }
 

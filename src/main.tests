@@ -728,6 +728,10 @@ test "a road can leave the best pit empty, but doesn't get it refused" {
     reply = ask_best()
     expect reply.status() == 200 and blocks_in(reply).is_empty()
     expect reply.json_at("stages") == json.encode([Stage { percent: 100, totals: Totals {} }])
+
+    moved = ask_best(`{"if_moved":["ramp"]}`)
+    expect blocks_in(moved).is_empty()
+    expect tally_at(moved, "gain.all") == (7, 50) and tally_at(moved, "gain.ore") == (2, 550)
   })
 }
 
@@ -744,6 +748,36 @@ test "the best pit takes what it can of a trapped pocket" {
     reply = ask_best()
     expect tally_at(reply, "totals.all") == (10, 600) and reply.int_at("on_edge") == 1
     expect blocks_in(reply) == row(0, 5, 1) + row(1, 4, 0)
+  })
+}
+
+test "a block that two roads protect is only gained if both are moved" {
+  with_server(() => {
+    add_pocket_under_two_roads()
+    expect ask_best(`{"if_moved":["ramp"]}`).json_at("gain") == json.encode(Totals {})
+    both = ask_best(`{"if_moved":["ramp","spur"]}`)
+    expect tally_at(both, "gain.all") == (2, 200)
+    expect both.body.replace(",\"gain\":{both.json_at("gain")}", "") == ask_best().body
+    expect admin().get("/pits/1/roads").int_at("items.size") == 2
+  })
+}
+
+test "each road that might be moved is one of the pit's own, and is listed once" {
+  with_server(() => {
+    add_pocket_under_two_roads()
+    expect put_road(admin(), "lane", [at(0, 0)], add_section(["."], "South")).status() == 204
+    for name in ["lane", "", "\\u0000"] {
+      lacking = ask_best("\{\"if_moved\":[\"ramp\",\"{name}\"]}")
+      expect lacking.status() == 409 and lacking.text_at("code") == "no_road"
+      expect lacking.text_at("field") == "if_moved[1]"
+    }
+
+    for names in [`["ramp","ramp"]`, `["lane","lane"]`] {
+      twice = ask_best("\{\"if_moved\":{names}}")
+      expect twice.status() == 400 and twice.text_at("field") == "if_moved[1]"
+    }
+
+    expect ask_best(`{"stages":[],"if_moved":[]}`).body == ask_best().body
   })
 }
 
@@ -1020,6 +1054,39 @@ fn compare_best(pit: Ground, seed: u64) -> Text {
   }
 }
 
+// Lays a spur that may cross the ramp, and compares the gain from moving either or both with the
+// model's best pit once they're gone. Returns whether there was any.
+fn compare_gain(pit: Ground, seed: u64) -> Text {
+  ramp = samples.members(pit.blocks.map(block => block.is_protected))
+  spur = Set.of(samples.random_targets(pit, seed) + ramp.first_items(Int(seed % 2))).keys()
+  if spur.is_empty() { return "no spur" }
+  expect put_road(admin(), "spur", spots_of(pit, spur)).status() == 204
+
+  (moved, kept): (List<Text>, List<Size>) = match if ramp.is_empty() { 0 } else { seed % 3 } {
+    0 => (["spur"], ramp)
+    1 => (["ramp"], spur)
+    else => (["spur", "ramp"], [])
+  }
+
+  reply = ask_best(json.object().put("if_moved", moved).put("stages", [50]).finish())
+  taken = model.best_pit(with_roads_on(pit, ramp + spur))
+  gained = model.best_pit(with_roads_on(pit, kept)).filter(at => not taken.has(at))
+  expect reply.json_at("gain") == json.encode(model.totals_of(pit, gained))
+  expect reply.body.replace(",\"gain\":{reply.json_at("gain")}", "")
+    == ask_best(`{"stages":[50]}`).body
+  expect admin().delete("/pits/1/roads/spur").status() == 204
+  if gained.is_empty() { "no gain" } else { "gain" }
+}
+
+fn with_roads_on(pit: Ground, protected: [Size]) -> Ground {
+  blocks = List.filled_by(pit.blocks.size, at => Block {
+    ..pit.blocks[at],
+    is_protected: protected.has(at),
+  })
+
+  Ground.of(pit.grid, blocks) else panic("they're still in order")
+}
+
 // Tries to dig a few blocks, often with all that they need. Returns how that went, and what's left.
 fn compare_dig(pit: Ground, seed: u64) -> (Text, Ground) {
   var rng = random.new(seed), taken = Set.of(samples.random_targets(pit, seed)).keys()
@@ -1042,6 +1109,7 @@ fn compare_dig(pit: Ground, seed: u64) -> (Text, Ground) {
 fn compare_drawn_pit(seed: u64) -> List<Text> {
   var pit = samples.random_pit(seed), kinds = List<Text>()
   add_drawn_pit(pit)
+  kinds.push(compare_gain(pit, seed))
   for round in 0..3 {
     kinds.push(compare_plan(pit, seed +% u64(round)))
     kinds.extend(compare_report(pit))
@@ -1067,7 +1135,7 @@ test "the drawn pits get every kind of answer from the server" {
     expect seen.has(kind)
   }
 
-  for kind in ["no best pit", "best pit", "staged pit"] { expect seen.has(kind) }
+  for kind in ["no best pit", "best pit", "staged pit", "no gain", "gain"] { expect seen.has(kind) }
   for verdict in appraisal.Verdict.all { expect seen.has(verdict.name) }
 }
 
@@ -1109,7 +1177,7 @@ fn set_up_mine(name: Str) -> Customer {
   _ = surveyor.post("/pits/{id}/digs", `{"blocks":[{"x":0,"y":0,"z":1}]}`)
   _ = surveyor.delete("/pits/{id}/blocks/2/0/0")
   _ = planner.post("/pits/{id}/plan", `{"targets":[{"block":{"x":0,"y":0,"z":0}}]}`)
-  _ = planner.post("/pits/{id}/best", `{"stages":[50]}`)
+  _ = planner.post("/pits/{id}/best", `{"stages":[50],"if_moved":["ramp"]}`)
   Customer {
     people: [surveyor, planner],
     staff: [admin()],

@@ -1,8 +1,10 @@
 // The routes that planners ask. They save nothing, so an answer is never older than its request.
 import error
 import json { Json }
+import server/db
 import server/http { SignedIn }
 import server/verbs { Verbs }
+import ./access
 import ./appraisal { Appraised, Group, Verdict, Worth }
 import ./best_pit { BestPit, Percent }
 import ./blocks
@@ -12,6 +14,7 @@ import ./geometry { Spot }
 import ./ground { Ground, Money, Tonnes, cones_only_narrow, takes_each }
 import ./plans
 import ./pockets { Pocket }
+import ./roads
 import ./sharing { Share }
 import ./staging { Schedule, Stage, set_of }
 import ./surveys { Survey, Trap }
@@ -348,10 +351,16 @@ spec fn ShownGroup.shows(self, group: Group, judged: [ShownPocket]) -> Bool {
 
 type StagePercent = Percent where it <= 99
 type Percents = List<StagePercent> where it.size <= 5
-data BestRequest is Json { stages: Percents = [] }
+data BestRequest is Json { stages: Percents = [], if_moved: List<Text> = [] }
 
 // `blocks` run stage by stage, in an order that they can be dug in.
-data ShownBest is Json { totals: Totals, stages: List<Stage>, on_edge: Size, blocks: List<Spot> }
+data ShownBest is Json {
+  totals: Totals,
+  stages: List<Stage>,
+  on_edge: Size,
+  gain: Totals?,
+  blocks: List<Spot>,
+}
 
 fn show_best(
   caller: SignedIn<Text>,
@@ -360,8 +369,13 @@ fn show_best(
   asked: BestRequest,
 ) -> ShownBest {
   check_rising(asked.stages)
-  survey = surveys.snapshot(caller, id)
-  request.compute(() => best_of(survey.ground, asked))
+  blocks.check_distinct(asked.if_moved, "if_moved")
+  (freed, survey) = db.snapshot(tx => {
+    pit = access.open_pit(caller, edit tx, id)
+    (roads.freed_without(edit tx, pit, asked.if_moved, "if_moved"), surveys.load(edit tx, pit))
+  })
+
+  request.compute(() => best_of(survey.ground, asked, freed))
 }
 
 fn check_rising(percents: Percents) {
@@ -373,8 +387,9 @@ fn check_rising(percents: Percents) {
   }
 }
 
-fn best_of(ground: Ground, asked: BestRequest) -> ShownBest {
-  claim best_pit.is_best(ground, 100, set_of(ground, result.blocks))
+// `freed` are the spots that only the roads in `if_moved` protect.
+fn best_of(ground: Ground, asked: BestRequest, freed: Set<Spot>) -> ShownBest {
+  claim best_pit.is_best(ground, [], 100, set_of(ground, result.blocks))
   claim staging.are_blocks(ground, result.blocks) and can_be_dug_in_order(ground, result.blocks)
   claim ground.keeps_walls_safe(result.blocks)
   claim staging.are_totals_of(ground, result.totals, result.blocks)
@@ -386,12 +401,30 @@ fn best_of(ground: Ground, asked: BestRequest) -> ShownBest {
     result.stages.sum(stage => stage.totals.get(figure)) == result.totals.get(figure)
   }
 
-  schedule = Schedule(BestPit(ground), asked.stages.map(percent => Percent(percent)))
+  claim (result.gain is none) == asked.if_moved.is_empty()
+  claim if result.gain is some(gain) {
+    best_pit.is_gain(
+      ground,
+      ground.blocks.map(block => freed.has(block.spot)),
+      set_of(ground, result.blocks),
+      gain,
+    )
+  }
+
+  (pit, gain): (BestPit, Totals?) = if asked.if_moved.is_empty() {
+    (BestPit(ground), none)
+  } else {
+    (found, added) = best_pit.with_gain(ground, ground.blocks.map(block => freed.has(block.spot)))
+    (found, some(added))
+  }
+
+  schedule = Schedule(pit, asked.stages.map(percent => Percent(percent)))
   proof cover.uncovered_walls_are_safe(ground, schedule.blocks)
   ShownBest {
     totals: schedule.totals,
     stages: schedule.stages,
     on_edge: ground.grid.count_on_edge(schedule.blocks),
+    gain,
     blocks: schedule.blocks,
   }
 }

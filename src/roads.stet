@@ -6,7 +6,7 @@ import server/db { Page, Tx }
 import server/http { SignedIn }
 import server/owned
 import server/verbs { Verbs }
-import ./access { Surveyor }
+import ./access { OpenPit, Surveyor }
 import ./blocks
 import ./geometry { Spot }
 import ./pits { Name }
@@ -53,4 +53,18 @@ fn show_road(caller: SignedIn<Text>, edit tx: Tx, id: Int, name: Name) -> blocks
 fn delete_road(surveyor: Surveyor, edit tx: Tx, id: Int, name: Name) {
   locked = access.lock_pit(surveyor, edit tx, id)
   tx.must_change("delete from {locked.road_blocks()} where road = {name}")
+}
+
+// Returns the spots that no road would protect if those called `names` were removed. `field` is
+// where the request lists them.
+pub fn freed_without(edit tx: Tx, pit: OpenPit, names: [Text], field: Str) -> Set<Spot> {
+  known = Set.of(tx.all<Text>("select distinct road from {pit.road_blocks()}"))
+  if names.find_where(name => not known.has(name)) is some(index) {
+    refusal = error.conflict("names a road that the pit lacks", code: "no_road")
+    fail blocks.about_item(refusal, field, index)
+  }
+
+  Set.of(tx.all<Spot>("""
+    select x, y, z from {pit.road_blocks()} group by z, y, x having bool_and(road = any({names}))
+    """))
 }

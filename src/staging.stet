@@ -38,7 +38,7 @@ spec fn Stage.lies_at(self, ground: Ground, spots: [Spot], start: Int) -> Bool {
   opaque
   end = start + @totals.all.blocks
   0 <= start <= end <= spots.size
-    and best_pit.is_best(ground, @percent, set_of(ground, spots[..end]))
+    and best_pit.is_best(ground, [], @percent, set_of(ground, spots[..end]))
     and are_totals_of(ground, @totals, spots[start..end])
 }
 
@@ -64,6 +64,7 @@ pub fn Schedule.new(pit: BestPit, percents: [Percent]) -> Schedule {
   claim result.stages.map(stage => stage.percent) == percents + [pit.percent]
 
   var schedule = if percents.last() is some(percent) {
+    // allow(deep-input): a request has at most five percents
     Schedule(pit.at(percent), percents[..percents.size - 1])
   } else {
     Schedule { ground: proof_only(pit.ground), taken: List.filled(pit.set.size, false) }
@@ -129,7 +130,7 @@ spec fn run_downward(spots: [Spot]) -> Bool {
 
 // What's in a block's cone is either in an earlier stage, or higher up in its own.
 proof fn order_goes_on(ground: Ground, earlier: [Spot], added: [Spot], pit: [Bool]) {
-  require can_be_dug_in_order(ground, earlier), can_be_dug(ground, pit)
+  require can_be_dug_in_order(ground, earlier), can_be_dug(ground, [], pit)
   require are_blocks(ground, added), run_downward(added)
   require every at in 0..pit.size {
     added.has(ground.blocks[at].spot) == (pit[at] and not earlier.has(ground.blocks[at].spot))
@@ -146,7 +147,7 @@ proof fn stages_go_on(
   added: [Spot],
 ) {
   require are_stages_of(ground, stages, earlier), stage.totals.all.blocks == added.size
-  require best_pit.is_best(ground, stage.percent, set_of(ground, earlier + added))
+  require best_pit.is_best(ground, [], stage.percent, set_of(ground, earlier + added))
   require are_totals_of(ground, stage.totals, added)
   claim are_stages_of(ground, stages + [stage], earlier + added)
 
