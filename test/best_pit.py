@@ -1,0 +1,100 @@
+#!/usr/bin/env python3
+"""Asks the built server for the best pit in a grid of the largest size."""
+import math
+import os
+import random
+import time
+from concurrent.futures import ThreadPoolExecutor
+
+from serving import call, server, spot
+
+ASKED = {"stages": [50], "if_moved": ["ramp"]}
+
+
+def add_pit(name, counts, value_of, rule_of=lambda x, y, z: 0):
+    """Adds a pit of 10 m cubes at 45 degrees, with a road along x 20, and returns its path."""
+    xs, ys, zs = counts
+    grid = {"x_count": xs, "y_count": ys, "z_count": zs}
+    grid |= {"x_metres": 10, "y_metres": 10, "z_metres": 10}
+    pit = f"/pits/{call('POST', '/pits', {'name': name, 'grid': grid}, 201)['id']}"
+    cells = [(x, y, z) for z in range(zs) for y in range(ys) for x in range(xs)]
+    blocks = [
+        spot(*cell) | {"tonnes": 1000, "value": value_of(*cell), "slope": str(rule_of(*cell))}
+        for cell in cells
+    ]
+    for rule in {block["slope"] for block in blocks}:
+        call("PUT", f"{pit}/slopes/{rule}", {"degrees": 45}, 204)
+    for first in range(0, len(blocks), 150_000):
+        call("POST", f"{pit}/blocks", {"blocks": blocks[first : first + 150_000]})
+    call("PUT", f"{pit}/roads/ramp", {"blocks": [spot(20, y, zs - 1) for y in range(ys)]}, 204)
+    return pit
+
+
+def tally(totals):
+    return totals["all"]["blocks"], totals["all"]["value"]
+
+
+def check_column_of_ore():
+    def value_of(x, y, z):
+        return 1000 if 40 <= x < 60 and 40 <= y < 60 and z < 40 else -100
+
+    pit = add_pit("Column", (100, 100, 50), value_of)
+
+    # Other callers are answered while two planners ask at once.
+    with ThreadPoolExecutor() as threads:
+        asking = [threads.submit(call, "POST", f"{pit}/best", body) for body in (ASKED, {})]
+        while not all(request.done() for request in asking):
+            began = time.monotonic()
+            call("GET", pit)
+            assert time.monotonic() - began < 3
+            time.sleep(1)
+        best, plain = [request.result() for request in asking]
+
+    assert tally(best["totals"]) == (37_664, 2_917_200) and len(best["blocks"]) == 37_664
+    assert best["totals"]["ore"]["blocks"] == 6_076 and best["on_edge"] == 0
+    assert [(stage["percent"], *tally(stage["totals"])) for stage in best["stages"]] == [
+        (50, 21_816, 2_218_400),
+        (100, 15_848, 698_800),
+    ]
+    assert tally(best["gain"]) == (17_532, 363_200)
+    assert plain["totals"] == best["totals"] and "gain" not in plain
+
+    for stage in best["blocks"][:21_816], best["blocks"][21_816:]:
+        call("POST", f"{pit}/digs", {"blocks": stage}, 201)
+    assert call("POST", f"{pit}/best", {})["blocks"] == []
+
+
+def time_best(pit):
+    plain = call("POST", f"{pit}/best", {})
+    staged = call("POST", f"{pit}/best", ASKED | {"stages": [50, 60, 70, 80, 90]})
+    print(tally(plain["totals"]), [tally(stage["totals"]) for stage in staged["stages"]])
+    assert plain["totals"] == staged["totals"] and plain["blocks"]
+    assert sum(stage["totals"]["all"]["blocks"] for stage in staged["stages"]) == len(plain["blocks"])
+
+
+def time_harder_pits():
+    rng = random.Random(1)
+
+    def orebody(x, y, z):
+        """It dips, fades toward its rim, and varies from block to block."""
+        distance = (x - 40 - 0.4 * z) ** 2 / 250 + (y - 50) ** 2 / 500 + (z - 20) ** 2 / 400
+        grade = math.exp(-distance + rng.gauss(0, 0.6))
+        return round(max(-100, 900 * grade - 250) - 0.4 * (50 - z), 2)
+
+    pit = add_pit("Orebody", (100, 100, 50), orebody, lambda x, y, z: z * 32 // 50)
+    for degrees_of in lambda rule: 30 if rule >= 28 else 45, lambda rule: 66 - rule:
+        for rule in range(32):
+            call("PUT", f"{pit}/slopes/{rule}", {"degrees": degrees_of(rule)}, 204)
+        time_best(pit)
+
+    def scattered(x, y, z):
+        return rng.randint(1, 1800) if rng.random() < 0.1 else -100
+
+    pit = add_pit("Scattered", (100, 100, 50), scattered)
+    assert call("POST", f"{pit}/best", {})["blocks"]
+
+
+with server():
+    check_column_of_ore()
+    if "SLOW" in os.environ:
+        time_harder_pits()
