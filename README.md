@@ -3,7 +3,8 @@
 An HTTP service, on Postgres, that follows which blocks of an open pit must come out before others.
 Surveyors upload blocks, slope rules and haul roads, and record what has been dug. A planner picks
 targets and gets the waste and ore that reaching them takes. The service also finds the pockets that
-pay only when dug together, and names those that are trapped under a road.
+pay only when dug together, and names those that are trapped under a road. Block by block, it finds
+the most valuable pit, which part of that to dig first, and what the roads lock up.
 
 ## Running it
 
@@ -39,6 +40,11 @@ With a road over one of them, its plan is refused with the chain. The other can 
     api /pits/1/plan --json '{"targets": [{"block": {"x": 3, "y": 0, "z": 0}}]}'
     api /pits/1/digs --json '{"blocks": [{"x": 0, "y": 0, "z": 1}]}'
 
+The best pit is now 3 blocks that are worth 300. None of it pays with ore at 70 percent of its value,
+and all of it does at 80. Moving the road would gain 3 more blocks, and another 300:
+
+    api /pits/1/best --json '{"stages": [70, 80], "if_moved": ["ramp"]}'
+
 ## The model
 
 A pit is a grid of cells, numbered from 0, and `z` counts benches from the bottom up. A block's
@@ -52,8 +58,8 @@ A cone opens at the flattest of the block's own slope rule and the rules of the 
 its four sides, which touch it face to face on its bench. Such a neighbour counts whether or not it's
 taken too, and whether it's ore, waste or protected. A dug block or an empty cell has no say, and nor
 has a block that's above, below or only at a corner. So digging weak rock away can narrow the cone
-beside it. Plans, refusals, the report on pockets and the check of a dig all use this cone, but a
-block still shows the `slope` that it was uploaded with.
+beside it. Plans, refusals, the report on pockets, the best pit and the check of a dig all use this
+cone, but a block still shows the `slope` that it was uploaded with.
 
 **Weak rock behind one standing block of strong rock doesn't flatten the wall.** It's a neighbour's
 own rule that counts, so a flat slope doesn't spread on from block to block. If one block of strong
@@ -80,6 +86,7 @@ setting replaces it. A spot is `{x, y, z}`.
 | `GET /pits/:id/slopes`, `/blocks`, `/digs`, `/roads`, `/roads/:name` | planner | Shows what's recorded. Blocks can be filtered by `x`, `y` and `z` |
 | `POST /pits/:id/plan` | planner | Plans for `{targets}`, each `{block: spot}` or `{pocket: spot}` |
 | `GET /pits/:id/pockets` | planner | Judges the pockets, or those of at least `?min_tonnes=` |
+| `POST /pits/:id/best` | planner | Finds the most valuable pit, for `{stages?, if_moved?}` |
 
 Lists of pits, blocks, digs and roads take `limit` and `after`, which is the last page's `next`. A
 write that's repeated under its `idempotency-key` header is done once.
@@ -89,14 +96,32 @@ for `all`, `ore` and `waste`. For each target it has the totals for reaching it 
 `own` digging, which no other target needs. The rest is `shared`. If a target needs a protected
 block, the reply is a 409 whose `trap` has the `road`, and the `chain` from that target up to it.
 
-**`on_edge`** counts a reply's blocks that have the first or last x or y. A cone stops silently at the
-grid's edge, so unless it's 0, waste may be missing from the totals. An axis of one cell has no edge.
-
 **The report on pockets** gives each one's `top` block, its worth `alone` and a `verdict`:
 `pays_alone`, `pays_together`, `does_not_pay`, or `trapped` with a `trap`. Pockets are worth their
 own ore, less the cost of the waste that they need. One `pays_together` if it doesn't pay alone, but
 is in the most valuable set of free pockets. `groups` lists who it shares waste with, what they're
 worth `together`, and the `saving` from digging that waste once.
+
+**The best pit** is the most valuable set of remaining blocks that has whole cones and no protected
+block. Of several that tie, it's the one with the fewest blocks. It may take part of a pocket, and
+it's empty if nothing pays. A road never gets it refused. The reply has `blocks` and `totals` as a
+plan does.
+
+- `stages` lists up to five whole percents from 1 to 99, each larger than the last. The pit at a
+  percent is the best pit when each ore block counts for that percent of its value, unrounded, and
+  each lies inside the next. The reply has `{percent, totals}` for each, and a last one at 100. Those
+  totals cover the blocks that the stage adds, at their full values. `blocks` runs stage by stage, in
+  an order that they can be dug in.
+- **A percent scales ore's net value, so it isn't quite a metal price.** A lower price would leave the
+  cost of digging and milling the ore as it was, and turn poor ore into waste. Here ore stays ore, and
+  waste costs what it did.
+- `if_moved` names roads. The reply then also has `gain`, the totals of the blocks that the best pit
+  would add if all those roads were removed. A block that another road protects too stays protected.
+  A name that the pit lacks gets a 409 `no_road`.
+
+**`on_edge`** counts the blocks of a plan or a best pit that have the first or last x or y. A cone
+stops silently at the grid's edge, so unless it's 0, waste may be missing from the totals. An axis of
+one cell has no edge.
 
 **Limits.** A pit has up to 500,000 cells, 1,000 on a side, and 32 slope rules of 10 to 90 degrees. A
 list of blocks may take 16 MiB, a plan 1,000 targets, and a report 2,000 pockets.
@@ -118,6 +143,20 @@ with 200.
 
 A request is ended with a 504 after 2 minutes, as the table's third plan was with blocks 4 m wide, and
 a report was with 1,000 benches. Then ask for fewer targets, or raise `min_tonnes`.
+
+The best pit is exact, and takes longest where much of the ore only just pays. Each stage is another
+search, and so is `if_moved`. These were measured on the same grid, with one road:
+
+| Deposit | Slopes | `{}` | With stages and `if_moved` |
+|-|-|-|-|
+| A column of even ore, 20 by 20 by 40 | 45 degrees | 5 s | 10 s, with one stage |
+| A dipping orebody of uneven grade | 45, and 30 on the top six benches | 6 s | 18 s, with five |
+| The same | 32 that flatten by bench | 16 s | 72 s, with five |
+| A scattered tenth of the blocks, which about pay for the rest | 45 | 40 s | |
+
+slow/hard_best_pits.sh runs them all. With slopes that flatten by bench, five stages and `if_moved`,
+six requests at once for the last deposit each got a 504, while other callers were answered as usual.
+After a 504, ask for fewer stages, or for `if_moved` by itself.
 
 A small dig in a pit of the largest size takes about a second, and one of 144,000 blocks took 6 s.
 But checking its cones can be as slow as a plan. After 2 minutes it gets a 503 and nothing is saved,
@@ -158,6 +197,20 @@ widens no cone.
 - Each pocket that `pays_together` is in a group. A group has only pockets that are said to pay, and
   its `together` is exactly their worth.
 
+**Proved of the best pit:**
+- It has whole cones and no protected block. No other such set is worth more, and any that's worth as
+  much has all of it.
+- Its `blocks` are remaining blocks, in an order that they can be dug in. As with a plan, its walls are
+  safe, and it passes a dig's check for standing rock, all at once or one block at a time.
+- It has the stages that were asked for, and then one at 100. Going by the stages' counts of blocks,
+  those up to each one's end are exactly the pit at its percent.
+- Its `totals` and each stage's are the exact sums over their blocks, and the stages add up to the
+  `totals`.
+- It has a `gain` exactly when `if_moved` names a road. Given the blocks that moving those roads would
+  free, the best pit with those unprotected has all of this one, and `gain` is the exact sum over
+  the rest. Finding those blocks is SQL, and only tested.
+- Its `on_edge` is the count of its blocks on the grid's edge, and so is a plan's.
+
 **Proved of a dig:** the check for standing rock refuses it exactly when it would leave a block in
 the cone of one that it takes. Unless it's `despite_slope`, the route saves a dig only if it leaves no
 such block in the pit as that was loaded under its lock. Nor does it then leave one in the cone that
@@ -166,15 +219,18 @@ doesn't follow the cones again if the pit has only lost rock since. A dig also h
 for dug and protected blocks, which are SQL, and only tested.
 
 **Checked as it runs:** each group is planned afresh, and the report fails unless that group pays.
-The database refuses to have a block that's both dug and protected.
+In the search for the best pit, ore pays for the waste that it needs. Each payment is checked to be
+one that's allowed, and the request fails if it isn't. The database refuses to have a block that's both dug and protected.
 
 **Only tested:**
 - Turning degrees into a step back, storing and loading a pit, reading requests and writing replies.
-  So is the line in each route that hands a request's targets or `min_tonnes` to the proved code.
-  The server's plans, reports and digs are compared with a slow model, on small random pits whose
-  blocks are seldom cubes.
+  So is the line in each route that hands a request to the proved code. The server's plans, reports,
+  best pits and digs are compared with a slow model, on small random pits whose blocks are seldom
+  cubes.
 - How the paying pockets are split into groups, and each group's `saving`.
 - The order of the pockets, which block is a pocket's `top`, and which chain and road a refusal names.
+- That a stage lists its blocks in the same order with `if_moved` as without, and that bad percents
+  and road names are refused.
 - That a valid request is accepted, and that the largest pits get their answers.
 - That a new pit is as quick as an old one, and that slow requests don't hold up the server.
 - Races between surveyors, who may call what, and that a new token ends the last.
