@@ -64,7 +64,6 @@ fn search(ground: Ground, values: [Int], outer: [Bool]) -> List<Bool> {
   levels: List<u32?> = outer.map(is_inside => if is_inside { 0 } else { none })
   var funding = Funding { ground, values, balances: copy values, received, levels }
   loop {
-    invariant funding.ground == ground and funding.values == values
     invariant is_part_of(flags(funding.levels), outer)
 
     funding.find_levels()

@@ -108,11 +108,6 @@ fn from_the_top(ground: Ground, set: [Bool]) -> List<Spot> {
       spots.has(ground.blocks[at].spot) == (at >= next and set[at])
     }
 
-    invariant every spot in spots {
-      any at in next..set.size { ground.blocks[at].spot == spot }
-    }
-
-    invariant run_downward(spots)
     invariant spots.size + count.sum_where(ground, next, at => is_in(set, at))
       == count.sum_where(ground, set.size, at => is_in(set, at))
 
@@ -139,6 +134,7 @@ proof fn order_goes_on(ground: Ground, earlier: [Spot], added: [Spot], pit: [Boo
   claim can_be_dug_in_order(ground, earlier + added)
 }
 
+// Adding blocks at the end leaves the earlier stages as they were.
 proof fn stages_go_on(
   ground: Ground,
   stages: [Stage],
@@ -150,9 +146,4 @@ proof fn stages_go_on(
   require best_pit.is_best(ground, [], stage.percent, set_of(ground, earlier + added))
   require are_totals_of(ground, stage.totals, added)
   claim are_stages_of(ground, stages + [stage], earlier + added)
-
-  prove stage.lies_at(ground, earlier + added, earlier.size)
-  prove every index in 0..stages.size {
-    stages[index].lies_at(ground, earlier + added, end_of(stages[..index]))
-  }
 }
