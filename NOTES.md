@@ -25,12 +25,16 @@ None.
 14. On an unchanged pit, a plan's blocks can be recorded as dug, all at once or one by one in the
     plan's order, without `despite_slope`.
 15. No set of blocks that can be dug is worth more than the best pit, and any that's worth as much
-    has all of it. A set can be dug if it has whole cones and no protected block.
+    has all of it. A set can be dug if it has whole cones, no protected block, and no block off the
+    request's lease.
 16. Every rule for a plan's blocks holds for the best pit: whole cones, no road touched, safe walls,
-    exact sums, and an order that can be recorded.
+    exact sums, and an order that can be recorded. A lease's line cuts no cone short, so a block that
+    needs one off the lease stays in the ground.
 17. The blocks up to any stage's end are exactly the pit at that percent, and the stages add up to
     the `totals`.
 18. Asking what roads lock up changes no road, and nothing in the reply but `gain`.
+19. No block off the lease is listed or counted, in the best pit, a stage or `gain`.
+20. A lease that covers the whole grid gives the same reply as no lease.
 
 ## Other rules
 - The service is one mine's, so every account can read every pit.
@@ -57,6 +61,9 @@ None.
   the pit lacks gets `no_road`, even one that no road could have, such as an empty one.
 - Within a stage, the best pit's blocks run from the top bench down, as a plan's do.
 - `gain` compares the best pits at 100 percent, whatever the `stages` are.
+- A `lease` of null is no lease.
+- A lease is checked against the grid after the pit is found, and before the roads in `if_moved` are.
+  If both its `x_to` and its `y_to` are wrong, the 400 names `lease.x_to`.
 - A block that's uploaded again stays dug or protected. Such a block can't be deleted.
 - A dig that breaks a slope rule is refused unless it's `despite_slope`.
 - `despite_slope` doesn't let a dig take a protected block. The road has to be moved first.
