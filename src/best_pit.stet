@@ -3,13 +3,18 @@ import ./closure { is_in, is_part_of, worth }
 import ./funding { has_whole_cones }
 import ./geometry { max_cells }
 import ./ground { Block, Ground }
+import ./leases { Lease }
 import ./totals { Totals }
 
-// `freed` are the blocks whose roads are taken to be gone.
-pub spec fn can_be_dug(ground: Ground, freed: [Bool], set: [Bool]) -> Bool {
+// `freed` are the blocks whose roads are taken to be gone. A cone doesn't stop at the lease's line.
+pub spec fn can_be_dug(ground: Ground, lease: Lease, freed: [Bool], set: [Bool]) -> Bool {
   has_whole_cones(ground, set) and every at in 0..set.size {
-    if set[at] { not ground.blocks[at].is_protected or is_in(freed, at) }
+    if set[at] { may_take(lease, ground.blocks[at], is_in(freed, at)) }
   }
+}
+
+spec fn may_take(lease: Lease, block: Block, is_freed: Bool) -> Bool {
+  lease.has(block.spot) and (not block.is_protected or is_freed)
 }
 
 pub type Percent = Int where 1 <= it <= 100
@@ -23,10 +28,16 @@ pub spec fn value_of(ground: Ground, percent: Percent, set: [Bool]) -> Int {
 }
 
 // Whether `pit` can be dug, and each other set that can is either worth less or has all of it.
-pub spec fn is_best(ground: Ground, freed: [Bool], percent: Percent, pit: [Bool]) -> Bool {
+pub spec fn is_best(
+  ground: Ground,
+  lease: Lease,
+  freed: [Bool],
+  percent: Percent,
+  pit: [Bool],
+) -> Bool {
   opaque
-  can_be_dug(ground, freed, pit) and every set: List<Bool> {
-    if can_be_dug(ground, freed, set) {
+  can_be_dug(ground, lease, freed, pit) and every set: List<Bool> {
+    if can_be_dug(ground, lease, freed, set) {
       value_of(ground, percent, set) <= value_of(ground, percent, pit)
         and if value_of(ground, percent, set) == value_of(ground, percent, pit) {
           is_part_of(pit, set)
@@ -37,102 +48,134 @@ pub spec fn is_best(ground: Ground, freed: [Bool], percent: Percent, pit: [Bool]
 
 pub type BestPit {
   pub readonly ground: read Ground,
+  pub readonly lease: Lease,
   pub readonly percent: Percent,
   pub readonly set: List<Bool>,
   weights: List<Int>,
 }
-  claim can_be_dug(@ground, [], @set) and is_best(@ground, [], @percent, @set)
-  claim are_weights(@ground, [], @percent, @weights) and funding.is_best(@ground, @weights, @set)
+  claim can_be_dug(@ground, @lease, [], @set) and is_best(@ground, @lease, [], @percent, @set)
+  claim are_weights(@ground, @lease, [], @percent, @weights)
+    and funding.is_best(@ground, @weights, @set)
 
-pub fn BestPit.new(ground: Ground) -> BestPit {
-  claim result.ground == ground and result.percent == 100
+pub fn BestPit.new(ground: Ground, lease: Lease) -> BestPit {
+  claim result.ground == ground and result.lease == lease and result.percent == 100
 
-  weights = ground.blocks.map(block => weight(block, 100))
+  weights = ground.blocks.map(block => weight(block, lease, 100))
   set = funding.best(ground, weights)
-  proof heaviest_is_best(ground, [], 100, weights, set)
-  BestPit { ground, percent: 100, set, weights }
+  proof heaviest_is_best(ground, lease, [], 100, weights, set)
+  BestPit { ground, lease, percent: 100, set, weights }
 }
 
 // The pit at a lower percent lies inside this one, which makes it quicker to find.
 pub fn BestPit.at(self, percent: Percent) -> BestPit {
   require percent <= @percent
-  claim result.ground == @ground and result.percent == percent and is_part_of(result.set, @set)
+  claim result.ground == @ground and result.lease == @lease
+  claim result.percent == percent and is_part_of(result.set, @set)
 
-  best_inside(@ground, percent, @weights, @set)
+  best_inside(@ground, @lease, percent, @weights, @set)
 }
 
 // Whether the best pit without the roads on `freed` has all of `pit`, and `gain` is the rest of it.
-pub spec fn is_gain(ground: Ground, freed: [Bool], pit: [Bool], gain: Totals) -> Bool {
+pub spec fn is_gain(
+  ground: Ground,
+  lease: Lease,
+  freed: [Bool],
+  pit: [Bool],
+  gain: Totals,
+) -> Bool {
   any larger: List<Bool> {
-    is_best(ground, freed, 100, larger)
+    is_best(ground, lease, freed, 100, larger)
       and is_part_of(pit, larger)
       and gain.is_sum_where(ground, at => is_in(larger, at) and not is_in(pit, at))
   }
 }
 
 // The pit without those roads is found first, since the real one lies inside it.
-pub fn with_gain(ground: Ground, freed: [Bool]) -> (BestPit, Totals) {
+pub fn with_gain(ground: Ground, lease: Lease, freed: [Bool]) -> (BestPit, Totals) {
   from ground
   require freed.size == ground.blocks.size
-  claim result.0.ground == ground and result.0.percent == 100
-  claim is_gain(ground, freed, result.0.set, result.1)
+  claim result.0.ground == ground and result.0.lease == lease and result.0.percent == 100
+  claim is_gain(ground, lease, freed, result.0.set, result.1)
 
-  richer = List.filled_by(freed.size, at => weight(ground.blocks[at], 100, freed[at]))
+  richer = List.filled_by(freed.size, at => weight(ground.blocks[at], lease, 100, freed[at]))
   larger = funding.best(ground, richer)
-  proof heaviest_is_best(ground, freed, 100, richer, larger)
-  pit = best_inside(ground, 100, richer, larger)
+  proof heaviest_is_best(ground, lease, freed, 100, richer, larger)
+  pit = best_inside(ground, lease, 100, richer, larger)
   gain = Totals.of_set(ground, List.filled_by(freed.size, at => larger[at] and not pit.set[at]))
   (pit, gain)
 }
 
-fn best_inside(ground: Ground, percent: Percent, richer: [Int], outer: List<Bool>) -> BestPit {
+fn best_inside(
+  ground: Ground,
+  lease: Lease,
+  percent: Percent,
+  richer: [Int],
+  outer: List<Bool>,
+) -> BestPit {
   from ground
   proved require richer.size == ground.blocks.size and funding.is_best(ground, richer, outer)
-  proved require every at in 0..richer.size { weight(ground.blocks[at], percent) <= richer[at] }
-  claim result.ground == ground and result.percent == percent and is_part_of(result.set, outer)
+  proved require every at in 0..richer.size {
+    weight(ground.blocks[at], lease, percent) <= richer[at]
+  }
 
-  weights = ground.blocks.map(block => weight(block, percent))
+  claim result.ground == ground and result.lease == lease
+  claim result.percent == percent and is_part_of(result.set, outer)
+
+  weights = ground.blocks.map(block => weight(block, lease, percent))
   set = funding.best_inside(ground, weights, richer, outer)
-  proof heaviest_is_best(ground, [], percent, weights, set)
-  BestPit { ground, percent, set, weights }
+  proof heaviest_is_best(ground, lease, [], percent, weights, set)
+  BestPit { ground, lease, percent, set, weights }
 }
 
 // The weight of the richest ore, in hundredths of a cent.
 const heaviest = 1_000_000_000 * 100 * 100
 
-// What a block counts for in the search. A road costs more than the rest of a grid could earn.
-fn weight(block: Block, percent: Percent, is_freed: Bool = false) -> Int {
-  if block.is_protected and not is_freed { return -max_cells * heaviest }
+// What a block counts for in the search. One that's under a road or off the lease costs more than
+// the rest of a grid could earn.
+fn weight(block: Block, lease: Lease, percent: Percent, is_freed: Bool = false) -> Int {
+  if (block.is_protected and not is_freed) or not lease.has(block.spot) {
+    return -max_cells * heaviest
+  }
+
   block.value.units * if block.is_ore() { percent } else { 100 }
 }
 
-spec fn are_weights(ground: Ground, freed: [Bool], percent: Percent, weights: [Int]) -> Bool {
+spec fn are_weights(
+  ground: Ground,
+  lease: Lease,
+  freed: [Bool],
+  percent: Percent,
+  weights: [Int],
+) -> Bool {
   weights.size == ground.blocks.size and every at in 0..weights.size {
-    weights[at] == weight(ground.blocks[at], percent, is_in(freed, at))
+    weights[at] == weight(ground.blocks[at], lease, percent, is_in(freed, at))
   }
 }
 
 proof fn heaviest_is_best(
   ground: Ground,
+  lease: Lease,
   freed: [Bool],
   percent: Percent,
   weights: [Int],
   pit: List<Bool>,
 ) {
-  require are_weights(ground, freed, percent, weights), funding.is_best(ground, weights, pit)
-  claim can_be_dug(ground, freed, pit) and is_best(ground, freed, percent, pit)
+  require are_weights(ground, lease, freed, percent, weights), funding.is_best(ground, weights, pit)
+  claim can_be_dug(ground, lease, freed, pit) and is_best(ground, lease, freed, percent, pit)
 
-  // A set with a road in it is worth less than nothing.
+  // A set with a block that has to stay is worth less than nothing.
   nothing = ground.blocks.map(_ => false)
   prove has_whole_cones(ground, nothing) and worth(weights, nothing) == 0
   prove every at in 0..pit.size {
-    if pit[at] { not ground.blocks[at].is_protected or is_in(freed, at) }
+    if pit[at] { may_take(lease, ground.blocks[at], is_in(freed, at)) }
   } by {
     worth_is_bounded(weights, pit, at, weights.size)
   }
 
   prove every set: List<Bool> {
-    if can_be_dug(ground, freed, set) { worth(weights, set) == value_of(ground, percent, set) }
+    if can_be_dug(ground, lease, freed, set) {
+      worth(weights, set) == value_of(ground, percent, set)
+    }
   }
 }
 

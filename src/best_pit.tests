@@ -2,9 +2,11 @@ import random
 import ./model
 import ./samples { drawn, members, section }
 
-fn drawn_best(rows: [Str]) -> List<Text> {
+fn drawn_best(rows: [Str]) -> List<Text> { drawn_best_on(0, rows[0].size - 1, rows) }
+
+fn drawn_best_on(x_from: Int, x_to: Int, rows: [Str]) -> List<Text> {
   pit = section(rows)
-  drawn(pit, members(BestPit(pit).set))
+  drawn(pit, members(BestPit(pit, Lease { x_from, x_to, y_from: 0, y_to: 0 }).set))
 }
 
 test "the best pit takes the part of a pocket that keeps off the road" {
@@ -12,7 +14,21 @@ test "the best pit takes the part of a pocket that keeps off the road" {
   expect drawn_best(["....=", ".3.3."]) == [".....", "....."]
 }
 
-test "a whole grid of the richest ore doesn't pay for a road" {
+test "the best pit leaves ore whose cone has a block off the lease, even one of ore" {
+  expect drawn_best_on(0, 3, [".......", ".99999."]) == ["####...", ".##...."]
+  expect drawn_best_on(1, 3, ["9...9", ".999."]) == [".###.", "..#.."]
+}
+
+test "a cone may cross the lease's line where no rock remains" {
+  expect drawn_best_on(0, 2, ["...  ", "..9.."]) == [".##  ", "..#.."]
+}
+
+test "weak rock just off the lease flattens the wall beside it" {
+  expect drawn_best_on(0, 2, ["...  ", "..9~."]) == ["###  ", "..#.."]
+}
+
+test "a whole grid of the richest ore doesn't pay for a road, or for leaving the lease" {
+  has_road = each(true, false)
   grid = geometry.Grid {
     x_count: 500,
     y_count: 1,
@@ -27,19 +43,22 @@ test "a whole grid of the richest ore doesn't pay for a road" {
     tonnes: 1,
     value: 1_000_000_000,
     setback: 100_000,
-    is_protected: n == max_cells - 1,
+    is_protected: has_road and n == max_cells - 1,
   })
 
   pit = Ground.of(grid, blocks) else panic("they're in order")
-  expect members(BestPit(pit).set).map(at => pit.blocks[at].spot.z)
+  lease = Lease { ..Lease.whole(grid), x_to: if has_road { 499 } else { 498 } }
+  expect members(BestPit(pit, lease).set).map(at => pit.blocks[at].spot.z)
     == List.filled(499, geometry.Coordinate(999))
 }
 
 test "the best pit agrees with a slow model, at any percent" (seed: u64, percent: Percent) {
   pit = samples.random_pit(seed)
-  full = BestPit(pit)
-  expect members(full.set) == model.best_pit(pit)
-  expect members(full.at(percent).set) == model.best_pit(pit, percent)
+  for lease in [none, some(samples.random_lease(pit.grid, seed))] {
+    full = BestPit(pit, lease else Lease.whole(pit.grid))
+    expect members(full.set) == model.best_pit(pit, lease)
+    expect members(full.at(percent).set) == model.best_pit(pit, lease, percent)
+  }
 }
 
 // Returns up to ten blocks of a drawn pit, with values that often tie.
@@ -51,18 +70,23 @@ fn tiny_pit(seed: u64) -> Ground {
   Ground.of(whole.grid, blocks) else panic("they're still in order")
 }
 
+fn model_can_be_dug(pit: Ground, lease: Lease?, set: List<Size>) -> Bool {
+  samples.model_needed(pit, set) == set
+    and not model.is_trapped(pit, set)
+    and not model.is_off_lease(pit, lease, set)
+}
+
 test "of all the sets that can be dug, none is better than the best pit" (seed: u64) {
   pit = tiny_pit(seed)
-  best = members(BestPit(pit).set)
-  most = model.totals_of(pit, best).all.value
-  expect samples.model_needed(pit, best) == best and not model.is_trapped(pit, best)
-  for bits in 0..1 << pit.blocks.size {
-    set = members(List.filled_by(pit.blocks.size, at => ((bits >> at) & 1) == 1))
-    value = model.totals_of(pit, set).all.value
-    if value < most or samples.model_needed(pit, set) != set or model.is_trapped(pit, set) {
-      continue
+  for lease in [none, some(samples.random_lease(pit.grid, seed))] {
+    best = members(BestPit(pit, lease else Lease.whole(pit.grid)).set)
+    most = model.totals_of(pit, best).all.value
+    expect model_can_be_dug(pit, lease, best)
+    for bits in 0..1 << pit.blocks.size {
+      set = members(List.filled_by(pit.blocks.size, at => ((bits >> at) & 1) == 1))
+      value = model.totals_of(pit, set).all.value
+      if value < most or not model_can_be_dug(pit, lease, set) { continue }
+      expect value == most and best.all(at => set.has(at))
     }
-
-    expect value == most and best.all(at => set.has(at))
   }
 }

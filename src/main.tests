@@ -1038,7 +1038,7 @@ fn compare_best(pit: Ground, seed: u64) -> Text {
   reply = ask_best(json.object().put("stages", percents).finish())
   var taken = List<Size>(), stages = List<Stage>()
   for percent in percents + [100] {
-    added = model.best_pit(pit, percent).filter(at => not taken.has(at))
+    added = model.best_pit(pit, percent: percent).filter(at => not taken.has(at))
     stages.push(Stage { percent, totals: model.totals_of(pit, added) })
     taken.extend(added.reversed())
   }

@@ -4,6 +4,7 @@ import ./appraisal { Verdict, Worth }
 import ./closure
 import ./geometry { Spot }
 import ./ground { Block, Ground }
+import ./leases { Lease }
 import ./samples { model_needed }
 import ./totals { Tally, Totals }
 
@@ -102,12 +103,19 @@ pub fn is_true_chain(pit: Ground, targets: [Size], chain: [Spot]) -> Bool {
     }
 }
 
-// Lists all that each block needs, and gives ore nothing if it needs a road.
-pub fn best_pit(pit: Ground, percent: Int = 100) -> List<Size> {
+pub fn is_off_lease(pit: Ground, lease: Lease?, indexes: [Size]) -> Bool {
+  Lease { x_from, x_to, y_from, y_to } = lease else return false
+  spots = indexes.map(at => pit.blocks[at].spot)
+  spots.any(spot => spot.x < x_from or spot.x > x_to or spot.y < y_from or spot.y > y_to)
+}
+
+// Lists all that each block needs, and gives ore nothing if it needs a road or leaves the lease.
+pub fn best_pit(pit: Ground, lease: Lease? = none, percent: Int = 100) -> List<Size> {
   all = List.filled_by(pit.blocks.size, at => Size(at))
   needs = all.map(at => model_needed(pit, [at]).map(upper => u32(upper)))
   values = all.map(at => {
     is_free = needs[at].all(upper => not pit.blocks[upper].is_protected)
+      and not is_off_lease(pit, lease, needs[at].map(upper => Size(upper)))
     cents = pit.blocks[at].value.units
     if cents <= 0 { cents * 100 } else if is_free { cents * percent } else { 0 }
   })

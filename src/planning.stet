@@ -12,6 +12,7 @@ import ./choosing
 import ./cover { can_be_dug_in_order }
 import ./geometry { Spot }
 import ./ground { Ground, Money, Tonnes, cones_only_narrow, takes_each }
+import ./leases { Lease }
 import ./plans
 import ./pockets { Pocket }
 import ./roads
@@ -389,14 +390,14 @@ fn check_rising(percents: Percents) {
 
 // `freed` are the spots that only the roads in `if_moved` protect.
 fn best_of(ground: Ground, asked: BestRequest, freed: Set<Spot>) -> ShownBest {
-  claim best_pit.is_best(ground, [], 100, set_of(ground, result.blocks))
+  claim best_pit.is_best(ground, Lease.whole(ground.grid), [], 100, set_of(ground, result.blocks))
   claim staging.are_blocks(ground, result.blocks) and can_be_dug_in_order(ground, result.blocks)
   claim ground.keeps_walls_safe(result.blocks)
   claim staging.are_totals_of(ground, result.totals, result.blocks)
   claim result.on_edge == result.blocks.count(spot => geometry.is_on_edge(ground.grid, spot))
   claim result.stages.map(stage => stage.percent)
     == asked.stages.map(percent => Percent(percent)) + [100]
-  claim staging.are_stages_of(ground, result.stages, result.blocks)
+  claim staging.are_stages_of(ground, Lease.whole(ground.grid), result.stages, result.blocks)
   claim every figure: Figure {
     result.stages.sum(stage => stage.totals.get(figure)) == result.totals.get(figure)
   }
@@ -405,16 +406,19 @@ fn best_of(ground: Ground, asked: BestRequest, freed: Set<Spot>) -> ShownBest {
   claim if result.gain is some(gain) {
     best_pit.is_gain(
       ground,
+      Lease.whole(ground.grid),
       ground.blocks.map(block => freed.has(block.spot)),
       set_of(ground, result.blocks),
       gain,
     )
   }
 
+  lease = Lease.whole(ground.grid)
   (pit, gain): (BestPit, Totals?) = if asked.if_moved.is_empty() {
-    (BestPit(ground), none)
+    (BestPit(ground, lease), none)
   } else {
-    (found, added) = best_pit.with_gain(ground, ground.blocks.map(block => freed.has(block.spot)))
+    (found, added) =
+      best_pit.with_gain(ground, lease, ground.blocks.map(block => freed.has(block.spot)))
     (found, some(added))
   }
 

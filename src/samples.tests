@@ -2,6 +2,7 @@
 import random
 import ./geometry { Degrees, Grid, Spot }
 import ./ground { Block, Ground }
+import ./leases { Lease }
 
 // Returns a section through a pit of 10 m cubes, drawn with its top bench first. Each block weighs
 // a tonne, and stands at 45 degrees.
@@ -88,6 +89,19 @@ pub fn random_targets(pit: Ground, seed: u64) -> List<Size> {
   if pit.blocks.is_empty() { return targets }
   for _ in 0..rng.below(4) { targets.push(rng.below(pit.blocks.size)) }
   targets
+}
+
+// Each side is often at the grid's edge, since few cones fit in a narrow lease.
+pub fn random_lease(grid: Grid, seed: u64) -> Lease {
+  var rng = random.new(~seed)
+  (x_from, x_to) = random_span(edit rng, grid.x_count)
+  (y_from, y_to) = random_span(edit rng, grid.y_count)
+  Lease { x_from, x_to, y_from, y_to }
+}
+
+fn random_span(edit rng: random.Rng, count: Int) -> (Int, Int) {
+  first = if rng.below(2) == 0 { 0 } else { rng.below(count) }
+  (first, if rng.below(2) == 0 { count - 1 } else { first + rng.below(count - first) })
 }
 
 // The fewest millimetres that keep a bench's wall from being steeper than `slope`.

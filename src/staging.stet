@@ -5,6 +5,7 @@ import ./closure { is_in, is_part_of }
 import ./cover { can_be_dug_in_order }
 import ./geometry { Spot }
 import ./ground { Ground }
+import ./leases { Lease }
 import ./totals { Figure, Totals }
 
 // `totals` cover only the blocks that the stage adds, at their full values.
@@ -26,24 +27,25 @@ pub spec fn are_totals_of(ground: Ground, totals: Totals, spots: [Spot]) -> Bool
 
 // Whether the stages' counts divide up `spots`, so that those up to each stage's end are the pit at
 // its percent, and its totals are those of its own.
-pub spec fn are_stages_of(ground: Ground, stages: [Stage], spots: [Spot]) -> Bool {
+pub spec fn are_stages_of(ground: Ground, lease: Lease, stages: [Stage], spots: [Spot]) -> Bool {
   end_of(stages) == spots.size and every index in 0..stages.size {
-    stages[index].lies_at(ground, spots, end_of(stages[..index]))
+    stages[index].lies_at(ground, lease, spots, end_of(stages[..index]))
   }
 }
 
 spec fn end_of(stages: [Stage]) -> Int { stages.sum(stage => stage.totals.all.blocks) }
 
-spec fn Stage.lies_at(self, ground: Ground, spots: [Spot], start: Int) -> Bool {
+spec fn Stage.lies_at(self, ground: Ground, lease: Lease, spots: [Spot], start: Int) -> Bool {
   opaque
   end = start + @totals.all.blocks
   0 <= start <= end <= spots.size
-    and best_pit.is_best(ground, [], @percent, set_of(ground, spots[..end]))
+    and best_pit.is_best(ground, lease, [], @percent, set_of(ground, spots[..end]))
     and are_totals_of(ground, @totals, spots[start..end])
 }
 
 pub type Schedule {
   pub readonly ground: ProofOnly<Ground>,
+  pub readonly lease: ProofOnly<Lease>,
   pub readonly blocks: List<Spot> = [],
   pub readonly stages: List<Stage> = [],
   pub readonly totals: Totals = Totals {},
@@ -55,19 +57,23 @@ pub type Schedule {
   claim every figure: Figure {
     @stages.sum(stage => stage.totals.get(figure)) == @totals.get(figure)
   }
-  claim are_stages_of(@ground, @stages, @blocks)
+  claim are_stages_of(@ground, @lease, @stages, @blocks)
 
 // Has a stage for each of `percents`, which rise, and then one for the rest of `pit`.
 pub fn Schedule.new(pit: BestPit, percents: [Percent]) -> Schedule {
   decreases percents.size
-  claim result.ground == pit.ground and result.taken == pit.set
+  claim result.ground == pit.ground and result.lease == pit.lease and result.taken == pit.set
   claim result.stages.map(stage => stage.percent) == percents + [pit.percent]
 
   var schedule = if percents.last() is some(percent) {
     // allow(deep-input): a request has at most five percents
     Schedule(pit.at(percent), percents[..percents.size - 1])
   } else {
-    Schedule { ground: proof_only(pit.ground), taken: List.filled(pit.set.size, false) }
+    Schedule {
+      ground: proof_only(pit.ground),
+      lease: proof_only(pit.lease),
+      taken: List.filled(pit.set.size, false),
+    }
   }
 
   schedule.add(pit)
@@ -76,8 +82,8 @@ pub fn Schedule.new(pit: BestPit, percents: [Percent]) -> Schedule {
 
 // Adds a stage that takes the rest of `pit`.
 fn Schedule.add(edit self, pit: BestPit) {
-  proved require pit.ground == @ground and is_part_of(@taken, pit.set)
-  claim @ground == old @ground and @taken == pit.set
+  proved require pit.ground == @ground and pit.lease == @lease and is_part_of(@taken, pit.set)
+  claim @ground == old @ground and @lease == old @lease and @taken == pit.set
   claim @stages.map(stage => stage.percent)
     == (old @stages).map(stage => stage.percent) + [pit.percent]
 
@@ -85,10 +91,10 @@ fn Schedule.add(edit self, pit: BestPit) {
   added = List.filled_by(pit.set.size, at => pit.set[at] and not @taken[at])
   spots = from_the_top(ground, added)
   stage = Stage { percent: pit.percent, totals: Totals.of_set(ground, added) }
-  proof order_goes_on(ground, @blocks, spots, pit.set)
+  proof order_goes_on(ground, pit.lease, @blocks, spots, pit.set)
   prove set_of(ground, @blocks + spots) == pit.set
   prove stage.totals.get(count) == spots.size
-  proof stages_go_on(ground, @stages, @blocks, stage, spots)
+  proof stages_go_on(ground, pit.lease, @stages, @blocks, stage, spots)
   @stages.push(stage)
   @blocks.extend(spots)
   @totals = Totals.of_set(ground, pit.set)
@@ -124,8 +130,8 @@ spec fn run_downward(spots: [Spot]) -> Bool {
 }
 
 // What's in a block's cone is either in an earlier stage, or higher up in its own.
-proof fn order_goes_on(ground: Ground, earlier: [Spot], added: [Spot], pit: [Bool]) {
-  require can_be_dug_in_order(ground, earlier), can_be_dug(ground, [], pit)
+proof fn order_goes_on(ground: Ground, lease: Lease, earlier: [Spot], added: [Spot], pit: [Bool]) {
+  require can_be_dug_in_order(ground, earlier), can_be_dug(ground, lease, [], pit)
   require are_blocks(ground, added), run_downward(added)
   require every at in 0..pit.size {
     added.has(ground.blocks[at].spot) == (pit[at] and not earlier.has(ground.blocks[at].spot))
@@ -137,13 +143,14 @@ proof fn order_goes_on(ground: Ground, earlier: [Spot], added: [Spot], pit: [Boo
 // Adding blocks at the end leaves the earlier stages as they were.
 proof fn stages_go_on(
   ground: Ground,
+  lease: Lease,
   stages: [Stage],
   earlier: [Spot],
   stage: Stage,
   added: [Spot],
 ) {
-  require are_stages_of(ground, stages, earlier), stage.totals.all.blocks == added.size
-  require best_pit.is_best(ground, [], stage.percent, set_of(ground, earlier + added))
+  require are_stages_of(ground, lease, stages, earlier), stage.totals.all.blocks == added.size
+  require best_pit.is_best(ground, lease, [], stage.percent, set_of(ground, earlier + added))
   require are_totals_of(ground, stage.totals, added)
-  claim are_stages_of(ground, stages + [stage], earlier + added)
+  claim are_stages_of(ground, lease, stages + [stage], earlier + added)
 }
