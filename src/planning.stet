@@ -10,7 +10,7 @@ import ./best_pit { BestPit, Percent }
 import ./blocks
 import ./choosing
 import ./cover { can_be_dug_in_order }
-import ./geometry { Spot }
+import ./geometry { Grid, Spot }
 import ./ground { Ground, Money, Tonnes, cones_only_narrow, takes_each }
 import ./leases { Lease }
 import ./plans
@@ -352,7 +352,9 @@ spec fn ShownGroup.shows(self, group: Group, judged: [ShownPocket]) -> Bool {
 
 type StagePercent = Percent where it <= 99
 type Percents = List<StagePercent> where it.size <= 5
-data BestRequest is Json { stages: Percents = [], if_moved: List<Text> = [] }
+data BestRequest is Json { stages: Percents = [], if_moved: List<Text> = [], lease: Lease? }
+
+fn BestRequest.lease_in(self, grid: Grid) -> Lease { @lease else Lease.whole(grid) }
 
 // `blocks` run stage by stage, in an order that they can be dug in.
 data ShownBest is Json {
@@ -373,6 +375,7 @@ fn show_best(
   blocks.check_distinct(asked.if_moved, "if_moved")
   (freed, survey) = db.snapshot(tx => {
     pit = access.open_pit(caller, edit tx, id)
+    if asked.lease is some(lease) { lease.check_within(pit.grid) }
     (roads.freed_without(edit tx, pit, asked.if_moved, "if_moved"), surveys.load(edit tx, pit))
   })
 
@@ -390,14 +393,20 @@ fn check_rising(percents: Percents) {
 
 // `freed` are the spots that only the roads in `if_moved` protect.
 fn best_of(ground: Ground, asked: BestRequest, freed: Set<Spot>) -> ShownBest {
-  claim best_pit.is_best(ground, Lease.whole(ground.grid), [], 100, set_of(ground, result.blocks))
+  claim best_pit.is_best(
+    ground,
+    asked.lease_in(ground.grid),
+    [],
+    100,
+    set_of(ground, result.blocks),
+  )
   claim staging.are_blocks(ground, result.blocks) and can_be_dug_in_order(ground, result.blocks)
   claim ground.keeps_walls_safe(result.blocks)
   claim staging.are_totals_of(ground, result.totals, result.blocks)
   claim result.on_edge == result.blocks.count(spot => geometry.is_on_edge(ground.grid, spot))
   claim result.stages.map(stage => stage.percent)
     == asked.stages.map(percent => Percent(percent)) + [100]
-  claim staging.are_stages_of(ground, Lease.whole(ground.grid), result.stages, result.blocks)
+  claim staging.are_stages_of(ground, asked.lease_in(ground.grid), result.stages, result.blocks)
   claim every figure: Figure {
     result.stages.sum(stage => stage.totals.get(figure)) == result.totals.get(figure)
   }
@@ -406,14 +415,14 @@ fn best_of(ground: Ground, asked: BestRequest, freed: Set<Spot>) -> ShownBest {
   claim if result.gain is some(gain) {
     best_pit.is_gain(
       ground,
-      Lease.whole(ground.grid),
+      asked.lease_in(ground.grid),
       ground.blocks.map(block => freed.has(block.spot)),
       set_of(ground, result.blocks),
       gain,
     )
   }
 
-  lease = Lease.whole(ground.grid)
+  lease = asked.lease_in(ground.grid)
   (pit, gain): (BestPit, Totals?) = if asked.if_moved.is_empty() {
     (BestPit(ground, lease), none)
   } else {
