@@ -1160,17 +1160,17 @@ fn random_percents(seed: u64) -> List<Int> {
 }
 
 // Compares the best pit and its stages with the model, and returns what kind it was.
-fn compare_best(pit: Ground, seed: u64) -> Text {
+fn compare_best(pit: Ground, seed: u64, lease: Lease? = none) -> Text {
   percents = random_percents(seed)
-  reply = ask_best(json.object().put("stages", percents).finish())
+  reply = ask_on(lease, percents)
   var taken = List<Size>(), stages = List<Stage>()
   for percent in percents + [100] {
-    added = model.best_pit(pit, percent: percent).filter(at => not taken.has(at))
+    added = model.best_pit(pit, lease, percent).filter(at => not taken.has(at))
     stages.push(Stage { percent, totals: model.totals_of(pit, added) })
     taken.extend(added.reversed())
   }
 
-  expect taken.sorted() == model.best_pit(pit) and blocks_in(reply) == spots_of(pit, taken)
+  expect taken.sorted() == model.best_pit(pit, lease) and blocks_in(reply) == spots_of(pit, taken)
   expect reply.json_at("stages") == json.encode(stages)
   expect reply.json_at("totals") == json.encode(model.totals_of(pit, taken))
   expect reply.int_at("on_edge") == model.on_edge(pit, taken)
@@ -1183,7 +1183,7 @@ fn compare_best(pit: Ground, seed: u64) -> Text {
 
 // Lays a spur that may cross the ramp, and compares the gain from moving either or both with the
 // model's best pit once they're gone. Returns whether there was any.
-fn compare_gain(pit: Ground, seed: u64) -> Text {
+fn compare_gain(pit: Ground, seed: u64, lease: Lease? = none) -> Text {
   ramp = samples.members(pit.blocks.map(block => block.is_protected))
   spur = Set.of(samples.random_targets(pit, seed) + ramp.first_items(Int(seed % 2))).keys()
   if spur.is_empty() { return "no spur" }
@@ -1195,12 +1195,11 @@ fn compare_gain(pit: Ground, seed: u64) -> Text {
     else => (["spur", "ramp"], [])
   }
 
-  reply = ask_best(json.object().put("if_moved", moved).put("stages", [50]).finish())
-  taken = model.best_pit(with_roads_on(pit, ramp + spur))
-  gained = model.best_pit(with_roads_on(pit, kept)).filter(at => not taken.has(at))
+  reply = ask_on(lease, [50], moved)
+  taken = model.best_pit(with_roads_on(pit, ramp + spur), lease)
+  gained = model.best_pit(with_roads_on(pit, kept), lease).filter(at => not taken.has(at))
   expect reply.json_at("gain") == json.encode(model.totals_of(pit, gained))
-  expect reply.body.replace(",\"gain\":{reply.json_at("gain")}", "")
-    == ask_best(`{"stages":[50]}`).body
+  expect reply.body.replace(",\"gain\":{reply.json_at("gain")}", "") == ask_on(lease, [50]).body
   expect admin().delete("/pits/1/roads/spur").status() == 204
   if gained.is_empty() { "no gain" } else { "gain" }
 }
@@ -1266,6 +1265,43 @@ test "the drawn pits get every kind of answer from the server" {
   for verdict in appraisal.Verdict.all { expect seen.has(verdict.name) }
 }
 
+// Returns the kinds of answer that were compared.
+fn compare_drawn_lease(seed: u64) -> List<Text> {
+  pit = samples.random_pit(seed)
+  lease = samples.random_lease(pit.grid, seed)
+  add_drawn_pit(pit)
+  var kinds: List<Text> = [compare_gain(pit, seed, lease), compare_best(pit, seed, lease)]
+
+  whole = Lease { x_from: 0, x_to: pit.grid.x_count - 1, y_from: 0, y_to: pit.grid.y_count - 1 }
+  roads: List<Text> = if pit.blocks.any(block => block.is_protected) { ["ramp"] } else { [] }
+  expect ask_on(whole, [50], roads).body == ask_on(none, [50], roads).body
+
+  spots = blocks_in(ask_on(lease, random_percents(seed)))
+  if not spots.is_empty() {
+    if spots.size < blocks_in(ask_best()).size { kinds.push("smaller pit") }
+    expect dig(admin(), spots).status() == 201
+  }
+
+  kinds
+}
+
+test "on a drawn lease, the best pit agrees with the model, and can be recorded" (seed: u64) {
+  set_time_limit(120s)
+  with_server(() => { _ = compare_drawn_lease(seed) })
+}
+
+test "the drawn leases get every kind of answer from the server" {
+  set_time_limit(120s)
+  var seen = Set<Text>()
+  for seed in 0..100 {
+    with_server(() => seen.extend(compare_drawn_lease(u64(seed))))
+  }
+
+  for kind in ["no best pit", "best pit", "staged pit", "smaller pit", "no gain", "gain"] {
+    expect seen.has(kind)
+  }
+}
+
 test "on a drawn pit, a plan can be recorded all at once, or block by block" (seed: u64) {
   set_time_limit(120s)
   with_server(() => {
@@ -1305,6 +1341,7 @@ fn set_up_mine(name: Str) -> Customer {
   _ = surveyor.delete("/pits/{id}/blocks/2/0/0")
   _ = planner.post("/pits/{id}/plan", `{"targets":[{"block":{"x":0,"y":0,"z":0}}]}`)
   _ = planner.post("/pits/{id}/best", `{"stages":[50],"if_moved":["ramp"]}`)
+  _ = planner.post("/pits/{id}/best", `{"lease":{"x_from":0,"x_to":1,"y_from":0,"y_to":0}}`)
   Customer {
     people: [surveyor, planner],
     staff: [admin()],
