@@ -9,6 +9,7 @@ from concurrent.futures import ThreadPoolExecutor
 from serving import call, server, spot
 
 ASKED = {"stages": [50], "if_moved": ["ramp"]}
+LEASE = {"x_from": 10, "x_to": 79, "y_from": 15, "y_to": 84}
 
 
 def add_pit(name, counts, value_of, rule_of=lambda x, y, z: 0):
@@ -32,6 +33,18 @@ def add_pit(name, counts, value_of, rule_of=lambda x, y, z: 0):
 
 def tally(totals):
     return totals["all"]["blocks"], totals["all"]["value"]
+
+
+def check_lease(pit):
+    """The lease gives the pit that a road over all the ground beyond it would."""
+    leased = call("POST", f"{pit}/best", ASKED | {"lease": LEASE})
+    assert 0 < len(leased["blocks"]) < 37_664 and leased["gain"]["all"]["blocks"] > 0
+
+    columns = [(x, y) for x in range(100) for y in range(100)]
+    beyond = [spot(x, y, 49) for x, y in columns if not (10 <= x <= 79 and 15 <= y <= 84)]
+    call("PUT", f"{pit}/roads/beyond", {"blocks": beyond}, 204)
+    assert call("POST", f"{pit}/best", ASKED) == leased
+    call("DELETE", f"{pit}/roads/beyond", status=204)
 
 
 def check_column_of_ore():
@@ -58,6 +71,7 @@ def check_column_of_ore():
     ]
     assert tally(best["gain"]) == (17_532, 363_200)
     assert plain["totals"] == best["totals"] and "gain" not in plain
+    check_lease(pit)
 
     for stage in best["blocks"][:21_816], best["blocks"][21_816:]:
         call("POST", f"{pit}/digs", {"blocks": stage}, 201)
@@ -70,6 +84,8 @@ def time_best(pit):
     print(tally(plain["totals"]), [tally(stage["totals"]) for stage in staged["stages"]])
     assert plain["totals"] == staged["totals"] and plain["blocks"]
     assert sum(stage["totals"]["all"]["blocks"] for stage in staged["stages"]) == len(plain["blocks"])
+    leased = call("POST", f"{pit}/best", ASKED | {"stages": [50, 60, 70, 80, 90], "lease": LEASE})
+    assert leased["totals"]["all"]["value"] <= plain["totals"]["all"]["value"]
 
 
 def time_harder_pits():
@@ -92,6 +108,7 @@ def time_harder_pits():
 
     pit = add_pit("Scattered", (100, 100, 50), scattered)
     assert call("POST", f"{pit}/best", {})["blocks"]
+    assert call("POST", f"{pit}/best", {"lease": LEASE})["blocks"]
 
 
 with server():
