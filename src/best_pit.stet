@@ -3,7 +3,7 @@ import ./closure { is_in, is_part_of, worth }
 import ./funding { has_whole_cones }
 import ./geometry { max_cells }
 import ./ground { Block, Ground }
-import ./leases { Lease }
+import ./leases { Lease, is_on_lease }
 import ./totals { Totals }
 
 // `freed` are the blocks whose roads are taken to be gone. A cone doesn't stop at the lease's line.
@@ -14,7 +14,7 @@ pub spec fn can_be_dug(ground: Ground, lease: Lease, freed: [Bool], set: [Bool])
 }
 
 spec fn may_take(lease: Lease, block: Block, is_freed: Bool) -> Bool {
-  lease.has(block.spot) and (not block.is_protected or is_freed)
+  is_on_lease(lease, block.spot) and (not block.is_protected or is_freed)
 }
 
 pub type Percent = Int where 1 <= it <= 100

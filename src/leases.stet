@@ -11,13 +11,19 @@ pub Lease is Json
 
 pub fn Lease.whole(grid: Grid) -> Lease {
   claim every spot: Spot {
-    if grid.has(spot) { result.has(spot) }
+    if grid.has(spot) { is_on_lease(result, spot) }
   }
 
   Lease { x_from: 0, x_to: grid.x_count - 1, y_from: 0, y_to: grid.y_count - 1 }
 }
 
+pub spec fn is_on_lease(lease: Lease, spot: Spot) -> Bool {
+  not (spot.x < lease.x_from or spot.x > lease.x_to or spot.y < lease.y_from or spot.y > lease.y_to)
+}
+
 pub fn Lease.has(self, spot: Spot) -> Bool {
+  claim result == is_on_lease(self, spot)
+
   @x_from <= spot.x <= @x_to and @y_from <= spot.y <= @y_to
 }
 

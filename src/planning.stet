@@ -12,7 +12,7 @@ import ./choosing
 import ./cover { can_be_dug_in_order }
 import ./geometry { Grid, Spot }
 import ./ground { Ground, Money, Tonnes, cones_only_narrow, takes_each }
-import ./leases { Lease }
+import ./leases { Lease, is_on_lease }
 import ./plans
 import ./pockets { Pocket }
 import ./roads
@@ -354,7 +354,14 @@ type StagePercent = Percent where it <= 99
 type Percents = List<StagePercent> where it.size <= 5
 data BestRequest is Json { stages: Percents = [], if_moved: List<Text> = [], lease: Lease? }
 
-fn BestRequest.lease_in(self, grid: Grid) -> Lease { @lease else Lease.whole(grid) }
+fn BestRequest.lease_in(self, grid: Grid) -> Lease {
+  claim if @lease is some(lease) { result == lease }
+  claim every spot: Spot {
+    if @lease is none and grid.has(spot) { is_on_lease(result, spot) }
+  }
+
+  @lease else Lease.whole(grid)
+}
 
 // `blocks` run stage by stage, in an order that they can be dug in.
 data ShownBest is Json {
@@ -409,6 +416,11 @@ fn best_of(ground: Ground, asked: BestRequest, freed: Set<Spot>) -> ShownBest {
   claim staging.are_stages_of(ground, asked.lease_in(ground.grid), result.stages, result.blocks)
   claim every figure: Figure {
     result.stages.sum(stage => stage.totals.get(figure)) == result.totals.get(figure)
+  }
+
+  // Nobody is sent to dig a neighbour's ground.
+  claim if asked.lease is some(lease) {
+    every spot in result.blocks { is_on_lease(lease, spot) }
   }
 
   claim (result.gain is none) == asked.if_moved.is_empty()
