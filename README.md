@@ -4,7 +4,8 @@ An HTTP service, on Postgres, that follows which blocks of an open pit must come
 Surveyors upload blocks, slope rules and haul roads, and record what has been dug. A planner picks
 targets and gets the waste and ore that reaching them takes. The service also finds the pockets that
 pay only when dug together, and names those that are trapped under a road. Block by block, it finds
-the most valuable pit, which part of that to dig first, and what the roads lock up.
+the most valuable pit on the whole grid or on one lease, which part of that to dig first, and what
+the roads lock up.
 
 ## Running it
 
@@ -44,6 +45,13 @@ The best pit is now 3 blocks that are worth 300. None of it pays with ore at 70 
 and all of it does at 80. Moving the road would gain 3 more blocks, and another 300:
 
     api /pits/1/best --json '{"stages": [70, 80], "if_moved": ["ramp"]}'
+
+A lease that ends at x 2 has the same 3 blocks, but there moving the road gains nothing. One that ends
+at x 1 has an empty best pit, since its ore needs a block beyond the line:
+
+    api /pits/1/best --json '{"lease": {"x_from": 0, "x_to": 2, "y_from": 0, "y_to": 0},
+      "if_moved": ["ramp"]}'
+    api /pits/1/best --json '{"lease": {"x_from": 0, "x_to": 1, "y_from": 0, "y_to": 0}}'
 
 ## The model
 
@@ -86,7 +94,7 @@ setting replaces it. A spot is `{x, y, z}`.
 | `GET /pits/:id/slopes`, `/blocks`, `/digs`, `/roads`, `/roads/:name` | planner | Shows what's recorded. Blocks can be filtered by `x`, `y` and `z` |
 | `POST /pits/:id/plan` | planner | Plans for `{targets}`, each `{block: spot}` or `{pocket: spot}` |
 | `GET /pits/:id/pockets` | planner | Judges the pockets, or those of at least `?min_tonnes=` |
-| `POST /pits/:id/best` | planner | Finds the most valuable pit, for `{stages?, if_moved?}` |
+| `POST /pits/:id/best` | planner | Finds the most valuable pit, for `{stages?, if_moved?, lease?}` |
 
 Lists of pits, blocks, digs and roads take `limit` and `after`, which is the last page's `next`. A
 write that's repeated under its `idempotency-key` header is done once.
@@ -118,10 +126,17 @@ plan does.
 - `if_moved` names roads. The reply then also has `gain`, the totals of the blocks that the best pit
   would add if all those roads were removed. A block that another road protects too stays protected.
   A name that the pit lacks gets a 409 `no_road`.
+- `lease` is `{x_from, x_to, y_from, y_to}`, a rectangle of cells on every bench that includes both
+  ends. The best pit, its stages and `gain` then have only blocks on it, though `if_moved` may name any
+  road. All four are whole numbers, 0 or more. A `_to` that's less than its `_from` gets a 400
+  `reversed`, and one past the grid's last cell a 400 `outside_grid`. The lease isn't saved.
+- **The walls have to fit on the lease too.** Rock beyond the line stays standing, so a block that needs
+  any of it is left, however rich. Its slope rule still counts for the block beside it. A cone may
+  cross the line where the cells are dug or empty.
 
 **`on_edge`** counts the blocks of a plan or a best pit that have the first or last x or y. A cone
 stops silently at the grid's edge, so unless it's 0, waste may be missing from the totals. An axis of
-one cell has no edge.
+one cell has no edge, and a lease's line isn't one.
 
 **Limits.** A pit has up to 500,000 cells, 1,000 on a side, and 32 slope rules of 10 to 90 degrees. A
 list of blocks may take 16 MiB, a plan 1,000 targets, and a report 2,000 pockets.
@@ -153,6 +168,9 @@ search, and so is `if_moved`. These were measured on the same grid, with one roa
 | A dipping orebody of uneven grade | 45, and 30 on the top six benches | 6 s | 18 s, with five |
 | The same | 32 that flatten by bench | 16 s | 72 s, with five |
 | A scattered tenth of the blocks, which about pay for the rest | 45 | 40 s | |
+
+A lease that cut into these deposits made the search quicker, and one that covered the grid took about
+as long as none.
 
 slow/hard_best_pits.sh runs them all. With slopes that flatten by bench, five stages and `if_moved`,
 six requests at once for the last deposit each got a 504, while other callers were answered as usual.
@@ -198,17 +216,17 @@ widens no cone.
   its `together` is exactly their worth.
 
 **Proved of the best pit:**
-- It has whole cones and no protected block. No other such set is worth more, and any that's worth as
-  much has all of it.
+- It has whole cones, no protected block and none off the lease. No other such set is worth more, and
+  any that's worth as much has all of it. Without a lease, every block counts as on it.
 - Its `blocks` are remaining blocks, in an order that they can be dug in. As with a plan, its walls are
   safe, and it passes a dig's check for standing rock, all at once or one block at a time.
 - It has the stages that were asked for, and then one at 100. Going by the stages' counts of blocks,
-  those up to each one's end are exactly the pit at its percent.
+  those up to each one's end are exactly the pit at its percent, on the same lease.
 - Its `totals` and each stage's are the exact sums over their blocks, and the stages add up to the
   `totals`.
 - It has a `gain` exactly when `if_moved` names a road. Given the blocks that moving those roads would
-  free, the best pit with those unprotected has all of this one, and `gain` is the exact sum over
-  the rest. Finding those blocks is SQL, and only tested.
+  free, the best pit on the same lease with those unprotected has all of this one, and `gain` is the
+  exact sum over the rest. Finding those blocks is SQL, and only tested.
 - Its `on_edge` is the count of its blocks on the grid's edge, and so is a plan's.
 
 **Proved of a dig:** the check for standing rock refuses it exactly when it would leave a block in
@@ -229,8 +247,9 @@ one that's allowed, and the request fails if it isn't. The database refuses to h
   cubes.
 - How the paying pockets are split into groups, and each group's `saving`.
 - The order of the pockets, which block is a pocket's `top`, and which chain and road a refusal names.
-- That a stage lists its blocks in the same order with `if_moved` as without, and that bad percents
-  and road names are refused.
+- That a stage lists its blocks in the same order with `if_moved` as without, and that bad percents,
+  road names and leases are refused.
+- That a lease which covers the grid gives the same reply as none, byte for byte.
 - That a valid request is accepted, and that the largest pits get their answers.
 - That a new pit is as quick as an old one, and that slow requests don't hold up the server.
 - Races between surveyors, who may call what, and that a new token ends the last.
