@@ -184,21 +184,28 @@ after 10 s. Another dig doesn't cause that, even if it narrows a cone.
 
 ## What's proved, and what's tested
 
-The proofs start from a pit's remaining blocks, how far each one's own rule steps back with each
-bench, and which are protected. They end at the answer that's about to be written as JSON. They cover
-every answer that's given, at any size, but don't show that the work ends in time or without a panic.
+The proofs start from a pit as it was loaded: its remaining blocks, how far each one's slope steps back
+with each bench, and which are protected. They end at the answer that's about to be written as JSON.
+They cover every answer that's given, at any size. They don't show:
+- That the work ends in time, or without a panic.
+- Anything about rock that wasn't uploaded, or that's beyond the grid. It counts as air, and a cone can
+  reach it even when `on_edge` is 0.
+- That a wall will stand. Only the slopes of a taken block and of its four side neighbours count, and
+  walls that were cut earlier aren't checked again.
 
-**Proved of a cone:** it steps back exactly as far as the flattest of its block's own rule and those
-of the remaining blocks at its four sides. That's the cone in all that follows. Taking rock away
-widens no cone.
+**Proved of a cone:**
+- It opens at the flattest slope among its block and the remaining blocks at that block's four sides.
+  That's the cone in all that follows.
+- Taking rock away widens no cone.
+- Walls keep to the slope of the rock at their foot. Where a block is taken and its side neighbour
+  is left, nothing is left in the cone that opens from the taken block at that neighbour's slope. This
+  holds for a plan, for the best pit, and for a dig that isn't `despite_slope`.
 
 **Proved of a plan:**
 - A target is the block at its spot, or the whole pocket that has that block.
 - The plan has its targets, and every block in the cone of any block in it. Any other is left out.
 - Its blocks are in an order that they can be dug in: each comes once, and after all that's in its
   cone. None is protected.
-- Where it takes a block and leaves one at its side standing, it leaves nothing in the cone that opens
-  from the taken block at that neighbour's slope.
 - It passes a dig's check for standing rock, all at once or one block at a time in its order.
 - Its `totals`, its `shared`, and each target's `alone` and `own` are the exact sums over the blocks
   that belong in them. The targets' `own` and the `shared` add up to the `totals`.
@@ -218,27 +225,32 @@ widens no cone.
 **Proved of the best pit:**
 - It has whole cones, no protected block and none off the lease. No other such set is worth more, and
   any that's worth as much has all of it. Without a lease, every block counts as on it.
-- Its `blocks` are remaining blocks, in an order that they can be dug in. As with a plan, its walls are
-  safe, and it passes a dig's check for standing rock, all at once or one block at a time.
-- It has the stages that were asked for, and then one at 100. Going by the stages' counts of blocks,
-  those up to each one's end are exactly the pit at its percent, on the same lease.
+- Its `blocks` are remaining blocks, in an order that they can be dug in. They pass a dig's check for
+  standing rock, all at once or one at a time.
+- It has the stages that were asked for, and then one at 100. `blocks` lists them in turn, and the
+  blocks up to a stage's end are exactly the pit at its percent, on the same lease.
 - Its `totals` and each stage's are the exact sums over their blocks, and the stages add up to the
   `totals`.
-- It has a `gain` exactly when `if_moved` names a road. Given the blocks that moving those roads would
-  free, the best pit on the same lease with those unprotected has all of this one, and `gain` is the
-  exact sum over the rest. Finding those blocks is SQL, and only tested.
+- It has a `gain` exactly when `if_moved` names a road. Moving roads can only add blocks to the best
+  pit, and `gain` is the exact sum over those that it adds, on the same lease. Finding which blocks
+  lose their protection is SQL, and only tested.
 - Its `on_edge` is the count of its blocks on the grid's edge, and so is a plan's.
 
-**Proved of a dig:** the check for standing rock refuses it exactly when it would leave a block in
-the cone of one that it takes. Unless it's `despite_slope`, the route saves a dig only if it leaves no
-such block in the pit as that was loaded under its lock. Nor does it then leave one in the cone that
-opens from a taken block at the slope of a neighbour that's left standing. A check that has passed
-doesn't follow the cones again if the pit has only lost rock since. A dig also has to pass the checks
-for dug and protected blocks, which are SQL, and only tested.
+**Proved of a dig that isn't `despite_slope`:**
+- The check for standing rock refuses it exactly when it would leave a block in the cone of one that it
+  takes.
+- It's saved only if it passes that check on the pit as it then stands, under the pit's lock. Later
+  changes, such as withdrawing an earlier dig, can still put rock over it.
+- A check that has passed doesn't follow the cones again if the pit has only lost rock since.
 
-**Checked as it runs:** each group is planned afresh, and the report fails unless that group pays.
-In the search for the best pit, ore pays for the waste that it needs. Each payment is checked to be
-one that's allowed, and the request fails if it isn't. The database refuses to have a block that's both dug and protected.
+Every dig is also proved to go through the checks for dug and protected blocks before it's saved.
+Those checks themselves are SQL, and only tested.
+
+**Checked as it runs:**
+- Each group of pockets is planned afresh, and the report fails unless that group pays.
+- The search for the best pit checks that each of its own steps is allowed, and the request fails if
+  one isn't.
+- The database refuses to have a block that's both dug and protected.
 
 **Only tested:**
 - Turning degrees into a step back, storing and loading a pit, reading requests and writing replies.
