@@ -6,6 +6,7 @@ slow/timely_best_pits.sh runs whole deposits.
 """
 import itertools
 import os
+import random
 import time
 
 from serving import call, server, spot
@@ -54,7 +55,42 @@ def check_orebody():
     assert best_in_time(pit, STAGES) == (ends, 33_677_400)
 
 
+def check_drawn_seam(rng):
+    """It fades along either axis, in either direction, and breaks even about halfway."""
+    benches, length = rng.randint(5, 25), rng.randint(300, 1000)
+    axis, fade = rng.randrange(2), rng.choice([-1, 1]) * rng.uniform(0.1, 0.5)
+    counts = [500_000 // benches // length] * 2 + [benches]
+    counts[axis] = length
+
+    def value_of(*cell):
+        return -100 if cell[2] else round(100 * (benches - 1) + fade * (cell[axis] - length / 2), 2)
+
+    print("seam", counts, fade)
+    best_in_time(add_pit(counts, (10, 10, 10), value_of), {})
+
+
+def check_drawn_orebody(rng):
+    """Its cells needn't be cubes, and its slopes flatten upward in a few steps or many."""
+    side = rng.randint(100, 140)
+    benches, across, rules = 500_000 // side**2, rng.choice([5, 7.5, 10]), rng.choice([4, 12, 32])
+    radius, grade = rng.randint(12, 25), rng.randint(1500, 4000)
+
+    def value_of(x, y, z):
+        is_ore = max(abs(x - side // 2), abs(y - side // 2)) <= radius and z < benches / 2
+        return grade if is_ore else -100
+
+    def degrees_of(x, y, z):
+        return 66 - z * rules // benches * 32 // rules
+
+    print("orebody", side, across, rules, radius, grade)
+    best_in_time(add_pit((side, side, benches), (across, across, 15), value_of, degrees_of), STAGES)
+
+
 with server():
     check_fading_seam(25 if IS_SLOW_RUN else 12)
     if IS_SLOW_RUN:
         check_orebody()
+        rng = random.Random(int(os.environ.get("SEED", 1)))
+        for _ in range(4):
+            check_drawn_seam(rng)
+            check_drawn_orebody(rng)
