@@ -159,22 +159,23 @@ with 200.
 A request is ended with a 504 after 2 minutes, as the table's third plan was with blocks 4 m wide, and
 a report was with 1,000 benches. Then ask for fewer targets, or raise `min_tonnes`.
 
-The best pit is exact, and takes longest where much of the ore only just pays. Each stage is another
-search, and so is `if_moved`. These were measured on the same grid, with one road:
+The best pit is exact, and takes longest where ore has to help pay for waste that's far away. Each
+stage is another search, and so is `if_moved`. These were measured on the same grid, with one road:
 
 | Deposit | Slopes | `{}` | With stages and `if_moved` |
 |-|-|-|-|
-| A column of even ore, 20 by 20 by 40 | 45 degrees | 5 s | 10 s, with one stage |
-| A dipping orebody of uneven grade | 45, and 30 on the top six benches | 6 s | 18 s, with five |
-| The same | 32 that flatten by bench | 16 s | 72 s, with five |
-| A scattered tenth of the blocks, which about pay for the rest | 45 | 40 s | |
+| A column of even ore, 20 by 20 by 40 | 45 degrees | 1 s | 3 s, with five stages |
+| A dipping orebody of uneven grade | 45, and 30 on the top six benches | 1 s | 4 s, with five |
+| The same | 32 that flatten by bench | 2 s | 7 s, with five |
+| A scattered tenth of the blocks, which about pay for the rest | 45 | 2 s | 5 s, with five |
 
 A lease that cut into these deposits made the search quicker, and one that covered the grid took about
-as long as none.
+as long as none. slow/hard_best_pits.sh runs them all.
 
-slow/hard_best_pits.sh runs them all. With slopes that flatten by bench, five stages and `if_moved`,
-six requests at once for the last deposit each got a 504, while other callers were answered as usual.
-After a 504, ask for fewer stages, or for `if_moved` by itself.
+A seam that fades along a grid of 1,000 by 25 by 20 took 10 s. An orebody in 125 by 125 by 32 cells of
+5 by 5 by 15 m, with a slope for each bench, took 17 s with five stages. slow/timely_best_pits.sh holds
+those two, and drawn deposits like them, to a minute. After a 504, ask for fewer stages, or for
+`if_moved` by itself.
 
 A small dig in a pit of the largest size takes about a second, and one of 144,000 blocks took 6 s.
 But checking its cones can be as slow as a plan. After 2 minutes it gets a 503 and nothing is saved,
@@ -248,8 +249,9 @@ Those checks themselves are SQL, and only tested.
 
 **Checked as it runs:**
 - Each group of pockets is planned afresh, and the report fails unless that group pays.
-- The search for the best pit checks that each of its own steps is allowed, and the request fails if
-  one isn't.
+- That a best pit is the best is checked on every call. A fast search proposes which ore pays for which
+  waste, and a proved check fails the request unless that shows that no pit is better. That the search
+  always passes the check is only tested.
 - The database refuses to have a block that's both dug and protected.
 
 **Only tested:**

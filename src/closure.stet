@@ -122,7 +122,7 @@ spec fn Payments.steps_stay_in(self, set: [Bool], node: Int) -> Bool {
     and every payment in @received[node] { payment.amount == 0 or is_in(set, payment.from) }
 }
 
-pub spec fn flags(levels: [u32?]) -> [Bool] { levels.map(level => level is not none) }
+spec fn flags(levels: [u32?]) -> [Bool] { levels.map(level => level is not none) }
 
 fn Payments.step_count(self, node: Size) -> Int { @needs[node].size + @received[node].size }
 

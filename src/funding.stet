@@ -2,12 +2,11 @@
 //
 // As in closure.stet, blocks with a gain pay the losses of those that they need, until no more can
 // be paid. But cones are far too large to list, so this works from their shapes. routing.stet
-// chooses the payments, and only the time depends on how well it does.
+// chooses the payments, and this checks that no more could be made.
 part funding_lemmas
 
 import ./closure {
-  Amount, Payment, flags, inflow, inflow_changes, is_in, is_no_better, is_part_of, worth,
-  worth_changes,
+  Amount, Payment, inflow, inflow_changes, is_in, is_no_better, is_part_of, worth, worth_changes,
 }
 import ./cones { Cones }
 import ./ground { Ground }
@@ -61,45 +60,36 @@ fn search(ground: Ground, values: [Int], outer: [Bool]) -> List<Bool> {
   claim is_best(ground, values, result) and is_part_of(result, outer)
 
   received = List.filled(values.size, List<Payment>())
-  levels: List<u32?> = outer.map(is_inside => if is_inside { 0 } else { none })
-  var funding = Funding { ground, values, balances: copy values, received, levels }
-  loop {
-    invariant is_part_of(flags(funding.levels), outer)
+  var funding = Funding { ground, values, balances: copy values, received, reached: outer }
+  funding.narrow()
+  routing.pay_all(edit funding)
+  funding.narrow()
+  can_pay = any at in 0..values.size { funding.reached[at] and funding.balances[at] < 0 }
+  if can_pay { panic("routing pays every loss that money can reach") }
 
-    funding.find_levels()
-    can_pay = any at in 0..values.size {
-      funding.levels[at] is not none and funding.balances[at] < 0
-    }
-
-    if not can_pay {
-      reached = funding.levels.map(level => level is not none)
-      prove every set: List<Bool> {
-        if has_whole_cones(ground, set) { is_no_better(values, set, reached) }
-      } by {
-        settled_set_is_best(funding, reached, set)
-      }
-
-      return reached
-    }
-
-    routing.pay_round(edit funding)
+  prove every set: List<Bool> {
+    if has_whole_cones(ground, set) { is_no_better(values, set, funding.reached) }
+  } by {
+    settled_set_is_best(funding, funding.reached, set)
   }
+
+  funding.reached
 }
 
 // Money goes up to a block in the payer's cone, without limit, or back down to a block that has
-// paid this one, up to what that paid. A block's level is the fewest times that money has to go
-// back down to reach it. Once it can't be reached it has none, and is never looked at again.
+// paid this one, up to what that paid. It can't get to a block that isn't `reached`, so such a
+// block is never looked at again.
 pub type Funding {
   pub readonly ground: read Ground,
   pub readonly values: [Int],
   pub readonly balances: List<Int>,
-  pub readonly received: List<List<Payment>>,
-  pub readonly levels: List<u32?>,
+  received: List<List<Payment>>,
+  pub readonly reached: List<Bool>,
 }
   claim @values.size == @ground.blocks.size
     and @balances.size == @values.size
     and @received.size == @values.size
-    and @levels.size == @values.size
+    and @reached.size == @values.size
   // Payments only go to blocks that are needed.
   claim every to in 0..@received.size {
     every payment in @received[to] { @ground.needs(payment.from, to) }
@@ -110,7 +100,7 @@ pub type Funding {
       worth(@balances, set) == worth(@values, set) + inflow(@received, set)
     }
   }
-  claim is_settled(@ground, @balances, @received, flags(@levels))
+  claim is_settled(@ground, @balances, @received, @reached)
 
 // Whether `set` has every block with money, and no money can leave it.
 spec fn is_settled(
@@ -132,7 +122,7 @@ spec fn are_paid_from(payments: [Payment], set: [Bool]) -> Bool {
 }
 
 pub spec fn Funding.is_same_search(self, before: Funding) -> Bool {
-  @ground == before.ground and @values == before.values and @levels == before.levels
+  @ground == before.ground and @values == before.values and @reached == before.reached
 }
 
 // Whether each block of `blocks` is in every settled set.
@@ -142,34 +132,32 @@ spec fn Funding.are_forced(self, blocks: [Bool]) -> Bool {
   }
 }
 
-fn Funding.find_levels(edit self) {
-  claim @ground == old @ground and @values == old @values and @are_forced(flags(@levels))
-  claim is_part_of(flags(@levels), flags(old @levels))
+fn Funding.narrow(edit self) {
+  claim @ground == old @ground and @values == old @values and @are_forced(@reached)
+  claim is_part_of(@reached, old @reached)
 
-  @levels = @reach()
+  @reached = @reach()
 }
 
-// Each level takes one sweep from the bottom up, which takes in whole cones.
-fn Funding.reach(self) -> List<u32?> {
-  claim result.size == @values.size and is_settled(@ground, @balances, @received, flags(result))
-  claim @are_forced(flags(result))
+// A sweep from the bottom up takes in whole cones. Each time that money goes back down takes
+// another.
+fn Funding.reach(self) -> List<Bool> {
+  claim result.size == @values.size and is_settled(@ground, @balances, @received, result)
+  claim @are_forced(result)
 
-  var levels: List<u32?> = List.filled(@values.size, none), above = Cones(@ground.grid)
+  var found = List.filled(@values.size, false), above = Cones(@ground.grid)
   var can_get_money = @balances.map(balance => balance > 0)
-  var waiting = List.filled_by(@values.size, at => Size(at)).filter(at => @levels[at] is not none)
-  var level: u32 = 0
+  var waiting = List.filled_by(@values.size, at => Size(at)).filter(at => @reached[at])
   loop {
-    invariant @is_searched(levels, above, can_get_money)
+    invariant @is_searched(found, above, can_get_money)
     invariant every at in waiting { at < @values.size }
-    invariant every at in 0..@values.size {
-      @levels[at] is none or levels[at] is not none or waiting.has(at)
-    }
+    invariant every at in 0..@values.size { not @reached[at] or found[at] or waiting.has(at) }
 
     var has_grown = false
     for done, at in waiting {
-      invariant @is_searched(levels, above, can_get_money)
+      invariant @is_searched(found, above, can_get_money)
       invariant every other in 0..@values.size {
-        @levels[other] is none or levels[other] is not none or waiting.has(other)
+        not @reached[other] or found[other] or waiting.has(other)
       }
 
       invariant has_grown or every i in 0..done {
@@ -178,32 +166,31 @@ fn Funding.reach(self) -> List<u32?> {
 
       spot = @ground.blocks[at].spot
       if not can_get_money[at] and not above.has(spot) { continue }
-      levels[at] = level
+      found[at] = true
       above.add(spot, @ground.cone_setbacks[at])
       mark_payers(@received[at], edit can_get_money)
       has_grown = true
     }
 
-    if not has_grown { return levels }
-    waiting.retain(at => levels[at] is none)
-    level += 1
+    if not has_grown { return found }
+    waiting.retain(at => not found[at])
   }
 }
 
 // Whether `above` and `can_get_money` show all the places that money can go to in one step.
-spec fn Funding.is_searched(self, levels: [u32?], above: Cones, can_get_money: [Bool]) -> Bool {
-  levels.size == @values.size
+spec fn Funding.is_searched(self, found: [Bool], above: Cones, can_get_money: [Bool]) -> Bool {
+  found.size == @values.size
     and can_get_money.size == @values.size
     and above.grid == @ground.grid
-    and @are_forced(flags(levels))
+    and @are_forced(found)
     and @are_forced(can_get_money)
-    and (every upper in 0..levels.size {
+    and (every upper in 0..found.size {
       above.has(@ground.blocks[upper].spot)
-        == any lower in 0..levels.size { levels[lower] is not none and @ground.needs(lower, upper) }
+        == any lower in 0..found.size { found[lower] and @ground.needs(lower, upper) }
     })
-    and every at in 0..levels.size {
+    and every at in 0..found.size {
       (can_get_money[at] or @balances[at] <= 0)
-        and (levels[at] is none or are_paid_from(@received[at], can_get_money))
+        and (not found[at] or are_paid_from(@received[at], can_get_money))
     }
 }
 
@@ -219,39 +206,14 @@ fn mark_payers(payments: [Payment], edit marks: List<Bool>) {
   }
 }
 
-// Looking only at the last payment keeps this quick for a road, which a whole pit may pay.
 pub fn Funding.pay(edit self, from: Size, to: Size, amount: Amount) {
-  require @levels[from] is not none, @ground.is_in_cone(from, to)
+  require @reached[from], @ground.is_in_cone(from, to)
   claim @is_same_search(old self)
 
-  if @received[to].last()?.from != from {
-    @received[to].push(Payment { from, amount: 0 })
-    prove every set: List<Bool> { inflow(@received, set) == inflow(old @received, set) } by {
-      inflow_changes(old @received, @received, to, set)
-    }
-  }
-
-  @change(to, @received[to].size - 1, amount)
-}
-
-// Returns part of one of the payments that `to` has received.
-pub fn Funding.refund(edit self, to: Size, index: Size, amount: Amount) {
-  require @levels[to] is not none, 0 < amount <= @received[to][index].amount
-  claim @is_same_search(old self)
-
-  @change(to, index, -amount)
-}
-
-fn Funding.change(edit self, to: Size, index: Size, more: Int) {
-  proved require to < @received.size and index < @received[to].size
-  proved require @levels[to] is not none and is_in(flags(@levels), @received[to][index].from)
-  claim @is_same_search(old self)
-
-  from = @received[to][index].from
-  @received[to][index].amount += more
-  @balances[from] -= more
+  @received[to].push(Payment { from, amount })
+  @balances[from] -= amount
   spec between = @balances
-  @balances[to] += more
+  @balances[to] += amount
   prove every set: List<Bool> {
     if has_whole_cones(@ground, set) {
       worth(@balances, set) == worth(@values, set) + inflow(@received, set)

@@ -1,93 +1,128 @@
-// Chooses the payments that funding.stet makes, much as a round of Dinic's maximum flow does. A
-// path goes up within a level, or back down to the next level. If any loss can be reached, one is
-// paid.
+// Chooses the payments that funding.stet makes, by Hochbaum's pseudoflow, lowest label first.
+//
+// Payments link blocks into trees, and only a tree's root has money or a loss left. A tree with
+// money is grafted onto a block that it needs, and the money moves on toward the new root. A
+// block's label is no more than the steps that its money would take to reach a loss. So once a
+// label below all the money has no blocks, nothing more can be paid.
 import ./candidates { Candidates, Cursor }
+import ./forest { Forest }
 import ./funding { Funding }
 import ./ground { Ground }
 
-pub fn pay_round(edit funding: Funding) {
+pub fn pay_all(edit funding: Funding) {
   claim funding.is_same_search(old funding)
 
-  var round = Round(funding.ground, funding.levels)
+  var search = Search(funding.ground, funding.balances, funding.reached)
+  while search.next_root() is some(root) { search.work_on(root) }
 
-  // Shallow ore goes first, since it has the least choice of what to pay for.
-  for start in reverse 0..funding.balances.size {
-    var path: List<Size> = [start]
-    while funding.balances[start] > 0 and path.last() is some(end) {
-      if funding.balances[end] < 0 {
-        pay_along(edit funding, round.refunds, path)
-        path.truncate(1)
-      } else if round.step(funding, path) is some(next) {
-        path.push(next)
-      } else {
-        round.is_dead_end[end] = true
-        _ = path.pop()
-      }
-    }
+  for at in 0..funding.balances.size {
+    parent = search.forest.parent(u32(at)) else continue
+    funding.pay(min(at, Int(parent)), max(at, Int(parent)), search.forest.amount(u32(at)))
   }
 }
 
-// Each block's `refunds` and `cursors` have passed the steps, down and up, that led nowhere.
-type Round {
-  by_level: List<Candidates>,
-  refunds: List<Size>,
+// Blocks are numbered from the bottom up, so the earlier block of a link is the one that pays.
+type Search {
+  ground: read Ground,
+  balances: List<Int>,
+  forest: Forest,
+  candidates: Candidates,
   cursors: List<Cursor>,
-  is_dead_end: List<Bool>,
+  by_label: List<Label>,
+  lowest: Size = 0,
 }
 
-fn Round.new(ground: Ground, levels: [u32?]) -> Round {
-  var members = List<List<Size>>()
-  for at, reached in levels {
-    level = Int(reached else continue)
-    while members.size <= level { members.push([]) }
-    members[level].push(at)
-  }
+// How many blocks have a label, and which of them have money.
+data Label { count: Size = 0, roots: List<u32> = [] }
 
-  Round {
-    by_level: members.map(blocks => Candidates(ground, blocks)),
-    refunds: List.filled(levels.size, 0),
-    cursors: List.filled(levels.size, Cursor()),
-    is_dead_end: List.filled(levels.size, false),
+fn Search.new(ground: Ground, balances: [Int], reached: [Bool]) -> Search {
+  from ground
+
+  blocks = List.filled_by(reached.size, at => Size(at)).filter(at => reached[at])
+  roots = blocks.filter(at => balances[at] > 0).map(at => u32(at))
+  Search {
+    ground,
+    balances,
+    forest: Forest(balances.size),
+    by_label: [Label { count: blocks.size, roots }],
+    candidates: Candidates(ground, blocks),
+    cursors: List.filled(balances.size, Cursor()),
   }
 }
 
-// Returns where a path can go next.
-fn Round.step(edit self, funding: Funding, path: [Size]) -> Size? {
-  end = path[path.size - 1]
-  level = funding.levels[end] else panic("a path keeps to the blocks that money can reach")
-  while funding.received[end].get(@refunds[end]) is some(payment) {
-    is_onward = funding.levels[payment.from] == level + 1 and not @is_dead_end[payment.from]
-    if payment.amount > 0 and is_onward { return payment.from }
-    @refunds[end] += 1
-  }
-
-  // A cone that begins inside another that's at least as wide has nothing that the other lacks.
-  if path is [.., last, _] and last < end {
-    if funding.ground.cone_setbacks[last] >= funding.ground.cone_setbacks[end] { return none }
-  }
-
-  @by_level[level].find(end, edit @cursors[end], upper => not @is_dead_end[upper])
+fn Search.next_root(edit self) -> u32? {
+  while (try @by_label.get(@lowest)).roots.is_empty() { @lowest += 1 }
+  if @lowest > 0 and @by_label[@lowest - 1].count == 0 { return none }
+  @by_label[@lowest].roots.pop()
 }
 
-// Moves as much as it can from the path's first block to its last. Blocks are numbered from the
-// bottom up, so a step to an earlier one is a refund.
-fn pay_along(edit funding: Funding, refunds: [Size], path: [Size]) {
-  claim funding.is_same_search(old funding)
+fn Search.add_root(edit self, root: u32) {
+  label = @candidates.labels[root]
+  @by_label[label].roots.push(root)
+  @lowest = min(@lowest, label)
+}
 
-  var amount = min(funding.balances[path[0]], -funding.balances[path[path.size - 1]])
-  for step in 1..path.size {
-    (from, to) = (path[step - 1], path[step])
-    if to < from {
-      amount = min(amount, funding.received[from][refunds[from]].amount)
+// Walks the blocks of a tree that have its root's label, until one needs a block with a lower one.
+// Those that don't are raised, each after its children.
+fn Search.work_on(edit self, root: u32) {
+  label = @candidates.labels[root]
+  var at = root
+  loop {
+    if @find_needed(at) is some(upper) {
+      @forest.graft(at, u32(upper))
+      return @pass_on(root)
     }
-  }
 
-  for step in 1..path.size {
-    (from, to) = (path[step - 1], path[step])
-    if to < from {
-      funding.refund(from, refunds[from], amount)
+    if @forest.find_child(at, child => @candidates.labels[child] == label) is some(child) {
+      at = child
     } else {
-      funding.pay(from, to, amount)
+      @raise(at)
+      at = @forest.parent(at) else return @add_root(root)
     }
   }
+}
+
+// The parent's cone has been searched, and the first child's is next if it hasn't been. So most
+// waste needs no search of its own.
+fn Search.find_needed(edit self, at: u32) -> Size? {
+  if @covers(@forest.parent(at), at) or @covers(@forest.first_child(at), at) { return none }
+  @candidates.find(at, edit @cursors[at])
+}
+
+// A cone that begins inside another that's at least as wide has nothing that the other lacks.
+fn Search.covers(self, linked: u32?, at: u32) -> Bool {
+  payer = linked else return false
+  payer < at and @ground.cone_setbacks[payer] >= @ground.cone_setbacks[at]
+}
+
+fn Search.raise(edit self, at: u32) {
+  label = @candidates.labels[at]
+  if @by_label.size == label + 1 { @by_label.push(Label {}) }
+  @by_label[label].count -= 1
+  @by_label[label + 1].count += 1
+  @candidates.raise(at)
+  @cursors[at] = Cursor()
+}
+
+// Moves a block's money to its root. Money goes up without limit, but down only as a refund. Where
+// that's too little, the link is cut, and the rest of the money stays there.
+fn Search.pass_on(edit self, start: u32) {
+  var at = start, money = replace(edit @balances[start], 0)
+  while @forest.parent(at) is some(parent) {
+    paid = @forest.amount(at)
+    if parent < at and paid < money {
+      @forest.cut(at)
+      @balances[at] = money - paid
+      @add_root(at)
+      if paid == 0 { return }
+      money = paid
+    } else {
+      @forest.add(at, if parent < at { -money } else { money })
+    }
+
+    at = parent
+  }
+
+  @balances[at] += money
+  if 0 < @balances[at] <= money { @add_root(at) }
 }
