@@ -981,6 +981,72 @@ test "a lease has four whole numbers, which make a rectangle in the grid" {
   })
 }
 
+// ## Cones that leave the grid
+
+fn past_edge_at(reply: Reply, path: Str = "past_edge") -> Bool {
+  json.decode<Bool>(reply.json_at(path))
+}
+
+// The report lists these from right to left.
+fn add_pocket_at_the_edge_and_two_inside() {
+  add_waste(9, 2)
+  set_values([at(0, 0)], 250)
+  set_values([at(4, 0), at(6, 0)], 275)
+}
+
+fn pockets_past_edge() -> List<Bool> {
+  report = admin().get("/pits/1/pockets")
+  List.filled_by(report.int_at("pockets.size"), n => past_edge_at(report, "pockets.{n}.past_edge"))
+}
+
+test "a pocket and a best pit say whether waste beyond the grid is missing from them" {
+  with_server(() => {
+    add_pocket_at_the_edge_and_two_inside()
+    expect verdicts() == ["pays_together", "pays_together", "pays_alone"]
+    expect pockets_past_edge() == [false, false, true]
+    expect tally_at(ask_best(), "totals.all") == (10, 100) and past_edge_at(ask_best())
+    leased = ask_on(along_x(3, 7))
+    expect tally_at(leased, "totals.all") == (7, 50) and not past_edge_at(leased)
+  })
+}
+
+test "so do a trapped pocket, and the gain from moving its road" {
+  with_server(() => {
+    add_pocket_at_the_edge_and_two_inside()
+    expect put_road(admin(), "ramp", [at(0, 1)]).status() == 204
+    expect verdicts()[2] == "trapped" and pockets_past_edge() == [false, false, true]
+    moved = ask_best(`{"if_moved":["ramp"]}`)
+    expect moved.int_at("blocks.size") == 7 and not past_edge_at(moved)
+    expect tally_at(moved, "gain.all") == (3, 50) and past_edge_at(moved, "gain_past_edge")
+    expect not ask_best().contains("gain_past_edge")
+  })
+}
+
+test "a cone may leave the grid through dug cells, or only just touch its edge" {
+  with_server(() => {
+    add_waste(5, 3)
+    expect dig(admin(), [at(0, 2), at(1, 2), at(0, 1)]).status() == 201
+    for (target, count, on_edge, past_edge) in [
+      (at(1, 0), 5, 0, true),
+      (at(2, 0), 7, 1, false),
+      (at(4, 2), 1, 1, false),
+    ] {
+      plan = plan_for(admin(), [target])
+      expect plan.int_at("blocks.size") == count and plan.int_at("on_edge") == on_edge
+      expect past_edge_at(plan) == past_edge
+    }
+  })
+}
+
+test "a cone may leave the grid along y" {
+  with_server(() => {
+    add_granite_and_clay(5, 3, 3, _ => true)
+    shallow = plan_for(admin(), [Spot { x: 2, y: 1, z: 1 }])
+    expect shallow.int_at("blocks.size") == 6 and not past_edge_at(shallow)
+    expect past_edge_at(plan_for(admin(), [Spot { x: 2, y: 1, z: 0 }]))
+  })
+}
+
 // ## Every route
 
 type Across = Int where 0 <= it < 5
