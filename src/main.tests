@@ -688,6 +688,12 @@ fn ask_best(body: Str = "\{}") -> Reply { admin().post("/pits/1/best", body) }
 
 fn blocks_in(reply: Reply) -> List<Spot> { json.decode<List<Spot>>(reply.json_at("blocks")) }
 
+fn without_gain(reply: Reply) -> Text {
+  reply.body
+    .replace(",\"gain\":{reply.json_at("gain")}", "")
+    .replace(",\"gain_past_edge\":{reply.json_at("gain_past_edge")}", "")
+}
+
 // Returns how many blocks the tally at `path` has, and their value.
 fn tally_at(reply: Reply, path: Str) -> (Int, ground.Money) {
   tally = json.decode<Tally>(reply.json_at(path))
@@ -758,7 +764,7 @@ test "a block that two roads protect is only gained if both are moved" {
     expect ask_best(`{"if_moved":["ramp"]}`).json_at("gain") == json.encode(Totals {})
     both = ask_best(`{"if_moved":["ramp","spur"]}`)
     expect tally_at(both, "gain.all") == (2, 200)
-    expect both.body.replace(",\"gain\":{both.json_at("gain")}", "") == ask_best().body
+    expect without_gain(both) == ask_best().body
     expect admin().get("/pits/1/roads").int_at("items.size") == 2
   })
 }
@@ -1173,6 +1179,7 @@ fn compare_plan(pit: Ground, seed: u64) -> Text {
   expect plan.json_at("totals") == json.encode(model.totals_of(pit, needed))
   expect plan.json_at("shared") == json.encode(model.totals_of(pit, shared))
   expect plan.int_at("on_edge") == model.on_edge(pit, needed)
+  expect past_edge_at(plan) == model.past_edge(pit, needed)
   expect plan.int_at("targets.size") == wanted.size
   for index, dug in alone {
     own = dug.filter(at => not shared.has(at))
@@ -1210,6 +1217,8 @@ fn compare_report(pit: Ground) -> List<Text> {
     expect report.json_at("pockets.{index}.top") == json.encode(pit.blocks[pocket[0]].spot)
     expect report.text_at("pockets.{index}.verdict") == verdict.name
     expect report.json_at("pockets.{index}.alone") == json.encode(model.worth(pit, [pocket]))
+    expect past_edge_at(report, "pockets.{index}.past_edge")
+      == model.past_edge(pit, samples.model_needed(pit, pocket))
     if verdict is :pays_together { expect grouped.count(member => member == pocket) == 1 }
     if verdict is :trapped {
       chain = json.decode<List<Spot>>(report.json_at("pockets.{index}.trap.chain"))
@@ -1240,6 +1249,7 @@ fn compare_best(pit: Ground, seed: u64, lease: Lease? = none) -> Text {
   expect reply.json_at("stages") == json.encode(stages)
   expect reply.json_at("totals") == json.encode(model.totals_of(pit, taken))
   expect reply.int_at("on_edge") == model.on_edge(pit, taken)
+  expect past_edge_at(reply) == model.past_edge(pit, taken)
   match stages.count(stage => stage.totals.all.blocks > 0) {
     0 => "no best pit"
     1 => "best pit"
@@ -1265,7 +1275,8 @@ fn compare_gain(pit: Ground, seed: u64, lease: Lease? = none) -> Text {
   taken = model.best_pit(with_roads_on(pit, ramp + spur), lease)
   gained = model.best_pit(with_roads_on(pit, kept), lease).filter(at => not taken.has(at))
   expect reply.json_at("gain") == json.encode(model.totals_of(pit, gained))
-  expect reply.body.replace(",\"gain\":{reply.json_at("gain")}", "") == ask_on(lease, [50]).body
+  expect past_edge_at(reply, "gain_past_edge") == model.past_edge(pit, gained)
+  expect without_gain(reply) == ask_on(lease, [50]).body
   expect admin().delete("/pits/1/roads/spur").status() == 204
   if gained.is_empty() { "no gain" } else { "gain" }
 }
@@ -1393,6 +1404,30 @@ test "on a drawn pit, the best pit can be recorded all at once, or block by bloc
     expect dig(admin(), spots).status() == 201
     expect admin().delete("/pits/1/digs/1").status() == 204
     for spot in spots { expect dig(admin(), [spot]).status() == 201 }
+  })
+}
+
+// The added waste stands upright, so that it widens no cone.
+fn with_waste_around(pit: Ground) -> Ground {
+  var blocks = pit.blocks.map(block => Block { ..block, spot: model.moved_along(block.spot) })
+  blocks.extend(model.rim(pit.grid).map(spot => Block { spot, tonnes: 1, value: -1, setback: 0 }))
+  blocks.sort_by(block => (block.spot.z, block.spot.y, block.spot.x))
+  grid = Grid { ..pit.grid, x_count: pit.grid.x_count + 2, y_count: pit.grid.y_count + 2 }
+  Ground.of(grid, blocks) else panic("they're sorted")
+}
+
+test "on a drawn pit, a plan is past_edge just if a wider grid would add waste to it" (seed: u64) {
+  set_time_limit(120s)
+  with_server(() => {
+    pit = with_roads_on(samples.random_pit(seed), [])
+    add_drawn_pit(pit)
+    wider = with_waste_around(pit)
+    for target in spots_of(pit, samples.random_targets(pit, seed)) {
+      plan = plan_for(admin(), [target])
+      moved = wider.find(model.moved_along(target)) else panic("every block was moved")
+      expect past_edge_at(plan)
+        == (samples.model_needed(wider, [moved]).size > plan.int_at("blocks.size"))
+    }
   })
 }
 

@@ -2,7 +2,7 @@
 // of its blocks, from the highest down.
 import ./appraisal { Verdict, Worth }
 import ./closure
-import ./geometry { Spot }
+import ./geometry { Grid, Spot }
 import ./ground { Block, Ground }
 import ./leases { Lease }
 import ./samples { model_needed }
@@ -35,6 +35,33 @@ pub fn on_edge(pit: Ground, indexes: [Size]) -> Int {
   }
 
   edge.size
+}
+
+// Tries each cell just beyond the grid's sides. All are moved along by one, since none can be at -1.
+pub fn past_edge(pit: Ground, indexes: [Size]) -> Bool {
+  beyond = rim(pit.grid)
+  indexes.any(at => {
+    (apex, setback) = (moved_along(pit.blocks[at].spot), samples.model_cone(pit, pit.blocks[at]))
+    beyond.any(spot => samples.model_in_cone(pit.grid, apex, setback, spot))
+  })
+}
+
+pub fn moved_along(spot: Spot) -> Spot { Spot { x: spot.x + 1, y: spot.y + 1, z: spot.z } }
+
+pub fn rim(grid: Grid) -> List<Spot> {
+  var spots = List<Spot>()
+  for z in 0..grid.z_count {
+    for y in -1..=grid.y_count {
+      for x in -1..=grid.x_count {
+        sides = [(x, grid.x_count), (y, grid.y_count)]
+        if sides.any(((place, count)) => count > 1 and (place == -1 or place == count)) {
+          spots.push(Spot { x: x + 1, y: y + 1, z })
+        }
+      }
+    }
+  }
+
+  spots
 }
 
 pub fn touches(a: Spot, b: Spot) -> Bool {
