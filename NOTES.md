@@ -32,9 +32,11 @@ None.
     needs one off the lease stays in the ground.
 17. The blocks up to any stage's end are exactly the pit at that percent, and the stages add up to
     the `totals`.
-18. Asking what roads lock up changes no road, and nothing in the reply but `gain`.
+18. Asking what roads lock up changes no road, and nothing in the reply but `gain` and
+    `gain_past_edge`.
 19. No block off the lease is listed or counted, in the best pit, a stage or `gain`.
 20. A lease that covers the whole grid gives the same reply as no lease.
+21. Where `past_edge` is false, no cone leaves the grid's sides. The same goes for `gain_past_edge`.
 
 ## Other rules
 - The service is one mine's, so every account can read every pit.

@@ -134,9 +134,14 @@ plan does.
   any of it is left, however rich. Its slope rule still counts for the block beside it. A cone may
   cross the line where the cells are dug or empty.
 
-**`on_edge`** counts the blocks of a plan or a best pit that have the first or last x or y. A cone
-stops silently at the grid's edge, so unless it's 0, waste may be missing from the totals. An axis of
-one cell has no edge, and a lease's line isn't one.
+**`past_edge`** warns that waste may be missing from the totals, since a cone stops at the grid's edge.
+A plan, a best pit and each reported pocket have it. It's true exactly when the cone of any of their
+blocks takes in the centre of a cell that would lie beyond the grid's side, on one of the grid's
+benches. A pocket's blocks are all that a plan for it would take if there were no roads. A reply with
+`gain` also has `gain_past_edge`, for the blocks that `gain` counts.
+
+**`on_edge`** counts the blocks of a plan or a best pit that have the first or last x or y. For both,
+an axis of one cell has no edge, and a lease's line isn't one.
 
 **Limits.** A pit has up to 500,000 cells, 1,000 on a side, and 32 slope rules of 10 to 90 degrees. A
 list of blocks may take 16 MiB, a plan 1,000 targets, and a report 2,000 pockets.
@@ -189,8 +194,8 @@ The proofs start from a pit as it was loaded: its remaining blocks, how far each
 with each bench, and which are protected. They end at the answer that's about to be written as JSON.
 They cover every answer that's given, at any size. They don't show:
 - That the work ends in time, or without a panic.
-- Anything about rock that wasn't uploaded, or that's beyond the grid. It counts as air, and a cone can
-  reach it even when `on_edge` is 0.
+- Anything about rock that wasn't uploaded, or that's beyond the grid. It counts as air.
+  `past_edge` warns of what's beyond the grid's sides, but not of a cell that was never uploaded.
 - That a wall will stand. Only the slopes of a taken block and of its four side neighbours count, and
   walls that were cut earlier aren't checked again.
 
@@ -198,6 +203,8 @@ They cover every answer that's given, at any size. They don't show:
 - It opens at the flattest slope among its block and the remaining blocks at that block's four sides.
   That's the cone in all that follows.
 - Taking rock away widens no cone.
+- The `past_edge` of a plan, a best pit or a pocket is true exactly when the cone of one of its blocks
+  leaves the grid's sides. So is `gain_past_edge`, for the blocks that `gain` counts.
 - Walls keep to the slope of the rock at their foot. Where a block is taken and its side neighbour
   is left, nothing is left in the cone that opens from the taken block at that neighbour's slope. This
   holds for a plan, for the best pit, and for a dig that isn't `despite_slope`.
@@ -232,9 +239,9 @@ They cover every answer that's given, at any size. They don't show:
   blocks up to a stage's end are exactly the pit at its percent, on the same lease.
 - Its `totals` and each stage's are the exact sums over their blocks, and the stages add up to the
   `totals`.
-- It has a `gain` exactly when `if_moved` names a road. Moving roads can only add blocks to the best
-  pit, and `gain` is the exact sum over those that it adds, on the same lease. Finding which blocks
-  lose their protection is SQL, and only tested.
+- It has a `gain` and a `gain_past_edge` exactly when `if_moved` names a road. Moving roads can only add
+  blocks to the best pit, and `gain` is the exact sum over those that it adds, on the same lease.
+  Finding which blocks lose their protection is SQL, and only tested.
 - Its `on_edge` is the count of its blocks on the grid's edge, and so is a plan's.
 
 **Proved of a dig that isn't `despite_slope`:**

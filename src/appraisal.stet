@@ -32,10 +32,11 @@ pub Verdict is Json
 pub spec fn Verdict.pays(self) -> Bool { self is :pays_alone | :pays_together }
 
 // A trapped pocket has a chain, and its `alone` is what it would be worth if no road were there.
-pub data Appraised { verdict: Verdict, alone: Worth, chain: List<Size>? }
+pub data Appraised { verdict: Verdict, alone: Worth, past_edge: Bool, chain: List<Size>? }
 
 pub spec fn Appraised.is_of(self, ground: Ground, targets: [Size]) -> Bool {
   is_judged(ground, targets, @verdict, @alone)
+    and @past_edge == ground.is_past_edge(at => ground.takes(targets, at))
     and (@chain is not none) == (@verdict is :trapped)
     and if @chain is some(chain) { plans.is_chain_to_road(ground, targets, chain) }
 }
@@ -132,7 +133,8 @@ fn appraise_alone(ground: Ground, targets: [Size], dug: [Size]) -> Appraised {
   proof needed_is_taken(ground, targets, dug, ground.blocks.size)
   alone = worth_of(ground, targets, Totals.taken(ground, targets, dug))
   chain = plans.chain_to_road(ground, targets, dug)
-  Appraised { verdict: verdict_alone(alone, chain is not none), alone, chain }
+  verdict = verdict_alone(alone, chain is not none)
+  Appraised { verdict, alone, past_edge: ground.any_past_edge(dug), chain }
 }
 
 fn verdict_alone(worth: Worth, is_trapped: Bool) -> Verdict {

@@ -75,23 +75,21 @@ pub fn BestPit.at(self, percent: Percent) -> BestPit {
   best_inside(@ground, @lease, percent, @weights, @set)
 }
 
+// What's known of the blocks that moving some roads would add.
+pub data Gain { totals: Totals, past_edge: Bool }
+
 // Whether the best pit without the roads on `freed` has all of `pit`, and `gain` is the rest of it.
-pub spec fn is_gain(
-  ground: Ground,
-  lease: Lease,
-  freed: [Bool],
-  pit: [Bool],
-  gain: Totals,
-) -> Bool {
+pub spec fn is_gain(ground: Ground, lease: Lease, freed: [Bool], pit: [Bool], gain: Gain) -> Bool {
   any larger: List<Bool> {
     is_best(ground, lease, freed, 100, larger)
       and is_part_of(pit, larger)
-      and gain.is_sum_where(ground, at => is_in(larger, at) and not is_in(pit, at))
+      and gain.totals.is_sum_where(ground, at => is_in(larger, at) and not is_in(pit, at))
+      and gain.past_edge == ground.is_past_edge(at => is_in(larger, at) and not is_in(pit, at))
   }
 }
 
 // The pit without those roads is found first, since the real one lies inside it.
-pub fn with_gain(ground: Ground, lease: Lease, freed: [Bool]) -> (BestPit, Totals) {
+pub fn with_gain(ground: Ground, lease: Lease, freed: [Bool]) -> (BestPit, Gain) {
   from ground
   require freed.size == ground.blocks.size
   claim result.0.ground == ground and result.0.lease == lease and result.0.percent == 100
@@ -101,8 +99,8 @@ pub fn with_gain(ground: Ground, lease: Lease, freed: [Bool]) -> (BestPit, Total
   larger = funding.best(ground, richer)
   proof heaviest_is_best(ground, lease, freed, 100, richer, larger)
   pit = best_inside(ground, lease, 100, richer, larger)
-  gain = Totals.of_set(ground, List.filled_by(freed.size, at => larger[at] and not pit.set[at]))
-  (pit, gain)
+  added = List.filled_by(freed.size, at => larger[at] and not pit.set[at])
+  (pit, Gain { totals: Totals.of_set(ground, added), past_edge: ground.set_is_past_edge(added) })
 }
 
 fn best_inside(

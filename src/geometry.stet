@@ -102,3 +102,39 @@ pub fn Grid.is_in_cone(self, apex: Spot, setback: Setback, spot: Spot) -> Bool {
 pub fn Grid.reach(self, apex: Spot, setback: Setback, side: BlockSide) -> Int {
   (@z_count - 1 - apex.z) * setback / millimetres(side)
 }
+
+// Whether the cone above `apex` takes in the centre of a cell that would lie beyond the grid's
+// side, on one of its benches.
+pub spec fn leaves_grid(grid: Grid, apex: Spot, setback: Setback) -> Bool {
+  opaque
+  any x: Int {
+    any y: Int {
+      any z in apex.z + 1..grid.z_count { takes_in_beyond(grid, apex, setback, x, y, z) }
+    }
+  }
+}
+
+spec fn takes_in_beyond(grid: Grid, apex: Spot, setback: Setback, x: Int, y: Int, z: Int) -> Bool {
+  (is_beyond(x, grid.x_count) or is_beyond(y, grid.y_count))
+    and is_within(
+      (x - apex.x) * grid.x_metres.units * 10,
+      (y - apex.y) * grid.y_metres.units * 10,
+      (z - apex.z) * setback,
+    )
+}
+
+spec fn is_beyond(at: Int, count: Side) -> Bool { count != 1 and (at < 0 or at >= count) }
+
+// A cone is widest on the top bench, and nearest to a side straight along an axis.
+pub fn Grid.is_left_by(self, apex: Spot, setback: Setback) -> Bool {
+  require @has(apex)
+  claim result == leaves_grid(self, apex, setback)
+
+  radius = (@z_count - 1 - apex.z) * setback
+  proof nearest_cells_decide(self, apex, setback, radius)
+  passes_end(apex.x, @x_count, @x_metres, radius) or passes_end(apex.y, @y_count, @y_metres, radius)
+}
+
+fn passes_end(at: Coordinate, count: Side, side: BlockSide, radius: Int) -> Bool {
+  count > 1 and min(at + 1, count - at) * millimetres(side) <= radius
+}

@@ -1,4 +1,4 @@
-// The facts about cones that let cones.stet skip work.
+// The facts about cones that let the code skip work.
 part of geometry
 
 pub proof fn cone_widens(grid: Grid, apex: Spot, narrow: Setback, wide: Setback, spot: Spot) {
@@ -63,6 +63,45 @@ pub proof fn cone_stays_in_reach(grid: Grid, apex: Spot, setback: Setback, spot:
   prove is_within(x, y, radius)
   root_is_bounded(x, radius)
   root_is_bounded(y, radius)
+}
+
+proof fn nearest_cells_decide(grid: Grid, apex: Spot, setback: Setback, radius: Int) {
+  require grid.has(apex), radius == (grid.z_count - 1 - apex.z) * setback
+  claim leaves_grid(grid, apex, setback)
+    == (passes_end(apex.x, grid.x_count, grid.x_metres, radius)
+      or passes_end(apex.y, grid.y_count, grid.y_metres, radius))
+
+  (top, x_side, y_side) = (grid.z_count - 1, millimetres(grid.x_metres), millimetres(grid.y_metres))
+  if passes_end(apex.x, grid.x_count, grid.x_metres, radius) {
+    steps = min(apex.x + 1, grid.x_count - apex.x)
+    x = if steps == apex.x + 1 { -1 } else { Int(grid.x_count) }
+    product_grows(steps * x_side, steps * x_side, radius, radius)
+    prove top > apex.z and takes_in_beyond(grid, apex, setback, x, apex.y, top)
+  } else if passes_end(apex.y, grid.y_count, grid.y_metres, radius) {
+    steps = min(apex.y + 1, grid.y_count - apex.y)
+    y = if steps == apex.y + 1 { -1 } else { Int(grid.y_count) }
+    product_grows(steps * y_side, steps * y_side, radius, radius)
+    prove top > apex.z and takes_in_beyond(grid, apex, setback, apex.x, y, top)
+  } else {
+    prove every x: Int {
+      every y: Int {
+        every z in apex.z + 1..grid.z_count { not takes_in_beyond(grid, apex, setback, x, y, z) }
+      }
+    } by {
+      if takes_in_beyond(grid, apex, setback, x, y, z) {
+        product_grows(z - apex.z, setback, top - apex.z, setback)
+        root_is_bounded((x - apex.x) * x_side, (z - apex.z) * setback)
+        root_is_bounded((y - apex.y) * y_side, (z - apex.z) * setback)
+        end_is_nearer(apex.x, grid.x_count, grid.x_metres, radius, x)
+        end_is_nearer(apex.y, grid.y_count, grid.y_metres, radius, y)
+      }
+    }
+  }
+}
+
+proof fn end_is_nearer(at: Coordinate, count: Side, side: BlockSide, radius: Int, other: Int) {
+  require at < count, -radius <= (other - at) * millimetres(side) <= radius
+  claim if is_beyond(other, count) { passes_end(at, count, side, radius) }
 }
 
 proof fn product_grows(a: Int, b: Int, larger_a: Int, larger_b: Int) {

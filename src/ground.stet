@@ -1,6 +1,7 @@
 // The rock that remains in a pit, and which of it must come out to reach a target.
 part ground_lemmas, ground_sides
 
+import ./closure { is_in }
 import ./cones { Cones }
 import ./geometry { Grid, Setback, Spot, in_cone, max_cells, max_side }
 
@@ -84,6 +85,33 @@ pub fn Ground.is_in_cone(self, lower: Size, upper: Size) -> Bool {
   claim result == @needs(lower, upper)
 
   @grid.is_in_cone(@blocks[lower].spot, @cone_setbacks[lower], @blocks[upper].spot)
+}
+
+// Whether any of the blocks that are counted has a cone that leaves the grid's sides.
+pub spec fn Ground.is_past_edge(self, is_counted: fn(Int) -> Bool) -> Bool {
+  any at in 0..@blocks.size { is_counted(at) and @has_cone_past_edge(at) }
+}
+
+spec fn Ground.has_cone_past_edge(self, at: Int) -> Bool {
+  0 <= at < @blocks.size
+    and geometry.leaves_grid(@grid, @blocks[at].spot, flattest(@blocks, @blocks[at]))
+}
+
+pub fn Ground.any_past_edge(self, indexes: [Size]) -> Bool {
+  require indexes.all(at => at < @blocks.size)
+  claim result == @is_past_edge(at => indexes.has(at))
+
+  indexes.any(at => @grid.is_left_by(@blocks[at].spot, @cone_setbacks[at]))
+}
+
+// `set` has a flag for each block.
+pub fn Ground.set_is_past_edge(self, set: [Bool]) -> Bool {
+  require set.size == @blocks.size
+  claim result == @is_past_edge(at => is_in(set, at))
+
+  any at in 0..set.size {
+    set[at] and @grid.is_left_by(@blocks[at].spot, @cone_setbacks[at])
+  }
 }
 
 // Whether reaching the targets takes out the block at `at`. It does if that's one of them, or is in

@@ -37,7 +37,8 @@ pub fn on_edge(pit: Ground, indexes: [Size]) -> Int {
   edge.size
 }
 
-// Tries each cell just beyond the grid's sides. All are moved along by one, since none can be at -1.
+// Tries each cell just beyond the grid's sides. All are moved along by one, since none can be
+// at -1.
 pub fn past_edge(pit: Ground, indexes: [Size]) -> Bool {
   beyond = rim(pit.grid)
   indexes.any(at => {

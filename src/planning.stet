@@ -6,9 +6,10 @@ import server/http { SignedIn }
 import server/verbs { Verbs }
 import ./access
 import ./appraisal { Appraised, Group, Verdict, Worth }
-import ./best_pit { BestPit, Percent }
+import ./best_pit { BestPit, Gain, Percent }
 import ./blocks
 import ./choosing
+import ./closure { is_in }
 import ./cover { can_be_dug_in_order }
 import ./geometry { Grid, Spot }
 import ./ground { Ground, Money, Tonnes, cones_only_narrow, takes_each }
@@ -57,6 +58,7 @@ data ShownPlan is Json {
   shared: Totals,
   targets: List<Share>,
   on_edge: Size,
+  past_edge: Bool,
   blocks: List<Spot>,
 }
 
@@ -105,6 +107,10 @@ fn answer(survey: Survey, wanted: [List<Size>]) -> Answer {
     shown.on_edge == shown.blocks.count(spot => geometry.is_on_edge(survey.ground.grid, spot))
   }
 
+  claim if result is :planned(shown) {
+    shown.past_edge == survey.ground.is_past_edge(at => sharing.is_taken(survey.ground, wanted, at))
+  }
+
   spec pit = survey.ground
   all = wanted.flat_map(target => copy target)
   proof takes_each(pit, wanted, all, pit.blocks.size)
@@ -123,6 +129,7 @@ fn answer(survey: Survey, wanted: [List<Size>]) -> Answer {
         shared: shares.shared,
         targets: shares.of_targets,
         on_edge: survey.ground.grid.count_on_edge(spots),
+        past_edge: plan.past_edge,
         blocks: spots,
       })
     }
@@ -208,7 +215,7 @@ type LeastTonnes = Tonnes where it >= 0
 data PocketFilter is http.Query { min_tonnes: LeastTonnes = 0 }
 
 // A pocket is known by its `top`.
-data ShownPocket is Json { top: Spot, verdict: Verdict, alone: Worth, trap: Trap? }
+data ShownPocket is Json { top: Spot, verdict: Verdict, alone: Worth, past_edge: Bool, trap: Trap? }
 data ShownGroup is Json { pockets: List<Spot>, together: Worth, saving: Money? }
 data Report is Json { pockets: List<ShownPocket>, groups: List<ShownGroup> }
 
@@ -326,6 +333,7 @@ fn show_pocket(survey: Survey, pocket: Pocket, found: Appraised) -> ShownPocket 
     top: pocket.top(survey.ground),
     verdict: found.verdict,
     alone: found.alone,
+    past_edge: found.past_edge,
     trap: found.chain.map(chain => survey.trap(chain)),
   }
 }
@@ -334,6 +342,7 @@ spec fn ShownPocket.is_of(self, survey: Survey, pocket: Pocket) -> Bool {
   survey.ground.blocks.get(pocket.blocks[0]) is some(first)
     and first.spot == @top
     and appraisal.is_judged(survey.ground, pocket.blocks, @verdict, @alone)
+    and @past_edge == survey.ground.is_past_edge(at => survey.ground.takes(pocket.blocks, at))
     and (@trap is not none) == (@verdict is :trapped)
     and if @trap is some(trap) { trap.is_true(survey, pocket.blocks) }
 }
@@ -368,7 +377,9 @@ data ShownBest is Json {
   totals: Totals,
   stages: List<Stage>,
   on_edge: Size,
+  past_edge: Bool,
   gain: Totals?,
+  gain_past_edge: Bool?,
   blocks: List<Spot>,
 }
 
@@ -411,6 +422,7 @@ fn best_of(ground: Ground, asked: BestRequest, freed: Set<Spot>) -> ShownBest {
   claim ground.keeps_walls_safe(result.blocks)
   claim staging.are_totals_of(ground, result.totals, result.blocks)
   claim result.on_edge == result.blocks.count(spot => geometry.is_on_edge(ground.grid, spot))
+  claim result.past_edge == ground.is_past_edge(at => is_in(set_of(ground, result.blocks), at))
   claim result.stages.map(stage => stage.percent)
     == asked.stages.map(percent => Percent(percent)) + [100]
   claim staging.are_stages_of(ground, asked.lease_in(ground.grid), result.stages, result.blocks)
@@ -424,18 +436,19 @@ fn best_of(ground: Ground, asked: BestRequest, freed: Set<Spot>) -> ShownBest {
   }
 
   claim (result.gain is none) == asked.if_moved.is_empty()
-  claim if result.gain is some(gain) {
+  claim (result.gain_past_edge is none) == asked.if_moved.is_empty()
+  claim if result.gain is some(totals) and result.gain_past_edge is some(past_edge) {
     best_pit.is_gain(
       ground,
       asked.lease_in(ground.grid),
       ground.blocks.map(block => freed.has(block.spot)),
       set_of(ground, result.blocks),
-      gain,
+      Gain { totals, past_edge },
     )
   }
 
   lease = asked.lease_in(ground.grid)
-  (pit, gain): (BestPit, Totals?) = if asked.if_moved.is_empty() {
+  (pit, gain): (BestPit, Gain?) = if asked.if_moved.is_empty() {
     (BestPit(ground, lease), none)
   } else {
     (found, added) =
@@ -449,7 +462,9 @@ fn best_of(ground: Ground, asked: BestRequest, freed: Set<Spot>) -> ShownBest {
     totals: schedule.totals,
     stages: schedule.stages,
     on_edge: ground.grid.count_on_edge(schedule.blocks),
-    gain,
+    past_edge: ground.set_is_past_edge(pit.set),
+    gain: gain?.totals,
+    gain_past_edge: gain?.past_edge,
     blocks: schedule.blocks,
   }
 }

@@ -3,7 +3,11 @@ import ./ground { Block, Ground }
 import ./totals { Totals, figures_are_sums }
 
 // `blocks` run from the bottom bench up.
-pub type Plan { pub readonly blocks: List<Block>, pub readonly totals: Totals }
+pub type Plan {
+  pub readonly blocks: List<Block>,
+  pub readonly totals: Totals,
+  pub readonly past_edge: Bool,
+}
   claim every block in @blocks { not block.is_protected }
   claim every j in 0..@blocks.size {
     every i in 0..j { @blocks[i].spot != @blocks[j].spot }
@@ -47,6 +51,10 @@ pub fn plan(ground: Ground, targets: [Size]) -> Outcome {
       }
   }
 
+  claim if result is :planned(made) {
+    made.past_edge == ground.is_past_edge(at => ground.takes(targets, at))
+  }
+
   claim (result is :refused(_)) == is_trapped(ground, targets)
   claim if result is :refused(chain) { is_chain_to_road(ground, targets, chain) }
 
@@ -55,7 +63,7 @@ pub fn plan(ground: Ground, targets: [Size]) -> Outcome {
   blocks = ground.blocks_at(dug)
   totals = Totals.taken(ground, targets, dug)
   proof figures_are_sums(totals, ground, dug, blocks)
-  :planned(Plan { blocks, totals })
+  :planned(Plan { blocks, totals, past_edge: ground.any_past_edge(dug) })
 }
 
 pub spec fn is_trapped(ground: Ground, targets: [Size]) -> Bool {
