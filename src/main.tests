@@ -459,6 +459,45 @@ test "a protected block can't be dug, nor a dug block protected" {
   })
 }
 
+test "rock straight below a road can't be dug, though a steep wall beside it can" {
+  with_server(() => {
+    _ = add_section([".....", ".....", "....."])
+    for name in ["spur", "ramp"] { expect put_road(admin(), name, [at(2, 2)]).status() == 204 }
+    for z in 0..2 {
+      for despite_slope in [false, true] {
+        refusal = dig(admin(), [at(2, z)], despite_slope)
+        expect refusal.status() == 409 and refusal.text_at("code") == "under_road"
+        expect refusal.text_at("error") == "x 2, y 0, z {z} is under the haul road ramp"
+      }
+    }
+
+    expect dig(admin(), [at(2, 2), at(2, 1)]).text_at("code") == "protected"
+    expect dig(admin(), [at(1, 2), at(1, 1)]).text_at("code") == "covered"
+    expect dig(admin(), [at(1, 2), at(1, 1)], despite_slope: true).status() == 201
+    expect admin().get("/pits/1/digs").int_at("items.size") == 1
+    expect dig(admin(), [at(2, 0), at(1, 1)]).text_at("code") == "no_block"
+
+    for name in ["spur", "ramp"] {
+      expect admin().delete("/pits/1/roads/{name}").status() == 204
+    }
+
+    expect dig(admin(), [at(2, 0)], despite_slope: true).status() == 201
+  })
+}
+
+test "the refusal names the first of its own pit's roads over the block, as it was written" {
+  with_server(() => {
+    for pit in ["North", "South"] { _ = add_section(["..", " .", "..", "..", ".."], pit) }
+    name = `b "é" {x} ` + "w".repeat(90)
+    expect put_road(admin(), "a", [at(0, 2)], 2).status() == 204
+    expect put_road(admin(), "a", [at(0, 0), at(1, 2)]).status() == 204
+    expect put_road(admin(), name.percent_encode(), [at(0, 4)]).status() == 204
+    expect put_road(admin(), "c", [at(0, 2)]).status() == 204
+    expect dig(admin(), [at(1, 4), at(0, 1)], despite_slope: true).text_at("error")
+      == "x 0, y 0, z 1 is under the haul road {name}"
+  })
+}
+
 test "when two surveyors dig a block as a third protects it, only one succeeds" {
   with_server(() => {
     surveyors = ["sue", "sam", "sid"].map(name => add_account(name, :surveyor))
