@@ -1121,6 +1121,7 @@ test "the server's plans agree with a slow model as the pit changes" (actions: A
           is_allowed = left.any(block => {
             block.spot == at(x, z)
               and not block.is_protected
+              and not model.is_under_road(pit, block.spot)
               and (despite_slope or not left.any(upper => samples.model_needs(pit, block, upper)))
           })
 
@@ -1336,10 +1337,15 @@ fn compare_dig(pit: Ground, seed: u64) -> (Text, Ground) {
   if rng.below(2) == 0 { taken = samples.model_needed(pit, taken) }
   despite_slope = rng.below(4) == 0
   reply = dig(admin(), spots_of(pit, taken), despite_slope)
-  is_protected = taken.any(at => pit.blocks[at].is_protected)
-  if is_protected or (not despite_slope and samples.model_needed(pit, taken).size > taken.size) {
-    expect reply.text_at("code") == if is_protected { "protected" } else { "covered" }
-    return (reply.text_at("code"), copy pit)
+  for (code, applies) in [
+    ("protected", taken.any(at => pit.blocks[at].is_protected)),
+    ("under_road", taken.any(at => model.is_under_road(pit, pit.blocks[at].spot))),
+    ("covered", not despite_slope and samples.model_needed(pit, taken).size > taken.size),
+  ] {
+    if applies {
+      expect reply.text_at("code") == code
+      return (copy code, copy pit)
+    }
   }
 
   expect reply.status() == 201
@@ -1373,7 +1379,7 @@ test "the drawn pits get every kind of answer from the server" {
   set_time_limit(120s)
   var seen = Set<Text>()
   for seed in 0..100 { with_server(() => seen.extend(compare_drawn_pit(u64(seed)))) }
-  for kind in ["plan", "shared plan", "refused plan", "dug", "covered", "protected"] {
+  for kind in ["plan", "shared plan", "refused plan", "dug", "covered", "protected", "under_road"] {
     expect seen.has(kind)
   }
 
@@ -1443,6 +1449,34 @@ test "on a drawn pit, the best pit can be recorded all at once, or block by bloc
     expect dig(admin(), spots).status() == 201
     expect admin().delete("/pits/1/digs/1").status() == 204
     for spot in spots { expect dig(admin(), [spot]).status() == 201 }
+  })
+}
+
+test "on a drawn pit, despite_slope lets a dig take any rock but what holds up a road" (seed: u64) {
+  set_time_limit(120s)
+  with_server(() => {
+    pit = with_roads_on(samples.random_pit(seed), [])
+    add_drawn_pit(pit)
+    var rng = random.new(seed), free = pit.blocks.map(block => block.spot)
+    rng.shuffle(edit free)
+    var laid = List<(Text, Spot)>()
+    for name in ["ramp", "lane", "spur"] {
+      spots = free.split_off(free.size - free.size / 8)
+      if spots.is_empty() { continue }
+      expect put_road(admin(), name, spots).status() == 204
+      laid.extend(spots.map(spot => (copy name, spot)))
+    }
+
+    for spots in free.first_items(12).chunks(2) {
+      refusals = spots.filter_map(spot => {
+        over = laid.filter(road => model.is_below(spot, road.1)).map(road => copy road.0)
+        some("x {spot.x}, y {spot.y}, z {spot.z} is under the haul road {try over.min()}")
+      })
+
+      reply = dig(admin(), spots, despite_slope: true)
+      expect reply.status() == if refusals.is_empty() { 201 } else { 409 }
+      expect refusals.is_empty() or refusals.has(reply.text_at("error"))
+    }
   })
 }
 

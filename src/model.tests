@@ -91,6 +91,14 @@ pub fn is_trapped(pit: Ground, targets: [Size]) -> Bool {
   model_needed(pit, targets).any(at => pit.blocks[at].is_protected)
 }
 
+pub fn is_below(lower: Spot, upper: Spot) -> Bool {
+  lower.x == upper.x and lower.y == upper.y and lower.z < upper.z
+}
+
+pub fn is_under_road(pit: Ground, spot: Spot) -> Bool {
+  pit.blocks.any(upper => upper.is_protected and is_below(spot, upper.spot))
+}
+
 // Tries every set. A set's subsets come before it, so the first of the best is the smallest.
 pub fn best(pit: Ground, all: [List<Size>]) -> List<List<Size>> {
   free = all.filter(pocket => not is_trapped(pit, pocket))
