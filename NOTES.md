@@ -37,6 +37,7 @@ None.
 19. No block off the lease is listed or counted, in the best pit, a stage or `gain`.
 20. A lease that covers the whole grid gives the same reply as no lease.
 21. Where `past_edge` is false, no cone leaves the grid's sides. The same goes for `gain_past_edge`.
+22. No dig is saved that takes a block straight below a protected one, even if it's `despite_slope`.
 
 ## Other rules
 - The service is one mine's, so every account can read every pit.
@@ -68,5 +69,6 @@ None.
   If both its `x_to` and its `y_to` are wrong, the 400 names `lease.x_to`.
 - A block that's uploaded again stays dug or protected. Such a block can't be deleted.
 - A dig that breaks a slope rule is refused unless it's `despite_slope`.
-- `despite_slope` doesn't let a dig take a protected block. The road has to be moved first.
+- `under_road` names the first block in the request that's under a road. A road can still be laid
+  over cells that were dug earlier.
 - Withdrawing a dig puts its blocks back, even if later digs lie under them.

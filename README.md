@@ -104,6 +104,12 @@ for `all`, `ore` and `waste`. For each target it has the totals for reaching it 
 `own` digging, which no other target needs. The rest is `shared`. If a target needs a protected
 block, the reply is a 409 whose `trap` has the `road`, and the `chain` from that target up to it.
 
+**A dig** gets a 409 for the first of these that applies: `no_block` if a block is dug or was never
+surveyed, `protected` if a road is on one, `under_road` if a road is straight above one, however far,
+and `covered` if rock would be left standing in one's cone. `despite_slope` only skips the last, so
+steep walls beside a road can be recorded. `under_road` names one such block, and the first road by
+name that's over it.
+
 **The report on pockets** gives each one's `top` block, its worth `alone` and a `verdict`:
 `pays_alone`, `pays_together`, `does_not_pay`, or `trapped` with a `trap`. Pockets are worth their
 own ore, less the cost of the waste that they need. One `pays_together` if it doesn't pay alone, but
@@ -251,8 +257,8 @@ They cover every answer that's given, at any size. They don't show:
   changes, such as withdrawing an earlier dig, can still put rock over it.
 - A check that has passed doesn't follow the cones again if the pit has only lost rock since.
 
-Every dig is also proved to go through the checks for dug and protected blocks before it's saved.
-Those checks themselves are SQL, and only tested.
+Every dig is also proved to go through the checks for dug blocks, protected blocks and rock under a
+road before it's saved. Those checks themselves use SQL, and are only tested.
 
 **Checked as it runs:**
 - Each group of pockets is planned afresh, and the report fails unless that group pays.

@@ -11,11 +11,15 @@ import ./access { Surveyor }
 import ./blocks { Spots }
 import ./cover { Look, Standing }
 import ./geometry { Spot }
+import ./roads
 import ./surveys
 
 pub fn add_routes(edit router: http.Router<Text>) {
   router.with(blocks.long_list, group => {
-    group.change_after("POST /pits/:id/digs", look_ahead, record_dig)
+    group.with_errors(roads.name_the_road, naming => {
+      naming.change_after("POST /pits/:id/digs", look_ahead, record_dig)
+    })
+
     group.change("DELETE /pits/:id/digs/:dig_id", withdraw_dig)
   })
 
@@ -60,6 +64,9 @@ fn record_dig(surveyor: Surveyor, edit tx: Tx, asked: Asked) -> Created<Dig> {
       and (any blocks.check_unprotected(_, checked, spots) returned _ {
         checked == held and spots == saved.blocks
       })
+      and (any roads.check_not_under(_, checked, spots) returned _ {
+        checked == held and spots == saved.blocks
+      })
       and (saved.despite_slope or any surveys.load(_, pit) returned loaded {
         pit == held.pit
           and cover.is_uncovered(loaded.ground, saved.blocks)
@@ -75,6 +82,7 @@ fn record_dig(surveyor: Surveyor, edit tx: Tx, asked: Asked) -> Created<Dig> {
   locked = access.lock_pit(surveyor, edit tx, asked.pit_id)
   blocks.check_remaining(edit tx, locked, new.blocks)
   blocks.check_unprotected(edit tx, locked, new.blocks)
+  roads.check_not_under(edit tx, locked, new.blocks)
   if not new.despite_slope {
     look = asked.look else panic("only a dig that's despite_slope has none")
     refuse_if_covered(look.standing)

@@ -488,7 +488,7 @@ test "rock straight below a road can't be dug, though a steep wall beside it can
 test "the refusal names the first of its own pit's roads over the block, as it was written" {
   with_server(() => {
     for pit in ["North", "South"] { _ = add_section(["..", " .", "..", "..", ".."], pit) }
-    name = `b "é" {x} ` + "w".repeat(90)
+    name = `b "é" {spot} ` + "w".repeat(87)
     expect put_road(admin(), "a", [at(0, 2)], 2).status() == 204
     expect put_road(admin(), "a", [at(0, 0), at(1, 2)]).status() == 204
     expect put_road(admin(), name.percent_encode(), [at(0, 4)]).status() == 204
