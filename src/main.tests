@@ -65,6 +65,32 @@ test "only admins hand out tokens, and a new token ends the last one" {
   })
 }
 
+fn under_key(key: Str) -> TestClient { admin().with_header("idempotency-key", key) }
+
+test "a repeated request for a token issues nothing, and leaves the first token working" {
+  with_server(() => {
+    id = admin().post("/accounts", `{"name":"pat","role":"planner"}`).int_at("id")
+    issued = under_key("a").post("/accounts/{id}/token", "")
+    first = with_token("first", issued.text_at("token"))
+    repeat = under_key("a").post("/accounts/{id}/token", "")
+    expect issued.status() == 201 and repeat.status() == 409
+    expect repeat.text_at("code") == "already_done" and first.get("/pits").status() == 200
+
+    second = with_token("second", under_key("b").post("/accounts/{id}/token", "").text_at("token"))
+    expect second.get("/pits").status() == 200 and first.get("/pits").status() == 401
+  })
+}
+
+test "a request for a token and its twins issue just one, which works" {
+  with_server(() => {
+    _ = add_account("pat", :planner)
+    replies = tasks.map_index(3, _ => under_key("a").post("/accounts/2/token", ""))
+    expect replies.map(reply => reply.status()).sorted() == [201, 409, 409]
+    issued = replies.first_where(reply => reply.status() == 201) else panic("one was")
+    expect with_token("pat", issued.text_at("token")).get("/pits").status() == 200
+  })
+}
+
 test "the first admin isn't issued a token, which couldn't end ADMIN_TOKEN" {
   with_server(() => {
     refusal = admin().post("/accounts/1/token", "")
