@@ -8,6 +8,7 @@ import system
 import server/config
 import server/db { Db, Tx }
 import server/http
+import server/verbs { Verbs }
 import ./access { Role }
 import ./accounts
 import ./blocks
@@ -18,6 +19,11 @@ import ./planning
 import ./roads
 
 fn add_routes(edit router: http.Router<Text>) {
+  // No write is let off its idempotency key.
+  claim before Verbs.change(_, _, _, key) { key is not :ignored }
+  claim before Verbs.change_after(_, _, _, _, key) { key is not :ignored }
+  claim http.Router.ignore_idempotency_keys never called and Verbs.write never called
+
   accounts.add_routes(edit router)
   pits.add_routes(edit router)
   blocks.add_routes(edit router)
