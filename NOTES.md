@@ -38,6 +38,7 @@ None.
 20. A lease that covers the whole grid gives the same reply as no lease.
 21. Where `past_edge` is false, no cone leaves the grid's sides. The same goes for `gain_past_edge`.
 22. No dig is saved that takes a block straight below a protected one, even if it's `despite_slope`.
+23. A write that's repeated under its `idempotency-key` is done once, so a repeat ends no token.
 
 ## Other rules
 - The service is one mine's, so every account can read every pit.

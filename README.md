@@ -97,7 +97,8 @@ setting replaces it. A spot is `{x, y, z}`.
 | `POST /pits/:id/best` | planner | Finds the most valuable pit, for `{stages?, if_moved?, lease?}` |
 
 Lists of pits, blocks, digs and roads take `limit` and `after`, which is the last page's `next`. A
-write that's repeated under its `idempotency-key` header is done once.
+write that's repeated under its `idempotency-key` header is done once. A token isn't kept, so a repeated
+request for one gets a 409 `already_done`. If its first reply was lost, ask again under another key.
 
 **A plan** has `blocks`, in an order that they can be dug in, and `totals` of blocks, tonnes and value
 for `all`, `ore` and `waste`. For each target it has the totals for reaching it `alone`, and for its
@@ -279,4 +280,5 @@ road before it's saved. Those checks themselves use SQL, and are only tested.
 - That a lease which covers the grid gives the same reply as none, byte for byte.
 - That a valid request is accepted, and that the largest pits get their answers.
 - That a new pit is as quick as an old one, and that slow requests don't hold up the server.
-- Races between surveyors, who may call what, and that a new token ends the last.
+- Races between surveyors, who may call what, that a new token ends the last, and that a repeated dig
+  or request for a token is done once.

@@ -12,8 +12,8 @@ import ./access { Role }
 pub fn add_routes(edit router: http.Router<Text>) {
   router.change("POST /accounts", add_account)
 
-  // A token is never stored, so a retry can't be sent the same one. It gets a new one.
-  router.change("POST /accounts/:id/token", replace_token, key: :ignored)
+  // A token is never stored, so a retry can't be sent the same one. It gets a 409.
+  router.change("POST /accounts/:id/token", replace_token)
 }
 
 type Name = Text where 1 <= it.char_count() <= 100
