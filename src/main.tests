@@ -863,6 +863,24 @@ test "the best pit follows a cone that narrows as clay is dug" {
   })
 }
 
+test "an upload says how many of its blocks are already dug, and no answer counts those" {
+  with_server(() => {
+    add_waste(5, 2)
+    survey = (row(0, 4, 0) + row(0, 4, 1)).map(
+      spot => rock_at(spot, "clay", if spot == at(2, 0) { 150 } else { -100 })
+    )
+    expect upload(admin(), survey).body == `{"saved":10,"dug":0}`
+    expect dig(admin(), row(1, 3, 1)).status() == 201
+    fill = row(0, 3, 1).map(spot => rock_at(spot, "clay", -80))
+    expect upload(admin(), fill).body == `{"saved":4,"dug":3}`
+    expect tally_at(ask_best(), "totals.all") == (1, 150)
+
+    expect upload(admin(), []).body == `{"saved":0,"dug":0}`
+    south = add_section([".....", "....."], "South")
+    expect upload(admin(), fill, south).body == `{"saved":4,"dug":0}`
+  })
+}
+
 test "stages say what to dig first, and can be recorded in their order" {
   with_server(() => {
     add_waste(11, 3)
