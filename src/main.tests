@@ -1524,6 +1524,37 @@ test "on a drawn pit, despite_slope lets a dig take any rock but what holds up a
   })
 }
 
+test "on a drawn pit, `dug` counts just the uploaded blocks that can't be planned" (seed: u64) {
+  set_time_limit(120s)
+  with_server(() => {
+    pit = with_roads_on(samples.random_pit(seed), [])
+    add_drawn_pit(pit)
+    var rng = random.new(seed)
+    for _ in 0..2 {
+      _ = dig(admin(), pit.blocks.filter(_ => rng.below(5) == 0).map(block => block.spot), true)
+    }
+
+    if rng.below(3) == 0 { _ = admin().delete("/pits/1/digs/1") }
+
+    // Some of these cells had no block.
+    cells = List.filled_by(6, _ => Spot {
+      x: rng.below(pit.grid.x_count),
+      y: rng.below(pit.grid.y_count),
+      z: rng.below(pit.grid.z_count),
+    })
+
+    spots = Set.of(cells).keys()
+    reply = upload(admin(), spots.map(spot => rock_at(spot, "rock")))
+    expect reply.int_at("saved") == spots.size
+    var uncounted = 0
+    for spot in spots {
+      if plan_for(admin(), [spot]).status() == 409 { uncounted += 1 }
+    }
+
+    expect reply.int_at("dug") == uncounted
+  })
+}
+
 // The added waste stands upright, so that it widens no cone.
 fn with_waste_around(pit: Ground) -> Ground {
   var blocks = pit.blocks.map(block => Block { ..block, spot: model.moved_along(block.spot) })
