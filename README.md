@@ -85,7 +85,7 @@ setting replaces it. A spot is `{x, y, z}`.
 | `POST /accounts/:id/token` | admin | Issues the account's token, and ends its last |
 | `POST /pits` | surveyor | Adds `{name, grid}` |
 | `PUT /pits/:id/slopes/:name` | surveyor | Sets a slope rule to `{degrees}` from the horizontal |
-| `POST /pits/:id/blocks` | surveyor | Adds or replaces `{blocks}`, all or none |
+| `POST /pits/:id/blocks` | surveyor | Adds or replaces `{blocks}`, all or none, and replies with `{saved, dug}` |
 | `DELETE /pits/:id/blocks/:x/:y/:z` | surveyor | Removes a block that was uploaded by mistake |
 | `PUT`, `DELETE /pits/:id/roads/:name` | surveyor | Protects the spots in `{blocks}`, or removes the road |
 | `POST /pits/:id/digs` | surveyor | Records the spots in `{blocks, despite_slope?}` as dug |
@@ -99,6 +99,10 @@ setting replaces it. A spot is `{x, y, z}`.
 Lists of pits, blocks, digs and roads take `limit` and `after`, which is the last page's `next`. A
 write that's repeated under its `idempotency-key` header is done once. A token isn't kept, so a repeated
 request for one gets a 409 `already_done`. If its first reply was lost, ask again under another key.
+
+**Backfill isn't counted.** Fill can't be told from a new estimate, so a block that's uploaded into a
+dug cell gets the new figures and stays dug. No plan, pocket or best pit counts it. An upload's `dug`
+says how many of its `saved` blocks are like that.
 
 **A plan** has `blocks`, in an order that they can be dug in, and `totals` of blocks, tonnes and value
 for `all`, `ore` and `waste`. For each target it has the totals for reaching it `alone`, and for its

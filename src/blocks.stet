@@ -5,6 +5,7 @@ import sql { Row }
 import server/db { Page, Tx }
 import server/http { SignedIn }
 import server/owned
+import server/row
 import server/verbs { Verbs }
 import ./access { LockedPit, Surveyor }
 import ./geometry { Coordinate, Spot }
@@ -80,7 +81,9 @@ data NewBlock is Json {
 fn NewBlock.spot(self) -> Spot { Spot { x: @x, y: @y, z: @z } }
 
 data Upload is Json { blocks: List<NewBlock> }
-data Uploaded is Json { saved: Int }
+
+// `dug` is how many of the saved blocks are already dug, which no plan counts.
+data Uploaded is Json { saved: Int, dug: Int }
 
 data BlockRow is Row {
   pit_id: Int,
@@ -95,7 +98,8 @@ data BlockRow is Row {
 // A block that's already there gets the new figures, and stays dug if it was.
 fn upload(surveyor: Surveyor, edit tx: Tx, id: Int, new: Upload) -> Uploaded {
   locked = access.lock_pit(surveyor, edit tx, id)
-  check_distinct(new.blocks.map(block => block.spot()))
+  spots = new.blocks.map(block => block.spot())
+  check_distinct(spots)
   slope_ids = Map.of(pits.slopes_of(edit tx, locked.pit), slope => (copy slope.name, slope.id))
 
   var rows = List<BlockRow>()
@@ -118,7 +122,10 @@ fn upload(surveyor: Surveyor, edit tx: Tx, id: Int, new: Upload) -> Uploaded {
     (pit_id, z, y, x) do update
     set tonnes = excluded.tonnes, value = excluded.value, slope_id = excluded.slope_id
     """)
-  Uploaded { saved }
+  dug = row.required(tx.one<Int>("""
+    select count(*) from {locked.pit.blocks()} where dig_id is not null and {is_among(spots)}
+    """))
+  Uploaded { saved, dug }
 }
 
 data Filter is http.Query { x: Coordinate? = none, y: Coordinate? = none, z: Coordinate? = none }
