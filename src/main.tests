@@ -934,6 +934,19 @@ test "there are up to five stages, at whole percents that rise from 1 to 99" {
   })
 }
 
+test "a percent's refusal doesn't offer 100" {
+  with_server(() => {
+    add_waste(1, 1)
+    for percent in ["0", "-1", "100", "101", "50.5", "1e30", "null", `"50"`] {
+      refusal = ask_best("\{\"stages\":[{percent}]}")
+      expect refusal.status() == 400 and refusal.text_at("field") == "stages[0]"
+      expect not refusal.text_at("error").contains("100")
+    }
+
+    expect ask_best(`{"stages":[1,99]}`).status() == 200
+  })
+}
+
 test "anyone who is signed in can ask for the best pit" {
   with_server(() => {
     add_pocket_under_two_roads()
