@@ -947,6 +947,17 @@ test "a percent's refusal doesn't offer 100" {
   })
 }
 
+test "a refused percent is told a range, whose ends are both accepted" (percent: Int) {
+  with_server(() => {
+    add_waste(1, 1)
+    reply = ask_on(none, [percent])
+    expect reply.status() == if 1 <= percent <= 99 { 200 } else { 400 }
+    if reply.status() == 200 { return }
+    offered = reply.text_at("error").words().filter_map(word => word.to_int())
+    expect offered.size == 2 and ask_on(none, offered).status() == 200
+  })
+}
+
 test "anyone who is signed in can ask for the best pit" {
   with_server(() => {
     add_pocket_under_two_roads()
