@@ -359,7 +359,8 @@ spec fn ShownGroup.shows(self, group: Group, judged: [ShownPocket]) -> Bool {
 
 // ## The best pit
 
-type StagePercent = Percent where it <= 99
+// This isn't a narrower Percent, whose own refusal would offer 100.
+type StagePercent = Int where 1 <= it <= 99
 type Percents = List<StagePercent> where it.size <= 5
 data BestRequest is Json { stages: Percents = [], if_moved: List<Text> = [], lease: Lease? }
 
