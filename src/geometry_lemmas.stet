@@ -65,6 +65,7 @@ pub proof fn cone_stays_in_reach(grid: Grid, apex: Spot, setback: Setback, spot:
   root_is_bounded(y, radius)
 }
 
+// If a cone has any cell beyond a side, it has the nearest on the top bench.
 proof fn nearest_cells_decide(grid: Grid, apex: Spot, setback: Setback, radius: Int) {
   require grid.has(apex), radius == (grid.z_count - 1 - apex.z) * setback
   claim leaves_grid(grid, apex, setback)
@@ -89,11 +90,10 @@ proof fn nearest_cells_decide(grid: Grid, apex: Spot, setback: Setback, radius: 
       }
     } by {
       if takes_in_beyond(grid, apex, setback, x, y, z) {
-        product_grows(z - apex.z, setback, top - apex.z, setback)
         root_is_bounded((x - apex.x) * x_side, (z - apex.z) * setback)
         root_is_bounded((y - apex.y) * y_side, (z - apex.z) * setback)
         end_is_nearer(apex.x, grid.x_count, grid.x_metres, radius, x)
-        end_is_nearer(apex.y, grid.y_count, grid.y_metres, radius, y)
+        end_is_nearer(apex.y, grid.y_count, grid.y_metres, radius, y)  // The same goes for y.
       }
     }
   }

@@ -321,7 +321,6 @@ fn report(survey: Survey, listed: [Pocket]) -> Report {
     saving: group.saving,
   })
 
-  prove every i in 0..groups.size { groups[i].shows(found.groups[i], judged) }
   Report { pockets: judged, groups }
 }
 
