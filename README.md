@@ -243,7 +243,8 @@ They cover every answer that's given, at any size. They don't show:
 
 **Proved of the best pit:**
 - It has whole cones, no protected block and none off the lease. No other such set is worth more, and
-  any that's worth as much has all of it. Without a lease, every block counts as on it.
+  any that's worth as much has all of it. Without a lease, every block counts as on it. That it's the
+  best rests on a check that's made on every call, as described below.
 - Its `blocks` are remaining blocks, in an order that they can be dug in. They pass a dig's check for
   standing rock, all at once or one at a time.
 - It has the stages that were asked for, and then one at 100. `blocks` lists them in turn, and the
@@ -282,7 +283,8 @@ road before it's saved. Those checks themselves use SQL, and are only tested.
 - That a stage lists its blocks in the same order with `if_moved` as without, and that bad percents,
   road names and leases are refused.
 - That a lease which covers the grid gives the same reply as none, byte for byte.
-- That a valid request is accepted, and that the largest pits get their answers.
+- That a valid request is accepted, and that the largest pits get their answers in time.
+- An upload's `dug`.
 - That a new pit is as quick as an old one, and that slow requests don't hold up the server.
 - Races between surveyors, who may call what, that a new token ends the last, and that a repeated dig
   or request for a token is done once.
