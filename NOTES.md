@@ -4,41 +4,32 @@
 None.
 
 ## What must always hold
-1. A plan has every remaining block that must come out above any block in it.
-2. A plan has nothing else: no block that's already dug, and none that its targets don't need.
-3. A block that several targets need counts once, so tonnes and value are exact sums over distinct
-   blocks.
-4. No plan touches a haul road. A target that needs a protected block is refused, and the refusal
-   shows a true chain from the target to that block.
-5. Pockets that are said to pay together do pay, and no other set of free pockets is worth more than
+1. A plan has its targets, and every remaining block that must come out above any block in it. It has
+   no other block, and so none that's already dug.
+2. Every total is an exact sum over distinct blocks, so a shared block counts once. The targets' `own`
+   and the `shared` add up to a plan's `totals`, and the stages add up to a best pit's.
+3. No plan touches a haul road. A target is refused for a road, and a pocket is called trapped, exactly
+   when it needs a protected block. The reply then shows a true chain from it to that block.
+4. Pockets that are said to pay together do pay, and no other set of free pockets is worth more than
    those that are said to pay.
-6. A block is dug only once, and never while a road protects it.
-7. Only surveyors and admins change what's known about a pit.
-8. A plan lists each block after all that must come out before it.
-9. Each target's `own` and the `shared` add up to the whole plan.
-10. A pocket is called trapped exactly when it needs a protected block.
-11. A dig leaves no block standing in the cone of one that it takes, unless it's `despite_slope`.
-12. An account has at most one token that works.
-13. Where a plan takes a block and leaves its side neighbour standing, it leaves nothing in the cone
-    that opens from the taken block at that neighbour's slope. The same goes for a dig that isn't
-    `despite_slope`.
-14. On an unchanged pit, a plan's blocks can be recorded as dug, all at once or one by one in the
-    plan's order, without `despite_slope`.
-15. No set of blocks that can be dug is worth more than the best pit, and any that's worth as much
-    has all of it. A set can be dug if it has whole cones, no protected block, and no block off the
-    request's lease.
-16. Every rule for a plan's blocks holds for the best pit: whole cones, no road touched, safe walls,
-    exact sums, and an order that can be recorded. A lease's line cuts no cone short, so a block that
-    needs one off the lease stays in the ground.
-17. The blocks up to any stage's end are exactly the pit at that percent, and the stages add up to
-    the `totals`.
-18. Asking what roads lock up changes no road, and nothing in the reply but `gain` and
-    `gain_past_edge`.
-19. No block off the lease is listed or counted, in the best pit, a stage or `gain`.
-20. A lease that covers the whole grid gives the same reply as no lease.
-21. Where `past_edge` is false, no cone leaves the grid's sides. The same goes for `gain_past_edge`.
-22. No dig is saved that takes a block straight below a protected one, even if it's `despite_slope`.
-23. A write that's repeated under its `idempotency-key` is done once, so a repeat ends no token.
+5. The best pit has whole cones, no protected block and no block off the request's lease, whose line
+   cuts no cone short. No other such set is worth more, and any that's worth as much has all of it.
+   Its stages and `gain` keep to the lease too, and a lease of the whole grid is the same as none.
+6. The blocks up to any stage's end are exactly the best pit at that percent.
+7. Asking what roads lock up changes no road, and nothing in the reply but `gain` and
+   `gain_past_edge`.
+8. A plan or a best pit lists each block after all that must come out before it. On an unchanged pit,
+   its blocks can be recorded as dug without `despite_slope`, all at once or one by one in that order.
+9. Where a block is taken and its side neighbour is left standing, nothing is left in the cone that
+   opens from the taken block at that neighbour's slope. This holds for a plan, a best pit, and a dig
+   that isn't `despite_slope`.
+10. Where `past_edge` or `gain_past_edge` is false, no cone of the blocks that it covers leaves the
+    grid's sides.
+11. A block is dug only once, and never while a road protects it or a block straight above it. Unless
+    a dig is `despite_slope`, it leaves no block standing in the cone of one that it takes.
+12. Only surveyors and admins change what's known about a pit.
+13. An account has at most one token that works.
+14. A write that's repeated under its `idempotency-key` is done once, so a repeat ends no token.
 
 ## Other rules
 - The service is one mine's, so every account can read every pit.
