@@ -46,7 +46,7 @@ fn compare_with_model(pit: Ground) -> Int {
   every_pocket = finder.find(pit).all
   all = every_pocket.first_items(7)
   bodies = all.map(pocket => copy pocket.blocks)
-  (found, best) = (appraise(pit, all), model.best(pit, bodies))
+  (found, best) = (appraise(pit, all), model.best_pockets(pit, bodies))
   for index, pocket in found.pockets {
     expect pocket.verdict == model.verdict(pit, bodies[index], best)
     expect pocket.alone == model.worth(pit, [bodies[index]])

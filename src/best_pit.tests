@@ -70,22 +70,16 @@ fn tiny_pit(seed: u64) -> Ground {
   Ground.of(whole.grid, blocks) else panic("they're still in order")
 }
 
-fn model_can_be_dug(pit: Ground, lease: Lease?, set: List<Size>) -> Bool {
-  samples.model_needed(pit, set) == set
-    and not model.is_trapped(pit, set)
-    and not model.is_off_lease(pit, lease, set)
-}
-
 test "of all the sets that can be dug, none is better than the best pit" (seed: u64) {
   pit = tiny_pit(seed)
   for lease in [none, some(samples.random_lease(pit.grid, seed))] {
     best = members(BestPit(pit, lease else Lease.whole(pit.grid)).set)
     most = model.totals_of(pit, best).all.value
-    expect model_can_be_dug(pit, lease, best)
+    expect model.can_be_dug(pit, lease, best)
     for bits in 0..1 << pit.blocks.size {
       set = members(List.filled_by(pit.blocks.size, at => ((bits >> at) & 1) == 1))
       value = model.totals_of(pit, set).all.value
-      if value < most or not model_can_be_dug(pit, lease, set) { continue }
+      if value < most or not model.can_be_dug(pit, lease, set) { continue }
       expect value == most and best.all(at => set.has(at))
     }
   }

@@ -1,4 +1,5 @@
 import random
+import ./model
 import ./samples { at, section }
 
 test "a search stays at a block until that's raised, and starts with the nearest bench" {
@@ -26,7 +27,7 @@ test "each search finds just what a slow model says is in its cone, with a lower
     labels[lower] += 1
     var expected = List<Size>(), found = List<Size>(), cursor = Cursor()
     for upper in held {
-      if not samples.model_needs(pit, pit.blocks[lower], pit.blocks[upper]) { continue }
+      if not model.needs(pit, pit.blocks[lower], pit.blocks[upper]) { continue }
       expected.grow_by(max(labels[lower] - labels[upper], 0), upper)
       labels[upper] = max(labels[upper], labels[lower])
     }

@@ -1,3 +1,4 @@
+import ./model
 import ./samples { section }
 
 const middle: List<Spot> = [Spot { x: 1, y: 0, z: 0 }]
@@ -22,15 +23,14 @@ test "a clear look stops holding once weak rock is put beside the dig" {
 
 test "looking again finds what the model does, however the pit has changed" (seed: u64, gone: u64) {
   whole = samples.random_pit(seed)
-  lost =
-    samples.model_needed(whole, samples.random_targets(whole, gone)).map(at => whole.blocks[at])
+  lost = model.needed(whole, samples.random_targets(whole, gone)).map(at => whole.blocks[at])
   less = Ground.of(whole.grid, whole.blocks.filter(block => not lost.has(block)))
     else panic("they're still in order")
   (earlier, later) = each((whole, less), (less, whole))
 
-  dug = samples.model_needed(earlier, samples.random_targets(earlier, seed))
+  dug = model.needed(earlier, samples.random_targets(earlier, seed))
   spots = dug.map(at => earlier.blocks[at].spot)
   taken = spots.filter_map(spot => later.find(spot))
   expect (Look(earlier, spots).again(later, spots)?.count else 0)
-    == samples.model_needed(later, taken).size - taken.size
+    == model.needed(later, taken).size - taken.size
 }

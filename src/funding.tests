@@ -1,4 +1,5 @@
 import random
+import ./model
 import ./samples { drawn, section }
 
 fn drawn_best(rows: [Str]) -> List<Text> {
@@ -26,7 +27,7 @@ fn expect_best_of_listed_needs(pit: Ground, values: [Int]) {
   needs = pit.blocks.map(lower => {
     List
       .filled_by(values.size, at => u32(at))
-      .filter(upper => samples.model_needs(pit, lower, pit.blocks[upper]))
+      .filter(upper => model.needs(pit, lower, pit.blocks[upper]))
   })
 
   expect best(pit, values) == closure.best(needs, values)

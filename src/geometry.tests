@@ -1,4 +1,4 @@
-import ./samples
+import ./model
 
 fn grid_of(x_metres: BlockSide, y_metres: BlockSide, z_metres: BlockSide) -> Grid {
   Grid { x_count: 21, y_count: 21, z_count: 10, x_metres, y_metres, z_metres }
@@ -38,7 +38,7 @@ test "no wall is steeper than its rule, or flatter than it has to be" (height: B
   grid = grid_of(3, 7, height)
   for tenths in 100..=900 {
     slope = Tenths.units(tenths)
-    expect grid.setback(slope) == samples.model_setback(grid, slope)
+    expect grid.setback(slope) == model.setback_for(grid, slope)
   }
 }
 

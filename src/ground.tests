@@ -1,3 +1,4 @@
+import ./model
 import ./samples { at, drawn, section }
 
 fn drawn_for(pit: Ground, x: Int, z: Int) -> List<Text> {
@@ -25,7 +26,7 @@ test "weak rock widens the wall above it, and not below" {
 test "what's needed agrees with a slow model" (pit_seed: u64, target_seed: u64) {
   pit = samples.random_pit(pit_seed)
   targets = samples.random_targets(pit, target_seed)
-  expect pit.needed_for(targets) == samples.model_needed(pit, targets)
+  expect pit.needed_for(targets) == model.needed(pit, targets)
 }
 
 test "blocks that are repeated, out of order or outside the grid make no ground" {

@@ -1190,7 +1190,7 @@ test "the server's plans agree with a slow model as the pit changes" (actions: A
             block.spot == at(x, z)
               and not block.is_protected
               and not model.is_under_road(pit, block.spot)
-              and (despite_slope or not left.any(upper => samples.model_needs(pit, block, upper)))
+              and (despite_slope or not left.any(upper => model.needs(pit, block, upper)))
           })
 
           expect reply.status() == if is_allowed { 201 } else { 409 }
@@ -1219,7 +1219,7 @@ test "the server's plans agree with a slow model as the pit changes" (actions: A
     pit = Ground.of(grid, left) else panic("they're still in order")
     for target, block in pit.blocks {
       if block.spot.z > 0 { continue }
-      needed = samples.model_needed(pit, [target]).map(index => pit.blocks[index])
+      needed = model.needed(pit, [target]).map(index => pit.blocks[index])
       plan = plan_for(admin(), [block.spot])
       if needed.any(upper => upper.is_protected) {
         expect plan.text_at("code") == "protected"
@@ -1232,7 +1232,7 @@ test "the server's plans agree with a slow model as the pit changes" (actions: A
 }
 
 fn sent_as(grid: Grid, block: Block) -> SentBlock {
-  rule = samples.slopes.find_where(slope => samples.model_setback(grid, slope) == block.setback)
+  rule = samples.slopes.find_where(slope => model.setback_for(grid, slope) == block.setback)
   Spot { x, y, z } = block.spot
   slope = "rule{rule else panic("a drawn block has one of those slopes")}"
   SentBlock { x, y, z, tonnes: block.tonnes, value: block.value, slope }
@@ -1280,8 +1280,8 @@ fn compare_plan(pit: Ground, seed: u64) -> Text {
     return "refused plan"
   }
 
-  needed = samples.model_needed(pit, targets)
-  alone = wanted.map(target => samples.model_needed(pit, target))
+  needed = model.needed(pit, targets)
+  alone = wanted.map(target => model.needed(pit, target))
   shared = needed.filter(at => alone.count(dug => dug.has(at)) > 1)
   expect plan.json_at("blocks") == json.encode(spots_of(pit, needed.reversed()))
   expect plan.json_at("totals") == json.encode(model.totals_of(pit, needed))
@@ -1304,7 +1304,8 @@ fn compare_report(pit: Ground) -> List<Text> {
   weights = model.pockets(pit).map(pocket => model.totals_of(pit, pocket).all.tonnes)
   least = (weights.sorted().reversed().get(7) else 0) + 0.001
   listed = model.pockets(pit).filter(pocket => model.totals_of(pit, pocket).all.tonnes >= least)
-  (report, best) = (admin().get("/pits/1/pockets?min_tonnes={least}"), model.best(pit, listed))
+  (report, best) =
+    (admin().get("/pits/1/pockets?min_tonnes={least}"), model.best_pockets(pit, listed))
   expect report.int_at("pockets.size") == listed.size
 
   var grouped = List<List<Size>>()
@@ -1326,7 +1327,7 @@ fn compare_report(pit: Ground) -> List<Text> {
     expect report.text_at("pockets.{index}.verdict") == verdict.name
     expect report.json_at("pockets.{index}.alone") == json.encode(model.worth(pit, [pocket]))
     expect past_edge_at(report, "pockets.{index}.past_edge")
-      == model.past_edge(pit, samples.model_needed(pit, pocket))
+      == model.past_edge(pit, model.needed(pit, pocket))
     if verdict is :pays_together { expect grouped.count(member => member == pocket) == 1 }
     if verdict is :trapped {
       chain = json.decode<List<Spot>>(report.json_at("pockets.{index}.trap.chain"))
@@ -1402,13 +1403,13 @@ fn with_roads_on(pit: Ground, protected: [Size]) -> Ground {
 fn compare_dig(pit: Ground, seed: u64) -> (Text, Ground) {
   var rng = random.new(seed), taken = Set.of(samples.random_targets(pit, seed)).keys()
   if taken.is_empty() { return ("no dig", copy pit) }
-  if rng.below(2) == 0 { taken = samples.model_needed(pit, taken) }
+  if rng.below(2) == 0 { taken = model.needed(pit, taken) }
   despite_slope = rng.below(4) == 0
   reply = dig(admin(), spots_of(pit, taken), despite_slope)
   for (code, applies) in [
     ("protected", taken.any(at => pit.blocks[at].is_protected)),
     ("under_road", taken.any(at => model.is_under_road(pit, pit.blocks[at].spot))),
-    ("covered", not despite_slope and samples.model_needed(pit, taken).size > taken.size),
+    ("covered", not despite_slope and model.needed(pit, taken).size > taken.size),
   ] {
     if applies {
       expect reply.text_at("code") == code
@@ -1597,8 +1598,7 @@ test "on a drawn pit, a plan is past_edge just if a wider grid would add waste t
     for target in spots_of(pit, samples.random_targets(pit, seed)) {
       plan = plan_for(admin(), [target])
       moved = wider.find(model.moved_along(target)) else panic("every block was moved")
-      expect past_edge_at(plan)
-        == (samples.model_needed(wider, [moved]).size > plan.int_at("blocks.size"))
+      expect past_edge_at(plan) == (model.needed(wider, [moved]).size > plan.int_at("blocks.size"))
     }
   })
 }

@@ -1,12 +1,70 @@
-// A slow model of totals, pockets and verdicts, written from README.md's words. A pocket is a list
-// of its blocks, from the highest down.
+// A slow model of every answer that the service gives, written from the words of SPEC.md and
+// README.md. It has cones, totals, the grid's edge, roads, pockets and the best pit, in that order.
+// A set of blocks is a list of their indexes.
+//
+// It must not call the code that it checks, or one slip would change both.
 import ./appraisal { Verdict, Worth }
 import ./closure
-import ./geometry { Grid, Spot }
+import ./geometry { Degrees, Grid, Spot }
 import ./ground { Block, Ground }
 import ./leases { Lease }
-import ./samples { model_needed }
 import ./totals { Tally, Totals }
+
+// ## Cones
+
+// The fewest millimetres that keep a bench's wall from being steeper than `slope`.
+pub fn setback_for(grid: Grid, slope: Degrees) -> Int {
+  height = F64(grid.z_metres) * 1000.0
+  var low = 0, high = 600_000
+  while low < high {
+    middle = (low + high) / 2
+    is_steeper = height.atan2(F64(middle)).to_degrees() > F64(slope) + 1e-13
+    if is_steeper { low = middle + 1 } else { high = middle }
+  }
+
+  low
+}
+
+// The flattest of a block's own rule, and those of the remaining blocks at its four sides.
+pub fn cone_setback(pit: Ground, block: Block) -> Int {
+  var flattest = block.setback
+  for other in pit.blocks {
+    step = (other.spot.x - block.spot.x, other.spot.y - block.spot.y, other.spot.z - block.spot.z)
+    if [(1, 0, 0), (-1, 0, 0), (0, 1, 0), (0, -1, 0)].has(step) {
+      flattest = max(flattest, other.setback)
+    }
+  }
+
+  flattest
+}
+
+pub fn in_cone(grid: Grid, apex: Spot, setback: Int, spot: Spot) -> Bool {
+  x = F64((spot.x - apex.x) * grid.x_metres.units)
+  y = F64((spot.y - apex.y) * grid.y_metres.units)
+  rise = spot.z - apex.z
+  rise > 0 and 10.0 * (x * x + y * y).sqrt() <= F64(rise * setback)
+}
+
+pub fn needs(pit: Ground, lower: Block, upper: Block) -> Bool {
+  in_cone(pit.grid, lower.spot, cone_setback(pit, lower), upper.spot)
+}
+
+pub fn needed(pit: Ground, targets: [Size]) -> List<Size> {
+  var found = Set.of(targets), waiting = copy targets
+  while waiting.pop() is some(lower) {
+    (apex, setback) = (pit.blocks[lower].spot, cone_setback(pit, pit.blocks[lower]))
+    for upper, block in pit.blocks {
+      if in_cone(pit.grid, apex, setback, block.spot) and not found.has(upper) {
+        found.add(upper)
+        waiting.push(upper)
+      }
+    }
+  }
+
+  found.keys().sorted()
+}
+
+// ## Totals
 
 fn tally(blocks: [Block]) -> Tally {
   Tally {
@@ -25,6 +83,8 @@ pub fn totals_of(pit: Ground, indexes: [Size]) -> Totals {
   }
 }
 
+// ## The grid's edge
+
 pub fn on_edge(pit: Ground, indexes: [Size]) -> Int {
   var edge = Set<Size>()
   for at in indexes {
@@ -42,8 +102,8 @@ pub fn on_edge(pit: Ground, indexes: [Size]) -> Int {
 pub fn past_edge(pit: Ground, indexes: [Size]) -> Bool {
   beyond = rim(pit.grid)
   indexes.any(at => {
-    (apex, setback) = (moved_along(pit.blocks[at].spot), samples.model_cone(pit, pit.blocks[at]))
-    beyond.any(spot => samples.model_in_cone(pit.grid, apex, setback, spot))
+    (apex, setback) = (moved_along(pit.blocks[at].spot), cone_setback(pit, pit.blocks[at]))
+    beyond.any(spot => in_cone(pit.grid, apex, setback, spot))
   })
 }
 
@@ -65,6 +125,35 @@ pub fn rim(grid: Grid) -> List<Spot> {
   spots
 }
 
+// ## Roads
+
+pub fn is_trapped(pit: Ground, targets: [Size]) -> Bool {
+  needed(pit, targets).any(at => pit.blocks[at].is_protected)
+}
+
+pub fn is_below(lower: Spot, upper: Spot) -> Bool {
+  lower.x == upper.x and lower.y == upper.y and lower.z < upper.z
+}
+
+pub fn is_under_road(pit: Ground, spot: Spot) -> Bool {
+  pit.blocks.any(upper => upper.is_protected and is_below(spot, upper.spot))
+}
+
+// Whether `chain` leads from a target to the lowest protected block that's needed, and each of its
+// blocks needs the next.
+pub fn is_true_chain(pit: Ground, targets: [Size], chain: [Spot]) -> Bool {
+  links = chain.filter_map(spot => pit.blocks.find_where(block => block.spot == spot))
+  taken = needed(pit, targets)
+  lowest = taken.first_where(at => pit.blocks[at].is_protected) else return false
+  links.size == chain.size
+    and targets.has(links[0])
+    and links[links.size - 1] == lowest
+    and every i in 1..links.size { needs(pit, pit.blocks[links[i - 1]], pit.blocks[links[i]]) }
+}
+
+// ## Pockets
+// A pocket is a list of its blocks, from the highest down.
+
 pub fn touches(a: Spot, b: Spot) -> Bool {
   (a.x - b.x).abs() + (a.y - b.y).abs() + (a.z - b.z).abs() == 1
 }
@@ -83,24 +172,12 @@ pub fn pockets(pit: Ground) -> List<List<Size>> {
 
 pub fn worth(pit: Ground, chosen: [List<Size>]) -> Worth {
   targets = chosen.flat_map(pocket => copy pocket)
-  (ore, waste) = (totals_of(pit, targets).ore, totals_of(pit, model_needed(pit, targets)).waste)
+  (ore, waste) = (totals_of(pit, targets).ore, totals_of(pit, needed(pit, targets)).waste)
   Worth { ore, waste, value: ore.value + waste.value }
 }
 
-pub fn is_trapped(pit: Ground, targets: [Size]) -> Bool {
-  model_needed(pit, targets).any(at => pit.blocks[at].is_protected)
-}
-
-pub fn is_below(lower: Spot, upper: Spot) -> Bool {
-  lower.x == upper.x and lower.y == upper.y and lower.z < upper.z
-}
-
-pub fn is_under_road(pit: Ground, spot: Spot) -> Bool {
-  pit.blocks.any(upper => upper.is_protected and is_below(spot, upper.spot))
-}
-
 // Tries every set. A set's subsets come before it, so the first of the best is the smallest.
-pub fn best(pit: Ground, all: [List<Size>]) -> List<List<Size>> {
+pub fn best_pockets(pit: Ground, all: [List<Size>]) -> List<List<Size>> {
   free = all.filter(pocket => not is_trapped(pit, pocket))
   var winner = List<List<Size>>(), most = ground.Money(0)
   for bits in 0..1 << free.size {
@@ -125,19 +202,7 @@ pub fn verdict(pit: Ground, pocket: List<Size>, winners: [List<Size>]) -> Verdic
   if winners.has(pocket) { :pays_together } else { :does_not_pay }
 }
 
-// Whether `chain` leads from a target to the lowest protected block that's needed, and each of its
-// blocks needs the next.
-pub fn is_true_chain(pit: Ground, targets: [Size], chain: [Spot]) -> Bool {
-  links = chain.filter_map(spot => pit.blocks.find_where(block => block.spot == spot))
-  needed = model_needed(pit, targets)
-  lowest = needed.first_where(at => pit.blocks[at].is_protected) else return false
-  links.size == chain.size
-    and targets.has(links[0])
-    and links[links.size - 1] == lowest
-    and every i in 1..links.size {
-      samples.model_needs(pit, pit.blocks[links[i - 1]], pit.blocks[links[i]])
-    }
-}
+// ## The best pit
 
 pub fn is_off_lease(pit: Ground, lease: Lease?, indexes: [Size]) -> Bool {
   Lease { x_from, x_to, y_from, y_to } = lease else return false
@@ -145,17 +210,22 @@ pub fn is_off_lease(pit: Ground, lease: Lease?, indexes: [Size]) -> Bool {
   spots.any(spot => spot.x < x_from or spot.x > x_to or spot.y < y_from or spot.y > y_to)
 }
 
+pub fn can_be_dug(pit: Ground, lease: Lease?, set: List<Size>) -> Bool {
+  needed(pit, set) == set and not is_trapped(pit, set) and not is_off_lease(pit, lease, set)
+}
+
 // Lists all that each block needs, and gives ore nothing if it needs a road or leaves the lease.
+// It borrows the report's search, which the real best pit doesn't use.
 pub fn best_pit(pit: Ground, lease: Lease? = none, percent: Int = 100) -> List<Size> {
   all = List.filled_by(pit.blocks.size, at => Size(at))
-  needs = all.map(at => model_needed(pit, [at]).map(upper => u32(upper)))
+  lists = all.map(at => needed(pit, [at]).map(upper => u32(upper)))
   values = all.map(at => {
-    is_free = needs[at].all(upper => not pit.blocks[upper].is_protected)
-      and not is_off_lease(pit, lease, needs[at].map(upper => Size(upper)))
+    is_free = lists[at].all(upper => not pit.blocks[upper].is_protected)
+      and not is_off_lease(pit, lease, lists[at].map(upper => Size(upper)))
     cents = pit.blocks[at].value.units
     if cents <= 0 { cents * 100 } else if is_free { cents * percent } else { 0 }
   })
 
-  set = closure.best(needs, values)
+  set = closure.best(lists, values)
   all.filter(at => set[at])
 }

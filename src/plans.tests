@@ -32,7 +32,7 @@ test "a chain may pass through weak rock, cross a gap, or be just the target" {
 test "a plan agrees with a slow model" (pit_seed: u64, target_seed: u64) {
   pit = samples.random_pit(pit_seed)
   targets = samples.random_targets(pit, target_seed)
-  needed = samples.model_needed(pit, targets).map(index => pit.blocks[index])
+  needed = model.needed(pit, targets).map(index => pit.blocks[index])
   match plan(pit, targets) {
     :planned(made) => {
       expect made.blocks == needed and not needed.any(block => block.is_protected)
@@ -42,7 +42,7 @@ test "a plan agrees with a slow model" (pit_seed: u64, target_seed: u64) {
       expect targets.has(chain[0]) and pit.blocks[chain[chain.size - 1]].is_protected
       expect model.is_true_chain(pit, targets, chain.map(index => pit.blocks[index].spot))
       for link in 1..chain.size {
-        expect samples.model_needs(pit, pit.blocks[chain[link - 1]], pit.blocks[chain[link]])
+        expect model.needs(pit, pit.blocks[chain[link - 1]], pit.blocks[chain[link]])
       }
     }
   }
@@ -57,7 +57,7 @@ test "no rock that stands beside a plan is left steeper than its rule" (seed: u6
       for wall in left {
         if wall.spot.z != taken.spot.z or not model.touches(wall.spot, taken.spot) { continue }
         expect not left.any(upper => {
-          samples.model_in_cone(pit.grid, taken.spot, wall.setback, upper.spot)
+          model.in_cone(pit.grid, taken.spot, wall.setback, upper.spot)
         })
       }
     }

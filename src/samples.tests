@@ -1,8 +1,9 @@
-// Pits for tests, and a slow model of what a target needs, written from the spec's words.
+// Pits, targets and leases for tests, either written out or drawn from a seed.
 import random
 import ./geometry { Degrees, Grid, Spot }
 import ./ground { Block, Ground }
 import ./leases { Lease }
+import ./model
 
 // Returns a section through a pit of 10 m cubes, drawn with its top bench first. Each block weighs
 // a tonne, and stands at 45 degrees.
@@ -74,7 +75,7 @@ pub fn random_pit(seed: u64) -> Ground {
           value: ground.Money(
             if rng.below(9) == 0 { 1 + rng.below(richest) } else { -rng.below(3) }
           ),
-          setback: model_setback(grid, slopes[rule]),
+          setback: model.setback_for(grid, slopes[rule]),
           is_protected: has_road and rng.below(25) == 0,
         })
       }
@@ -102,58 +103,6 @@ pub fn random_lease(grid: Grid, seed: u64) -> Lease {
 fn random_span(edit rng: random.Rng, count: Int) -> (Int, Int) {
   first = if rng.below(2) == 0 { 0 } else { rng.below(count) }
   (first, if rng.below(2) == 0 { count - 1 } else { first + rng.below(count - first) })
-}
-
-// The fewest millimetres that keep a bench's wall from being steeper than `slope`.
-pub fn model_setback(grid: Grid, slope: Degrees) -> Int {
-  height = F64(grid.z_metres) * 1000.0
-  var low = 0, high = 600_000
-  while low < high {
-    middle = (low + high) / 2
-    is_steeper = height.atan2(F64(middle)).to_degrees() > F64(slope) + 1e-13
-    if is_steeper { low = middle + 1 } else { high = middle }
-  }
-
-  low
-}
-
-// The flattest of a block's own rule, and those of the remaining blocks at its four sides.
-pub fn model_cone(pit: Ground, block: Block) -> Int {
-  var flattest = block.setback
-  for other in pit.blocks {
-    step = (other.spot.x - block.spot.x, other.spot.y - block.spot.y, other.spot.z - block.spot.z)
-    if [(1, 0, 0), (-1, 0, 0), (0, 1, 0), (0, -1, 0)].has(step) {
-      flattest = max(flattest, other.setback)
-    }
-  }
-
-  flattest
-}
-
-pub fn model_in_cone(grid: Grid, apex: Spot, setback: Int, spot: Spot) -> Bool {
-  x = F64((spot.x - apex.x) * grid.x_metres.units)
-  y = F64((spot.y - apex.y) * grid.y_metres.units)
-  rise = spot.z - apex.z
-  rise > 0 and 10.0 * (x * x + y * y).sqrt() <= F64(rise * setback)
-}
-
-pub fn model_needs(pit: Ground, lower: Block, upper: Block) -> Bool {
-  model_in_cone(pit.grid, lower.spot, model_cone(pit, lower), upper.spot)
-}
-
-pub fn model_needed(pit: Ground, targets: [Size]) -> List<Size> {
-  var found = Set.of(targets), waiting = copy targets
-  while waiting.pop() is some(lower) {
-    (apex, setback) = (pit.blocks[lower].spot, model_cone(pit, pit.blocks[lower]))
-    for upper, block in pit.blocks {
-      if model_in_cone(pit.grid, apex, setback, block.spot) and not found.has(upper) {
-        found.add(upper)
-        waiting.push(upper)
-      }
-    }
-  }
-
-  found.keys().sorted()
 }
 
 pub fn members(set: [Bool]) -> List<Size> {

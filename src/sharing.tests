@@ -1,3 +1,4 @@
+import ./model
 import ./samples { at, section }
 
 test "a target inside another's cone has no digging of its own" {
@@ -9,7 +10,7 @@ test "a target inside another's cone has no digging of its own" {
 }
 
 fn model_tonnes(pit: Ground, targets: [Size]) -> Int {
-  samples.model_needed(pit, targets).sum(index => pit.blocks[index].tonnes.units)
+  model.needed(pit, targets).sum(index => pit.blocks[index].tonnes.units)
 }
 
 test "the shares add up, and dropping a target saves its own" (pit_seed: u64, target_seed: u64) {
