@@ -15,7 +15,7 @@ import ./geometry { Grid, Spot }
 import ./ground { Block, Ground }
 import ./leases { Lease }
 import ./model
-import ./samples
+import ./samples { Rule, cubes, section, solid, waste }
 import ./staging { Stage }
 import ./totals { Tally, Totals }
 
@@ -211,30 +211,49 @@ fn put_road(client: TestClient, name: Str, spots: List<Spot>, pit: Int = 1) -> R
   client.put("/pits/{pit}/roads/{name}", json.object().put("blocks", spots).finish())
 }
 
-// Adds a pit that's drawn as for `samples.section`, and returns its id. Its road is called ramp.
-fn add_section(rows: [Str], name: Str = "North") -> Int {
-  id = post_pit(admin(), name, rows[0].size, 1, rows.size).int_at("id")
-  expect admin().put("/pits/{id}/slopes/rock", `{"degrees":45}`).status() == 204
-  expect admin().put("/pits/{id}/slopes/clay", `{"degrees":26.5}`).status() == 204
-  drawn = samples.section(rows).blocks
-  sent = drawn.map(block => SentBlock {
-    x: block.spot.x,
-    z: block.spot.z,
-    value: block.value,
-    slope: if block.setback == 10_000 { "rock" } else { "clay" },
-  })
+fn set_slope(rule: Rule, degrees: geometry.Degrees, pit: Int = 1) {
+  body = json.object().put("degrees", degrees).finish()
+  expect admin().put("/pits/{pit}/slopes/{rule.name}", body).status() == 204
+}
 
+// Puts any pit from samples.tests on the server, and returns its id. It gets every Rule as a slope
+// rule, and a road called ramp on any protected blocks.
+fn add_pit(pit: Ground, name: Str = "North") -> Int {
+  added = admin().post("/pits", json.object().text("name", name).put("grid", pit.grid).finish())
+  expect added.json_at("grid") == json.encode(pit.grid)
+  id = added.int_at("id")
+  for rule in Rule.all { set_slope(rule, rule.degrees, id) }
+
+  // A request needn't be in any order.
+  sent = pit.blocks.map(block => sent_as(pit.grid, block)).reversed()
   expect upload(admin(), sent, id).int_at("saved") == sent.size
-  road = drawn.filter(block => block.is_protected).map(block => block.spot)
+  road = pit.blocks.filter(block => block.is_protected).map(block => block.spot)
   if not road.is_empty() { expect put_road(admin(), "ramp", road, id).status() == 204 }
   id
+}
+
+// This takes the nearest rule, since no slope in tenths of a degree steps back exactly two blocks.
+fn sent_as(grid: Grid, block: Block) -> SentBlock {
+  rule = Rule.all.min_by(rule => (model.setback_for(grid, rule.degrees) - block.setback).abs())
+    else panic("there are rules")
+  Spot { x, y, z } = block.spot
+  SentBlock { x, y, z, tonnes: block.tonnes, value: block.value, slope: rule.name }
+}
+
+// A block that weighs what those of a solid pit do.
+fn block_at(spot: Spot, value: ground.Money = -100, rule: Rule = :rock) -> SentBlock {
+  SentBlock { x: spot.x, y: spot.y, z: spot.z, tonnes: 1_000, value, slope: rule.name }
+}
+
+fn spots_in(reply: Reply, path: Str = "blocks") -> List<Spot> {
+  json.decode<List<Spot>>(reply.json_at(path))
 }
 
 test "blocks are listed by bench, and can be surveyed again or deleted" {
   with_server(() => {
     (sue, pat) = (add_account("sue", :surveyor), add_account("pat", :planner))
-    _ = add_section(["...", ".5."])
-    _ = add_section(["...", ".5."], "South")
+    _ = add_pit(section(["...", ".5."]))
+    _ = add_pit(section(["...", ".5."]), "South")
     again = SentBlock { x: 1, z: 0, tonnes: 2700.125, value: 0.07, slope: "clay" }
     expect upload(pat, [again]).status() == 403 and upload(sue, [again]).status() == 200
     expect pat.get("/pits/1/blocks?x=1&z=0").json_at("items")
@@ -251,7 +270,7 @@ test "blocks are listed by bench, and can be surveyed again or deleted" {
 
 test "an upload with one bad block saves none" {
   with_server(() => {
-    _ = add_section(["  "])
+    _ = add_pit(section(["  "]))
     good = SentBlock { x: 0, z: 0 }
     for (bad, code) in [
       (good, "repeated"),
@@ -274,7 +293,7 @@ test "an upload with one bad block saves none" {
 test "a road can be moved and removed, and until then its blocks can't be deleted" {
   with_server(() => {
     (sue, pat) = (add_account("sue", :surveyor), add_account("pat", :planner))
-    _ = add_section(["==."])
+    _ = add_pit(section(["==."]))
     expect put_road(pat, "ramp", [at(2, 0)]).status() == 403
     expect pat.delete("/pits/1/roads/ramp").status() == 403
     expect pat.get("/pits/1/roads").json_at("items") == `[{"name":"ramp","block_count":2}]`
@@ -290,7 +309,7 @@ test "a road can be moved and removed, and until then its blocks can't be delete
 
 test "a road has to lie on blocks, and stays where it was if it doesn't" {
   with_server(() => {
-    _ = add_section(["=. "])
+    _ = add_pit(section(["=. "]))
     refusal = put_road(admin(), "ramp", [at(1, 0), at(2, 0)])
     expect refusal.text_at("code") == "no_block" and refusal.text_at("field") == "blocks[1]"
     expect put_road(admin(), "ramp", [at(1, 0), at(1, 0)]).text_at("code") == "repeated"
@@ -314,7 +333,7 @@ fn plan_for(client: TestClient, spots: [Spot], kind: Str = "block") -> Reply {
 test "a plan counts a shared block once, and lists its blocks from the top down" {
   with_server(() => {
     pat = add_account("pat", :planner)
-    _ = add_section([".....", ".3.4."])
+    _ = add_pit(section([".....", ".3.4."]))
     plan = plan_for(pat, [at(1, 0), at(3, 0)])
     expect plan.json_at("totals.all") == `{"blocks":7,"tonnes":7.000,"value":2.00}`
     expect plan.json_at("totals.ore") == `{"blocks":2,"tonnes":2.000,"value":7.00}`
@@ -329,33 +348,24 @@ test "a plan counts a shared block once, and lists its blocks from the top down"
 
 test "a plan follows a change to a slope rule" {
   with_server(() => {
-    _ = add_section([".....", "..9.."])
+    _ = add_pit(section([".....", "..9.."]))
     for (degrees, count) in [(45, 4), (90, 2), (20, 6)] {
-      _ = admin().put("/pits/1/slopes/rock", json.object().int("degrees", degrees).finish())
+      set_slope(:rock, geometry.Tenths(degrees))
       expect plan_for(admin(), [at(2, 0)]).int_at("totals.all.blocks") == count
     }
   })
 }
 
-// Adds the first pit, with the slope rule "rock" at 45 degrees.
-fn add_grid(grid: Grid) {
-  added = admin().post("/pits", json.object().text("name", "North").put("grid", grid).finish())
-  expect added.json_at("grid") == json.encode(grid)
-  expect admin().put("/pits/1/slopes/rock", `{"degrees":45}`).status() == 204
-}
-
 test "a plan follows each of a block's three sizes" {
   with_server(() => {
     grid = Grid { x_count: 7, y_count: 5, z_count: 2, x_metres: 4, y_metres: 7.5, z_metres: 12 }
-    add_grid(grid)
+    _ = add_pit(solid(grid, _ => :rock))
     expect admin().get("/pits/1").json_at("grid") == json.encode(grid)
     expect admin().get("/pits").json_at("items.0.grid") == json.encode(grid)
-    _ = upload(admin(), List.filled_by(70, n => SentBlock { x: n % 7, y: n / 7 % 5, z: n / 35 }))
 
     // A circle of 12 m reaches three cells along x, and two in the rows on either side.
     target = Spot { x: 3, y: 2, z: 0 }
-    above = json.decode<List<Spot>>(plan_for(admin(), [target]).json_at("blocks"))
-      .filter(spot => spot.z == 1)
+    above = spots_in(plan_for(admin(), [target])).filter(spot => spot.z == 1)
     expect List.filled_by(5, y => above.count(spot => spot.y == y)) == [0, 5, 7, 5, 0]
 
     // A dig loads the pit in another way, under its lock.
@@ -366,8 +376,7 @@ test "a plan follows each of a block's three sizes" {
 
 test "a plan counts its blocks on the grid's edge, and a corner once" {
   with_server(() => {
-    add_grid(Grid { x_count: 3, y_count: 3, z_count: 2, x_metres: 10, y_metres: 10, z_metres: 10 })
-    _ = upload(admin(), List.filled_by(18, n => SentBlock { x: n % 3, y: n / 3 % 3, z: n / 9 }))
+    _ = add_pit(waste(3, 3, 2))
     plan = plan_for(admin(), [Spot { x: 1, y: 1, z: 0 }])
     expect plan.int_at("blocks.size") == 6 and plan.int_at("on_edge") == 4
     expect plan_for(admin(), [at(0, 1)]).int_at("on_edge") == 1
@@ -376,8 +385,8 @@ test "a plan counts its blocks on the grid's edge, and a corner once" {
 
 test "a target under a road is refused with its chain, until no road is there" {
   with_server(() => {
-    _ = add_section(["=...", "..~.", "...9"])
-    _ = add_section(["====", "====", "===="], "South")
+    _ = add_pit(section(["=...", "..~.", "...9"]))
+    _ = add_pit(section(["====", "====", "===="]), "South")
     expect put_road(admin(), "spur", [at(0, 2)]).status() == 204
     refusal = plan_for(admin(), [at(3, 0)])
     expect refusal.status() == 409 and refusal.text_at("code") == "protected"
@@ -394,7 +403,7 @@ test "a target under a road is refused with its chain, until no road is there" {
 test "a plan needs a pit, and targets that are in it" {
   with_server(() => {
     expect plan_for(admin(), [at(0, 0)]).status() == 404
-    _ = add_section([". "])
+    _ = add_pit(section([". "]))
     expect plan_for(anonymous(), [at(0, 0)]).status() == 401
     expect plan_for(admin(), []).status() == 400
     for spot in [at(1, 0), at(999, 999)] {
@@ -406,7 +415,7 @@ test "a plan needs a pit, and targets that are in it" {
 
 test "any block of a pocket targets all of it" {
   with_server(() => {
-    _ = add_section(["=.....", "..23..", "...4.."])
+    _ = add_pit(section(["=.....", "..23..", "...4.."]))
     expect plan_for(admin(), [at(3, 1)]).int_at("totals.ore.blocks") == 1
     expect plan_for(admin(), [at(3, 1)], "pocket").json_at("totals.ore.value") == "9.00"
     expect plan_for(admin(), [at(3, 1), at(3, 0)], "pocket").text_at("code") == "repeated"
@@ -430,7 +439,7 @@ fn planned_count(spot: Spot) -> Int { plan_for(admin(), [spot]).int_at("totals.a
 test "a dug block leaves the plans, even if it's surveyed again, until its dig is withdrawn" {
   with_server(() => {
     (sue, pat) = (add_account("sue", :surveyor), add_account("pat", :planner))
-    _ = add_section(["...", ".9."])
+    _ = add_pit(section(["...", ".9."]))
     expect dig(pat, [at(0, 1)]).status() == 403
     expect dig(sue, [at(0, 1), at(1, 1)]).int_at("recorded_by") == 2
     expect upload(sue, [SentBlock { x: 0, z: 1 }]).status() == 200
@@ -442,7 +451,7 @@ test "a dug block leaves the plans, even if it's surveyed again, until its dig i
     expect pat.get("/pits/1/digs").int_at("items.0.block_count") == 2
     expect sue.delete("/pits/1/blocks/0/0/1").text_at("code") == "dug"
 
-    _ = add_section(["."], "South")
+    _ = add_pit(section(["."]), "South")
     expect sue.delete("/pits/2/digs/1").status() == 404
     expect pat.delete("/pits/1/digs/1").status() == 403
     expect sue.delete("/pits/1/digs/1").status() == 204
@@ -452,7 +461,7 @@ test "a dug block leaves the plans, even if it's surveyed again, until its dig i
 
 test "a dig under standing rock is refused, unless the surveyor insists" {
   with_server(() => {
-    _ = add_section([".....", ".....", "..9.."])
+    _ = add_pit(section([".....", ".....", "..9.."]))
     refusal = dig(admin(), [at(1, 1), at(1, 2)])
     expect refusal.status() == 409 and refusal.text_at("code") == "covered"
     expect refusal.contains("(2 in all), starting with x 2, y 0, z 2")
@@ -465,7 +474,7 @@ test "a dig under standing rock is refused, unless the surveyor insists" {
 
 test "a protected block can't be dug, nor a dug block protected" {
   with_server(() => {
-    _ = add_section(["=.."])
+    _ = add_pit(section(["=.."]))
     expect dig(admin(), [at(1, 0), at(0, 0)], despite_slope: true).text_at("code") == "protected"
     expect dig(admin(), [at(1, 0)]).status() == 201
     expect put_road(admin(), "spur", [at(1, 0)]).text_at("code") == "no_block"
@@ -487,7 +496,7 @@ test "a protected block can't be dug, nor a dug block protected" {
 
 test "rock straight below a road can't be dug, though a steep wall beside it can" {
   with_server(() => {
-    _ = add_section([".....", ".....", "....."])
+    _ = add_pit(section([".....", ".....", "....."]))
     for name in ["spur", "ramp"] { expect put_road(admin(), name, [at(2, 2)]).status() == 204 }
     for z in 0..2 {
       for despite_slope in [false, true] {
@@ -513,7 +522,7 @@ test "rock straight below a road can't be dug, though a steep wall beside it can
 
 test "the refusal names the first of its own pit's roads over the block, as it was written" {
   with_server(() => {
-    for pit in ["North", "South"] { _ = add_section(["..", " .", "..", "..", ".."], pit) }
+    for pit in ["North", "South"] { _ = add_pit(section(["..", " .", "..", "..", ".."]), pit) }
     name = `b "é" {spot} ` + "w".repeat(87)
     expect put_road(admin(), "a", [at(0, 2)], 2).status() == 204
     expect put_road(admin(), "a", [at(0, 0), at(1, 2)]).status() == 204
@@ -527,7 +536,7 @@ test "the refusal names the first of its own pit's roads over the block, as it w
 test "when two surveyors dig a block as a third protects it, only one succeeds" {
   with_server(() => {
     surveyors = ["sue", "sam", "sid"].map(name => add_account(name, :surveyor))
-    _ = add_section(["."])
+    _ = add_pit(section(["."]))
     builder = each(0..3)
     statuses = tasks.map_index(3, i => {
       if i == builder { return put_road(surveyors[i], "ramp", [at(0, 0)]).status() }
@@ -543,7 +552,7 @@ test "when two surveyors dig a block as a third protects it, only one succeeds" 
 test "digs that are sent with other changes to their pit are all recorded" {
   with_server(() => {
     surveyors = ["sue", "sam", "sid", "sal"].map(name => add_account(name, :surveyor))
-    _ = add_section(["... "])
+    _ = add_pit(section(["... "]))
     uploader = each(0..4)
     statuses = tasks.map_index(4, i => {
       if i == uploader {
@@ -560,7 +569,7 @@ test "digs that are sent with other changes to their pit are all recorded" {
 
 test "a retry gets the first dig, even if a reply is lost" {
   with_server(() => {
-    _ = add_section(["."])
+    _ = add_pit(section(["."]))
     client = admin().with_header("idempotency-key", "k")
     _ = simulate(only: [:lost_reply], () => dig(client, [at(0, 0)]))
     expect dig(client, [at(0, 0)]).status() == 201
@@ -577,7 +586,7 @@ fn verdicts(query: Str = "") -> List<Text> {
 
 test "the report names the pockets that pay together, and the road over a trapped one" {
   with_server(() => {
-    _ = add_section([".......=.", ".3.3...9."])
+    _ = add_pit(section([".......=.", ".3.3...9."]))
     report = add_account("pat", :planner).get("/pits/1/pockets")
     expect verdicts() == ["trapped", "pays_together", "pays_together"]
     expect report.json_at("pockets.0.top") == json.encode(at(7, 0))
@@ -594,7 +603,7 @@ test "the report names the pockets that pay together, and the road over a trappe
 
 test "verdicts follow the digging and the roads" {
   with_server(() => {
-    _ = add_section([".....", ".3.3."])
+    _ = add_pit(section([".....", ".3.3."]))
     _ = put_road(admin(), "ramp", [at(4, 1)])
     expect verdicts() == ["trapped", "does_not_pay"]
     _ = dig(admin(), [at(0, 1)])
@@ -608,7 +617,7 @@ test "verdicts follow the digging and the roads" {
 
 test "small pockets can be left out of the report" {
   with_server(() => {
-    _ = add_section(["11.1"])
+    _ = add_pit(section(["11.1"]))
     expect verdicts("?min_tonnes=2").size == 1 and verdicts("?min_tonnes=2.001").is_empty()
     expect admin().get("/pits/1/pockets?min_tonnes=-1").status() == 400
   })
@@ -616,57 +625,43 @@ test "small pockets can be left out of the report" {
 
 // ## Weak rock beside strong
 
-// Adds the first pit, of 10 m cubes. Each has 1,000 tonnes of granite or clay that costs 100.
-fn add_granite_and_clay(x_count: Int, y_count: Int, z_count: Int, is_clay: fn(Spot) -> Bool) {
-  expect post_pit(admin(), "North", x_count, y_count, z_count).status() == 201
-  set_slopes(granite: 80, clay: 45)
-  sent = List.filled_by(x_count * y_count * z_count, n => {
-    spot = Spot { x: n % x_count, y: n / x_count % y_count, z: n / x_count / y_count }
-    rock_at(spot, if is_clay(spot) { "clay" } else { "granite" })
-  })
-
-  expect upload(admin(), sent).status() == 200
-}
-
-fn set_slopes(granite: Int, clay: Int) {
-  for (name, degrees) in [("granite", granite), ("clay", clay)] {
-    body = json.object().int("degrees", degrees).finish()
-    expect admin().put("/pits/1/slopes/{name}", body).status() == 204
-  }
-}
-
-fn rock_at(spot: Spot, slope: Str, value: ground.Money = -100) -> SentBlock {
-  SentBlock { x: spot.x, y: spot.y, z: spot.z, tonnes: 1_000, value, slope }
-}
-
-fn planned_spots(target: Spot) -> List<Spot> {
-  json.decode<List<Spot>>(plan_for(admin(), [target]).json_at("blocks"))
-}
-
 test "a footwall of clay isn't left standing at granite's slope" {
   with_server(() => {
-    add_granite_and_clay(80, 1, 20, spot => 10 * spot.x + 7 * spot.z < 400)
-    set_slopes(granite: 55, clay: 30)
-    spots = planned_spots(at(40, 0))
+    _ = add_pit(solid(cubes(80, 1, 20), spot => {
+      if 10 * spot.x + 7 * spot.z < 400 { :clay } else { :granite }
+    }))
+
+    set_slope(:granite, 55)
+    set_slope(:clay, 30)
+    spots = spots_in(plan_for(admin(), [at(40, 0)]))
     expect spots.size == 658
     expect spots.filter(spot => spot.z == 19) == List.filled_by(65, n => at(72 - n, 19))
   })
 }
 
-test "a column of granite in clay is planned at clay's slope, and is still granite" {
+fn column_of_granite() -> Ground {
+  solid(cubes(5, 1, 3), spot => if spot.x == 2 { :granite } else { :rock })
+}
+
+// The blocks at `weaker` are ordinary rock.
+fn granite_except(grid: Grid, weaker: [Spot]) -> Ground {
+  solid(grid, spot => if weaker.has(spot) { :rock } else { :granite })
+}
+
+test "a column of granite in weaker rock is planned at that rock's slope, and is still granite" {
   with_server(() => {
-    add_granite_and_clay(5, 1, 3, spot => spot.x != 2)
+    _ = add_pit(column_of_granite())
     expect plan_for(admin(), [at(2, 0)]).json_at("totals.all")
       == `{"blocks":9,"tonnes":9000.000,"value":-900.00}`
-    expect planned_spots(at(2, 0))
+    expect spots_in(plan_for(admin(), [at(2, 0)]))
       == List.filled_by(5, n => at(4 - n, 2)) + [at(3, 1), at(2, 1), at(1, 1), at(2, 0)]
     expect admin().get("/pits/1/blocks?x=2&z=0").text_at("items.0.slope") == "granite"
   })
 }
 
-test "a shaft with clay walls is only recorded if the surveyor insists" {
+test "a shaft with weaker walls is only recorded if the surveyor insists" {
   with_server(() => {
-    add_granite_and_clay(5, 1, 3, spot => spot.x != 2)
+    _ = add_pit(column_of_granite())
     shaft = List.filled_by(3, z => at(2, z))
     refusal = dig(admin(), shaft)
     expect refusal.status() == 409 and refusal.text_at("code") == "covered"
@@ -675,10 +670,10 @@ test "a shaft with clay walls is only recorded if the surveyor insists" {
   })
 }
 
-test "a pocket pays for its clay walls, and is trapped by a road on them" {
+test "a pocket pays for its weaker walls, and is trapped by a road on them" {
   with_server(() => {
-    add_granite_and_clay(5, 1, 3, spot => spot.x != 2)
-    expect upload(admin(), [rock_at(at(2, 0), "granite", 500)]).status() == 200
+    _ = add_pit(column_of_granite())
+    expect upload(admin(), [block_at(at(2, 0), 500, :granite)]).status() == 200
     expect verdicts() == ["does_not_pay"]
     expect admin().get("/pits/1/pockets").json_at("pockets.0.alone.value") == "-300.00"
 
@@ -692,21 +687,21 @@ test "a pocket pays for its clay walls, and is trapped by a road on them" {
 
 test "a flat slope doesn't spread on from block to block" {
   with_server(() => {
-    add_granite_and_clay(7, 1, 3, spot => spot.x < 2 or spot.x > 4)
-    expect planned_spots(at(3, 0)) == [at(3, 2), at(3, 1), at(3, 0)]
+    _ = add_pit(solid(cubes(7, 1, 3), spot => if 2 <= spot.x <= 4 { :granite } else { :rock }))
+    expect spots_in(plan_for(admin(), [at(3, 0)])) == [at(3, 2), at(3, 1), at(3, 0)]
     expect planned_count(at(2, 0)) == 9
   })
 }
 
-test "clay has a say at a block's side, but not above, below or at a corner" {
+test "weaker rock has a say at a block's side, but not above, below or at a corner" {
   with_server(() => {
     (target, above) = (Spot { x: 1, y: 1, z: 1 }, Spot { x: 1, y: 1, z: 2 })
-    add_granite_and_clay(3, 3, 3, spot => [at(0, 1), Spot { x: 1, y: 1, z: 0 }, above].has(spot))
-    expect planned_spots(target) == [above, target]
+    _ = add_pit(granite_except(cubes(3, 3, 3), [at(0, 1), Spot { x: 1, y: 1, z: 0 }, above]))
+    expect spots_in(plan_for(admin(), [target])) == [above, target]
 
     (x, y) = each((1, 0), (1, 2), (0, 1), (2, 1))
-    expect upload(admin(), [rock_at(Spot { x, y, z: 1 }, "clay")]).status() == 200
-    expect planned_spots(target) == [
+    expect upload(admin(), [block_at(Spot { x, y, z: 1 })]).status() == 200
+    expect spots_in(plan_for(admin(), [target])) == [
       Spot { ..above, y: 2 },
       Spot { ..above, x: 2 },
       above,
@@ -717,22 +712,22 @@ test "clay has a say at a block's side, but not above, below or at a corner" {
   })
 }
 
-test "clay that's been dug has no say, until its dig is withdrawn" {
+test "weaker rock that's been dug has no say, until its dig is withdrawn" {
   with_server(() => {
-    add_granite_and_clay(5, 1, 2, spot => spot == at(1, 0))
-    beside_clay = [at(3, 1), at(2, 1), at(1, 1), at(2, 0)]
-    expect planned_spots(at(2, 0)) == beside_clay
+    _ = add_pit(granite_except(cubes(5, 1, 2), [at(1, 0)]))
+    widened = [at(3, 1), at(2, 1), at(1, 1), at(2, 0)]
+    expect spots_in(plan_for(admin(), [at(2, 0)])) == widened
     expect dig(admin(), [at(1, 0), at(0, 1), at(1, 1), at(2, 1)]).status() == 201
-    expect planned_spots(at(2, 0)) == [at(2, 0)]
+    expect spots_in(plan_for(admin(), [at(2, 0)])) == [at(2, 0)]
     expect admin().delete("/pits/1/digs/1").status() == 204
-    expect planned_spots(at(2, 0)) == beside_clay
+    expect spots_in(plan_for(admin(), [at(2, 0)])) == widened
   })
 }
 
-test "granite and the clay beside it can be dug at the same moment" {
+test "granite and the weaker rock beside it can be dug at the same moment" {
   with_server(() => {
     surveyors = ["sue", "sam"].map(name => add_account(name, :surveyor))
-    add_granite_and_clay(3, 1, 2, spot => spot == at(0, 0))
+    _ = add_pit(granite_except(cubes(3, 1, 2), [at(0, 0)]))
     expect dig(admin(), [at(0, 1), at(1, 1), at(2, 1)]).status() == 201
     first = each(0..2)
     statuses = tasks.map_index(2, i => dig(surveyors[i], [at((first + i) % 2, 0)]).status())
@@ -742,16 +737,11 @@ test "granite and the clay beside it can be dug at the same moment" {
 
 // ## The best pit
 
-// Adds the first pit, one cell thick and at 45 degrees. It's all waste until `set_values`.
-fn add_waste(x_count: Int, z_count: Int) { add_granite_and_clay(x_count, 1, z_count, _ => true) }
-
 fn set_values(spots: [Spot], value: ground.Money) {
-  expect upload(admin(), spots.map(spot => rock_at(spot, "clay", value))).status() == 200
+  expect upload(admin(), spots.map(spot => block_at(spot, value))).status() == 200
 }
 
 fn ask_best(body: Str = "\{}") -> Reply { admin().post("/pits/1/best", body) }
-
-fn blocks_in(reply: Reply) -> List<Spot> { json.decode<List<Spot>>(reply.json_at("blocks")) }
 
 fn without_gain(reply: Reply) -> Text {
   reply.body
@@ -772,19 +762,19 @@ fn row(first: Int, last: Int, z: Int) -> List<Spot> {
 
 test "the best pit leaves a pocket's deep ore, unless that does better than break even" {
   with_server(() => {
-    add_waste(7, 3)
+    _ = add_pit(waste(7, 1, 3))
     set_values([at(3, 1)], 500)
     set_values([at(3, 0)], 100)
     expect verdicts() == ["does_not_pay"]
     expect admin().get("/pits/1/pockets").json_at("pockets.0.alone.value") == "-100.00"
     reply = ask_best()
     expect reply.json_at("totals.all") == `{"blocks":4,"tonnes":4000.000,"value":200.00}`
-    expect blocks_in(reply) == row(2, 4, 2) + [at(3, 1)]
+    expect spots_in(reply) == row(2, 4, 2) + [at(3, 1)]
     expect reply.json_at("stages") == "[\{\"percent\":100,\"totals\":{reply.json_at("totals")}}]"
     expect reply.int_at("on_edge") == 0 and not reply.contains("gain")
 
     set_values([at(3, 0)], 400)
-    expect blocks_in(ask_best()) == blocks_in(reply)
+    expect spots_in(ask_best()) == spots_in(reply)
     set_values([at(3, 0)], 400.01)
     expect tally_at(ask_best(), "totals.all") == (9, 200.01)
   })
@@ -792,23 +782,23 @@ test "the best pit leaves a pocket's deep ore, unless that does better than brea
 
 test "a road can leave the best pit empty, but doesn't get it refused" {
   with_server(() => {
-    add_waste(5, 2)
+    _ = add_pit(waste(5, 1, 2))
     set_values([at(1, 0), at(3, 0)], 275)
     expect tally_at(ask_best(), "totals.all") == (7, 50) and ask_best().int_at("on_edge") == 2
 
     expect put_road(admin(), "ramp", [at(4, 1)]).status() == 204
     reply = ask_best()
-    expect reply.status() == 200 and blocks_in(reply).is_empty()
+    expect reply.status() == 200 and spots_in(reply).is_empty()
     expect reply.json_at("stages") == json.encode([Stage { percent: 100, totals: Totals {} }])
 
     moved = ask_best(`{"if_moved":["ramp"]}`)
-    expect blocks_in(moved).is_empty()
+    expect spots_in(moved).is_empty()
     expect tally_at(moved, "gain.all") == (7, 50) and tally_at(moved, "gain.ore") == (2, 550)
   })
 }
 
 fn add_pocket_under_two_roads() {
-  add_waste(7, 2)
+  _ = add_pit(waste(7, 1, 2))
   set_values(row(1, 5, 0), 300)
   for name in ["ramp", "spur"] { expect put_road(admin(), name, [at(6, 1)]).status() == 204 }
 }
@@ -819,7 +809,7 @@ test "the best pit takes what it can of a trapped pocket" {
     expect verdicts() == ["trapped"]
     reply = ask_best()
     expect tally_at(reply, "totals.all") == (10, 600) and reply.int_at("on_edge") == 1
-    expect blocks_in(reply) == row(0, 5, 1) + row(1, 4, 0)
+    expect spots_in(reply) == row(0, 5, 1) + row(1, 4, 0)
   })
 }
 
@@ -837,7 +827,7 @@ test "a block that two roads protect is only gained if both are moved" {
 test "each road that might be moved is one of the pit's own, and is listed once" {
   with_server(() => {
     add_pocket_under_two_roads()
-    expect put_road(admin(), "lane", [at(0, 0)], add_section(["."], "South")).status() == 204
+    expect put_road(admin(), "lane", [at(0, 0)], add_pit(section(["."]), "South")).status() == 204
     for name in ["lane", "", "\\u0000"] {
       lacking = ask_best("\{\"if_moved\":[\"ramp\",\"{name}\"]}")
       expect lacking.status() == 409 and lacking.text_at("code") == "no_road"
@@ -853,37 +843,37 @@ test "each road that might be moved is one of the pit's own, and is listed once"
   })
 }
 
-test "the best pit follows a cone that narrows as clay is dug" {
+test "the best pit follows a cone that narrows as weaker rock is dug" {
   with_server(() => {
-    add_granite_and_clay(5, 1, 2, spot => spot == at(1, 0))
-    expect upload(admin(), [rock_at(at(2, 0), "granite", 250)]).status() == 200
-    expect blocks_in(ask_best()).is_empty()
+    _ = add_pit(granite_except(cubes(5, 1, 2), [at(1, 0)]))
+    expect upload(admin(), [block_at(at(2, 0), 250, :granite)]).status() == 200
+    expect spots_in(ask_best()).is_empty()
     expect dig(admin(), [at(1, 0)] + row(0, 2, 1)).status() == 201
-    expect blocks_in(ask_best()) == [at(2, 0)] and tally_at(ask_best(), "totals.all") == (1, 250)
+    expect spots_in(ask_best()) == [at(2, 0)] and tally_at(ask_best(), "totals.all") == (1, 250)
   })
 }
 
 test "an upload says how many of its blocks are already dug, and no answer counts those" {
   with_server(() => {
-    add_waste(5, 2)
+    _ = add_pit(waste(5, 1, 2))
     survey = (row(0, 4, 0) + row(0, 4, 1)).map(
-      spot => rock_at(spot, "clay", if spot == at(2, 0) { 150 } else { -100 })
+      spot => block_at(spot, if spot == at(2, 0) { 150 } else { -100 })
     )
     expect upload(admin(), survey).body == `{"saved":10,"dug":0}`
     expect dig(admin(), row(1, 3, 1)).status() == 201
-    fill = row(0, 3, 1).map(spot => rock_at(spot, "clay", -80))
+    fill = row(0, 3, 1).map(spot => block_at(spot, -80))
     expect upload(admin(), fill).body == `{"saved":4,"dug":3}`
     expect tally_at(ask_best(), "totals.all") == (1, 150)
 
     expect upload(admin(), []).body == `{"saved":0,"dug":0}`
-    south = add_section([".....", "....."], "South")
+    south = add_pit(section([".....", "....."]), "South")
     expect upload(admin(), fill, south).body == `{"saved":4,"dug":0}`
   })
 }
 
 test "stages say what to dig first, and can be recorded in their order" {
   with_server(() => {
-    add_waste(11, 3)
+    _ = add_pit(waste(11, 1, 3))
     for (spot, value) in [(at(2, 1), 1_000), (at(7, 1), 500), (at(2, 0), 450)] {
       set_values([spot], ground.Money(value))
     }
@@ -895,19 +885,19 @@ test "stages say what to dig first, and can be recorded in their order" {
     expect stages.map(stage => stage.totals.all.value) == [0, 700, 0, 200, 50]
     expect tally_at(reply, "totals.all") == (13, 950)
 
-    spots = blocks_in(reply)
+    spots = spots_in(reply)
     expect spots[..4] == row(1, 3, 2) + [at(2, 1)]
     for stage in [spots[..4], spots[4..8], spots[8..]] {
       expect dig(admin(), stage).status() == 201
     }
 
-    expect blocks_in(ask_best()).is_empty()
+    expect spots_in(ask_best()).is_empty()
   })
 }
 
 test "a percent of ore's value isn't rounded to the cent" {
   with_server(() => {
-    add_waste(1, 2)
+    _ = add_pit(waste(1, 1, 2))
     (value, count) = each((ground.Money(1_000), 0), (ground.Money(1_000.01), 2))
     set_values([at(0, 0)], value)
     expect ask_best(`{"stages":[10]}`).int_at("stages.0.totals.all.blocks") == count
@@ -936,7 +926,7 @@ test "there are up to five stages, at whole percents that rise from 1 to 99" {
 
 test "a percent's refusal doesn't offer 100" {
   with_server(() => {
-    add_waste(1, 1)
+    _ = add_pit(waste(1, 1, 1))
     for percent in ["0", "-1", "100", "101", "50.5", "1e30", "null", `"50"`] {
       refusal = ask_best("\{\"stages\":[{percent}]}")
       expect refusal.status() == 400 and refusal.text_at("field") == "stages[0]"
@@ -949,7 +939,7 @@ test "a percent's refusal doesn't offer 100" {
 
 test "a refused percent is told a range, whose ends are both accepted" (percent: Int) {
   with_server(() => {
-    add_waste(1, 1)
+    _ = add_pit(waste(1, 1, 1))
     reply = ask_on(none, [percent])
     expect reply.status() == if 1 <= percent <= 99 { 200 } else { 400 }
     if reply.status() == 200 { return }
@@ -979,7 +969,7 @@ fn ask_on(lease: Lease?, stages: List<Int> = [], if_moved: List<Text> = []) -> R
 }
 
 fn add_two_pockets() {
-  add_waste(11, 2)
+  _ = add_pit(waste(11, 1, 2))
   set_values([at(2, 0)], 500)
   set_values([at(8, 0)], 700)
 }
@@ -991,7 +981,7 @@ test "the best pit keeps to its lease, and to the grid's numbers" {
     expect ask_on(along_x(0, 5)).json_at("totals.all")
       == `{"blocks":4,"tonnes":4000.000,"value":200.00}`
     east = ask_on(along_x(6, 10))
-    expect tally_at(east, "totals.all") == (4, 400) and blocks_in(east) == row(7, 9, 1) + [at(8, 0)]
+    expect tally_at(east, "totals.all") == (4, 400) and spots_in(east) == row(7, 9, 1) + [at(8, 0)]
     expect ask_on(along_x(0, 10)).body == ask_best().body
     expect ask_best(`{"lease":null}`).body == ask_best().body
   })
@@ -1004,7 +994,7 @@ test "a planner may ask about a lease, which may have nothing that pays, and isn
     tight = pat.post("/pits/1/best", `{"lease":{"x_from":1,"x_to":3,"y_from":0,"y_to":0}}`)
     expect tally_at(tight, "totals.all") == (4, 200) and tight.int_at("on_edge") == 0
     barren = pat.post("/pits/1/best", `{"lease":{"x_from":4,"x_to":6,"y_from":0,"y_to":0}}`)
-    expect barren.status() == 200 and blocks_in(barren).is_empty()
+    expect barren.status() == 200 and spots_in(barren).is_empty()
     expect barren.json_at("stages") == json.encode([Stage { percent: 100, totals: Totals {} }])
     expect tally_at(ask_best(), "totals.all") == (8, 600)
   })
@@ -1012,7 +1002,7 @@ test "a planner may ask about a lease, which may have nothing that pays, and isn
 
 test "a lease has ends along y too" {
   with_server(() => {
-    add_granite_and_clay(5, 9, 2, _ => true)
+    _ = add_pit(waste(5, 9, 2))
     set_values([Spot { x: 2, y: 2, z: 0 }], 800)
     set_values([Spot { x: 2, y: 6, z: 0 }], 900)
     south = ask_on(Lease { x_from: 0, x_to: 4, y_from: 0, y_to: 4 })
@@ -1023,7 +1013,7 @@ test "a lease has ends along y too" {
 
 test "a lease's line may run through a pocket, and isn't the grid's edge" {
   with_server(() => {
-    add_waste(4, 1)
+    _ = add_pit(waste(4, 1, 1))
     set_values(row(0, 3, 0), 100)
     (middle, end) = (ask_on(along_x(1, 2)), ask_on(along_x(3, 3)))
     expect tally_at(middle, "totals.all") == (2, 200) and middle.int_at("on_edge") == 0
@@ -1034,18 +1024,18 @@ test "a lease's line may run through a pocket, and isn't the grid's edge" {
 test "ore under a wall that crosses the line is left, until the rock beyond has been dug" {
   with_server(() => {
     add_two_pockets()
-    expect blocks_in(ask_on(along_x(0, 2))).is_empty()
+    expect spots_in(ask_on(along_x(0, 2))).is_empty()
     expect dig(admin(), row(1, 2, 1) + [at(2, 0)]).text_at("code") == "covered"
 
     expect dig(admin(), [at(3, 1)]).status() == 201
-    spots = blocks_in(ask_on(along_x(0, 2)))
+    spots = spots_in(ask_on(along_x(0, 2)))
     expect spots == row(1, 2, 1) + [at(2, 0)] and dig(admin(), spots).status() == 201
   })
 }
 
 test "the stages keep to the lease" {
   with_server(() => {
-    add_waste(15, 2)
+    _ = add_pit(waste(15, 1, 2))
     for (x, value) in [(2, 1_000), (7, 500), (12, 2_000)] {
       set_values([at(x, 0)], ground.Money(value))
     }
@@ -1063,7 +1053,7 @@ test "the gain keeps to the lease, wherever the moved roads lie" {
     expect put_road(admin(), "ramp", [at(3, 1), at(7, 1)]).status() == 204
     expect put_road(admin(), "spur", [at(10, 1)]).status() == 204
     moved = ask_on(along_x(0, 5), if_moved: ["ramp"])
-    expect blocks_in(moved).is_empty() and tally_at(moved, "gain.all") == (4, 200)
+    expect spots_in(moved).is_empty() and tally_at(moved, "gain.all") == (4, 200)
     expect tally_at(ask_on(none, if_moved: ["ramp"]), "gain.all") == (8, 600)
     expect ask_on(along_x(0, 5), if_moved: ["spur"]).json_at("gain") == json.encode(Totals {})
 
@@ -1102,7 +1092,7 @@ fn past_edge_at(reply: Reply, path: Str = "past_edge") -> Bool {
 
 // The report lists these from right to left.
 fn add_pocket_at_the_edge_and_two_inside() {
-  add_waste(9, 2)
+  _ = add_pit(waste(9, 1, 2))
   set_values([at(0, 0)], 250)
   set_values([at(4, 0), at(6, 0)], 275)
 }
@@ -1137,7 +1127,7 @@ test "so do a trapped pocket, and the gain from moving its road" {
 
 test "a cone may leave the grid through dug cells, or only just touch its edge" {
   with_server(() => {
-    add_waste(5, 3)
+    _ = add_pit(waste(5, 1, 3))
     expect dig(admin(), [at(0, 2), at(1, 2), at(0, 1)]).status() == 201
     for (target, count, on_edge, past_edge) in [
       (at(1, 0), 5, 0, true),
@@ -1153,7 +1143,7 @@ test "a cone may leave the grid through dug cells, or only just touch its edge" 
 
 test "a cone may leave the grid along y" {
   with_server(() => {
-    add_granite_and_clay(5, 3, 3, _ => true)
+    _ = add_pit(waste(5, 3, 3))
     shallow = plan_for(admin(), [Spot { x: 2, y: 1, z: 1 }])
     expect shallow.int_at("blocks.size") == 6 and not past_edge_at(shallow)
     expect past_edge_at(plan_for(admin(), [Spot { x: 2, y: 1, z: 0 }]))
@@ -1177,9 +1167,9 @@ test "the server's plans agree with a slow model as the pit changes" (actions: A
   set_time_limit(120s)
   with_server(() => {
     rows = ["....=", ".~...", "..9.."]
-    _ = add_section(rows)
-    grid = samples.section(rows).grid
-    var surveyed = samples.section(rows).blocks, dug = List<(Int, Spot)>()
+    _ = add_pit(section(rows))
+    grid = section(rows).grid
+    var surveyed = section(rows).blocks, dug = List<(Int, Spot)>()
     for action in actions {
       left = surveyed.filter(block => not dug.any(record => record.1 == block.spot))
       pit = Ground.of(grid, left) else panic("they're still in order")
@@ -1231,28 +1221,7 @@ test "the server's plans agree with a slow model as the pit changes" (actions: A
   })
 }
 
-fn sent_as(grid: Grid, block: Block) -> SentBlock {
-  rule = samples.slopes.find_where(slope => model.setback_for(grid, slope) == block.setback)
-  Spot { x, y, z } = block.spot
-  slope = "rule{rule else panic("a drawn block has one of those slopes")}"
-  SentBlock { x, y, z, tonnes: block.tonnes, value: block.value, slope }
-}
-
 fn spots_of(pit: Ground, indexes: [Size]) -> List<Spot> { indexes.map(at => pit.blocks[at].spot) }
-
-fn add_drawn_pit(pit: Ground) {
-  add_grid(pit.grid)
-  for rule, degrees in samples.slopes {
-    body = json.object().put("degrees", degrees).finish()
-    expect admin().put("/pits/1/slopes/rule{rule}", body).status() == 204
-  }
-
-  // A request needn't be in any order.
-  expect upload(admin(), pit.blocks.map(block => sent_as(pit.grid, block)).reversed()).status()
-    == 200
-  road = pit.blocks.filter(block => block.is_protected).map(block => block.spot)
-  if not road.is_empty() { expect put_road(admin(), "ramp", road).status() == 204 }
-}
 
 // Compares the plan for a few blocks and pockets with the model, and returns what kind it was.
 fn compare_plan(pit: Ground, seed: u64) -> Text {
@@ -1276,7 +1245,7 @@ fn compare_plan(pit: Ground, seed: u64) -> Text {
   (plan, targets) = (post_plan(admin(), asked), wanted.flat_map(target => copy target))
   if model.is_trapped(pit, targets) {
     expect plan.status() == 409 and plan.text_at("trap.road") == "ramp"
-    expect model.is_true_chain(pit, targets, json.decode<List<Spot>>(plan.json_at("trap.chain")))
+    expect model.is_true_chain(pit, targets, spots_in(plan, "trap.chain"))
     return "refused plan"
   }
 
@@ -1310,7 +1279,7 @@ fn compare_report(pit: Ground) -> List<Text> {
 
   var grouped = List<List<Size>>()
   for index in 0..report.int_at("groups.size") {
-    tops = json.decode<List<Spot>>(report.json_at("groups.{index}.pockets"))
+    tops = spots_in(report, "groups.{index}.pockets")
     members = best.filter(pocket => tops.has(pit.blocks[pocket[0]].spot))
     together = model.worth(pit, members)
     saving = together.value - members.sum(member => model.worth(pit, [member]).value)
@@ -1330,7 +1299,7 @@ fn compare_report(pit: Ground) -> List<Text> {
       == model.past_edge(pit, model.needed(pit, pocket))
     if verdict is :pays_together { expect grouped.count(member => member == pocket) == 1 }
     if verdict is :trapped {
-      chain = json.decode<List<Spot>>(report.json_at("pockets.{index}.trap.chain"))
+      chain = spots_in(report, "pockets.{index}.trap.chain")
       expect model.is_true_chain(pit, pocket, chain)
     }
 
@@ -1354,7 +1323,7 @@ fn compare_best(pit: Ground, seed: u64, lease: Lease? = none) -> Text {
     taken.extend(added.reversed())
   }
 
-  expect taken.sorted() == model.best_pit(pit, lease) and blocks_in(reply) == spots_of(pit, taken)
+  expect taken.sorted() == model.best_pit(pit, lease) and spots_in(reply) == spots_of(pit, taken)
   expect reply.json_at("stages") == json.encode(stages)
   expect reply.json_at("totals") == json.encode(model.totals_of(pit, taken))
   expect reply.int_at("on_edge") == model.on_edge(pit, taken)
@@ -1425,7 +1394,7 @@ fn compare_dig(pit: Ground, seed: u64) -> (Text, Ground) {
 // Returns the kinds of answer that were compared.
 fn compare_drawn_pit(seed: u64) -> List<Text> {
   var pit = samples.random_pit(seed), kinds = List<Text>()
-  add_drawn_pit(pit)
+  _ = add_pit(pit)
   kinds.push(compare_gain(pit, seed))
   for round in 0..3 {
     kinds.push(compare_plan(pit, seed +% u64(round)))
@@ -1460,16 +1429,16 @@ test "the drawn pits get every kind of answer from the server" {
 fn compare_drawn_lease(seed: u64) -> List<Text> {
   pit = samples.random_pit(seed)
   lease = samples.random_lease(pit.grid, seed)
-  add_drawn_pit(pit)
+  _ = add_pit(pit)
   var kinds: List<Text> = [compare_gain(pit, seed, lease), compare_best(pit, seed, lease)]
 
   whole = Lease { x_from: 0, x_to: pit.grid.x_count - 1, y_from: 0, y_to: pit.grid.y_count - 1 }
   roads: List<Text> = if pit.blocks.any(block => block.is_protected) { ["ramp"] } else { [] }
   expect ask_on(whole, [50], roads).body == ask_on(none, [50], roads).body
 
-  spots = blocks_in(ask_on(lease, random_percents(seed)))
+  spots = spots_in(ask_on(lease, random_percents(seed)))
   if not spots.is_empty() {
-    if spots.size < blocks_in(ask_best()).size { kinds.push("smaller pit") }
+    if spots.size < spots_in(ask_best()).size { kinds.push("smaller pit") }
     expect dig(admin(), spots).status() == 201
   }
 
@@ -1497,11 +1466,11 @@ test "on a drawn pit, a plan can be recorded all at once, or block by block" (se
   set_time_limit(120s)
   with_server(() => {
     pit = samples.random_pit(seed)
-    add_drawn_pit(pit)
+    _ = add_pit(pit)
     targets = Set.of(samples.random_targets(pit, seed)).keys()
     if targets.is_empty() or model.is_trapped(pit, targets) { return }
 
-    spots = json.decode<List<Spot>>(plan_for(admin(), spots_of(pit, targets)).json_at("blocks"))
+    spots = spots_in(plan_for(admin(), spots_of(pit, targets)))
     expect dig(admin(), spots).status() == 201
     expect admin().delete("/pits/1/digs/1").status() == 204
     for spot in spots { expect dig(admin(), [spot]).status() == 201 }
@@ -1511,8 +1480,8 @@ test "on a drawn pit, a plan can be recorded all at once, or block by block" (se
 test "on a drawn pit, the best pit can be recorded all at once, or block by block" (seed: u64) {
   set_time_limit(120s)
   with_server(() => {
-    add_drawn_pit(samples.random_pit(seed))
-    spots = blocks_in(ask_best(json.object().put("stages", random_percents(seed)).finish()))
+    _ = add_pit(samples.random_pit(seed))
+    spots = spots_in(ask_best(json.object().put("stages", random_percents(seed)).finish()))
     if spots.is_empty() { return }
 
     expect dig(admin(), spots).status() == 201
@@ -1525,7 +1494,7 @@ test "on a drawn pit, despite_slope lets a dig take any rock but what holds up a
   set_time_limit(120s)
   with_server(() => {
     pit = with_roads_on(samples.random_pit(seed), [])
-    add_drawn_pit(pit)
+    _ = add_pit(pit)
     var rng = random.new(seed), free = pit.blocks.map(block => block.spot)
     rng.shuffle(edit free)
     var laid = List<(Text, Spot)>()
@@ -1553,7 +1522,7 @@ test "on a drawn pit, `dug` counts just the uploaded blocks that can't be planne
   set_time_limit(120s)
   with_server(() => {
     pit = with_roads_on(samples.random_pit(seed), [])
-    add_drawn_pit(pit)
+    _ = add_pit(pit)
     var rng = random.new(seed)
     for _ in 0..2 {
       _ = dig(admin(), pit.blocks.filter(_ => rng.below(5) == 0).map(block => block.spot), true)
@@ -1569,7 +1538,7 @@ test "on a drawn pit, `dug` counts just the uploaded blocks that can't be planne
     })
 
     spots = Set.of(cells).keys()
-    reply = upload(admin(), spots.map(spot => rock_at(spot, "rock")))
+    reply = upload(admin(), spots.map(spot => block_at(spot)))
     expect reply.int_at("saved") == spots.size
     var uncounted = 0
     for spot in spots {
@@ -1593,7 +1562,7 @@ test "on a drawn pit, a plan is past_edge just if a wider grid would add waste t
   set_time_limit(120s)
   with_server(() => {
     pit = with_roads_on(samples.random_pit(seed), [])
-    add_drawn_pit(pit)
+    _ = add_pit(pit)
     wider = with_waste_around(pit)
     for target in spots_of(pit, samples.random_targets(pit, seed)) {
       plan = plan_for(admin(), [target])

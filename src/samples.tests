@@ -5,10 +5,20 @@ import ./ground { Block, Ground }
 import ./leases { Lease }
 import ./model
 
+// The slope rules of these pits. Rock is the ordinary kind, and clay is weak.
+pub table Rule | degrees: Degrees {
+  basalt       | 90
+  granite      | 80
+  limestone    | 59
+  rock         | 45
+  shale        | 33.5
+  clay         | 26.5
+}
+
 // Returns a section through a pit of 10 m cubes, drawn with its top bench first. Each block weighs
 // a tonne, and stands at 45 degrees.
 //   .  waste that costs 1        1 to 9  ore that earns that much
-//   =  waste under a haul road   ~       weak waste, whose wall steps back two blocks a bench
+//   =  waste under a haul road   ~       clay that costs 1, whose wall steps back two blocks a bench
 pub fn section(rows: [Str]) -> Ground {
   var blocks = List<Block>()
   for z, row in rows.reversed() {
@@ -27,7 +37,24 @@ pub fn section(rows: [Str]) -> Ground {
   Ground.of(cubes(rows[0].size, 1, rows.size), blocks) else panic("the rows have one length")
 }
 
-fn cubes(x_count: Int, y_count: Int, z_count: Int) -> Grid {
+// Returns a pit with a block in every cell. Each weighs 1,000 tonnes, and costs 100.
+pub fn solid(grid: Grid, rule_at: fn(Spot) -> Rule) -> Ground {
+  blocks = List.filled_by(grid.x_count * grid.y_count * grid.z_count, n => {
+    row = n / grid.x_count
+    spot = Spot { x: n % grid.x_count, y: row % grid.y_count, z: row / grid.y_count }
+    setback = model.setback_for(grid, rule_at(spot).degrees)
+    Block { spot, tonnes: 1_000, value: -100, setback }
+  })
+
+  Ground.of(grid, blocks) else panic("they were added in order")
+}
+
+// Returns a solid pit of 10 m cubes, all of ordinary rock.
+pub fn waste(x_count: Int, y_count: Int, z_count: Int) -> Ground {
+  solid(cubes(x_count, y_count, z_count), _ => :rock)
+}
+
+pub fn cubes(x_count: Int, y_count: Int, z_count: Int) -> Grid {
   Grid { x_count, y_count, z_count, x_metres: 10, y_metres: 10, z_metres: 10 }
 }
 
@@ -45,7 +72,7 @@ pub fn drawn(pit: Ground, chosen: [Size]) -> List<Text> {
   rows.reversed().map(row => row.utf8_lossy())
 }
 
-pub const slopes: List<Degrees> = [90, 59, 45, 33.5]
+const drawn_rules: List<Rule> = [:basalt, :limestone, :rock, :shale]
 const sides: List<geometry.BlockSide> = [5, 7.25, 10, 10, 12.5, 20]
 
 // Returns a pit of up to 7 by 4 by 5 cells, which are seldom cubes. It has gaps, four slopes, some
@@ -63,19 +90,19 @@ pub fn random_pit(seed: u64) -> Ground {
   }
 
   (has_road, richest) = (rng.below(2) == 0, 1 + rng.below(20))
-  (is_mixed, usual) = (rng.below(2) == 0, rng.below(slopes.size))
+  (is_mixed, usual) = (rng.below(2) == 0, rng.below(drawn_rules.size))
   for z in 0..grid.z_count {
     for y in 0..grid.y_count {
       for x in 0..grid.x_count {
         if rng.below(6) == 0 { continue }
-        rule = if is_mixed or rng.below(6) == 0 { rng.below(slopes.size) } else { usual }
+        rule = if is_mixed or rng.below(6) == 0 { rng.below(drawn_rules.size) } else { usual }
         blocks.push(Block {
           spot: Spot { x, y, z },
           tonnes: ground.Tonnes.units(1 + rng.below(5_000)),
           value: ground.Money(
             if rng.below(9) == 0 { 1 + rng.below(richest) } else { -rng.below(3) }
           ),
-          setback: model.setback_for(grid, slopes[rule]),
+          setback: model.setback_for(grid, drawn_rules[rule].degrees),
           is_protected: has_road and rng.below(25) == 0,
         })
       }
