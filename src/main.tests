@@ -16,87 +16,23 @@ import ./ground { Block, Ground }
 import ./leases { Lease }
 import ./model
 import ./samples { Rule, cubes, section, solid, waste }
+import ./scenes/steps {
+  SentBlock, add_account, add_pit, admin, admin_token, along_x, ask_best, ask_on, at, block_at, dig,
+  past_edge_at, plan_for, planned_count, post_pit, post_plan, put_road, row, set_slope, set_values,
+  spots_in, tally_at, under_key, upload, verdicts, with_token, without_gain,
+}
 import ./staging { Stage }
 import ./totals { Tally, Totals }
 
 with scenarios
-
-const admin_token: Str = "the admin's token for tests"
+with Keys, KeyChecks = secrets()
 
 // The test database accepts any client, so its password is empty.
-with Keys, KeyChecks =
+pub fn secrets() -> FakeKeys {
   FakeKeys.with_keys([("DATABASE_URL", "".bytes), ("ADMIN_TOKEN", admin_token.bytes)])
-
-fn with_server(scene: fn()) { test_db.run(main, database.Migrations.steps, scene) }
-
-fn with_token(name: Str, token: Str) -> TestClient {
-  as_user(name).with_header("authorization", "Bearer {token}")
 }
 
-fn admin() -> TestClient { with_token("admin", admin_token) }
-
-fn add_account(name: Str, role: Role) -> TestClient {
-  body = json.object().text("name", name).text("role", role.name).finish()
-  id = admin().post("/accounts", body).int_at("id")
-  with_token(name, admin().post("/accounts/{id}/token", "").text_at("token"))
-}
-
-// Asks for a pit of 10 m cubes.
-fn post_pit(client: TestClient, name: Str, x_count: Int, y_count: Int, z_count: Int) -> Reply {
-  grid = json.object()
-    .int("x_count", x_count)
-    .int("y_count", y_count)
-    .int("z_count", z_count)
-    .int("x_metres", 10)
-    .int("y_metres", 10)
-    .int("z_metres", 10)
-  client.post("/pits", json.object().text("name", name).object("grid", grid).finish())
-}
-
-// ## Accounts
-
-test "only admins hand out tokens, and a new token ends the last one" {
-  with_server(() => {
-    sue = add_account("sue", :surveyor)
-    expect sue.post("/accounts/2/token", "").status() == 403
-    expect sue.post("/accounts", `{"name":"bo","role":"admin"}`).status() == 403
-    expect admin().post("/accounts/2/token", "").status() == 201
-    expect post_pit(sue, "North", 3, 3, 3).status() == 401
-  })
-}
-
-fn under_key(key: Str) -> TestClient { admin().with_header("idempotency-key", key) }
-
-test "a repeated request for a token issues nothing, and leaves the first token working" {
-  with_server(() => {
-    id = admin().post("/accounts", `{"name":"pat","role":"planner"}`).int_at("id")
-    issued = under_key("a").post("/accounts/{id}/token", "")
-    first = with_token("first", issued.text_at("token"))
-    repeat = under_key("a").post("/accounts/{id}/token", "")
-    expect issued.status() == 201 and repeat.status() == 409
-    expect repeat.text_at("code") == "already_done" and first.get("/pits").status() == 200
-
-    second = with_token("second", under_key("b").post("/accounts/{id}/token", "").text_at("token"))
-    expect second.get("/pits").status() == 200 and first.get("/pits").status() == 401
-  })
-}
-
-test "a request for a token and its twins issue just one, which works" {
-  with_server(() => {
-    _ = add_account("pat", :planner)
-    replies = tasks.map_index(3, _ => under_key("a").post("/accounts/2/token", ""))
-    expect replies.map(reply => reply.status()).sorted() == [201, 409, 409]
-    issued = replies.first_where(reply => reply.status() == 201) else panic("one was")
-    expect with_token("pat", issued.text_at("token")).get("/pits").status() == 200
-  })
-}
-
-test "the first admin isn't issued a token, which couldn't end ADMIN_TOKEN" {
-  with_server(() => {
-    refusal = admin().post("/accounts/1/token", "")
-    expect refusal.status() == 409 and refusal.text_at("code") == "token_is_setting"
-  })
-}
+pub fn with_server(scene: fn()) { test_db.run(main, database.Migrations.steps, scene) }
 
 test "an upgrade ends a token that was stored for the first admin, and no other" {
   steps = database.Migrations.steps
@@ -106,29 +42,6 @@ test "an upgrade ends a token that was stored for the first admin, and no other"
     """
   test_db.run(main, steps[..9], inserts: [stored], () => {
     expect test_db.rows("select name from account where token_hash is not null") == [["sue"]]
-  })
-}
-
-type AccountIds = List<AccountId> where it.size <= 8
-type AccountId = Int where 1 <= it <= 4
-
-test "an account's only working token is the last that it was given" (asked: AccountIds) {
-  with_server(() => {
-    var given: List<List<TestClient>> = [[admin()]]
-    for role in Role.all { given.push([add_account(role.name, role)]) }
-
-    for id in asked {
-      reply = admin().post("/accounts/{id}/token", "")
-      if reply.status() == 201 {
-        given[id - 1].push(with_token("{id}", reply.text_at("token")))
-      }
-
-      for clients in given {
-        for index, client in clients {
-          expect client.get("/pits").status() == if index == clients.size - 1 { 200 } else { 401 }
-        }
-      }
-    }
   })
 }
 
@@ -191,63 +104,6 @@ test "a pit that has all its slope rules can still change them" {
 }
 
 // ## Blocks
-
-data SentBlock is json.Json {
-  x: Int,
-  y: Int = 0,
-  z: Int,
-  tonnes: ground.Tonnes = 1,
-  value: ground.Money = -1,
-  slope: Text = "rock",
-}
-
-fn upload(client: TestClient, sent: List<SentBlock>, pit: Int = 1) -> Reply {
-  client.post("/pits/{pit}/blocks", json.object().put("blocks", sent).finish())
-}
-
-fn at(x: Int, z: Int) -> Spot { Spot { x, y: 0, z } }
-
-fn put_road(client: TestClient, name: Str, spots: List<Spot>, pit: Int = 1) -> Reply {
-  client.put("/pits/{pit}/roads/{name}", json.object().put("blocks", spots).finish())
-}
-
-fn set_slope(rule: Rule, degrees: geometry.Degrees, pit: Int = 1) {
-  body = json.object().put("degrees", degrees).finish()
-  expect admin().put("/pits/{pit}/slopes/{rule.name}", body).status() == 204
-}
-
-// Puts any pit from samples.tests on the server, and returns its id. It gets every Rule as a slope
-// rule, and a road called ramp on any protected blocks.
-fn add_pit(pit: Ground, name: Str = "North") -> Int {
-  added = admin().post("/pits", json.object().text("name", name).put("grid", pit.grid).finish())
-  expect added.json_at("grid") == json.encode(pit.grid)
-  id = added.int_at("id")
-  for rule in Rule.all { set_slope(rule, rule.degrees, id) }
-
-  // A request needn't be in any order.
-  sent = pit.blocks.map(block => sent_as(pit.grid, block)).reversed()
-  expect upload(admin(), sent, id).int_at("saved") == sent.size
-  road = pit.blocks.filter(block => block.is_protected).map(block => block.spot)
-  if not road.is_empty() { expect put_road(admin(), "ramp", road, id).status() == 204 }
-  id
-}
-
-// This takes the nearest rule, since no slope in tenths of a degree steps back exactly two blocks.
-fn sent_as(grid: Grid, block: Block) -> SentBlock {
-  rule = Rule.all.min_by(rule => (model.setback_for(grid, rule.degrees) - block.setback).abs())
-    else panic("there are rules")
-  Spot { x, y, z } = block.spot
-  SentBlock { x, y, z, tonnes: block.tonnes, value: block.value, slope: rule.name }
-}
-
-// A block that weighs what those of a solid pit do.
-fn block_at(spot: Spot, value: ground.Money = -100, rule: Rule = :rock) -> SentBlock {
-  SentBlock { x: spot.x, y: spot.y, z: spot.z, tonnes: 1_000, value, slope: rule.name }
-}
-
-fn spots_in(reply: Reply, path: Str = "blocks") -> List<Spot> {
-  json.decode<List<Spot>>(reply.json_at(path))
-}
 
 test "blocks are listed by bench, and can be surveyed again or deleted" {
   with_server(() => {
@@ -319,16 +175,6 @@ test "a road has to lie on blocks, and stays where it was if it doesn't" {
 }
 
 // ## Plans
-
-// Each target is its kind, "block" or "pocket", and a spot.
-fn post_plan(client: TestClient, asked: [(Text, Spot)]) -> Reply {
-  targets = asked.map(((kind, spot)) => "\{\"{kind}\":{json.encode(spot)}}")
-  client.post("/pits/1/plan", "\{\"targets\":[{targets.join(",")}]}")
-}
-
-fn plan_for(client: TestClient, spots: [Spot], kind: Str = "block") -> Reply {
-  post_plan(client, spots.map(spot => (copy kind, spot)))
-}
 
 test "a plan counts a shared block once, and lists its blocks from the top down" {
   with_server(() => {
@@ -428,13 +274,6 @@ test "any block of a pocket targets all of it" {
 }
 
 // ## Digs
-
-fn dig(client: TestClient, spots: List<Spot>, despite_slope: Bool = false) -> Reply {
-  body = json.object().put("blocks", spots).put("despite_slope", despite_slope).finish()
-  client.post("/pits/1/digs", body)
-}
-
-fn planned_count(spot: Spot) -> Int { plan_for(admin(), [spot]).int_at("totals.all.blocks") }
 
 test "a dug block leaves the plans, even if it's surveyed again, until its dig is withdrawn" {
   with_server(() => {
@@ -578,11 +417,6 @@ test "a retry gets the first dig, even if a reply is lost" {
 }
 
 // ## Pockets
-
-fn verdicts(query: Str = "") -> List<Text> {
-  report = admin().get("/pits/1/pockets{query}")
-  List.filled_by(report.int_at("pockets.size"), index => report.text_at("pockets.{index}.verdict"))
-}
 
 test "the report names the pockets that pay together, and the road over a trapped one" {
   with_server(() => {
@@ -736,29 +570,6 @@ test "granite and the weaker rock beside it can be dug at the same moment" {
 }
 
 // ## The best pit
-
-fn set_values(spots: [Spot], value: ground.Money) {
-  expect upload(admin(), spots.map(spot => block_at(spot, value))).status() == 200
-}
-
-fn ask_best(body: Str = "\{}") -> Reply { admin().post("/pits/1/best", body) }
-
-fn without_gain(reply: Reply) -> Text {
-  reply.body
-    .replace(",\"gain\":{reply.json_at("gain")}", "")
-    .replace(",\"gain_past_edge\":{reply.json_at("gain_past_edge")}", "")
-}
-
-// Returns how many blocks the tally at `path` has, and their value.
-fn tally_at(reply: Reply, path: Str) -> (Int, ground.Money) {
-  tally = json.decode<Tally>(reply.json_at(path))
-  (tally.blocks, tally.value)
-}
-
-// From `last` back to `first`, as replies list them.
-fn row(first: Int, last: Int, z: Int) -> List<Spot> {
-  List.filled_by(last - first + 1, n => at(last - n, z))
-}
 
 test "the best pit leaves a pocket's deep ore, unless that does better than break even" {
   with_server(() => {
@@ -960,14 +771,6 @@ test "anyone who is signed in can ask for the best pit" {
 
 // ## The best pit on a lease
 
-// For a pit that's one cell thick.
-fn along_x(x_from: Int, x_to: Int) -> Lease { Lease { x_from, x_to, y_from: 0, y_to: 0 } }
-
-fn ask_on(lease: Lease?, stages: List<Int> = [], if_moved: List<Text> = []) -> Reply {
-  body = json.object().put("stages", stages).put("if_moved", if_moved)
-  ask_best(if lease is some(given) { body.put("lease", given).finish() } else { body.finish() })
-}
-
 fn add_two_pockets() {
   _ = add_pit(waste(11, 1, 2))
   set_values([at(2, 0)], 500)
@@ -1085,10 +888,6 @@ test "a lease has four whole numbers, which make a rectangle in the grid" {
 }
 
 // ## Cones that leave the grid
-
-fn past_edge_at(reply: Reply, path: Str = "past_edge") -> Bool {
-  json.decode<Bool>(reply.json_at(path))
-}
 
 // The report lists these from right to left.
 fn add_pocket_at_the_edge_and_two_inside() {
