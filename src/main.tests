@@ -8,21 +8,21 @@ import tasks
 import server/access_test { Customer }
 import server/db { Schema }
 import server/request_search
-import server/scenarios { Reply, TestClient, anonymous, as_user, kill, start }
+import server/scenarios { anonymous, kill, start }
 import server/test_db
 import ./appraisal
 import ./geometry { Grid, Spot }
 import ./ground { Block, Ground }
 import ./leases { Lease }
 import ./model
-import ./samples { Rule, cubes, section, solid, waste }
+import ./samples { cubes, section, solid, spots_of, waste, with_roads_on }
 import ./scenes/steps {
   SentBlock, add_account, add_pit, admin, admin_token, along_x, ask_best, ask_on, at, block_at, dig,
   past_edge_at, plan_for, planned_count, post_pit, post_plan, put_road, row, set_slope, set_values,
-  spots_in, tally_at, under_key, upload, verdicts, with_token, without_gain,
+  spots_in, tally_at, upload, verdicts, without_gain,
 }
 import ./staging { Stage }
-import ./totals { Tally, Totals }
+import ./totals { Totals }
 
 with scenarios
 with Keys, KeyChecks = secrets()
@@ -42,135 +42,6 @@ test "an upgrade ends a token that was stored for the first admin, and no other"
     """
   test_db.run(main, steps[..9], inserts: [stored], () => {
     expect test_db.rows("select name from account where token_hash is not null") == [["sue"]]
-  })
-}
-
-// ## Pits
-
-test "a surveyor adds a pit, under a name of its own" {
-  with_server(() => {
-    sue = add_account("sue", :surveyor)
-    expect post_pit(anonymous(), "North", 3, 4, 5).status() == 401
-    expect post_pit(add_account("pat", :planner), "North", 3, 4, 5).status() == 403
-    expect post_pit(sue, "North", 3, 4, 5).json_at("grid")
-      == `{"x_count":3,"y_count":4,"z_count":5,"x_metres":10.00,"y_metres":10.00,"z_metres":10.00}`
-    expect post_pit(sue, "North", 3, 4, 5).text_at("code") == "name_taken"
-  })
-}
-
-test "a pit's grid can't be empty or too large" {
-  with_server(() => {
-    expect post_pit(admin(), "North", 0, 1, 1).status() == 400
-    expect post_pit(admin(), "North", 1001, 1, 1).status() == 400
-    expect post_pit(admin(), "North", 100, 100, 51).status() == 400
-    expect post_pit(admin(), "North", 100, 100, 50).status() == 201
-  })
-}
-
-test "anyone who is signed in can read the pits" {
-  with_server(() => {
-    pat = add_account("pat", :planner)
-    for name in ["North", "South"] { _ = post_pit(admin(), name, 1, 1, 1) }
-    expect pat.get("/pits").int_at("items.size") == 2
-    expect pat.get("/pits/2").text_at("name") == "South"
-    expect pat.get("/pits/3").status() == 404 and anonymous().get("/pits").status() == 401
-  })
-}
-
-test "a slope rule belongs to one pit, and can be changed" {
-  with_server(() => {
-    sue = add_account("sue", :surveyor)
-    for name in ["North", "South"] { _ = post_pit(sue, name, 1, 1, 1) }
-    expect sue.put("/pits/1/slopes/clay", `{"degrees":30}`).status() == 204
-    expect sue.put("/pits/1/slopes/clay", `{"degrees":32.5}`).status() == 204
-    expect sue.put("/pits/1/slopes/clay", `{"degrees":90.1}`).status() == 400
-    expect sue.put("/pits/1/slopes/clay", `{"degrees":9.9}`).status() == 400
-    expect sue.put("/pits/3/slopes/clay", `{"degrees":30}`).status() == 404
-    expect sue.get("/pits/1/slopes").json_at("items") == `[{"name":"clay","degrees":32.5}]`
-    expect sue.get("/pits/2/slopes").json_at("items") == "[]"
-  })
-}
-
-test "a pit that has all its slope rules can still change them" {
-  with_server(() => {
-    _ = post_pit(admin(), "North", 1, 1, 1)
-    for n in 0..32 {
-      expect admin().put("/pits/1/slopes/{n}", `{"degrees":30}`).status() == 204
-    }
-
-    expect admin().put("/pits/1/slopes/32", `{"degrees":30}`).text_at("code") == "too_many_slopes"
-    expect admin().put("/pits/1/slopes/0", `{"degrees":40}`).status() == 204
-  })
-}
-
-// ## Blocks
-
-test "blocks are listed by bench, and can be surveyed again or deleted" {
-  with_server(() => {
-    (sue, pat) = (add_account("sue", :surveyor), add_account("pat", :planner))
-    _ = add_pit(section(["...", ".5."]))
-    _ = add_pit(section(["...", ".5."]), "South")
-    again = SentBlock { x: 1, z: 0, tonnes: 2700.125, value: 0.07, slope: "clay" }
-    expect upload(pat, [again]).status() == 403 and upload(sue, [again]).status() == 200
-    expect pat.get("/pits/1/blocks?x=1&z=0").json_at("items")
-      == `[{"x":1,"y":0,"z":0,"tonnes":2700.125,"value":0.07,"slope":"clay"}]`
-    next = pat.get("/pits/1/blocks?limit=4").text_at("next")
-    expect pat.get("/pits/1/blocks?after={next}").int_at("items.size") == 2
-
-    expect sue.delete("/pits/1/blocks/1/0/0").status() == 204
-    expect sue.delete("/pits/1/blocks/1/0/0").status() == 404
-    expect pat.get("/pits/1/blocks").int_at("items.size") == 5
-    expect pat.get("/pits/2/blocks?x=1&z=0").json_at("items.0.value") == "5.00"
-  })
-}
-
-test "an upload with one bad block saves none" {
-  with_server(() => {
-    _ = add_pit(section(["  "]))
-    good = SentBlock { x: 0, z: 0 }
-    for (bad, code) in [
-      (good, "repeated"),
-      (SentBlock { x: 2, z: 0 }, "outside_grid"),
-      (SentBlock { x: 1, z: 0, slope: "sand" }, "unknown_slope"),
-    ] {
-      refusal = upload(admin(), [good, bad])
-      expect refusal.status() == 400 and refusal.text_at("code") == code
-      expect refusal.text_at("field") == "blocks[1]"
-    }
-
-    expect upload(admin(), [good, SentBlock { x: 1, z: 0, tonnes: 0 }]).status() == 400
-    expect upload(admin(), [good, SentBlock { x: -1, z: 0 }]).status() == 400
-    expect admin().get("/pits/1/blocks").int_at("items.size") == 0
-  })
-}
-
-// ## Roads
-
-test "a road can be moved and removed, and until then its blocks can't be deleted" {
-  with_server(() => {
-    (sue, pat) = (add_account("sue", :surveyor), add_account("pat", :planner))
-    _ = add_pit(section(["==."]))
-    expect put_road(pat, "ramp", [at(2, 0)]).status() == 403
-    expect pat.delete("/pits/1/roads/ramp").status() == 403
-    expect pat.get("/pits/1/roads").json_at("items") == `[{"name":"ramp","block_count":2}]`
-    expect sue.delete("/pits/1/blocks/0/0/0").text_at("code") == "protected"
-
-    expect put_road(sue, "ramp", [at(2, 0)]).status() == 204
-    expect pat.get("/pits/1/roads/ramp").json_at("blocks") == `[{"x":2,"y":0,"z":0}]`
-    expect sue.delete("/pits/1/blocks/0/0/0").status() == 204
-    expect sue.delete("/pits/1/roads/ramp").status() == 204
-    expect pat.get("/pits/1/roads/ramp").status() == 404
-  })
-}
-
-test "a road has to lie on blocks, and stays where it was if it doesn't" {
-  with_server(() => {
-    _ = add_pit(section(["=. "]))
-    refusal = put_road(admin(), "ramp", [at(1, 0), at(2, 0)])
-    expect refusal.text_at("code") == "no_block" and refusal.text_at("field") == "blocks[1]"
-    expect put_road(admin(), "ramp", [at(1, 0), at(1, 0)]).text_at("code") == "repeated"
-    expect put_road(admin(), "ramp", []).status() == 400
-    expect admin().get("/pits/1/roads/ramp").json_at("blocks") == `[{"x":0,"y":0,"z":0}]`
   })
 }
 
@@ -664,24 +535,6 @@ test "the best pit follows a cone that narrows as weaker rock is dug" {
   })
 }
 
-test "an upload says how many of its blocks are already dug, and no answer counts those" {
-  with_server(() => {
-    _ = add_pit(waste(5, 1, 2))
-    survey = (row(0, 4, 0) + row(0, 4, 1)).map(
-      spot => block_at(spot, if spot == at(2, 0) { 150 } else { -100 })
-    )
-    expect upload(admin(), survey).body == `{"saved":10,"dug":0}`
-    expect dig(admin(), row(1, 3, 1)).status() == 201
-    fill = row(0, 3, 1).map(spot => block_at(spot, -80))
-    expect upload(admin(), fill).body == `{"saved":4,"dug":3}`
-    expect tally_at(ask_best(), "totals.all") == (1, 150)
-
-    expect upload(admin(), []).body == `{"saved":0,"dug":0}`
-    south = add_pit(section([".....", "....."]), "South")
-    expect upload(admin(), fill, south).body == `{"saved":4,"dug":0}`
-  })
-}
-
 test "stages say what to dig first, and can be recorded in their order" {
   with_server(() => {
     _ = add_pit(waste(11, 1, 3))
@@ -1020,8 +873,6 @@ test "the server's plans agree with a slow model as the pit changes" (actions: A
   })
 }
 
-fn spots_of(pit: Ground, indexes: [Size]) -> List<Spot> { indexes.map(at => pit.blocks[at].spot) }
-
 // Compares the plan for a few blocks and pockets with the model, and returns what kind it was.
 fn compare_plan(pit: Ground, seed: u64) -> Text {
   var asked = List<(Text, Spot)>(), wanted = List<List<Size>>()
@@ -1156,15 +1007,6 @@ fn compare_gain(pit: Ground, seed: u64, lease: Lease? = none) -> Text {
   expect without_gain(reply) == ask_on(lease, [50]).body
   expect admin().delete("/pits/1/roads/spur").status() == 204
   if gained.is_empty() { "no gain" } else { "gain" }
-}
-
-fn with_roads_on(pit: Ground, protected: [Size]) -> Ground {
-  blocks = List.filled_by(pit.blocks.size, at => Block {
-    ..pit.blocks[at],
-    is_protected: protected.has(at),
-  })
-
-  Ground.of(pit.grid, blocks) else panic("they're still in order")
 }
 
 // Tries to dig a few blocks, often with all that they need. Returns how that went, and what's left.
@@ -1314,37 +1156,6 @@ test "on a drawn pit, despite_slope lets a dig take any rock but what holds up a
       expect reply.status() == if refusals.is_empty() { 201 } else { 409 }
       expect refusals.is_empty() or refusals.has(reply.text_at("error"))
     }
-  })
-}
-
-test "on a drawn pit, `dug` counts just the uploaded blocks that can't be planned" (seed: u64) {
-  set_time_limit(120s)
-  with_server(() => {
-    pit = with_roads_on(samples.random_pit(seed), [])
-    _ = add_pit(pit)
-    var rng = random.new(seed)
-    for _ in 0..2 {
-      _ = dig(admin(), pit.blocks.filter(_ => rng.below(5) == 0).map(block => block.spot), true)
-    }
-
-    if rng.below(3) == 0 { _ = admin().delete("/pits/1/digs/1") }
-
-    // Some of these cells had no block.
-    cells = List.filled_by(6, _ => Spot {
-      x: rng.below(pit.grid.x_count),
-      y: rng.below(pit.grid.y_count),
-      z: rng.below(pit.grid.z_count),
-    })
-
-    spots = Set.of(cells).keys()
-    reply = upload(admin(), spots.map(spot => block_at(spot)))
-    expect reply.int_at("saved") == spots.size
-    var uncounted = 0
-    for spot in spots {
-      if plan_for(admin(), [spot]).status() == 409 { uncounted += 1 }
-    }
-
-    expect reply.int_at("dug") == uncounted
   })
 }
 

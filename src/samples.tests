@@ -132,6 +132,19 @@ fn random_span(edit rng: random.Rng, count: Int) -> (Int, Int) {
   (first, if rng.below(2) == 0 { count - 1 } else { first + rng.below(count - first) })
 }
 
+pub fn spots_of(pit: Ground, indexes: [Size]) -> List<Spot> {
+  indexes.map(at => pit.blocks[at].spot)
+}
+
+pub fn with_roads_on(pit: Ground, protected: [Size]) -> Ground {
+  blocks = List.filled_by(pit.blocks.size, at => Block {
+    ..pit.blocks[at],
+    is_protected: protected.has(at),
+  })
+
+  Ground.of(pit.grid, blocks) else panic("they're still in order")
+}
+
 pub fn members(set: [Bool]) -> List<Size> {
   List.filled_by(set.size, index => Size(index)).filter(index => set[index])
 }
