@@ -54,6 +54,11 @@ pub fn waste(x_count: Int, y_count: Int, z_count: Int) -> Ground {
   solid(cubes(x_count, y_count, z_count), _ => :rock)
 }
 
+// The blocks at `weaker` are ordinary rock.
+pub fn granite_except(grid: Grid, weaker: [Spot]) -> Ground {
+  solid(grid, spot => if weaker.has(spot) { :rock } else { :granite })
+}
+
 pub fn cubes(x_count: Int, y_count: Int, z_count: Int) -> Grid {
   Grid { x_count, y_count, z_count, x_metres: 10, y_metres: 10, z_metres: 10 }
 }
