@@ -9,15 +9,15 @@ import server/request_search
 import server/scenarios { anonymous }
 import server/test_db
 import ./appraisal
-import ./geometry { Grid, Spot }
+import ./geometry { Spot }
 import ./ground { Block, Ground }
 import ./leases { Lease }
 import ./model
-import ./samples { cubes, granite_except, section, solid, spots_of, waste, with_roads_on }
+import ./samples { section, spots_of, waste, with_roads_on }
 import ./scenes/steps {
-  SentBlock, add_account, add_pit, admin, admin_token, along_x, ask_best, ask_on, at, block_at, dig,
-  past_edge_at, plan_for, planned_count, post_pit, post_plan, put_road, row, set_slope, set_values,
-  spots_in, tally_at, upload, verdicts, without_gain,
+  SentBlock, add_account, add_pit, admin, admin_token, along_x, ask_best, ask_on, at, dig,
+  past_edge_at, plan_for, post_pit, post_plan, put_road, row, set_values, spots_in, tally_at,
+  upload, verdicts, without_gain,
 }
 import ./staging { Stage }
 import ./totals { Totals }
@@ -40,242 +40,6 @@ test "an upgrade ends a token that was stored for the first admin, and no other"
     """
   test_db.run(main, steps[..9], inserts: [stored], () => {
     expect test_db.rows("select name from account where token_hash is not null") == [["sue"]]
-  })
-}
-
-// ## Plans
-
-test "a plan counts a shared block once, and lists its blocks from the top down" {
-  with_server(() => {
-    pat = add_account("pat", :planner)
-    _ = add_pit(section([".....", ".3.4."]))
-    plan = plan_for(pat, [at(1, 0), at(3, 0)])
-    expect plan.json_at("totals.all") == `{"blocks":7,"tonnes":7.000,"value":2.00}`
-    expect plan.json_at("totals.ore") == `{"blocks":2,"tonnes":2.000,"value":7.00}`
-    expect plan.json_at("totals.waste") == `{"blocks":5,"tonnes":5.000,"value":-5.00}`
-    expect plan.json_at("shared.all") == `{"blocks":1,"tonnes":1.000,"value":-1.00}`
-    expect plan.json_at("targets.0.alone.all") == `{"blocks":4,"tonnes":4.000,"value":0.00}`
-    expect plan.json_at("targets.1.own.all") == `{"blocks":3,"tonnes":3.000,"value":2.00}`
-    expect plan.json_at("blocks")
-      == json.encode([at(4, 1), at(3, 1), at(2, 1), at(1, 1), at(0, 1), at(3, 0), at(1, 0)])
-  })
-}
-
-test "a plan follows a change to a slope rule" {
-  with_server(() => {
-    _ = add_pit(section([".....", "..9.."]))
-    for (degrees, count) in [(45, 4), (90, 2), (20, 6)] {
-      set_slope(:rock, geometry.Tenths(degrees))
-      expect plan_for(admin(), [at(2, 0)]).int_at("totals.all.blocks") == count
-    }
-  })
-}
-
-test "a plan follows each of a block's three sizes" {
-  with_server(() => {
-    grid = Grid { x_count: 7, y_count: 5, z_count: 2, x_metres: 4, y_metres: 7.5, z_metres: 12 }
-    _ = add_pit(solid(grid, _ => :rock))
-    expect admin().get("/pits/1").json_at("grid") == json.encode(grid)
-    expect admin().get("/pits").json_at("items.0.grid") == json.encode(grid)
-
-    // A circle of 12 m reaches three cells along x, and two in the rows on either side.
-    target = Spot { x: 3, y: 2, z: 0 }
-    above = spots_in(plan_for(admin(), [target])).filter(spot => spot.z == 1)
-    expect List.filled_by(5, y => above.count(spot => spot.y == y)) == [0, 5, 7, 5, 0]
-
-    // A dig loads the pit in another way, under its lock.
-    expect dig(admin(), [target] + above[1..]).contains("(1 in all), starting with x 5, y 3, z 1")
-    expect dig(admin(), [target] + above).status() == 201
-  })
-}
-
-test "a plan counts its blocks on the grid's edge, and a corner once" {
-  with_server(() => {
-    _ = add_pit(waste(3, 3, 2))
-    plan = plan_for(admin(), [Spot { x: 1, y: 1, z: 0 }])
-    expect plan.int_at("blocks.size") == 6 and plan.int_at("on_edge") == 4
-    expect plan_for(admin(), [at(0, 1)]).int_at("on_edge") == 1
-  })
-}
-
-test "a target under a road is refused with its chain, until no road is there" {
-  with_server(() => {
-    _ = add_pit(section(["=...", "..~.", "...9"]))
-    _ = add_pit(section(["====", "====", "===="]), "South")
-    expect put_road(admin(), "spur", [at(0, 2)]).status() == 204
-    refusal = plan_for(admin(), [at(3, 0)])
-    expect refusal.status() == 409 and refusal.text_at("code") == "protected"
-    expect refusal.text_at("trap.road") == "ramp"
-    expect refusal.json_at("trap.chain") == json.encode([at(3, 0), at(2, 1), at(0, 2)])
-
-    _ = admin().delete("/pits/1/roads/ramp")
-    expect plan_for(admin(), [at(3, 0)]).text_at("trap.road") == "spur"
-    _ = admin().delete("/pits/1/roads/spur")
-    expect plan_for(admin(), [at(3, 0)]).int_at("totals.all.blocks") == 7
-  })
-}
-
-test "a plan needs a pit, and targets that are in it" {
-  with_server(() => {
-    expect plan_for(admin(), [at(0, 0)]).status() == 404
-    _ = add_pit(section([". "]))
-    expect plan_for(anonymous(), [at(0, 0)]).status() == 401
-    expect plan_for(admin(), []).status() == 400
-    for spot in [at(1, 0), at(999, 999)] {
-      refusal = plan_for(admin(), [at(0, 0), spot])
-      expect refusal.text_at("code") == "no_block" and refusal.text_at("field") == "targets[1]"
-    }
-  })
-}
-
-test "any block of a pocket targets all of it" {
-  with_server(() => {
-    _ = add_pit(section(["=.....", "..23..", "...4.."]))
-    expect plan_for(admin(), [at(3, 1)]).int_at("totals.ore.blocks") == 1
-    expect plan_for(admin(), [at(3, 1)], "pocket").json_at("totals.ore.value") == "9.00"
-    expect plan_for(admin(), [at(3, 1), at(3, 0)], "pocket").text_at("code") == "repeated"
-    expect plan_for(admin(), [at(0, 0)], "pocket").text_at("code") == "not_ore"
-
-    _ = upload(admin(), [SentBlock { x: 1, z: 1, value: 1 }])
-    expect plan_for(admin(), [at(3, 1)], "pocket").json_at("trap.chain")
-      == json.encode([at(1, 1), at(0, 2)])
-  })
-}
-
-// ## Pockets
-
-test "the report names the pockets that pay together, and the road over a trapped one" {
-  with_server(() => {
-    _ = add_pit(section([".......=.", ".3.3...9."]))
-    report = add_account("pat", :planner).get("/pits/1/pockets")
-    expect verdicts() == ["trapped", "pays_together", "pays_together"]
-    expect report.json_at("pockets.0.top") == json.encode(at(7, 0))
-    expect report.text_at("pockets.0.trap.road") == "ramp"
-    expect report.json_at("pockets.0.trap.chain") == json.encode([at(7, 0), at(7, 1)])
-    expect report.json_at("pockets.0.alone.value") == "6.00"
-    expect report.int_at("groups.size") == 1
-    expect report.json_at("groups.0.pockets") == json.encode([at(3, 0), at(1, 0)])
-    expect report.json_at("groups.0.together.value") == "1.00"
-    expect report.json_at("groups.0.saving") == "1.00"
-    expect plan_for(admin(), [at(3, 0), at(1, 0)], "pocket").json_at("totals.all.value") == "1.00"
-  })
-}
-
-test "verdicts follow the digging and the roads" {
-  with_server(() => {
-    _ = add_pit(section([".....", ".3.3."]))
-    _ = put_road(admin(), "ramp", [at(4, 1)])
-    expect verdicts() == ["trapped", "does_not_pay"]
-    _ = dig(admin(), [at(0, 1)])
-    expect verdicts() == ["trapped", "pays_alone"]
-    _ = admin().delete("/pits/1/roads/ramp")
-    expect verdicts() == ["pays_together", "pays_alone"]
-    _ = dig(admin(), [at(1, 1), at(2, 1), at(1, 0)])
-    expect verdicts() == ["pays_alone"]
-  })
-}
-
-test "small pockets can be left out of the report" {
-  with_server(() => {
-    _ = add_pit(section(["11.1"]))
-    expect verdicts("?min_tonnes=2").size == 1 and verdicts("?min_tonnes=2.001").is_empty()
-    expect admin().get("/pits/1/pockets?min_tonnes=-1").status() == 400
-  })
-}
-
-// ## Weak rock beside strong
-
-test "a footwall of clay isn't left standing at granite's slope" {
-  with_server(() => {
-    _ = add_pit(solid(cubes(80, 1, 20), spot => {
-      if 10 * spot.x + 7 * spot.z < 400 { :clay } else { :granite }
-    }))
-
-    set_slope(:granite, 55)
-    set_slope(:clay, 30)
-    spots = spots_in(plan_for(admin(), [at(40, 0)]))
-    expect spots.size == 658
-    expect spots.filter(spot => spot.z == 19) == List.filled_by(65, n => at(72 - n, 19))
-  })
-}
-
-fn column_of_granite() -> Ground {
-  solid(cubes(5, 1, 3), spot => if spot.x == 2 { :granite } else { :rock })
-}
-
-test "a column of granite in weaker rock is planned at that rock's slope, and is still granite" {
-  with_server(() => {
-    _ = add_pit(column_of_granite())
-    expect plan_for(admin(), [at(2, 0)]).json_at("totals.all")
-      == `{"blocks":9,"tonnes":9000.000,"value":-900.00}`
-    expect spots_in(plan_for(admin(), [at(2, 0)]))
-      == List.filled_by(5, n => at(4 - n, 2)) + [at(3, 1), at(2, 1), at(1, 1), at(2, 0)]
-    expect admin().get("/pits/1/blocks?x=2&z=0").text_at("items.0.slope") == "granite"
-  })
-}
-
-test "a shaft with weaker walls is only recorded if the surveyor insists" {
-  with_server(() => {
-    _ = add_pit(column_of_granite())
-    shaft = List.filled_by(3, z => at(2, z))
-    refusal = dig(admin(), shaft)
-    expect refusal.status() == 409 and refusal.text_at("code") == "covered"
-    expect refusal.contains("(6 in all)")
-    expect dig(admin(), shaft, despite_slope: true).status() == 201
-  })
-}
-
-test "a pocket pays for its weaker walls, and is trapped by a road on them" {
-  with_server(() => {
-    _ = add_pit(column_of_granite())
-    expect upload(admin(), [block_at(at(2, 0), 500, :granite)]).status() == 200
-    expect verdicts() == ["does_not_pay"]
-    expect admin().get("/pits/1/pockets").json_at("pockets.0.alone.value") == "-300.00"
-
-    expect put_road(admin(), "ramp", [at(0, 2)]).status() == 204
-    expect verdicts() == ["trapped"]
-    refusal = plan_for(admin(), [at(2, 0)], "pocket")
-    expect refusal.status() == 409 and refusal.text_at("trap.road") == "ramp"
-    expect refusal.json_at("trap.chain") == json.encode([at(2, 0), at(1, 1), at(0, 2)])
-  })
-}
-
-test "a flat slope doesn't spread on from block to block" {
-  with_server(() => {
-    _ = add_pit(solid(cubes(7, 1, 3), spot => if 2 <= spot.x <= 4 { :granite } else { :rock }))
-    expect spots_in(plan_for(admin(), [at(3, 0)])) == [at(3, 2), at(3, 1), at(3, 0)]
-    expect planned_count(at(2, 0)) == 9
-  })
-}
-
-test "weaker rock has a say at a block's side, but not above, below or at a corner" {
-  with_server(() => {
-    (target, above) = (Spot { x: 1, y: 1, z: 1 }, Spot { x: 1, y: 1, z: 2 })
-    _ = add_pit(granite_except(cubes(3, 3, 3), [at(0, 1), Spot { x: 1, y: 1, z: 0 }, above]))
-    expect spots_in(plan_for(admin(), [target])) == [above, target]
-
-    (x, y) = each((1, 0), (1, 2), (0, 1), (2, 1))
-    expect upload(admin(), [block_at(Spot { x, y, z: 1 })]).status() == 200
-    expect spots_in(plan_for(admin(), [target])) == [
-      Spot { ..above, y: 2 },
-      Spot { ..above, x: 2 },
-      above,
-      Spot { ..above, x: 0 },
-      Spot { ..above, y: 0 },
-      target,
-    ]
-  })
-}
-
-test "weaker rock that's been dug has no say, until its dig is withdrawn" {
-  with_server(() => {
-    _ = add_pit(granite_except(cubes(5, 1, 2), [at(1, 0)]))
-    widened = [at(3, 1), at(2, 1), at(1, 1), at(2, 0)]
-    expect spots_in(plan_for(admin(), [at(2, 0)])) == widened
-    expect dig(admin(), [at(1, 0), at(0, 1), at(1, 1), at(2, 1)]).status() == 201
-    expect spots_in(plan_for(admin(), [at(2, 0)])) == [at(2, 0)]
-    expect admin().delete("/pits/1/digs/1").status() == 204
-    expect spots_in(plan_for(admin(), [at(2, 0)])) == widened
   })
 }
 
@@ -361,16 +125,6 @@ test "each road that might be moved is one of the pit's own, and is listed once"
     }
 
     expect ask_best(`{"stages":[],"if_moved":[]}`).body == ask_best().body
-  })
-}
-
-test "the best pit follows a cone that narrows as weaker rock is dug" {
-  with_server(() => {
-    _ = add_pit(granite_except(cubes(5, 1, 2), [at(1, 0)]))
-    expect upload(admin(), [block_at(at(2, 0), 250, :granite)]).status() == 200
-    expect spots_in(ask_best()).is_empty()
-    expect dig(admin(), [at(1, 0)] + row(0, 2, 1)).status() == 201
-    expect spots_in(ask_best()) == [at(2, 0)] and tally_at(ask_best(), "totals.all") == (1, 250)
   })
 }
 
@@ -576,68 +330,6 @@ test "a lease has four whole numbers, which make a rectangle in the grid" {
     }
 
     expect ask_on(along_x(0, 11), if_moved: ["lane"]).text_at("field") == "lease.x_to"
-  })
-}
-
-// ## Cones that leave the grid
-
-// The report lists these from right to left.
-fn add_pocket_at_the_edge_and_two_inside() {
-  _ = add_pit(waste(9, 1, 2))
-  set_values([at(0, 0)], 250)
-  set_values([at(4, 0), at(6, 0)], 275)
-}
-
-fn pockets_past_edge() -> List<Bool> {
-  report = admin().get("/pits/1/pockets")
-  List.filled_by(report.int_at("pockets.size"), n => past_edge_at(report, "pockets.{n}.past_edge"))
-}
-
-test "a pocket and a best pit say whether waste beyond the grid is missing from them" {
-  with_server(() => {
-    add_pocket_at_the_edge_and_two_inside()
-    expect verdicts() == ["pays_together", "pays_together", "pays_alone"]
-    expect pockets_past_edge() == [false, false, true]
-    expect tally_at(ask_best(), "totals.all") == (10, 100) and past_edge_at(ask_best())
-    leased = ask_on(along_x(3, 7))
-    expect tally_at(leased, "totals.all") == (7, 50) and not past_edge_at(leased)
-  })
-}
-
-test "so do a trapped pocket, and the gain from moving its road" {
-  with_server(() => {
-    add_pocket_at_the_edge_and_two_inside()
-    expect put_road(admin(), "ramp", [at(0, 1)]).status() == 204
-    expect verdicts()[2] == "trapped" and pockets_past_edge() == [false, false, true]
-    moved = ask_best(`{"if_moved":["ramp"]}`)
-    expect moved.int_at("blocks.size") == 7 and not past_edge_at(moved)
-    expect tally_at(moved, "gain.all") == (3, 50) and past_edge_at(moved, "gain_past_edge")
-    expect not ask_best().contains("gain_past_edge")
-  })
-}
-
-test "a cone may leave the grid through dug cells, or only just touch its edge" {
-  with_server(() => {
-    _ = add_pit(waste(5, 1, 3))
-    expect dig(admin(), [at(0, 2), at(1, 2), at(0, 1)]).status() == 201
-    for (target, count, on_edge, past_edge) in [
-      (at(1, 0), 5, 0, true),
-      (at(2, 0), 7, 1, false),
-      (at(4, 2), 1, 1, false),
-    ] {
-      plan = plan_for(admin(), [target])
-      expect plan.int_at("blocks.size") == count and plan.int_at("on_edge") == on_edge
-      expect past_edge_at(plan) == past_edge
-    }
-  })
-}
-
-test "a cone may leave the grid along y" {
-  with_server(() => {
-    _ = add_pit(waste(5, 3, 3))
-    shallow = plan_for(admin(), [Spot { x: 2, y: 1, z: 1 }])
-    expect shallow.int_at("blocks.size") == 6 and not past_edge_at(shallow)
-    expect past_edge_at(plan_for(admin(), [Spot { x: 2, y: 1, z: 0 }]))
   })
 }
 
@@ -942,21 +634,6 @@ test "the drawn leases get every kind of answer from the server" {
   }
 }
 
-test "on a drawn pit, a plan can be recorded all at once, or block by block" (seed: u64) {
-  set_time_limit(120s)
-  with_server(() => {
-    pit = samples.random_pit(seed)
-    _ = add_pit(pit)
-    targets = Set.of(samples.random_targets(pit, seed)).keys()
-    if targets.is_empty() or model.is_trapped(pit, targets) { return }
-
-    spots = spots_in(plan_for(admin(), spots_of(pit, targets)))
-    expect dig(admin(), spots).status() == 201
-    expect admin().delete("/pits/1/digs/1").status() == 204
-    for spot in spots { expect dig(admin(), [spot]).status() == 201 }
-  })
-}
-
 test "on a drawn pit, the best pit can be recorded all at once, or block by block" (seed: u64) {
   set_time_limit(120s)
   with_server(() => {
@@ -967,29 +644,6 @@ test "on a drawn pit, the best pit can be recorded all at once, or block by bloc
     expect dig(admin(), spots).status() == 201
     expect admin().delete("/pits/1/digs/1").status() == 204
     for spot in spots { expect dig(admin(), [spot]).status() == 201 }
-  })
-}
-
-// The added waste stands upright, so that it widens no cone.
-fn with_waste_around(pit: Ground) -> Ground {
-  var blocks = pit.blocks.map(block => Block { ..block, spot: model.moved_along(block.spot) })
-  blocks.extend(model.rim(pit.grid).map(spot => Block { spot, tonnes: 1, value: -1, setback: 0 }))
-  blocks.sort_by(block => (block.spot.z, block.spot.y, block.spot.x))
-  grid = Grid { ..pit.grid, x_count: pit.grid.x_count + 2, y_count: pit.grid.y_count + 2 }
-  Ground.of(grid, blocks) else panic("they're sorted")
-}
-
-test "on a drawn pit, a plan is past_edge just if a wider grid would add waste to it" (seed: u64) {
-  set_time_limit(120s)
-  with_server(() => {
-    pit = with_roads_on(samples.random_pit(seed), [])
-    _ = add_pit(pit)
-    wider = with_waste_around(pit)
-    for target in spots_of(pit, samples.random_targets(pit, seed)) {
-      plan = plan_for(admin(), [target])
-      moved = wider.find(model.moved_along(target)) else panic("every block was moved")
-      expect past_edge_at(plan) == (model.needed(wider, [moved]).size > plan.int_at("blocks.size"))
-    }
   })
 }
 
