@@ -6,21 +6,19 @@ import sql
 import server/access_test { Customer }
 import server/db { Schema }
 import server/request_search
-import server/scenarios { anonymous }
+import server/scenarios
 import server/test_db
 import ./appraisal
 import ./geometry { Spot }
 import ./ground { Block, Ground }
 import ./leases { Lease }
 import ./model
-import ./samples { section, spots_of, waste, with_roads_on }
+import ./samples { random_percents, section, spots_of, with_roads_on }
 import ./scenes/steps {
-  SentBlock, add_account, add_pit, admin, admin_token, along_x, ask_best, ask_on, at, dig,
-  past_edge_at, plan_for, post_pit, post_plan, put_road, row, set_values, spots_in, tally_at,
-  upload, verdicts, without_gain,
+  SentBlock, add_account, add_pit, admin, admin_token, ask_best, ask_on, at, dig, past_edge_at,
+  plan_for, post_pit, post_plan, put_road, spots_in, upload, without_gain,
 }
 import ./staging { Stage }
-import ./totals { Totals }
 
 with scenarios
 with Keys, KeyChecks = secrets()
@@ -40,296 +38,6 @@ test "an upgrade ends a token that was stored for the first admin, and no other"
     """
   test_db.run(main, steps[..9], inserts: [stored], () => {
     expect test_db.rows("select name from account where token_hash is not null") == [["sue"]]
-  })
-}
-
-// ## The best pit
-
-test "the best pit leaves a pocket's deep ore, unless that does better than break even" {
-  with_server(() => {
-    _ = add_pit(waste(7, 1, 3))
-    set_values([at(3, 1)], 500)
-    set_values([at(3, 0)], 100)
-    expect verdicts() == ["does_not_pay"]
-    expect admin().get("/pits/1/pockets").json_at("pockets.0.alone.value") == "-100.00"
-    reply = ask_best()
-    expect reply.json_at("totals.all") == `{"blocks":4,"tonnes":4000.000,"value":200.00}`
-    expect spots_in(reply) == row(2, 4, 2) + [at(3, 1)]
-    expect reply.json_at("stages") == "[\{\"percent\":100,\"totals\":{reply.json_at("totals")}}]"
-    expect reply.int_at("on_edge") == 0 and not reply.contains("gain")
-
-    set_values([at(3, 0)], 400)
-    expect spots_in(ask_best()) == spots_in(reply)
-    set_values([at(3, 0)], 400.01)
-    expect tally_at(ask_best(), "totals.all") == (9, 200.01)
-  })
-}
-
-test "a road can leave the best pit empty, but doesn't get it refused" {
-  with_server(() => {
-    _ = add_pit(waste(5, 1, 2))
-    set_values([at(1, 0), at(3, 0)], 275)
-    expect tally_at(ask_best(), "totals.all") == (7, 50) and ask_best().int_at("on_edge") == 2
-
-    expect put_road(admin(), "ramp", [at(4, 1)]).status() == 204
-    reply = ask_best()
-    expect reply.status() == 200 and spots_in(reply).is_empty()
-    expect reply.json_at("stages") == json.encode([Stage { percent: 100, totals: Totals {} }])
-
-    moved = ask_best(`{"if_moved":["ramp"]}`)
-    expect spots_in(moved).is_empty()
-    expect tally_at(moved, "gain.all") == (7, 50) and tally_at(moved, "gain.ore") == (2, 550)
-  })
-}
-
-fn add_pocket_under_two_roads() {
-  _ = add_pit(waste(7, 1, 2))
-  set_values(row(1, 5, 0), 300)
-  for name in ["ramp", "spur"] { expect put_road(admin(), name, [at(6, 1)]).status() == 204 }
-}
-
-test "the best pit takes what it can of a trapped pocket" {
-  with_server(() => {
-    add_pocket_under_two_roads()
-    expect verdicts() == ["trapped"]
-    reply = ask_best()
-    expect tally_at(reply, "totals.all") == (10, 600) and reply.int_at("on_edge") == 1
-    expect spots_in(reply) == row(0, 5, 1) + row(1, 4, 0)
-  })
-}
-
-test "a block that two roads protect is only gained if both are moved" {
-  with_server(() => {
-    add_pocket_under_two_roads()
-    expect ask_best(`{"if_moved":["ramp"]}`).json_at("gain") == json.encode(Totals {})
-    both = ask_best(`{"if_moved":["ramp","spur"]}`)
-    expect tally_at(both, "gain.all") == (2, 200)
-    expect without_gain(both) == ask_best().body
-    expect admin().get("/pits/1/roads").int_at("items.size") == 2
-  })
-}
-
-test "each road that might be moved is one of the pit's own, and is listed once" {
-  with_server(() => {
-    add_pocket_under_two_roads()
-    expect put_road(admin(), "lane", [at(0, 0)], add_pit(section(["."]), "South")).status() == 204
-    for name in ["lane", "", "\\u0000"] {
-      lacking = ask_best("\{\"if_moved\":[\"ramp\",\"{name}\"]}")
-      expect lacking.status() == 409 and lacking.text_at("code") == "no_road"
-      expect lacking.text_at("field") == "if_moved[1]"
-    }
-
-    for names in [`["ramp","ramp"]`, `["lane","lane"]`] {
-      twice = ask_best("\{\"if_moved\":{names}}")
-      expect twice.status() == 400 and twice.text_at("field") == "if_moved[1]"
-    }
-
-    expect ask_best(`{"stages":[],"if_moved":[]}`).body == ask_best().body
-  })
-}
-
-test "stages say what to dig first, and can be recorded in their order" {
-  with_server(() => {
-    _ = add_pit(waste(11, 1, 3))
-    for (spot, value) in [(at(2, 1), 1_000), (at(7, 1), 500), (at(2, 0), 450)] {
-      set_values([spot], ground.Money(value))
-    }
-
-    reply = ask_best(`{"stages":[30,31,60,61]}`)
-    stages = json.decode<List<Stage>>(reply.json_at("stages"))
-    expect stages.map(stage => Int(stage.percent)) == [30, 31, 60, 61, 100]
-    expect stages.map(stage => stage.totals.all.blocks) == [0, 4, 0, 4, 5]
-    expect stages.map(stage => stage.totals.all.value) == [0, 700, 0, 200, 50]
-    expect tally_at(reply, "totals.all") == (13, 950)
-
-    spots = spots_in(reply)
-    expect spots[..4] == row(1, 3, 2) + [at(2, 1)]
-    for stage in [spots[..4], spots[4..8], spots[8..]] {
-      expect dig(admin(), stage).status() == 201
-    }
-
-    expect spots_in(ask_best()).is_empty()
-  })
-}
-
-test "a percent of ore's value isn't rounded to the cent" {
-  with_server(() => {
-    _ = add_pit(waste(1, 1, 2))
-    (value, count) = each((ground.Money(1_000), 0), (ground.Money(1_000.01), 2))
-    set_values([at(0, 0)], value)
-    expect ask_best(`{"stages":[10]}`).int_at("stages.0.totals.all.blocks") == count
-  })
-}
-
-test "there are up to five stages, at whole percents that rise from 1 to 99" {
-  with_server(() => {
-    add_pocket_under_two_roads()
-    for (percents, field) in [
-      ("0", "stages[0]"),
-      ("100", "stages[0]"),
-      ("50.5", "stages[0]"),
-      ("60,40", "stages[1]"),
-      ("40,40", "stages[1]"),
-      ("10,20,30,40,50,60", "stages"),
-    ] {
-      refusal = ask_best("\{\"stages\":[{percents}]}")
-      expect refusal.status() == 400 and refusal.text_at("field") == field
-    }
-
-    expect ask_best(`{"stages":[1,2,3,98,99]}`).int_at("stages.size") == 6
-    expect ask_best(`{"stages":[]}`).body == ask_best().body
-  })
-}
-
-test "a percent's refusal doesn't offer 100" {
-  with_server(() => {
-    _ = add_pit(waste(1, 1, 1))
-    for percent in ["0", "-1", "100", "101", "50.5", "1e30", "null", `"50"`] {
-      refusal = ask_best("\{\"stages\":[{percent}]}")
-      expect refusal.status() == 400 and refusal.text_at("field") == "stages[0]"
-      expect not refusal.text_at("error").contains("100")
-    }
-
-    expect ask_best(`{"stages":[1,99]}`).status() == 200
-  })
-}
-
-test "a refused percent is told a range, whose ends are both accepted" (percent: Int) {
-  with_server(() => {
-    _ = add_pit(waste(1, 1, 1))
-    reply = ask_on(none, [percent])
-    expect reply.status() == if 1 <= percent <= 99 { 200 } else { 400 }
-    if reply.status() == 200 { return }
-    offered = reply.text_at("error").words().filter_map(word => word.to_int())
-    expect offered.size == 2 and ask_on(none, offered).status() == 200
-  })
-}
-
-test "anyone who is signed in can ask for the best pit" {
-  with_server(() => {
-    add_pocket_under_two_roads()
-    pat = add_account("pat", :planner)
-    expect pat.post("/pits/1/best", "\{}").body == ask_best().body
-    expect anonymous().post("/pits/1/best", "\{}").status() == 401
-    expect pat.post("/pits/2/best", "\{}").status() == 404
-  })
-}
-
-// ## The best pit on a lease
-
-fn add_two_pockets() {
-  _ = add_pit(waste(11, 1, 2))
-  set_values([at(2, 0)], 500)
-  set_values([at(8, 0)], 700)
-}
-
-test "the best pit keeps to its lease, and to the grid's numbers" {
-  with_server(() => {
-    add_two_pockets()
-    expect tally_at(ask_best(), "totals.all") == (8, 600)
-    expect ask_on(along_x(0, 5)).json_at("totals.all")
-      == `{"blocks":4,"tonnes":4000.000,"value":200.00}`
-    east = ask_on(along_x(6, 10))
-    expect tally_at(east, "totals.all") == (4, 400) and spots_in(east) == row(7, 9, 1) + [at(8, 0)]
-    expect ask_on(along_x(0, 10)).body == ask_best().body
-    expect ask_best(`{"lease":null}`).body == ask_best().body
-  })
-}
-
-test "a planner may ask about a lease, which may have nothing that pays, and isn't saved" {
-  with_server(() => {
-    add_two_pockets()
-    pat = add_account("pat", :planner)
-    tight = pat.post("/pits/1/best", `{"lease":{"x_from":1,"x_to":3,"y_from":0,"y_to":0}}`)
-    expect tally_at(tight, "totals.all") == (4, 200) and tight.int_at("on_edge") == 0
-    barren = pat.post("/pits/1/best", `{"lease":{"x_from":4,"x_to":6,"y_from":0,"y_to":0}}`)
-    expect barren.status() == 200 and spots_in(barren).is_empty()
-    expect barren.json_at("stages") == json.encode([Stage { percent: 100, totals: Totals {} }])
-    expect tally_at(ask_best(), "totals.all") == (8, 600)
-  })
-}
-
-test "a lease has ends along y too" {
-  with_server(() => {
-    _ = add_pit(waste(5, 9, 2))
-    set_values([Spot { x: 2, y: 2, z: 0 }], 800)
-    set_values([Spot { x: 2, y: 6, z: 0 }], 900)
-    south = ask_on(Lease { x_from: 0, x_to: 4, y_from: 0, y_to: 4 })
-    north = ask_on(Lease { x_from: 1, x_to: 3, y_from: 5, y_to: 8 })
-    expect tally_at(south, "totals.all") == (6, 300) and tally_at(north, "totals.all") == (6, 400)
-  })
-}
-
-test "a lease's line may run through a pocket, and isn't the grid's edge" {
-  with_server(() => {
-    _ = add_pit(waste(4, 1, 1))
-    set_values(row(0, 3, 0), 100)
-    (middle, end) = (ask_on(along_x(1, 2)), ask_on(along_x(3, 3)))
-    expect tally_at(middle, "totals.all") == (2, 200) and middle.int_at("on_edge") == 0
-    expect tally_at(end, "totals.all") == (1, 100) and end.int_at("on_edge") == 1
-  })
-}
-
-test "ore under a wall that crosses the line is left, until the rock beyond has been dug" {
-  with_server(() => {
-    add_two_pockets()
-    expect spots_in(ask_on(along_x(0, 2))).is_empty()
-    expect dig(admin(), row(1, 2, 1) + [at(2, 0)]).text_at("code") == "covered"
-
-    expect dig(admin(), [at(3, 1)]).status() == 201
-    spots = spots_in(ask_on(along_x(0, 2)))
-    expect spots == row(1, 2, 1) + [at(2, 0)] and dig(admin(), spots).status() == 201
-  })
-}
-
-test "the stages keep to the lease" {
-  with_server(() => {
-    _ = add_pit(waste(15, 1, 2))
-    for (x, value) in [(2, 1_000), (7, 500), (12, 2_000)] {
-      set_values([at(x, 0)], ground.Money(value))
-    }
-
-    reply = ask_on(along_x(0, 9), [50])
-    expect tally_at(reply, "stages.0.totals.all") == (4, 700)
-    expect tally_at(reply, "stages.1.totals.all") == (4, 200)
-    expect tally_at(reply, "totals.all") == (8, 900)
-  })
-}
-
-test "the gain keeps to the lease, wherever the moved roads lie" {
-  with_server(() => {
-    add_two_pockets()
-    expect put_road(admin(), "ramp", [at(3, 1), at(7, 1)]).status() == 204
-    expect put_road(admin(), "spur", [at(10, 1)]).status() == 204
-    moved = ask_on(along_x(0, 5), if_moved: ["ramp"])
-    expect spots_in(moved).is_empty() and tally_at(moved, "gain.all") == (4, 200)
-    expect tally_at(ask_on(none, if_moved: ["ramp"]), "gain.all") == (8, 600)
-    expect ask_on(along_x(0, 5), if_moved: ["spur"]).json_at("gain") == json.encode(Totals {})
-
-    // Moving a road off the lease doesn't free the rock under it.
-    expect ask_on(along_x(0, 2), if_moved: ["ramp"]).json_at("gain") == json.encode(Totals {})
-  })
-}
-
-test "a lease has four whole numbers, which make a rectangle in the grid" {
-  with_server(() => {
-    add_two_pockets()
-    for (numbers, field) in [
-      (`"x_from":5,"x_to":4,"y_from":0,"y_to":0`, "lease.x_to"),
-      (`"x_from":0,"x_to":11,"y_from":0,"y_to":0`, "lease.x_to"),
-      (`"x_from":5000,"x_to":4,"y_from":0,"y_to":0`, "lease.x_to"),
-      (`"x_from":5000,"x_to":5000,"y_from":0,"y_to":1`, "lease.x_to"),
-      (`"x_from":0,"x_to":5,"y_from":0,"y_to":1`, "lease.y_to"),
-      (`"x_from":0,"x_to":5,"y_from":1,"y_to":0`, "lease.y_to"),
-      (`"x_from":-1,"x_to":5,"y_from":0,"y_to":0`, "lease.x_from"),
-      (`"x_from":1.5,"x_to":5,"y_from":0,"y_to":0`, "lease.x_from"),
-      (`"x_from":0,"x_to":5,"y_to":0`, "lease.y_from"),
-    ] {
-      refusal = ask_best("\{\"lease\":\{{numbers}}}")
-      expect refusal.status() == 400 and refusal.text_at("field") == field
-    }
-
-    expect ask_on(along_x(0, 11), if_moved: ["lane"]).text_at("field") == "lease.x_to"
   })
 }
 
@@ -488,11 +196,6 @@ fn compare_report(pit: Ground) -> List<Text> {
   })
 }
 
-fn random_percents(seed: u64) -> List<Int> {
-  var rng = random.new(seed)
-  Set.of(List.filled_by(rng.below(6), _ => 1 + rng.below(99))).keys().sorted()
-}
-
 // Compares the best pit and its stages with the model, and returns what kind it was.
 fn compare_best(pit: Ground, seed: u64, lease: Lease? = none) -> Text {
   percents = random_percents(seed)
@@ -632,19 +335,6 @@ test "the drawn leases get every kind of answer from the server" {
   for kind in ["no best pit", "best pit", "staged pit", "smaller pit", "no gain", "gain"] {
     expect seen.has(kind)
   }
-}
-
-test "on a drawn pit, the best pit can be recorded all at once, or block by block" (seed: u64) {
-  set_time_limit(120s)
-  with_server(() => {
-    _ = add_pit(samples.random_pit(seed))
-    spots = spots_in(ask_best(json.object().put("stages", random_percents(seed)).finish()))
-    if spots.is_empty() { return }
-
-    expect dig(admin(), spots).status() == 201
-    expect admin().delete("/pits/1/digs/1").status() == 204
-    for spot in spots { expect dig(admin(), [spot]).status() == 201 }
-  })
 }
 
 fn set_up_mine(name: Str) -> Customer {

@@ -150,6 +150,11 @@ pub fn with_roads_on(pit: Ground, protected: [Size]) -> Ground {
   Ground.of(pit.grid, blocks) else panic("they're still in order")
 }
 
+pub fn random_percents(seed: u64) -> List<Int> {
+  var rng = random.new(seed)
+  Set.of(List.filled_by(rng.below(6), _ => 1 + rng.below(99))).keys().sorted()
+}
+
 pub fn members(set: [Bool]) -> List<Size> {
   List.filled_by(set.size, index => Size(index)).filter(index => set[index])
 }
