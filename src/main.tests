@@ -7,7 +7,10 @@ import server/db { Schema }
 import server/request_search
 import server/scenarios
 import server/test_db
-import ./scenes/steps { SentBlock, add_account, admin, admin_token, at, post_pit, put_road, upload }
+import ./samples { waste }
+import ./scenes/steps {
+  SentBlock, add_account, add_pit, admin, admin_token, at, post_pit, put_road, upload,
+}
 
 with scenarios
 with Keys, KeyChecks = secrets()
@@ -31,6 +34,22 @@ test "an upgrade ends a token that was stored for the first admin, and no other"
 }
 
 // ## Every route
+
+// A name that doesn't fit gets a 400 in a body, and a 404 in a path.
+test "every kind of name may have 100 characters, and no more" {
+  with_server(() => {
+    _ = add_pit(waste(1, 1, 1))
+    for (length, statuses) in [(100, [201, 201, 204, 204]), (101, [400, 400, 404, 404])] {
+      name = each("n", "é").repeat(length)
+      expect statuses == [
+        admin().post("/accounts", "\{\"name\":\"{name}\",\"role\":\"planner\"}").status(),
+        post_pit(admin(), name, 1, 1, 1).status(),
+        admin().put("/pits/1/slopes/{name.percent_encode()}", `{"degrees":45}`).status(),
+        put_road(admin(), name.percent_encode(), [at(0, 0)]).status(),
+      ]
+    }
+  })
+}
 
 fn set_up_mine(name: Str) -> Customer {
   (surveyor, planner) = (add_account(name, :surveyor), add_account("{name} 2", :planner))

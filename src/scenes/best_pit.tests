@@ -8,8 +8,8 @@ import ../samples { random_percents, section, waste }
 import ../staging { Stage }
 import ../totals { Totals }
 import ./steps {
-  add_account, add_pit, admin, ask_best, ask_on, at, dig, put_road, row, set_values, spots_in,
-  tally_at, verdicts, without_gain,
+  add_account, add_pit, admin, along_x, ask_best, ask_on, at, dig, put_road, row, set_values,
+  spots_in, tally_at, verdicts, without_gain,
 }
 
 with scenarios
@@ -75,6 +75,20 @@ test "anyone who is signed in can ask for the best pit" {
     expect pat.post("/pits/1/best", "\{}").body == ask_best().body
     expect anonymous().post("/pits/1/best", "\{}").status() == 401
     expect pat.post("/pits/2/best", "\{}").status() == 404
+  })
+}
+
+test "each fault in a request for the best pit has its own code" {
+  with_server(() => {
+    _ = add_pit(waste(5, 1, 2))
+    for (refusal, code) in [
+      (ask_on(none, [60, 40]), "not_rising"),
+      (ask_on(along_x(3, 2)), "reversed"),
+      (ask_on(along_x(0, 5)), "outside_grid"),
+      (ask_on(none, if_moved: ["lane", "lane"]), "repeated"),
+    ] {
+      expect refusal.status() == 400 and refusal.text_at("code") == code
+    }
   })
 }
 

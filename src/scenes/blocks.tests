@@ -7,8 +7,8 @@ import ../main { secrets, with_server }
 import ../samples { section, waste, with_roads_on }
 import ../totals
 import ./steps {
-  SentBlock, add_account, add_pit, admin, ask_best, at, block_at, dig, plan_for, row, tally_at,
-  upload,
+  SentBlock, add_account, add_pit, admin, ask_best, at, block_at, dig, plan_for, row, set_values,
+  tally_at, under_key, upload,
 }
 
 with scenarios
@@ -50,6 +50,18 @@ test "an upload with one bad block saves none" {
     expect upload(admin(), [good, SentBlock { x: 1, z: 0, tonnes: 0 }]).status() == 400
     expect upload(admin(), [good, SentBlock { x: -1, z: 0 }]).status() == 400
     expect admin().get("/pits/1/blocks").int_at("items.size") == 0
+  })
+}
+
+test "a repeated upload gets its first reply, and doesn't undo a later one" {
+  with_server(() => {
+    _ = add_pit(section([" "]))
+    first = block_at(at(0, 0), 5)
+    expect upload(under_key("k"), [first]).status() == 200
+    set_values([at(0, 0)], 7)
+    repeat = upload(under_key("k"), [first])
+    expect repeat.status() == 200 and repeat.body == `{"saved":1,"dug":0}`
+    expect admin().get("/pits/1/blocks").json_at("items.0.value") == "7.00"
   })
 }
 

@@ -9,9 +9,11 @@ import server/test_db
 import ../geometry { Spot }
 import ../main { secrets, with_server }
 import ../model
-import ../samples { cubes, granite_except, section, with_roads_on }
+import ../samples { cubes, granite_except, section, waste, with_roads_on }
+import ../totals
 import ./steps {
-  SentBlock, add_account, add_pit, admin, at, dig, plan_for, planned_count, put_road, upload,
+  SentBlock, add_account, add_pit, admin, at, dig, pages_of, plan_for, planned_count, put_road, row,
+  set_values, tally_at, upload,
 }
 
 with scenarios
@@ -40,6 +42,17 @@ test "a dug block leaves the plans, even if it's surveyed again, until its dig i
   })
 }
 
+test "a withdrawn dig's blocks come back with the figures that were last uploaded" {
+  with_server(() => {
+    _ = add_pit(waste(5, 1, 2))
+    set_values([at(2, 0)], 150)
+    expect dig(admin(), row(1, 3, 1)).status() == 201
+    set_values(row(1, 3, 1), -80)
+    expect admin().delete("/pits/1/digs/1").status() == 204
+    expect tally_at(plan_for(admin(), [at(2, 0)]), "totals.all") == (4, -90)
+  })
+}
+
 test "a dig under standing rock is refused, unless the surveyor insists" {
   with_server(() => {
     _ = add_pit(section([".....", ".....", "..9.."]))
@@ -50,6 +63,19 @@ test "a dig under standing rock is refused, unless the surveyor insists" {
     // The target's cone still passes through the gap that this leaves.
     expect dig(admin(), [at(1, 1), at(1, 2)], despite_slope: true).status() == 201
     expect planned_count(at(2, 0)) == 7
+  })
+}
+
+test "digs are listed in pages, oldest first, and each dug block shows its own" {
+  with_server(() => {
+    _ = add_pit(waste(3, 2, 1))
+    for x in 0..3 {
+      expect dig(admin(), [Spot { x, y: 1, z: 0 }]).int_at("id") == x + 1
+    }
+
+    expect pages_of("/pits/1/digs?limit=2", "id") == [["1", "2"], ["3"]]
+    expect pages_of("/pits/1/blocks?y=1", "x") == [["0", "1", "2"]]
+    expect pages_of("/pits/1/blocks?y=1", "dig_id") == [["1", "2", "3"]]
   })
 }
 
@@ -100,6 +126,20 @@ test "rock straight below a road can't be dug, though a steep wall beside it can
     }
 
     expect dig(admin(), [at(2, 0)], despite_slope: true).status() == 201
+  })
+}
+
+test "a dig can be withdrawn from over a later one, and a road then laid over the hole" {
+  with_server(() => {
+    _ = add_pit(waste(5, 1, 2))
+    for spots in [row(1, 3, 1), [at(2, 0)]] { expect dig(admin(), spots).status() == 201 }
+    expect admin().delete("/pits/1/digs/1").status() == 204
+    expect plan_for(admin(), [at(2, 0)]).text_at("code") == "no_block"
+    expect put_road(admin(), "ramp", [at(2, 1)]).status() == 204
+
+    expect admin().delete("/pits/1/digs/2").status() == 204
+    refusal = dig(admin(), [at(2, 0)], despite_slope: true)
+    expect refusal.status() == 409 and refusal.text_at("code") == "under_road"
   })
 }
 

@@ -5,11 +5,11 @@ import ../geometry { Grid, Spot }
 import ../ground { Block, Ground }
 import ../main { secrets, with_server }
 import ../model
-import ../samples { spots_of, waste, with_roads_on }
+import ../samples { section, spots_of, waste, with_roads_on }
 import ../totals
 import ./steps {
-  add_pit, admin, along_x, ask_best, ask_on, at, dig, past_edge_at, plan_for, put_road, set_values,
-  tally_at, verdicts,
+  add_pit, admin, along_x, ask_best, ask_on, at, dig, past_edge_at, plan_for, put_road, row,
+  set_values, spots_in, tally_at, verdicts,
 }
 
 with scenarios
@@ -81,6 +81,20 @@ test "a cone may leave the grid along y" {
     shallow = plan_for(admin(), [Spot { x: 2, y: 1, z: 1 }])
     expect shallow.int_at("blocks.size") == 6 and not past_edge_at(shallow)
     expect past_edge_at(plan_for(admin(), [Spot { x: 2, y: 1, z: 0 }]))
+  })
+}
+
+test "a cell that was never uploaded counts as air, and past_edge doesn't warn of it" {
+  with_server(() => {
+    _ = add_pit(section(["     ", "     "]))
+    set_values(row(0, 4, 0), -100)
+    set_values([at(2, 0)], 150)
+    reply = ask_best()
+    expect spots_in(reply) == [at(2, 0)] and tally_at(reply, "totals.all") == (1, 150)
+    expect not past_edge_at(reply)
+
+    set_values(row(0, 4, 1), -100)
+    expect spots_in(ask_best()).is_empty()
   })
 }
 

@@ -4,7 +4,7 @@ import keys { KeyChecks }
 import server/scenarios { anonymous }
 import ../main { secrets, with_server }
 import ../model
-import ../samples { section, spots_of }
+import ../samples { section, spots_of, waste }
 import ../totals
 import ./steps {
   SentBlock, add_account, add_pit, admin, at, dig, plan_for, put_road, spots_in, upload,
@@ -56,6 +56,17 @@ test "a plan needs a pit, and targets that are in it" {
       refusal = plan_for(admin(), [at(0, 0), spot])
       expect refusal.text_at("code") == "no_block" and refusal.text_at("field") == "targets[1]"
     }
+  })
+}
+
+test "a plan may have 1,000 targets, and no more" {
+  with_server(() => {
+    pit = waste(501, 2, 1)
+    _ = add_pit(pit)
+    spots = pit.blocks.map(block => block.spot)
+    expect plan_for(admin(), spots[..1_000]).status() == 200
+    refusal = plan_for(admin(), spots[..1_001])
+    expect refusal.status() == 400 and refusal.text_at("field") == "targets"
   })
 }
 

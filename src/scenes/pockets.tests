@@ -3,9 +3,11 @@ import json
 import keys { KeyChecks }
 import server/scenarios
 import ../main { secrets, with_server }
-import ../samples { section }
+import ../samples { section, waste }
 import ../totals
-import ./steps { add_account, add_pit, admin, at, dig, plan_for, put_road, verdicts }
+import ./steps {
+  SentBlock, add_account, add_pit, admin, at, block_at, dig, plan_for, put_road, upload, verdicts,
+}
 
 with scenarios
 with Keys, KeyChecks = secrets()
@@ -46,5 +48,22 @@ test "small pockets can be left out of the report" {
     _ = add_pit(section(["11.1"]))
     expect verdicts("?min_tonnes=2").size == 1 and verdicts("?min_tonnes=2.001").is_empty()
     expect admin().get("/pits/1/pockets?min_tonnes=-1").status() == 400
+  })
+}
+
+test "leaving out a pocket's partner changes its verdict" {
+  with_server(() => {
+    _ = add_pit(waste(5, 1, 2))
+    lighter = SentBlock { ..block_at(at(3, 0), 275), tonnes: 999 }
+    expect upload(admin(), [block_at(at(1, 0), 275), lighter]).status() == 200
+    both = admin().get("/pits/1/pockets")
+    expect verdicts() == ["pays_together", "pays_together"] and both.int_at("groups.size") == 1
+    expect both.json_at("groups.0.together.value") == "50.00"
+    expect both.json_at("groups.0.saving") == "100.00"
+
+    heavy = admin().get("/pits/1/pockets?min_tonnes=1000")
+    expect verdicts("?min_tonnes=1000") == ["does_not_pay"] and heavy.json_at("groups") == "[]"
+    expect heavy.json_at("pockets.0.top") == json.encode(at(1, 0))
+    expect heavy.json_at("pockets.0.alone.value") == "-25.00"
   })
 }

@@ -2,8 +2,8 @@
 import keys { KeyChecks }
 import server/scenarios
 import ../main { secrets, with_server }
-import ../samples { section }
-import ./steps { add_account, add_pit, admin, at, put_road }
+import ../samples { section, waste }
+import ./steps { add_account, add_pit, admin, at, pages_of, put_road }
 
 with scenarios
 with Keys, KeyChecks = secrets()
@@ -33,5 +33,16 @@ test "a road has to lie on blocks, and stays where it was if it doesn't" {
     expect put_road(admin(), "ramp", [at(1, 0), at(1, 0)]).text_at("code") == "repeated"
     expect put_road(admin(), "ramp", []).status() == 400
     expect admin().get("/pits/1/roads/ramp").json_at("blocks") == `[{"x":0,"y":0,"z":0}]`
+  })
+}
+
+test "roads are listed in pages, by name" {
+  with_server(() => {
+    _ = add_pit(waste(3, 2, 1))
+    for x, name in ["spur", "lane", "ramp"] {
+      expect put_road(admin(), name, [at(x, 0)]).status() == 204
+    }
+
+    expect pages_of("/pits/1/roads?limit=2", "name") == [["lane", "ramp"], ["spur"]]
   })
 }

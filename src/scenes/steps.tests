@@ -164,3 +164,14 @@ pub fn without_gain(reply: Reply) -> Text {
     .replace(",\"gain\":{reply.json_at("gain")}", "")
     .replace(",\"gain_past_edge\":{reply.json_at("gain_past_edge")}", "")
 }
+
+// Follows a list from its first page until one has no `next`, and returns one field of each item.
+// `path` has to have a query.
+pub fn pages_of(path: Str, field: Str) -> List<List<Text>> {
+  var pages = List<List<Text>>(), page = admin().get(path)
+  loop {
+    pages.push(List.filled_by(page.int_at("items.size"), n => page.text_at("items.{n}.{field}")))
+    next = json.parse(page.body).at("next").opt_text() else return pages
+    page = admin().get("{path}&after={next}")
+  }
+}
