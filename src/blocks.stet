@@ -10,43 +10,24 @@ import server/verbs { Verbs }
 import ./access { LockedPit, Surveyor }
 import ./geometry { Coordinate, Spot }
 import ./ground { BlockTonnes, BlockValue }
-import ./pits { Name }
-
-// For a route whose body lists blocks. It has room for about 200,000.
-pub const long_list = http.Options { max_body: 16 << 20, memory: 1 << 30, cpu: 10s, time_limit: 2m }
+import ./pits
+import ./refusals { about_item, check_distinct }
+import ./requests { Name }
 
 pub fn add_routes(edit router: http.Router<Text>) {
-  router.with(long_list, group => group.change("POST /pits/:id/blocks", upload))
+  router.with(requests.long_list, group => group.change("POST /pits/:id/blocks", upload))
   router.query("GET /pits/:id/blocks", list_blocks)
   router.change("DELETE /pits/:id/blocks/:x/:y/:z", delete_block)
 }
 
-// Returns the refusal of a request's item, such as `blocks[3]`.
-pub fn about_item(take refusal: error.Error, list: Str, index: Int) -> error.Error {
-  error.with_field(refusal, "{list}[{index}]")
-}
-
-pub fn repeated() -> error.Error { error.bad_request("is listed twice", code: "repeated") }
-
-pub fn check_distinct<T: Key + Copy>(items: [T], list: Str = "blocks") {
-  var seen = Set<T>()
-  for index, item in items {
-    if seen.has(item) { fail about_item(repeated(), list, index) }
-    seen.add(item)
-  }
-}
-
-pub type Spots = List<Spot> where not it.is_empty(), "can't be empty"
-pub data SpotList is Json { blocks: Spots }
-
 // Refuses the request unless each spot is a different block that's still in the ground.
 pub fn check_remaining(edit tx: Tx, locked: LockedPit, spots: [Spot]) {
-  check_distinct(spots)
+  check_distinct(spots, "blocks")
   found = Set.of(tx.all<Spot>("""
     select x, y, z from {locked.pit.blocks()} where is_remaining and {is_among(spots)}
     """))
   if spots.find_where(spot => not found.has(spot)) is some(index) {
-    fail about_item(no_block(), "blocks", index)
+    fail about_item(refusals.no_block(), "blocks", index)
   }
 }
 
@@ -56,10 +37,6 @@ pub fn check_unprotected(edit tx: Tx, locked: LockedPit, spots: [Spot]) {
     """)
     else return
   fail error.conflict("a haul road protects x {x}, y {y}, z {z}", code: "protected")
-}
-
-pub fn no_block() -> error.Error {
-  error.conflict("has been dug, or was never surveyed", code: "no_block")
 }
 
 pub fn is_among(spots: [Spot]) -> sql.Fragment<Spot> {
@@ -99,14 +76,13 @@ data BlockRow is Row {
 fn upload(surveyor: Surveyor, edit tx: Tx, id: Int, new: Upload) -> Uploaded {
   locked = access.lock_pit(surveyor, edit tx, id)
   spots = new.blocks.map(block => block.spot())
-  check_distinct(spots)
+  check_distinct(spots, "blocks")
   slope_ids = Map.of(pits.slopes_of(edit tx, locked.pit), slope => (copy slope.name, slope.id))
 
   var rows = List<BlockRow>()
   for index, block in new.blocks {
     if not locked.pit.grid.has(block.spot()) {
-      refusal = error.bad_request("is outside the pit's grid", code: "outside_grid")
-      fail about_item(refusal, "blocks", index)
+      fail about_item(refusals.outside_grid(), "blocks", index)
     }
 
     slope_id = slope_ids.get(block.slope) else {

@@ -8,14 +8,15 @@ import server/owned
 import server/row
 import server/verbs { Verbs }
 import ./access { Surveyor }
-import ./blocks { Spots }
+import ./blocks
 import ./cover { Look, Standing }
 import ./geometry { Spot }
+import ./requests { Spots }
 import ./roads
 import ./surveys
 
 pub fn add_routes(edit router: http.Router<Text>) {
-  router.with(blocks.long_list, group => {
+  router.with(requests.long_list, group => {
     group.with_errors(roads.name_the_road, naming => {
       naming.change_after("POST /pits/:id/digs", look_ahead, record_dig)
     })

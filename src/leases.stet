@@ -2,6 +2,7 @@
 import error
 import json { Json }
 import ./geometry { Grid, Side, Spot }
+import ./refusals
 
 type Bound = Int where it >= 0
 
@@ -39,7 +40,7 @@ fn check_span(first: Bound, last: Bound, count: Side, axis: Str) {
   refusal = if last < first {
     error.bad_request("can't be less than where the lease starts", code: "reversed")
   } else if last >= count {
-    error.bad_request("is outside the pit's grid", code: "outside_grid")
+    refusals.outside_grid()
   } else {
     return
   }

@@ -9,6 +9,7 @@ import server/row_ids { Id }
 import server/verbs { Verbs }
 import ./access { OpenPit, Pits, Surveyor }
 import ./geometry { Degrees, Grid }
+import ./requests { Name }
 
 pub fn add_routes(edit router: http.Router<Text>) {
   router.change("POST /pits", add_pit)
@@ -17,8 +18,6 @@ pub fn add_routes(edit router: http.Router<Text>) {
   router.change("PUT /pits/:id/slopes/:name", set_slope)
   router.query("GET /pits/:id/slopes", list_slopes)
 }
-
-pub type Name = Text where 1 <= it.char_count() <= 100
 
 data NewPit is Json { name: Name, grid: Grid }
 data Pit is Json, Row { id: Id<Pits>, name: Text, grid: Grid }

@@ -7,7 +7,6 @@ import server/verbs { Verbs }
 import ./access
 import ./appraisal { Appraised, Group, Verdict, Worth }
 import ./best_pit { BestPit, Gain, Percent }
-import ./blocks
 import ./choosing
 import ./closure { is_in }
 import ./cover { can_be_dug_in_order }
@@ -16,16 +15,16 @@ import ./ground { Ground, Money, Tonnes, cones_only_narrow, takes_each }
 import ./leases { Lease, is_on_lease }
 import ./plans
 import ./pockets { Pocket }
+import ./refusals
+import ./requests
 import ./roads
 import ./sharing { Share }
 import ./staging { Schedule, Stage, set_of }
 import ./surveys { Survey, Trap }
 import ./totals { Figure, Totals }
 
-const whole_pit = http.Options { max_body: 1 << 20, memory: 1 << 30, cpu: 60s, time_limit: 2m }
-
 pub fn add_routes(edit router: http.Router<Text>) {
-  router.with(whole_pit, group => {
+  router.with(requests.whole_pit, group => {
     group.read("POST /pits/:id/plan", show_plan)
     group.read("GET /pits/:id/pockets", show_pockets)
     group.read("POST /pits/:id/best", show_best)
@@ -182,10 +181,13 @@ fn blocks_of(ground: Ground, targets: [Target]) -> List<List<Size>> {
     invariant found.size == index and every i in 0..index { targets[i].means(ground, found[i]) }
 
     wanted = blocks_of_target(ground, ore, target) catch error.Error(refusal) {
-      fail blocks.about_item(refusal, "targets", index)
+      fail refusals.about_item(refusal, "targets", index)
     }
 
-    if found.has(wanted) { fail blocks.about_item(blocks.repeated(), "targets", index) }
+    if found.has(wanted) {
+      fail refusals.about_item(refusals.repeated(), "targets", index)
+    }
+
     found.push(wanted)
   }
 
@@ -197,9 +199,9 @@ fn blocks_of_target(ground: Ground, ore: pockets.Pockets, target: Target) -> Lis
   claim if succeeds { target.means(ground, result) }
 
   match target {
-    :block(spot) => [ground.find(spot) else fail blocks.no_block()]
+    :block(spot) => [ground.find(spot) else fail refusals.no_block()]
     :pocket(spot) => {
-      at = ground.find(spot) else fail blocks.no_block()
+      at = ground.find(spot) else fail refusals.no_block()
       pocket =
         ore.pocket_of[at] else fail error.conflict("is waste, and in no pocket", code: "not_ore")
       ore.all[pocket].blocks
@@ -390,7 +392,7 @@ fn show_best(
   asked: BestRequest,
 ) -> ShownBest {
   check_rising(asked.stages)
-  blocks.check_distinct(asked.if_moved, "if_moved")
+  refusals.check_distinct(asked.if_moved, "if_moved")
   (freed, survey) = db.snapshot(tx => {
     pit = access.open_pit(caller, edit tx, id)
     if asked.lease is some(lease) { lease.check_within(pit.grid) }
@@ -404,7 +406,7 @@ fn check_rising(percents: Percents) {
   for index in 1..percents.size {
     if percents[index] <= percents[index - 1] {
       refusal = error.bad_request("must be larger than the percent before it", code: "not_rising")
-      fail blocks.about_item(refusal, "stages", index)
+      fail refusals.about_item(refusal, "stages", index)
     }
   }
 }

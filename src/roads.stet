@@ -10,18 +10,20 @@ import server/verbs { Verbs }
 import ./access { LockedPit, OpenPit, Surveyor }
 import ./blocks
 import ./geometry { Spot }
-import ./pits { Name }
+import ./refusals
+import ./requests { Name, Spots }
 
 pub fn add_routes(edit router: http.Router<Text>) {
-  router.with(blocks.long_list, group => group.change("PUT /pits/:id/roads/:name", set_road))
+  router.with(requests.long_list, group => group.change("PUT /pits/:id/roads/:name", set_road))
   router.query("GET /pits/:id/roads", list_roads)
-  router.with(blocks.long_list, group => group.query("GET /pits/:id/roads/:name", show_road))
+  router.with(requests.long_list, group => group.query("GET /pits/:id/roads/:name", show_road))
   router.change("DELETE /pits/:id/roads/:name", delete_road)
 }
 
+data SpotList is Json { blocks: Spots }
 data RoadBlock is Row { pit_id: Int, road: Text, spot: Spot }
 
-fn set_road(surveyor: Surveyor, edit tx: Tx, id: Int, name: Name, new: blocks.SpotList) {
+fn set_road(surveyor: Surveyor, edit tx: Tx, id: Int, name: Name, new: SpotList) {
   locked = access.lock_pit(surveyor, edit tx, id)
   blocks.check_remaining(edit tx, locked, new.blocks)
   tx.execute("delete from {locked.road_blocks()} where road = {name}")
@@ -43,12 +45,12 @@ fn list_roads(
   tx.page<Road>(roads, "name", paging.page())
 }
 
-fn show_road(caller: SignedIn<Text>, edit tx: Tx, id: Int, name: Name) -> blocks.SpotList {
+fn show_road(caller: SignedIn<Text>, edit tx: Tx, id: Int, name: Name) -> SpotList {
   pit = access.open_pit(caller, edit tx, id)
   spots =
     tx.all<Spot>("select x, y, z from {pit.road_blocks()} where road = {name} order by z, y, x")
   if spots.is_empty() { fail error.not_found() }
-  blocks.SpotList { blocks: spots }
+  SpotList { blocks: spots }
 }
 
 fn delete_road(surveyor: Surveyor, edit tx: Tx, id: Int, name: Name) {
@@ -89,7 +91,7 @@ pub fn freed_without(edit tx: Tx, pit: OpenPit, names: [Text], field: Str) -> Se
   known = Set.of(tx.all<Text>("select distinct road from {pit.road_blocks()}"))
   if names.find_where(name => not known.has(name)) is some(index) {
     refusal = error.conflict("names a road that the pit lacks", code: "no_road")
-    fail blocks.about_item(refusal, field, index)
+    fail refusals.about_item(refusal, field, index)
   }
 
   Set.of(tx.all<Spot>("""
