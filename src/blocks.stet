@@ -7,7 +7,8 @@ import server/http { SignedIn }
 import server/owned
 import server/row
 import server/verbs { Verbs }
-import ./access { LockedPit, Surveyor }
+import ./access { Surveyor }
+import ./block_checks { check_unprotected, is_among }
 import ./geometry { Coordinate, Spot }
 import ./ground { BlockTonnes, BlockValue }
 import ./pits
@@ -18,32 +19,6 @@ pub fn add_routes(edit router: http.Router<Text>) {
   router.with(requests.long_list, group => group.change("POST /pits/:id/blocks", upload))
   router.query("GET /pits/:id/blocks", list_blocks)
   router.change("DELETE /pits/:id/blocks/:x/:y/:z", delete_block)
-}
-
-// Refuses the request unless each spot is a different block that's still in the ground.
-pub fn check_remaining(edit tx: Tx, locked: LockedPit, spots: [Spot]) {
-  check_distinct(spots, "blocks")
-  found = Set.of(tx.all<Spot>("""
-    select x, y, z from {locked.pit.blocks()} where is_remaining and {is_among(spots)}
-    """))
-  if spots.find_where(spot => not found.has(spot)) is some(index) {
-    fail about_item(refusals.no_block(), "blocks", index)
-  }
-}
-
-pub fn check_unprotected(edit tx: Tx, locked: LockedPit, spots: [Spot]) {
-  Spot { x, y, z } = tx.one<Spot>("""
-    select x, y, z from {locked.pit.road_blocks()} where {is_among(spots)} order by z, y, x limit 1
-    """)
-    else return
-  fail error.conflict("a haul road protects x {x}, y {y}, z {z}", code: "protected")
-}
-
-pub fn is_among(spots: [Spot]) -> sql.Fragment<Spot> {
-  xs = spots.map(spot => Int(spot.x))
-  ys = spots.map(spot => Int(spot.y))
-  zs = spots.map(spot => Int(spot.z))
-  "(z, y, x) in (select * from unnest({zs}::int[], {ys}::int[], {xs}::int[]))"
 }
 
 data NewBlock is Json {

@@ -8,19 +8,15 @@ import server/owned
 import server/row
 import server/verbs { Verbs }
 import ./access { Surveyor }
-import ./blocks
+import ./block_checks { check_not_under_road, check_remaining, check_unprotected, is_among }
 import ./cover { Look, Standing }
 import ./geometry { Spot }
 import ./requests { Spots }
-import ./roads
 import ./surveys
 
 pub fn add_routes(edit router: http.Router<Text>) {
   router.with(requests.long_list, group => {
-    group.with_errors(roads.name_the_road, naming => {
-      naming.change_after("POST /pits/:id/digs", look_ahead, record_dig)
-    })
-
+    group.change_after("POST /pits/:id/digs", look_ahead, record_dig)
     group.change("DELETE /pits/:id/digs/:dig_id", withdraw_dig)
   })
 
@@ -59,13 +55,13 @@ fn record_dig(surveyor: Surveyor, edit tx: Tx, asked: Asked) -> Created<Dig> {
   // Nothing is saved until these blocks have passed each check, in the pit that's locked.
   claim before save_dig(_, _, held, saved) {
     saved == asked.new
-      and (any blocks.check_remaining(_, checked, spots) returned _ {
+      and (any check_remaining(_, checked, spots) returned _ {
         checked == held and spots == saved.blocks
       })
-      and (any blocks.check_unprotected(_, checked, spots) returned _ {
+      and (any check_unprotected(_, checked, spots) returned _ {
         checked == held and spots == saved.blocks
       })
-      and (any roads.check_not_under(_, checked, spots) returned _ {
+      and (any check_not_under_road(_, checked, spots) returned _ {
         checked == held and spots == saved.blocks
       })
       and (saved.despite_slope or any surveys.load(_, pit) returned loaded {
@@ -81,9 +77,9 @@ fn record_dig(surveyor: Surveyor, edit tx: Tx, asked: Asked) -> Created<Dig> {
 
   new = asked.new
   locked = access.lock_pit(surveyor, edit tx, asked.pit_id)
-  blocks.check_remaining(edit tx, locked, new.blocks)
-  blocks.check_unprotected(edit tx, locked, new.blocks)
-  roads.check_not_under(edit tx, locked, new.blocks)
+  check_remaining(edit tx, locked, new.blocks)
+  check_unprotected(edit tx, locked, new.blocks)
+  check_not_under_road(edit tx, locked, new.blocks)
   if not new.despite_slope {
     look = asked.look else panic("only a dig that's despite_slope has none")
     refuse_if_covered(look.standing)
@@ -113,9 +109,7 @@ fn save_dig(surveyor: Surveyor, edit tx: Tx, locked: access.LockedPit, new: NewD
     values ({id}, {new.blocks.size}, {new.despite_slope}, {access.account_id(surveyor)})
     returning *
     """))
-  tx.must_change(
-    "update {locked.blocks()} set dig_id = {dig.id} where {blocks.is_among(new.blocks)}"
-  )
+  tx.must_change("update {locked.blocks()} set dig_id = {dig.id} where {is_among(new.blocks)}")
   dig
 }
 

@@ -16,6 +16,7 @@ import ./database
 import ./digs
 import ./pits
 import ./planning
+import ./refusals
 import ./roads
 
 fn add_routes(edit router: http.Router<Text>) {
@@ -64,7 +65,7 @@ fn main() {
         port,
         http_config,
         request => access.sign_in(request, admin_token),
-        http.json_errors,
+        refusals.reply,
         add_routes,
       )
     }

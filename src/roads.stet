@@ -5,10 +5,9 @@ import sql { Row }
 import server/db { Page, Tx }
 import server/http { SignedIn }
 import server/owned
-import server/row
 import server/verbs { Verbs }
-import ./access { LockedPit, OpenPit, Surveyor }
-import ./blocks
+import ./access { OpenPit, Surveyor }
+import ./block_checks
 import ./geometry { Spot }
 import ./refusals
 import ./requests { Name, Spots }
@@ -25,7 +24,7 @@ data RoadBlock is Row { pit_id: Int, road: Text, spot: Spot }
 
 fn set_road(surveyor: Surveyor, edit tx: Tx, id: Int, name: Name, new: SpotList) {
   locked = access.lock_pit(surveyor, edit tx, id)
-  blocks.check_remaining(edit tx, locked, new.blocks)
+  block_checks.check_remaining(edit tx, locked, new.blocks)
   tx.execute("delete from {locked.road_blocks()} where road = {name}")
   rows = new.blocks.map(spot => RoadBlock { pit_id: id, road: name, spot })
   _ = tx.insert_all(locked.road_blocks(), rows)
@@ -56,33 +55,6 @@ fn show_road(caller: SignedIn<Text>, edit tx: Tx, id: Int, name: Name) -> SpotLi
 fn delete_road(surveyor: Surveyor, edit tx: Tx, id: Int, name: Name) {
   locked = access.lock_pit(surveyor, edit tx, id)
   tx.must_change("delete from {locked.road_blocks()} where road = {name}")
-}
-
-// Refuses a dig that takes a block straight below a protected one, however far below.
-pub fn check_not_under(edit tx: Tx, locked: LockedPit, spots: [Spot]) {
-  highest = tx.all<Spot>("select x, y, max(z) as z from {locked.pit.road_blocks()} group by y, x")
-  tops = Map.of(highest, top => ((top.x, top.y), top.z))
-  Spot { x, y, z } =
-    spots.first_where(spot => tops.get((spot.x, spot.y)) is some(top) and spot.z < top) else return
-  road = row.required(tx.one<Text>("""
-    select road from {locked.pit.road_blocks()} where x = {x} and y = {y} and z > {z}
-    order by road limit 1
-    """))
-  fail error.with_sentence(
-    error.conflict(code: "under_road"),
-    `{spot} is under the haul road {road}`,
-    [("spot", "x {x}, y {y}, z {z}"), ("road", road)],
-  )
-}
-
-// An error's own message is logged, so it can't hold a name that a caller chose. This replies with
-// the sentence from `check_not_under` instead, and leaves other errors as they are.
-pub fn name_the_road(_: http.Request, refusal: error.Error) -> http.Response {
-  if refusal.client_code() != "under_road" { fail refusal }
-  (sentence, values) = refusal.sentence() else panic("check_not_under gives one")
-  var message = sentence
-  for (name, value) in values { message = message.replace("\{{name}}", value) }
-  http.json(409, json.object().text("error", message).text("code", "under_road").finish())
 }
 
 // Returns the spots that no road would protect if those called `names` were removed. `field` is
