@@ -7,7 +7,7 @@ import server/http { Created, SignedIn }
 import server/owned
 import server/row
 import server/verbs { Verbs }
-import ./access { Surveyor }
+import ./access { LockedPit, Surveyor }
 import ./block_checks { check_not_under_road, check_remaining, check_unprotected, is_among }
 import ./cover { Look, Standing }
 import ./geometry { Spot }
@@ -34,8 +34,11 @@ data Dig is Json, Row {
   recorded_at: Moment,
 }
 
-// `look` is none if the dig is `despite_slope`.
-data Asked { pit_id: Int, new: NewDig, look: Look? }
+// A request on its way to the transaction.
+data Asked { pit_id: Int, blocks: Spots, walls: Walls }
+
+// Either the surveyor has waived the check for standing rock, or it's had its first look.
+type Walls = despite_slope | looked_at(Look)
 
 // Following cones can take many seconds, and a transaction can't share its core. So that's done
 // first, and the transaction only has to see that it still holds.
@@ -46,28 +49,35 @@ fn look_ahead(
   id: Int,
   new: NewDig,
 ) -> Asked {
-  if new.despite_slope { return Asked { pit_id: id, new, look: none } }
+  claim if succeeds {
+    result.blocks == new.blocks and (result.walls is :despite_slope) == new.despite_slope
+  }
+
+  if new.despite_slope {
+    return Asked { pit_id: id, blocks: new.blocks, walls: :despite_slope }
+  }
+
   survey = surveys.snapshot(surveyor.caller, id)
-  Asked { pit_id: id, new, look: request.compute(() => Look(survey.ground, new.blocks)) }
+  look = request.compute(() => Look(survey.ground, new.blocks))
+  Asked { pit_id: id, blocks: new.blocks, walls: :looked_at(look) }
 }
 
 fn record_dig(surveyor: Surveyor, edit tx: Tx, asked: Asked) -> Created<Dig> {
   // Nothing is saved until these blocks have passed each check, in the pit that's locked.
-  claim before save_dig(_, _, held, saved) {
-    saved == asked.new
-      and (any check_remaining(_, checked, spots) returned _ {
-        checked == held and spots == saved.blocks
-      })
+  claim before save_dig(_, _, held, saved, despite_slope) {
+    saved == asked.blocks
+      and despite_slope == (asked.walls is :despite_slope)
+      and (any check_remaining(_, checked, spots) returned _ { checked == held and spots == saved })
       and (any check_unprotected(_, checked, spots) returned _ {
-        checked == held and spots == saved.blocks
+        checked == held and spots == saved
       })
       and (any check_not_under_road(_, checked, spots) returned _ {
-        checked == held and spots == saved.blocks
+        checked == held and spots == saved
       })
-      and (saved.despite_slope or any surveys.load(_, pit) returned loaded {
+      and (despite_slope or any surveys.load(_, pit) returned loaded {
         pit == held.pit
-          and cover.is_uncovered(loaded.ground, saved.blocks)
-          and loaded.ground.keeps_walls_safe(saved.blocks)
+          and cover.is_uncovered(loaded.ground, saved)
+          and loaded.ground.keeps_walls_safe(saved)
       })
   }
 
@@ -75,20 +85,18 @@ fn record_dig(surveyor: Surveyor, edit tx: Tx, asked: Asked) -> Created<Dig> {
     any access.lock_pit(_, _, _) returned held { held.pit == pit }
   }
 
-  new = asked.new
   locked = access.lock_pit(surveyor, edit tx, asked.pit_id)
-  check_remaining(edit tx, locked, new.blocks)
-  check_unprotected(edit tx, locked, new.blocks)
-  check_not_under_road(edit tx, locked, new.blocks)
-  if not new.despite_slope {
-    look = asked.look else panic("only a dig that's despite_slope has none")
+  check_remaining(edit tx, locked, asked.blocks)
+  check_unprotected(edit tx, locked, asked.blocks)
+  check_not_under_road(edit tx, locked, asked.blocks)
+  if asked.walls is :looked_at(look) {
     refuse_if_covered(look.standing)
     survey = surveys.load(edit tx, locked.pit)
-    refuse_if_covered(look.again(survey.ground, new.blocks))
-    proof cover.uncovered_walls_are_safe(survey.ground, new.blocks)
+    refuse_if_covered(look.again(survey.ground, asked.blocks))
+    proof cover.uncovered_walls_are_safe(survey.ground, asked.blocks)
   }
 
-  Created(save_dig(surveyor, edit tx, locked, new))
+  Created(save_dig(surveyor, edit tx, locked, asked.blocks, asked.walls is :despite_slope))
 }
 
 fn refuse_if_covered(standing: Standing?) {
@@ -102,14 +110,20 @@ fn refuse_if_covered(standing: Standing?) {
   )
 }
 
-fn save_dig(surveyor: Surveyor, edit tx: Tx, locked: access.LockedPit, new: NewDig) -> Dig {
+fn save_dig(
+  surveyor: Surveyor,
+  edit tx: Tx,
+  locked: LockedPit,
+  spots: [Spot],
+  despite_slope: Bool,
+) -> Dig {
   id = locked.pit.id
   dig = row.required(tx.execute_one<Dig>("""
     insert into {locked.digs()} (pit_id, block_count, despite_slope, recorded_by)
-    values ({id}, {new.blocks.size}, {new.despite_slope}, {access.account_id(surveyor)})
+    values ({id}, {spots.size}, {despite_slope}, {access.account_id(surveyor)})
     returning *
     """))
-  tx.must_change("update {locked.blocks()} set dig_id = {dig.id} where {is_among(new.blocks)}")
+  tx.must_change("update {locked.blocks()} set dig_id = {dig.id} where {is_among(spots)}")
   dig
 }
 
