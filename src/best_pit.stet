@@ -1,5 +1,5 @@
 // The most valuable pit that can be dug. A pit is a set, with a flag for each block.
-import ./closure { is_in, is_part_of, worth }
+import ./flag_sets { is_in, is_part_of, worth }
 import ./funding { has_whole_cones }
 import ./geometry { max_cells }
 import ./ground { Block, Ground }

@@ -1,8 +1,9 @@
 // Chooses the set of free pockets that's worth the most. A set has a flag for each pocket.
 part choosing_lemmas
 
-import ./closure { is_closed, is_in, is_part_of, worth }
+import ./closure { is_closed }
 import ./columns { are_links_of, are_lowest_costs }
+import ./flag_sets { is_in, is_part_of, worth }
 import ./ground { Ground }
 import ./plans { is_trapped }
 import ./pockets { Pocket }

@@ -5,30 +5,15 @@
 // graph's own `max_flow` has 32-bit capacities, which can't hold a pocket's value in cents.
 part closure_lemmas
 
+import ./flag_sets { is_in, is_no_better, worth, worth_changes }
+import ./ledger { Payment, inflow, inflow_changes, inflow_is_a_cost }
+
 // `needs` lists the nodes that each node needs, and a set has a flag for each node.
 pub spec fn is_closed(needs: [List<u32>], set: [Bool]) -> Bool {
   set.size == needs.size and every node in 0..set.size {
     if set[node] {
       every next in needs[node] { is_in(set, next) }
     }
-  }
-}
-
-pub spec fn is_in(set: [Bool], node: Int) -> Bool { 0 <= node < set.size and set[node] }
-
-pub spec fn worth(values: [Int], set: [Bool]) -> Int {
-  range_list(0, values.size).sum(node => if is_in(set, node) { values[node] } else { 0 })
-}
-
-// Whether `set` is worth less than `winner`, or else is worth the same and has all of it.
-pub spec fn is_no_better(values: [Int], set: [Bool], winner: [Bool]) -> Bool {
-  worth(values, set) <= worth(values, winner)
-    and if worth(values, set) == worth(values, winner) { is_part_of(winner, set) }
-}
-
-pub spec fn is_part_of(part: [Bool], whole: [Bool]) -> Bool {
-  every node in 0..part.size {
-    if part[node] { is_in(whole, node) }
   }
 }
 
@@ -69,9 +54,6 @@ pub fn best(needs: [List<u32>], values: [Int]) -> List<Bool> {
   }
 }
 
-pub type Amount = Int where it >= 0
-pub data Payment { from: Size, amount: Amount }
-
 // Money takes a step either to a node that's needed, without limit, or back to a node that has paid
 // this one, up to what that paid. A node's steps are numbered with the first kind first.
 type Payments {
@@ -95,15 +77,6 @@ type Payments {
       worth(@balances, set) == worth(@values, set) + inflow(@received, set)
     }
   }
-
-pub spec fn inflow(received: [List<Payment>], set: [Bool]) -> Int {
-  range_list(0, received.size)
-    .sum(to => if is_in(set, to) { from_outside(received[to], set) } else { 0 })
-}
-
-spec fn from_outside(payments: [Payment], set: [Bool]) -> Int {
-  payments.sum(payment => if is_in(set, payment.from) { 0 } else { Int(payment.amount) })
-}
 
 // Whether `set` has every node with money, and no step leads out of it.
 spec fn Payments.is_settled(self, set: [Bool]) -> Bool {

@@ -1,6 +1,7 @@
 // Whoever needs a block needs all those straight above it. So in each column, a pocket only has to
 // be linked to the lowest block that it must pay for.
-import ./closure { is_in }
+import ./closure
+import ./flag_sets { is_in }
 import ./geometry { Spot }
 import ./ground { Ground, needed_is_taken }
 

@@ -5,11 +5,10 @@
 // chooses the payments, and this checks that no more could be made.
 part funding_lemmas
 
-import ./closure {
-  Amount, Payment, inflow, inflow_changes, is_in, is_no_better, is_part_of, worth, worth_changes,
-}
 import ./cones { Cones }
+import ./flag_sets { is_in, is_no_better, is_part_of, worth, worth_changes }
 import ./ground { Ground }
+import ./ledger { Amount, Payment, inflow, inflow_changes, inflow_is_a_cost }
 import ./routing
 
 pub spec fn has_whole_cones(ground: Ground, set: [Bool]) -> Bool {

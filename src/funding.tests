@@ -1,4 +1,5 @@
 import random
+import ./closure
 import ./model
 import ./samples { drawn, section }
 

@@ -15,8 +15,8 @@ proof fn settled_set_is_best(funding: Funding, reached: List<Bool>, set: List<Bo
     is_settled(funding.ground, funding.balances, funding.received, set)
   }
 
-  closure.inflow_is_a_cost(funding.received, set)
-  closure.inflow_is_a_cost(funding.received, reached)
+  inflow_is_a_cost(funding.received, set)
+  inflow_is_a_cost(funding.received, reached)
   prove worth(funding.balances, set) <= worth(funding.balances, reached)
   prove every at in 0..set.size {
     if funding.balances[at] > 0 and not set[at] {

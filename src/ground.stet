@@ -1,8 +1,8 @@
 // The rock that remains in a pit, and which of it must come out to reach a target.
 part ground_lemmas, ground_sides
 
-import ./closure { is_in }
 import ./cones { Cones }
+import ./flag_sets { is_in }
 import ./geometry { Grid, Setback, Spot, in_cone, max_cells, max_side }
 
 pub type Tonnes = Decimal(3)

@@ -8,8 +8,8 @@ import ./access
 import ./appraisal { Appraised, Group, Verdict, Worth }
 import ./best_pit { BestPit, Gain, Percent }
 import ./choosing
-import ./closure { is_in }
 import ./cover { can_be_dug_in_order }
+import ./flag_sets { is_in }
 import ./geometry { Grid, Spot }
 import ./ground { Ground, Money, Tonnes, cones_only_narrow, takes_each }
 import ./leases { Lease, is_on_lease }

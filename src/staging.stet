@@ -1,8 +1,8 @@
 // Lists a pit's blocks stage by stage, in an order that they can be dug in.
 import json { Json }
 import ./best_pit { BestPit, Percent, can_be_dug }
-import ./closure { is_in, is_part_of }
 import ./cover { can_be_dug_in_order }
+import ./flag_sets { is_in, is_part_of }
 import ./geometry { Spot }
 import ./ground { Ground }
 import ./leases { Lease }

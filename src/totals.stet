@@ -2,7 +2,7 @@
 part totals_lemmas
 
 import json { Json }
-import ./closure { is_in }
+import ./flag_sets { is_in }
 import ./ground { Block, Ground, Money, Tonnes, needed_is_taken }
 
 pub data Tally is Json { blocks: Int = 0, tonnes: Tonnes = 0, value: Money = 0 }
