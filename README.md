@@ -288,3 +288,23 @@ road before it's saved. Those checks themselves use SQL, and are only tested.
 - That a new pit is as quick as an old one, and that slow requests don't hold up the server.
 - Races between surveyors, who may call what, that a new token ends the last, and that a repeated dig
   or request for a token is done once.
+
+## The two searches
+
+Two routes look for the most valuable set that has all that its members need, and each has its own
+search. A plan or a dig needs no search, since it only follows cones.
+
+**The report on pockets** chooses among whole pockets. appraisal.stet judges each one alone.
+choosing.stet then lists what each needs as a graph, which columns.stet keeps small, and closure.stet
+finds that graph's best set by a maximum flow that's proved.
+
+**The best pit** chooses among blocks, whose needs are too many to list. Each of these files calls the
+next:
+1. best_pit.stet gives each block a weight, from its value, the percent, the roads and the lease.
+2. funding.stet finds the heaviest set that has whole cones. It records payments from ore to the waste
+   that it needs, and its proved check shows from those that no set is better.
+3. pseudoflow.stet chooses the payments. It's fast, and isn't proved.
+4. forest.stet keeps the pseudoflow's trees of payments, and candidates.stet finds it a block to pay
+   inside a cone.
+
+Keep the two searches apart, because the tests check the second by the first.

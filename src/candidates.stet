@@ -1,5 +1,5 @@
-// Finds a block with a low label in a cone, without trying them all. A deep cone has over 100,000
-// blocks, so there's no room to list what each block needs.
+// Finds a block with a low label in a cone, for pseudoflow.stet, without trying them all. A deep
+// cone has over 100,000 blocks, so there's no room to list what each block needs.
 import ./geometry { Spot, millimetres }
 import ./ground { Ground }
 

@@ -1,4 +1,5 @@
-// Finds the most valuable set of nodes that has everything its nodes need (a maximum closure).
+// Finds the most valuable set of nodes that has everything its nodes need (a maximum closure). This
+// is the search behind the report on pockets (README.md, "The two searches").
 //
 // Nodes with a gain pay the losses of the nodes that they need, by Dinic's maximum flow. When no
 // more can be paid, the best set is the nodes with money left and all that they can reach.

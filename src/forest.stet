@@ -1,4 +1,4 @@
-// Trees of blocks, which can be cut and joined. Each link carries an amount of money.
+// The trees of blocks that pseudoflow.stet cuts and joins. Each link carries an amount of money.
 
 pub type Forest { members: List<Member> }
 

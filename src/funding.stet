@@ -1,15 +1,16 @@
-// Finds the most valuable set of blocks that has whole cones. A set has a flag for each block.
+// Finds the most valuable set of blocks that has whole cones. A set has a flag for each block. This
+// is the search behind the best pit (README.md, "The two searches").
 //
-// As in closure.stet, blocks with a gain pay the losses of those that they need, until no more can
-// be paid. But cones are far too large to list, so this works from their shapes. routing.stet
-// chooses the payments, and this checks that no more could be made.
+// Blocks with a gain pay the losses of those that they need, until no more can be paid. Cones are
+// far too large to list, so this works from their shapes. pseudoflow.stet chooses the payments, and
+// this checks that no more could be made.
 part funding_lemmas
 
 import ./cones { Cones }
 import ./flag_sets { is_in, is_no_better, is_part_of, worth, worth_changes }
 import ./ground { Ground }
 import ./ledger { Amount, Payment, inflow, inflow_changes, inflow_is_a_cost }
-import ./routing
+import ./pseudoflow
 
 pub spec fn has_whole_cones(ground: Ground, set: [Bool]) -> Bool {
   set.size == ground.blocks.size and every lower in 0..set.size {
@@ -60,11 +61,16 @@ fn search(ground: Ground, values: [Int], outer: [Bool]) -> List<Bool> {
 
   received = List.filled(values.size, List<Payment>())
   var funding = Funding { ground, values, balances: copy values, received, reached: outer }
+
+  // Before any payment, money reaches only the ore and what it needs. Leaving out the rest of the
+  // pit gives the pseudoflow less to search.
   funding.narrow()
-  routing.pay_all(edit funding)
+  pseudoflow.pay_all(edit funding)
+
+  // What the unspent money reaches now is the answer, so long as none of it has a loss left to pay.
   funding.narrow()
   can_pay = any at in 0..values.size { funding.reached[at] and funding.balances[at] < 0 }
-  if can_pay { panic("routing pays every loss that money can reach") }
+  if can_pay { panic("pseudoflow pays every loss that money can reach") }
 
   prove every set: List<Bool> {
     if has_whole_cones(ground, set) { is_no_better(values, set, funding.reached) }
@@ -131,6 +137,7 @@ spec fn Funding.are_forced(self, blocks: [Bool]) -> Bool {
   }
 }
 
+// Shrinks `reached` to the blocks that money can get to, after the payments so far.
 fn Funding.narrow(edit self) {
   claim @ground == old @ground and @values == old @values and @are_forced(@reached)
   claim is_part_of(@reached, old @reached)

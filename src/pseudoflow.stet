@@ -1,4 +1,5 @@
 // Chooses the payments that funding.stet makes, by Hochbaum's pseudoflow, lowest label first.
+// Its choices aren't proved, since funding.stet checks them.
 //
 // Payments link blocks into trees, and only a tree's root has money or a loss left. A tree with
 // money is grafted onto a block that it needs, and the money moves on toward the new root. A
