@@ -134,7 +134,7 @@ fn appraise_alone(ground: Ground, targets: [Size], dug: [Size]) -> Appraised {
   alone = worth_of(ground, targets, Totals.taken(ground, targets, dug))
   chain = plans.chain_to_road(ground, targets, dug)
   verdict = verdict_alone(alone, chain is not none)
-  Appraised { verdict, alone, past_edge: ground.any_past_edge(dug), chain }
+  Appraised { verdict, alone, past_edge: ground.indexes_are_past_edge(dug), chain }
 }
 
 fn verdict_alone(worth: Worth, is_trapped: Bool) -> Verdict {
@@ -145,7 +145,7 @@ fn worth_of(ground: Ground, targets: [Size], taken: Totals) -> Worth {
   proved require taken.is_sum_where(ground, at => ground.takes(targets, at))
   claim result.is_of(ground, targets)
 
-  own = Totals.at(ground, targets)
+  own = Totals.of_indexes(ground, targets)
   prove every measure: Measure {
     own.ore.get(measure) == own.get(Figure { rock: :ore, measure })
       and taken.waste.get(measure) == taken.get(Figure { rock: :waste, measure })

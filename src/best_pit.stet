@@ -1,6 +1,6 @@
 // The most valuable pit that can be dug. A pit is a set, with a flag for each block.
 import ./flag_sets { is_in, is_part_of, worth }
-import ./funding { has_whole_cones }
+import ./funding
 import ./geometry { max_cells }
 import ./ground { Block, Ground }
 import ./leases { Lease, is_on_lease }
@@ -8,7 +8,7 @@ import ./totals { Totals }
 
 // `freed` are the blocks whose roads are taken to be gone. A cone doesn't stop at the lease's line.
 pub spec fn can_be_dug(ground: Ground, lease: Lease, freed: [Bool], set: [Bool]) -> Bool {
-  has_whole_cones(ground, set) and every at in 0..set.size {
+  ground.flags_have_whole_cones(set) and every at in 0..set.size {
     if set[at] { may_take(lease, ground.blocks[at], is_in(freed, at)) }
   }
 }
@@ -50,29 +50,29 @@ pub type BestPit {
   pub readonly ground: read Ground,
   pub readonly lease: Lease,
   pub readonly percent: Percent,
-  pub readonly set: List<Bool>,
+  pub readonly flags: List<Bool>,
   weights: List<Int>,
 }
-  claim can_be_dug(@ground, @lease, [], @set) and is_best(@ground, @lease, [], @percent, @set)
+  claim can_be_dug(@ground, @lease, [], @flags) and is_best(@ground, @lease, [], @percent, @flags)
   claim are_weights(@ground, @lease, [], @percent, @weights)
-    and funding.is_best(@ground, @weights, @set)
+    and funding.is_best(@ground, @weights, @flags)
 
 pub fn BestPit.new(ground: Ground, lease: Lease) -> BestPit {
   claim result.ground == ground and result.lease == lease and result.percent == 100
 
   weights = ground.blocks.map(block => weight(block, lease, 100))
-  set = funding.best(ground, weights)
-  proof heaviest_is_best(ground, lease, [], 100, weights, set)
-  BestPit { ground, lease, percent: 100, set, weights }
+  flags = funding.best(ground, weights)
+  proof heaviest_is_best(ground, lease, [], 100, weights, flags)
+  BestPit { ground, lease, percent: 100, flags, weights }
 }
 
 // The pit at a lower percent lies inside this one, which makes it quicker to find.
 pub fn BestPit.at(self, percent: Percent) -> BestPit {
   require percent <= @percent
   claim result.ground == @ground and result.lease == @lease
-  claim result.percent == percent and is_part_of(result.set, @set)
+  claim result.percent == percent and is_part_of(result.flags, @flags)
 
-  best_inside(@ground, @lease, percent, @weights, @set)
+  best_inside(@ground, @lease, percent, @weights, @flags)
 }
 
 // What's known of the blocks that moving some roads would add.
@@ -93,14 +93,17 @@ pub fn with_gain(ground: Ground, lease: Lease, freed: [Bool]) -> (BestPit, Gain)
   from ground
   require freed.size == ground.blocks.size
   claim result.0.ground == ground and result.0.lease == lease and result.0.percent == 100
-  claim is_gain(ground, lease, freed, result.0.set, result.1)
+  claim is_gain(ground, lease, freed, result.0.flags, result.1)
 
   richer = List.filled_by(freed.size, at => weight(ground.blocks[at], lease, 100, freed[at]))
   larger = funding.best(ground, richer)
   proof heaviest_is_best(ground, lease, freed, 100, richer, larger)
   pit = best_inside(ground, lease, 100, richer, larger)
-  added = List.filled_by(freed.size, at => larger[at] and not pit.set[at])
-  (pit, Gain { totals: Totals.of_set(ground, added), past_edge: ground.set_is_past_edge(added) })
+  added = List.filled_by(freed.size, at => larger[at] and not pit.flags[at])
+  (
+    pit,
+    Gain { totals: Totals.of_flags(ground, added), past_edge: ground.flags_are_past_edge(added) },
+  )
 }
 
 fn best_inside(
@@ -117,12 +120,12 @@ fn best_inside(
   }
 
   claim result.ground == ground and result.lease == lease
-  claim result.percent == percent and is_part_of(result.set, outer)
+  claim result.percent == percent and is_part_of(result.flags, outer)
 
   weights = ground.blocks.map(block => weight(block, lease, percent))
-  set = funding.best_inside(ground, weights, richer, outer)
-  proof heaviest_is_best(ground, lease, [], percent, weights, set)
-  BestPit { ground, lease, percent, set, weights }
+  flags = funding.best_inside(ground, weights, richer, outer)
+  proof heaviest_is_best(ground, lease, [], percent, weights, flags)
+  BestPit { ground, lease, percent, flags, weights }
 }
 
 // The weight of the richest ore, in hundredths of a cent.
@@ -163,7 +166,7 @@ proof fn heaviest_is_best(
 
   // A set with a block that has to stay is worth less than nothing.
   nothing = ground.blocks.map(_ => false)
-  prove has_whole_cones(ground, nothing) and worth(weights, nothing) == 0
+  prove ground.flags_have_whole_cones(nothing) and worth(weights, nothing) == 0
   prove every at in 0..pit.size {
     if pit[at] { may_take(lease, ground.blocks[at], is_in(freed, at)) }
   } by {

@@ -1,12 +1,12 @@
 import random
 import ./model
-import ./samples { drawn, members, section }
+import ./samples { drawn, indexes_of, section }
 
 fn drawn_best(rows: [Str]) -> List<Text> { drawn_best_on(0, rows[0].size - 1, rows) }
 
 fn drawn_best_on(x_from: Int, x_to: Int, rows: [Str]) -> List<Text> {
   pit = section(rows)
-  drawn(pit, members(BestPit(pit, Lease { x_from, x_to, y_from: 0, y_to: 0 }).set))
+  drawn(pit, indexes_of(BestPit(pit, Lease { x_from, x_to, y_from: 0, y_to: 0 }).flags))
 }
 
 test "the best pit takes the part of a pocket that keeps off the road" {
@@ -48,7 +48,7 @@ test "a whole grid of the richest ore doesn't pay for a road, or for leaving the
 
   pit = Ground.of(grid, blocks) else panic("they're in order")
   lease = Lease { ..Lease.whole(grid), x_to: if has_road { 499 } else { 498 } }
-  expect members(BestPit(pit, lease).set).map(at => pit.blocks[at].spot.z)
+  expect indexes_of(BestPit(pit, lease).flags).map(at => pit.blocks[at].spot.z)
     == List.filled(499, geometry.Coordinate(999))
 }
 
@@ -56,8 +56,8 @@ test "the best pit agrees with a slow model, at any percent" (seed: u64, percent
   pit = samples.random_pit(seed)
   for lease in [none, some(samples.random_lease(pit.grid, seed))] {
     full = BestPit(pit, lease else Lease.whole(pit.grid))
-    expect members(full.set) == model.best_pit(pit, lease)
-    expect members(full.at(percent).set) == model.best_pit(pit, lease, percent)
+    expect indexes_of(full.flags) == model.best_pit(pit, lease)
+    expect indexes_of(full.at(percent).flags) == model.best_pit(pit, lease, percent)
   }
 }
 
@@ -73,11 +73,11 @@ fn tiny_pit(seed: u64) -> Ground {
 test "of all the sets that can be dug, none is better than the best pit" (seed: u64) {
   pit = tiny_pit(seed)
   for lease in [none, some(samples.random_lease(pit.grid, seed))] {
-    best = members(BestPit(pit, lease else Lease.whole(pit.grid)).set)
+    best = indexes_of(BestPit(pit, lease else Lease.whole(pit.grid)).flags)
     most = model.totals_of(pit, best).all.value
     expect model.can_be_dug(pit, lease, best)
     for bits in 0..1 << pit.blocks.size {
-      set = members(List.filled_by(pit.blocks.size, at => ((bits >> at) & 1) == 1))
+      set = indexes_of(List.filled_by(pit.blocks.size, at => ((bits >> at) & 1) == 1))
       value = model.totals_of(pit, set).all.value
       if value < most or not model.can_be_dug(pit, lease, set) { continue }
       expect value == most and best.all(at => set.has(at))

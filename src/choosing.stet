@@ -106,7 +106,7 @@ pub fn Choice.add(edit self, pocket: Pocket, dug: [Size], can_be_dug: Bool) {
     []
   }
 
-  value = if can_be_dug { Totals.at(@ground, pocket.blocks).ore.value.units } else { 0 }
+  value = if can_be_dug { Totals.of_indexes(@ground, pocket.blocks).ore.value.units } else { 0 }
   @pockets = proof_only(@pockets + [pocket])
   @are_free.push(can_be_dug)
   @needs.push(links)

@@ -2,15 +2,6 @@
 import ./geometry { Spot, in_cone }
 import ./ground { Ground, cone_allows_for_side, cones_only_narrow }
 
-// Whether taking the blocks at `spots` leaves no block in the cone of one of them.
-pub spec fn is_uncovered(ground: Ground, spots: [Spot]) -> Bool {
-  every lower in ground.blocks {
-    every upper in ground.blocks {
-      if spots.has(lower.spot) and ground.is_above(lower, upper) { spots.has(upper.spot) }
-    }
-  }
-}
-
 // Whether a crew that follows the list would never be sent to a block that it has already dug, that
 // holds up a road, or that still has rock standing in its cone.
 pub spec fn can_be_dug_in_order(ground: Ground, spots: [Spot]) -> Bool {
@@ -26,7 +17,7 @@ pub spec fn can_be_dug_in_order(ground: Ground, spots: [Spot]) -> Bool {
 }
 
 pub proof fn uncovered_walls_are_safe(ground: Ground, spots: [Spot]) {
-  claim if is_uncovered(ground, spots) { ground.keeps_walls_safe(spots) }
+  claim if ground.spots_have_whole_cones(spots) { ground.keeps_walls_safe(spots) }
 
   prove every taken in ground.blocks {
     every wall in ground.blocks {
@@ -43,7 +34,7 @@ pub proof fn uncovered_walls_are_safe(ground: Ground, spots: [Spot]) {
 }
 
 proof fn stays_uncovered(earlier: Ground, later: Ground, spots: [Spot]) {
-  require later.remains_of(earlier), is_uncovered(earlier, spots)
+  require later.remains_of(earlier), earlier.spots_have_whole_cones(spots)
   claim every lower in later.blocks {
     every upper in later.blocks {
       if spots.has(lower.spot) and later.is_above(lower, upper) { spots.has(upper.spot) }
@@ -58,10 +49,10 @@ pub data Standing { count: Size, highest: Spot }
 
 // What stood over a dig when the pit was as `ground` has it.
 pub type Look { ground: Ground, spots: List<Spot>, pub readonly standing: Standing? }
-  claim (@standing is none) == is_uncovered(@ground, @spots)
+  claim (@standing is none) == @ground.spots_have_whole_cones(@spots)
 
 pub fn Look.new(ground: Ground, spots: [Spot]) -> Look {
-  claim (result.standing is none) == is_uncovered(ground, spots)
+  claim (result.standing is none) == ground.spots_have_whole_cones(spots)
 
   Look { ground, spots, standing: standing_in(ground, spots) }
 }
@@ -69,7 +60,7 @@ pub fn Look.new(ground: Ground, spots: [Spot]) -> Look {
 // Returns what stands over the dig now. That's quick if nothing did before, and the pit has only
 // lost rock since, as it does to other digs.
 pub fn Look.again(self, ground: Ground, spots: [Spot]) -> Standing? {
-  claim (result is none) == is_uncovered(ground, spots)
+  claim (result is none) == ground.spots_have_whole_cones(spots)
   claim if @standing is none and spots == @spots and ground.remains_of(@ground) {
     standing_in never called
   }
@@ -93,7 +84,7 @@ fn is_within(later: Ground, earlier: Ground) -> Bool {
 
 // A spot that has no block takes nothing.
 fn standing_in(ground: Ground, spots: [Spot]) -> Standing? {
-  claim (result is none) == is_uncovered(ground, spots)
+  claim (result is none) == ground.spots_have_whole_cones(spots)
 
   taken = spots.filter_map(spot => ground.find(spot))
   prove every at in 0..ground.blocks.size { taken.has(at) == spots.has(ground.blocks[at].spot) }

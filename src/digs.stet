@@ -76,7 +76,7 @@ fn record_dig(surveyor: Surveyor, edit tx: Tx, asked: Asked) -> Created<Dig> {
       })
       and (despite_slope or any surveys.load(_, pit) returned loaded {
         pit == held.pit
-          and cover.is_uncovered(loaded.ground, saved)
+          and loaded.ground.spots_have_whole_cones(saved)
           and loaded.ground.keeps_walls_safe(saved)
       })
   }

@@ -12,18 +12,10 @@ import ./ground { Ground }
 import ./ledger { Amount, Payment, inflow, inflow_changes, inflow_is_a_cost }
 import ./pseudoflow
 
-pub spec fn has_whole_cones(ground: Ground, set: [Bool]) -> Bool {
-  set.size == ground.blocks.size and every lower in 0..set.size {
-    every upper in 0..set.size {
-      if set[lower] and ground.needs(lower, upper) { set[upper] }
-    }
-  }
-}
-
 // Whether `winner` has whole cones, and each other set that does is worth less or has all of it.
 pub spec fn is_best(ground: Ground, values: [Int], winner: [Bool]) -> Bool {
-  has_whole_cones(ground, winner) and every set: List<Bool> {
-    if has_whole_cones(ground, set) { is_no_better(values, set, winner) }
+  ground.flags_have_whole_cones(winner) and every set: List<Bool> {
+    if ground.flags_have_whole_cones(set) { is_no_better(values, set, winner) }
   }
 }
 
@@ -45,7 +37,7 @@ pub fn best_inside(ground: Ground, values: [Int], richer: [Int], outer: List<Boo
   found = search(ground, inside, outer)
   prove worth(values, found) == worth(inside, found)
   prove every set: List<Bool> {
-    if has_whole_cones(ground, set) { worth(values, set) <= worth(inside, set) }
+    if ground.flags_have_whole_cones(set) { worth(values, set) <= worth(inside, set) }
   } by {
     outside_adds_nothing(ground, values, richer, inside, outer, set, joined(outer, set))
   }
@@ -55,7 +47,7 @@ pub fn best_inside(ground: Ground, values: [Int], richer: [Int], outer: List<Boo
 
 fn search(ground: Ground, values: [Int], outer: [Bool]) -> List<Bool> {
   require values.size == ground.blocks.size
-  proved require has_whole_cones(ground, outer)
+  proved require ground.flags_have_whole_cones(outer)
   proved require every at in 0..values.size { outer[at] or values[at] <= 0 }
   claim is_best(ground, values, result) and is_part_of(result, outer)
 
@@ -73,7 +65,7 @@ fn search(ground: Ground, values: [Int], outer: [Bool]) -> List<Bool> {
   if can_pay { panic("pseudoflow pays every loss that money can reach") }
 
   prove every set: List<Bool> {
-    if has_whole_cones(ground, set) { is_no_better(values, set, funding.reached) }
+    if ground.flags_have_whole_cones(set) { is_no_better(values, set, funding.reached) }
   } by {
     settled_set_is_best(funding, funding.reached, set)
   }
@@ -101,7 +93,7 @@ pub type Funding {
   }
   // So none leaves a set with whole cones, whose balances are its values plus what has come in.
   claim every set: List<Bool> {
-    if has_whole_cones(@ground, set) {
+    if @ground.flags_have_whole_cones(set) {
       worth(@balances, set) == worth(@values, set) + inflow(@received, set)
     }
   }
@@ -114,7 +106,7 @@ spec fn is_settled(
   received: [List<Payment>],
   set: [Bool],
 ) -> Bool {
-  has_whole_cones(ground, set)
+  ground.flags_have_whole_cones(set)
     and balances.size == set.size
     and received.size == set.size
     and every at in 0..set.size {
@@ -221,7 +213,7 @@ pub fn Funding.pay(edit self, from: Size, to: Size, amount: Amount) {
   spec between = @balances
   @balances[to] += amount
   prove every set: List<Bool> {
-    if has_whole_cones(@ground, set) {
+    if @ground.flags_have_whole_cones(set) {
       worth(@balances, set) == worth(@values, set) + inflow(@received, set)
     }
   } by {

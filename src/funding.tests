@@ -6,7 +6,7 @@ import ./samples { drawn, section }
 fn drawn_best(rows: [Str]) -> List<Text> {
   pit = section(rows)
   set = best(pit, pit.blocks.map(block => block.value.units))
-  drawn(pit, samples.members(set))
+  drawn(pit, samples.indexes_of(set))
 }
 
 test "blocks can pay together, but breaking even isn't enough" {

@@ -5,7 +5,7 @@ part of funding
 // that, and nothing has come into it.
 proof fn settled_set_is_best(funding: Funding, reached: List<Bool>, set: List<Bool>) {
   require is_settled(funding.ground, funding.balances, funding.received, reached)
-  require has_whole_cones(funding.ground, set)
+  require funding.ground.flags_have_whole_cones(set)
   require every at in 0..reached.size {
     if reached[at] { funding.balances[at] >= 0 }
   }
@@ -39,7 +39,9 @@ proof fn outside_adds_nothing(
   set: [Bool],
   both: List<Bool>,
 ) {
-  require is_best(ground, richer, outer), has_whole_cones(ground, set), both == joined(outer, set)
+  require is_best(ground, richer, outer),
+    ground.flags_have_whole_cones(set),
+    both == joined(outer, set)
   require values.size == outer.size, richer.size == outer.size, inside.size == outer.size
   require every at in 0..outer.size {
     values[at] <= richer[at] and inside[at] == if outer[at] { values[at] } else { 0 }
@@ -47,6 +49,6 @@ proof fn outside_adds_nothing(
 
   claim worth(values, set) <= worth(inside, set)
 
-  prove has_whole_cones(ground, both)
+  prove ground.flags_have_whole_cones(both)
   prove worth(values, set) + worth(richer, outer) <= worth(inside, set) + worth(richer, both)
 }

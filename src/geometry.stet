@@ -126,7 +126,7 @@ spec fn takes_in_beyond(grid: Grid, apex: Spot, setback: Setback, x: Int, y: Int
 spec fn is_beyond(at: Int, count: Side) -> Bool { count != 1 and (at < 0 or at >= count) }
 
 // A cone is widest on the top bench, and nearest to a side straight along an axis.
-pub fn Grid.is_left_by(self, apex: Spot, setback: Setback) -> Bool {
+pub fn Grid.cone_is_past_edge(self, apex: Spot, setback: Setback) -> Bool {
   require @has(apex)
   claim result == leaves_grid(self, apex, setback)
 

@@ -1,5 +1,5 @@
 // The rock that remains in a pit, and which of it must come out to reach a target.
-part ground_lemmas, ground_sides
+part ground_lemmas, ground_sets, ground_sides
 
 import ./cones { Cones }
 import ./flag_sets { is_in }
@@ -87,33 +87,6 @@ pub fn Ground.is_in_cone(self, lower: Size, upper: Size) -> Bool {
   @grid.is_in_cone(@blocks[lower].spot, @cone_setbacks[lower], @blocks[upper].spot)
 }
 
-// Whether any of the blocks that are counted has a cone that leaves the grid's sides.
-pub spec fn Ground.is_past_edge(self, is_counted: fn(Int) -> Bool) -> Bool {
-  any at in 0..@blocks.size { is_counted(at) and @has_cone_past_edge(at) }
-}
-
-spec fn Ground.has_cone_past_edge(self, at: Int) -> Bool {
-  0 <= at < @blocks.size
-    and geometry.leaves_grid(@grid, @blocks[at].spot, flattest(@blocks, @blocks[at]))
-}
-
-pub fn Ground.any_past_edge(self, indexes: [Size]) -> Bool {
-  require indexes.all(at => at < @blocks.size)
-  claim result == @is_past_edge(at => indexes.has(at))
-
-  indexes.any(at => @grid.is_left_by(@blocks[at].spot, @cone_setbacks[at]))
-}
-
-// `set` has a flag for each block.
-pub fn Ground.set_is_past_edge(self, set: [Bool]) -> Bool {
-  require set.size == @blocks.size
-  claim result == @is_past_edge(at => is_in(set, at))
-
-  any at in 0..set.size {
-    set[at] and @grid.is_left_by(@blocks[at].spot, @cone_setbacks[at])
-  }
-}
-
 // Whether reaching the targets takes out the block at `at`. It does if that's one of them, or is in
 // the cone of another block that it takes out.
 pub spec fn Ground.takes(self, targets: [Size], at: Int) -> Bool {
@@ -175,10 +148,10 @@ pub fn Ground.needed_for(self, targets: [Size]) -> List<Size> {
 pub fn Ground.standing_over(self, taken: [Size]) -> List<Size> {
   require taken.all(at => at < @blocks.size)
   claim every at in result { @takes(taken, at) and not taken.has(at) }
-  claim result.is_empty() == @is_closed(taken)
+  claim result.is_empty() == @indexes_have_whole_cones(taken)
 
   is_taken = Set.of(taken)
-  prove if @is_closed(taken) {
+  prove if @indexes_have_whole_cones(taken) {
     every at in 0..@blocks.size {
       if @takes(taken, at) { taken.has(at) }
     }
@@ -187,15 +160,6 @@ pub fn Ground.standing_over(self, taken: [Size]) -> List<Size> {
   }
 
   @needed_for(taken).filter(at => not is_taken.has(at))
-}
-
-// Whether `set` has every block that's in the cone of one of its own.
-pub spec fn Ground.is_closed(self, set: [Size]) -> Bool {
-  every lower in set {
-    every upper in 0..@blocks.size {
-      if @needs(lower, upper) { set.has(upper) }
-    }
-  }
 }
 
 // Whether taking the blocks at `spots` leaves no wall steeper than the rule of the rock that stands

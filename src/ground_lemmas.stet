@@ -17,7 +17,7 @@ pub proof fn needed_is_taken(ground: Ground, targets: [Size], dug: [Size], end: 
 // A set that has the targets, and all that its own blocks need, has all that the targets take.
 pub proof fn takes_no_more(ground: Ground, targets: [Size], set: [Size], end: Int) {
   require end >= 0, every at in targets { set.has(at) }
-  require ground.is_closed(set)
+  require ground.indexes_have_whole_cones(set)
   claim every at in 0..end {
     if ground.takes(targets, at) { set.has(at) }
   }

@@ -19,7 +19,7 @@ import ./refusals
 import ./requests
 import ./roads
 import ./sharing { Share }
-import ./staging { Schedule, Stage, set_of }
+import ./staging { Schedule, Stage }
 import ./surveys { Survey, Trap }
 import ./totals { Figure, Totals }
 
@@ -158,7 +158,7 @@ spec fn lists_what_is_taken(ground: Ground, wanted: [List<Size>], spots: [Spot])
 pub proof fn plan_can_be_recorded(ground: Ground, spots: [Spot], step: Size, later: Ground) {
   require can_be_dug_in_order(ground, spots), step < spots.size, later.remains_of(ground)
   require every block in later.blocks { not spots[..step].has(block.spot) }
-  claim cover.is_uncovered(ground, spots)
+  claim ground.spots_have_whole_cones(spots)
   claim every lower in later.blocks {
     every upper in later.blocks {
       lower.spot != spots[step] or not later.is_above(lower, upper)
@@ -290,7 +290,7 @@ spec fn accounts_for(
 fn is_heavy_enough(ground: Ground, pocket: Pocket, min_tonnes: Tonnes) -> Bool {
   claim result == (weight(ground, pocket) >= min_tonnes.units)
 
-  totals = Totals.at(ground, pocket.blocks)
+  totals = Totals.of_indexes(ground, pocket.blocks)
   totals.ore.tonnes >= min_tonnes
 }
 
@@ -418,13 +418,14 @@ fn best_of(ground: Ground, asked: BestRequest, freed: Set<Spot>) -> ShownBest {
     asked.lease_in(ground.grid),
     [],
     100,
-    set_of(ground, result.blocks),
+    ground.flags_of_spots(result.blocks),
   )
-  claim staging.are_blocks(ground, result.blocks) and can_be_dug_in_order(ground, result.blocks)
+  claim ground.has_blocks_at(result.blocks) and can_be_dug_in_order(ground, result.blocks)
   claim ground.keeps_walls_safe(result.blocks)
   claim staging.are_totals_of(ground, result.totals, result.blocks)
   claim result.on_edge == result.blocks.count(spot => geometry.is_on_edge(ground.grid, spot))
-  claim result.past_edge == ground.is_past_edge(at => is_in(set_of(ground, result.blocks), at))
+  claim result.past_edge
+    == ground.is_past_edge(at => is_in(ground.flags_of_spots(result.blocks), at))
   claim result.stages.map(stage => stage.percent)
     == asked.stages.map(percent => Percent(percent)) + [100]
   claim staging.are_stages_of(ground, asked.lease_in(ground.grid), result.stages, result.blocks)
@@ -444,7 +445,7 @@ fn best_of(ground: Ground, asked: BestRequest, freed: Set<Spot>) -> ShownBest {
       ground,
       asked.lease_in(ground.grid),
       ground.blocks.map(block => freed.has(block.spot)),
-      set_of(ground, result.blocks),
+      ground.flags_of_spots(result.blocks),
       Gain { totals, past_edge },
     )
   }
@@ -464,7 +465,7 @@ fn best_of(ground: Ground, asked: BestRequest, freed: Set<Spot>) -> ShownBest {
     totals: schedule.totals,
     stages: schedule.stages,
     on_edge: ground.grid.count_on_edge(schedule.blocks),
-    past_edge: ground.set_is_past_edge(pit.set),
+    past_edge: ground.flags_are_past_edge(pit.flags),
     gain: gain?.totals,
     gain_past_edge: gain?.past_edge,
     blocks: schedule.blocks,

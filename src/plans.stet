@@ -63,7 +63,7 @@ pub fn plan(ground: Ground, targets: [Size]) -> Outcome {
   blocks = ground.blocks_at(dug)
   totals = Totals.taken(ground, targets, dug)
   proof figures_are_sums(totals, ground, dug, blocks)
-  :planned(Plan { blocks, totals, past_edge: ground.any_past_edge(dug) })
+  :planned(Plan { blocks, totals, past_edge: ground.indexes_are_past_edge(dug) })
 }
 
 pub spec fn is_trapped(ground: Ground, targets: [Size]) -> Bool {

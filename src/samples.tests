@@ -155,6 +155,6 @@ pub fn random_percents(seed: u64) -> List<Int> {
   Set.of(List.filled_by(rng.below(6), _ => 1 + rng.below(99))).keys().sorted()
 }
 
-pub fn members(set: [Bool]) -> List<Size> {
-  List.filled_by(set.size, index => Size(index)).filter(index => set[index])
+pub fn indexes_of(flags: [Bool]) -> List<Size> {
+  List.filled_by(flags.size, index => Size(index)).filter(index => flags[index])
 }

@@ -11,18 +11,8 @@ import ./totals { Figure, Totals }
 // `totals` cover only the blocks that the stage adds, at their full values.
 pub data Stage is Json { percent: Percent, totals: Totals }
 
-pub spec fn set_of(ground: Ground, spots: [Spot]) -> [Bool] {
-  ground.blocks.map(block => spots.has(block.spot))
-}
-
-pub spec fn are_blocks(ground: Ground, spots: [Spot]) -> Bool {
-  every spot in spots {
-    any block in ground.blocks { block.spot == spot }
-  }
-}
-
 pub spec fn are_totals_of(ground: Ground, totals: Totals, spots: [Spot]) -> Bool {
-  totals.is_sum_where(ground, at => is_in(set_of(ground, spots), at))
+  totals.is_sum_where(ground, at => is_in(ground.flags_of_spots(spots), at))
 }
 
 // Whether the stages' counts divide up `spots`, so that those up to each stage's end are the pit at
@@ -39,7 +29,7 @@ spec fn Stage.lies_at(self, ground: Ground, lease: Lease, spots: [Spot], start: 
   opaque
   end = start + @totals.all.blocks
   0 <= start <= end <= spots.size
-    and best_pit.is_best(ground, lease, [], @percent, set_of(ground, spots[..end]))
+    and best_pit.is_best(ground, lease, [], @percent, ground.flags_of_spots(spots[..end]))
     and are_totals_of(ground, @totals, spots[start..end])
 }
 
@@ -51,8 +41,8 @@ pub type Schedule {
   pub readonly totals: Totals = Totals {},
   pub readonly taken: List<Bool>,
 }
-  claim @taken == set_of(@ground, @blocks)
-  claim are_blocks(@ground, @blocks) and can_be_dug_in_order(@ground, @blocks)
+  claim @taken == @ground.flags_of_spots(@blocks)
+  claim @ground.has_blocks_at(@blocks) and can_be_dug_in_order(@ground, @blocks)
   claim are_totals_of(@ground, @totals, @blocks)
   claim every figure: Figure {
     @stages.sum(stage => stage.totals.get(figure)) == @totals.get(figure)
@@ -62,7 +52,7 @@ pub type Schedule {
 // Has a stage for each of `percents`, which rise, and then one for the rest of `pit`.
 pub fn Schedule.new(pit: BestPit, percents: [Percent]) -> Schedule {
   decreases percents.size
-  claim result.ground == pit.ground and result.lease == pit.lease and result.taken == pit.set
+  claim result.ground == pit.ground and result.lease == pit.lease and result.taken == pit.flags
   claim result.stages.map(stage => stage.percent) == percents + [pit.percent]
 
   var schedule = if percents.last() is some(percent) {
@@ -72,7 +62,7 @@ pub fn Schedule.new(pit: BestPit, percents: [Percent]) -> Schedule {
     Schedule {
       ground: proof_only(pit.ground),
       lease: proof_only(pit.lease),
-      taken: List.filled(pit.set.size, false),
+      taken: List.filled(pit.flags.size, false),
     }
   }
 
@@ -82,30 +72,32 @@ pub fn Schedule.new(pit: BestPit, percents: [Percent]) -> Schedule {
 
 // Adds a stage that takes the rest of `pit`.
 fn Schedule.add(edit self, pit: BestPit) {
-  proved require pit.ground == @ground and pit.lease == @lease and is_part_of(@taken, pit.set)
-  claim @ground == old @ground and @lease == old @lease and @taken == pit.set
+  proved require pit.ground == @ground and pit.lease == @lease and is_part_of(@taken, pit.flags)
+  claim @ground == old @ground and @lease == old @lease and @taken == pit.flags
   claim @stages.map(stage => stage.percent)
     == (old @stages).map(stage => stage.percent) + [pit.percent]
 
   ground = pit.ground
-  added = List.filled_by(pit.set.size, at => pit.set[at] and not @taken[at])
+  added = List.filled_by(pit.flags.size, at => pit.flags[at] and not @taken[at])
   spots = from_the_top(ground, added)
-  stage = Stage { percent: pit.percent, totals: Totals.of_set(ground, added) }
-  proof order_goes_on(ground, pit.lease, @blocks, spots, pit.set)
-  prove set_of(ground, @blocks + spots) == pit.set
+  stage = Stage { percent: pit.percent, totals: Totals.of_flags(ground, added) }
+  proof order_goes_on(ground, pit.lease, @blocks, spots, pit.flags)
+  prove ground.flags_of_spots(@blocks + spots) == pit.flags
   prove stage.totals.get(count) == spots.size
   proof stages_go_on(ground, pit.lease, @stages, @blocks, stage, spots)
   @stages.push(stage)
   @blocks.extend(spots)
-  @totals = Totals.of_set(ground, pit.set)
-  @taken = pit.set
+  @totals = Totals.of_flags(ground, pit.flags)
+  @taken = pit.flags
 }
 
 const count = Figure { rock: :all, measure: :blocks }
 
 fn from_the_top(ground: Ground, set: [Bool]) -> List<Spot> {
   require set.size == ground.blocks.size
-  claim set_of(ground, result) == set and are_blocks(ground, result) and run_downward(result)
+  claim ground.flags_of_spots(result) == set
+    and ground.has_blocks_at(result)
+    and run_downward(result)
   claim result.size == count.sum_where(ground, set.size, at => is_in(set, at))
 
   var spots = List<Spot>()
@@ -132,7 +124,7 @@ spec fn run_downward(spots: [Spot]) -> Bool {
 // What's in a block's cone is either in an earlier stage, or higher up in its own.
 proof fn order_goes_on(ground: Ground, lease: Lease, earlier: [Spot], added: [Spot], pit: [Bool]) {
   require can_be_dug_in_order(ground, earlier), can_be_dug(ground, lease, [], pit)
-  require are_blocks(ground, added), run_downward(added)
+  require ground.has_blocks_at(added), run_downward(added)
   require every at in 0..pit.size {
     added.has(ground.blocks[at].spot) == (pit[at] and not earlier.has(ground.blocks[at].spot))
   }
@@ -150,7 +142,7 @@ proof fn stages_go_on(
   added: [Spot],
 ) {
   require are_stages_of(ground, lease, stages, earlier), stage.totals.all.blocks == added.size
-  require best_pit.is_best(ground, lease, [], stage.percent, set_of(ground, earlier + added))
+  require best_pit.is_best(ground, lease, [], stage.percent, ground.flags_of_spots(earlier + added))
   require are_totals_of(ground, stage.totals, added)
   claim are_stages_of(ground, lease, stages + [stage], earlier + added)
 }

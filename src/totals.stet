@@ -1,4 +1,4 @@
-// What a set of blocks adds up to.
+// What a set of blocks adds up to. ground_sets.stet describes the shapes that a set comes in.
 part totals_lemmas
 
 import json { Json }
@@ -34,7 +34,7 @@ pub fn Totals.add(edit self, block: Block) {
   if block.is_ore() { @ore.add(block) } else { @waste.add(block) }
 }
 
-pub fn Totals.at(ground: Ground, indexes: [Size]) -> Totals {
+pub fn Totals.of_indexes(ground: Ground, indexes: [Size]) -> Totals {
   claim every figure: Figure {
     result.get(figure) == indexes.sum(at => figure.at(ground, at))
   }
@@ -45,18 +45,17 @@ pub fn Totals.at(ground: Ground, indexes: [Size]) -> Totals {
   totals
 }
 
-// `set` has a flag for each block.
-pub fn Totals.of_set(ground: Ground, set: [Bool]) -> Totals {
-  require set.size == ground.blocks.size
-  claim result.is_sum_where(ground, at => is_in(set, at))
+pub fn Totals.of_flags(ground: Ground, flags: [Bool]) -> Totals {
+  require flags.size == ground.blocks.size
+  claim result.is_sum_where(ground, at => is_in(flags, at))
 
   var totals = Totals {}
   for next, block in ground.blocks {
     invariant every figure: Figure {
-      totals.get(figure) == figure.sum_where(ground, next, at => is_in(set, at))
+      totals.get(figure) == figure.sum_where(ground, next, at => is_in(flags, at))
     }
 
-    if set[next] { totals.add(block) }
+    if flags[next] { totals.add(block) }
   }
 
   totals
@@ -75,7 +74,7 @@ pub fn Totals.taken(ground: Ground, targets: [Size], dug: [Size]) -> Totals {
     prefix_adds_up(figure, ground, targets, dug, dug.size, ground.blocks.size)
   }
 
-  Totals.at(ground, dug)
+  Totals.of_indexes(ground, dug)
 }
 
 // ## Figures

@@ -203,7 +203,7 @@ fn compare_best(pit: Ground, seed: u64, lease: Lease? = none) -> Text {
 // Lays a spur that may cross the ramp, and compares the gain from moving either or both with the
 // model's best pit once they're gone. Returns whether there was any.
 fn compare_gain(pit: Ground, seed: u64, lease: Lease? = none) -> Text {
-  ramp = samples.members(pit.blocks.map(block => block.is_protected))
+  ramp = samples.indexes_of(pit.blocks.map(block => block.is_protected))
   spur = Set.of(samples.random_targets(pit, seed) + ramp.first_items(Int(seed % 2))).keys()
   if spur.is_empty() { return "no spur" }
   expect put_road(admin(), "spur", spots_of(pit, spur)).status() == 204
