@@ -15,6 +15,7 @@ pub type Plan {
   claim every j in 0..@blocks.size {
     every i in 0..j { @blocks[i].spot.z <= @blocks[j].spot.z }
   }
+  // The totals match this list. `plan` claims that they count just what the targets take.
   claim @totals.is_sum_of(@blocks)
 
 // A refusal has a chain of blocks, by their indexes.

@@ -21,6 +21,9 @@ spec fn Tally.is_sum_of(self, blocks: [Block]) -> Bool {
     and @value.units == blocks.sum(block => block.value.units)
 }
 
+// Whether these are the plain sums over a list of blocks. A plan claims this as well as
+// `is_sum_where`, which says which blocks count but relies on `Figure.of` and `get` for what each
+// adds. This uses neither, so a slip in them can't go unseen.
 pub spec fn Totals.is_sum_of(self, blocks: [Block]) -> Bool {
   @all.is_sum_of(blocks)
     and @ore.is_sum_of(blocks.filter(block => block.value > 0))
@@ -119,6 +122,8 @@ pub spec fn Figure.sum_where(self, ground: Ground, end: Int, is_counted: fn(Int)
   range_list(0, end).sum(at => if is_counted(at) { @at(ground, at) } else { 0 })
 }
 
+// Whether these are the sums over the blocks that are counted, each once. The claims on replies use
+// this, since it needs no list of the blocks, and lets the parts of a whole be added up.
 pub spec fn Totals.is_sum_where(self, ground: Ground, is_counted: fn(Int) -> Bool) -> Bool {
   every figure: Figure {
     @get(figure) == figure.sum_where(ground, ground.blocks.size, is_counted)

@@ -27,6 +27,9 @@ proof fn prefix_adds_up(
   }
 }
 
+// ## From figures to plain sums
+// The rest of this file checks `Figure` against `is_sum_of`, whose comment says why.
+
 pub proof fn figures_are_sums(totals: Totals, ground: Ground, indexes: [Size], blocks: [Block]) {
   require blocks.size == indexes.size
   require every i in 0..indexes.size {
