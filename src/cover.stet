@@ -16,6 +16,24 @@ pub spec fn can_be_dug_in_order(ground: Ground, spots: [Spot]) -> Bool {
   }
 }
 
+// No code calls this. It's the proof behind README.md's promise that a plan or a best pit can be
+// recorded as dug.
+//
+// Such a list passes a dig's check for standing rock all at once. So does each of its blocks in
+// `later`, which is the pit once those before that block are dug.
+pub proof fn plan_can_be_recorded(ground: Ground, spots: [Spot], step: Size, later: Ground) {
+  require can_be_dug_in_order(ground, spots), step < spots.size, later.remains_of(ground)
+  require every block in later.blocks { not spots[..step].has(block.spot) }
+  claim ground.spots_have_whole_cones(spots)
+  claim every lower in later.blocks {
+    every upper in later.blocks {
+      lower.spot != spots[step] or not later.is_above(lower, upper)
+    }
+  } by {
+    cones_only_narrow(ground, later, lower, upper)
+  }
+}
+
 pub proof fn uncovered_walls_are_safe(ground: Ground, spots: [Spot]) {
   claim if ground.spots_have_whole_cones(spots) { ground.keeps_walls_safe(spots) }
 

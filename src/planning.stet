@@ -11,7 +11,7 @@ import ./choosing
 import ./cover { can_be_dug_in_order }
 import ./flag_sets { is_in }
 import ./geometry { Grid, Spot }
-import ./ground { Ground, Money, Tonnes, cones_only_narrow, takes_each }
+import ./ground { Ground, Money, Tonnes, takes_each }
 import ./leases { Lease, is_on_lease }
 import ./plans
 import ./pockets { Pocket }
@@ -121,7 +121,7 @@ fn answer(survey: Survey, wanted: [List<Size>]) -> Answer {
           == figure.sum_where(pit, pit.blocks.size, at => sharing.is_taken(pit, wanted, at))
       }
 
-      spots = from_the_top(plan)
+      spots = plan.digging_order()
       prove pit.keeps_walls_safe(spots) by { cover.uncovered_walls_are_safe(pit, spots) }
       :planned(ShownPlan {
         totals: plan.totals,
@@ -136,35 +136,9 @@ fn answer(survey: Survey, wanted: [List<Size>]) -> Answer {
   }
 }
 
-fn from_the_top(plan: plans.Plan) -> List<Spot> {
-  claim result.size == plan.blocks.size
-  claim every i in 0..result.size { result[i] == plan.blocks[result.size - 1 - i].spot }
-  claim every block in plan.blocks { result.has(block.spot) }
-
-  plan.blocks.map(block => block.spot).reversed()
-}
-
 spec fn lists_what_is_taken(ground: Ground, wanted: [List<Size>], spots: [Spot]) -> Bool {
-  (every spot in spots {
-    any block in ground.blocks { block.spot == spot }
-  })
-    and every at in 0..ground.blocks.size {
-      spots.has(ground.blocks[at].spot) == sharing.is_taken(ground, wanted, at)
-    }
-}
-
-// A plan passes a dig's check for standing rock all at once. So does each of its blocks in `later`,
-// which is the pit once those before that block are dug.
-pub proof fn plan_can_be_recorded(ground: Ground, spots: [Spot], step: Size, later: Ground) {
-  require can_be_dug_in_order(ground, spots), step < spots.size, later.remains_of(ground)
-  require every block in later.blocks { not spots[..step].has(block.spot) }
-  claim ground.spots_have_whole_cones(spots)
-  claim every lower in later.blocks {
-    every upper in later.blocks {
-      lower.spot != spots[step] or not later.is_above(lower, upper)
-    }
-  } by {
-    cones_only_narrow(ground, later, lower, upper)
+  ground.has_blocks_at(spots) and every at in 0..ground.blocks.size {
+    spots.has(ground.blocks[at].spot) == sharing.is_taken(ground, wanted, at)
   }
 }
 

@@ -1,4 +1,5 @@
 // What it takes to reach some targets, or why they can't be reached.
+import ./geometry { Spot }
 import ./ground { Block, Ground }
 import ./totals { Totals, figures_are_sums }
 
@@ -17,6 +18,15 @@ pub type Plan {
   }
   // The totals match this list. `plan` claims that they count just what the targets take.
   claim @totals.is_sum_of(@blocks)
+
+// From the top bench down.
+pub fn Plan.digging_order(self) -> List<Spot> {
+  claim result.size == @blocks.size
+  claim every i in 0..result.size { result[i] == @blocks[result.size - 1 - i].spot }
+  claim every block in @blocks { result.has(block.spot) }
+
+  @blocks.map(block => block.spot).reversed()
+}
 
 // A refusal has a chain of blocks, by their indexes.
 pub type Outcome = planned(Plan) | refused(List<Size>)

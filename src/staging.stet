@@ -79,7 +79,7 @@ fn Schedule.add(edit self, pit: BestPit) {
 
   ground = pit.ground
   added = List.filled_by(pit.flags.size, at => pit.flags[at] and not @taken[at])
-  spots = from_the_top(ground, added)
+  spots = spots_of_flags(ground, added)
   stage = Stage { percent: pit.percent, totals: Totals.of_flags(ground, added) }
   proof order_goes_on(ground, pit.lease, @blocks, spots, pit.flags)
   prove ground.flags_of_spots(@blocks + spots) == pit.flags
@@ -93,23 +93,24 @@ fn Schedule.add(edit self, pit: BestPit) {
 
 const count = Figure { rock: :all, measure: :blocks }
 
-fn from_the_top(ground: Ground, set: [Bool]) -> List<Spot> {
-  require set.size == ground.blocks.size
-  claim ground.flags_of_spots(result) == set
+// From the top bench down.
+fn spots_of_flags(ground: Ground, flags: [Bool]) -> List<Spot> {
+  require flags.size == ground.blocks.size
+  claim ground.flags_of_spots(result) == flags
     and ground.has_blocks_at(result)
     and run_downward(result)
-  claim result.size == count.sum_where(ground, set.size, at => is_in(set, at))
+  claim result.size == count.sum_where(ground, flags.size, at => is_in(flags, at))
 
   var spots = List<Spot>()
   for next, block in reverse ground.blocks {
-    invariant every at in 0..set.size {
-      spots.has(ground.blocks[at].spot) == (at >= next and set[at])
+    invariant every at in 0..flags.size {
+      spots.has(ground.blocks[at].spot) == (at >= next and flags[at])
     }
 
-    invariant spots.size + count.sum_where(ground, next, at => is_in(set, at))
-      == count.sum_where(ground, set.size, at => is_in(set, at))
+    invariant spots.size + count.sum_where(ground, next, at => is_in(flags, at))
+      == count.sum_where(ground, flags.size, at => is_in(flags, at))
 
-    if set[next] { spots.push(block.spot) }
+    if flags[next] { spots.push(block.spot) }
   }
 
   spots
