@@ -11,11 +11,13 @@ import server/http
 import server/verbs { Verbs }
 import ./access { Role }
 import ./accounts
+import ./best_pit_route
 import ./blocks
 import ./database
 import ./digs
 import ./pits
-import ./planning
+import ./plan_route
+import ./pockets_route
 import ./refusals
 import ./roads
 
@@ -30,7 +32,9 @@ fn add_routes(edit router: http.Router<Text>) {
   blocks.add_routes(edit router)
   roads.add_routes(edit router)
   digs.add_routes(edit router)
-  planning.add_routes(edit router)
+  plan_route.add_routes(edit router)
+  pockets_route.add_routes(edit router)
+  best_pit_route.add_routes(edit router)
   router.health("/healthz", () => true)
 }
 
