@@ -6,28 +6,19 @@ import random
 import time
 from concurrent.futures import ThreadPoolExecutor
 
-from serving import call, server, spot
+from pits import ALL_45, FLATTENING, LARGEST, WEAK_TOP
+from pits import add_pit, block, cells_of, put_road, rule_of_bench, set_slopes
+from serving import call, server
 
 ASKED = {"stages": [50], "if_moved": ["ramp"]}
 LEASE = {"x_from": 10, "x_to": 79, "y_from": 15, "y_to": 84}
 
 
-def add_pit(name, counts, value_of, rule_of=lambda x, y, z: 0):
-    """Adds a pit of 10 m cubes at 45 degrees, with a road along x 20, and returns its path."""
-    xs, ys, zs = counts
-    grid = {"x_count": xs, "y_count": ys, "z_count": zs}
-    grid |= {"x_metres": 10, "y_metres": 10, "z_metres": 10}
-    pit = f"/pits/{call('POST', '/pits', {'name': name, 'grid': grid}, 201)['id']}"
-    cells = [(x, y, z) for z in range(zs) for y in range(ys) for x in range(xs)]
-    blocks = [
-        spot(*cell) | {"tonnes": 1000, "value": value_of(*cell), "slope": str(rule_of(*cell))}
-        for cell in cells
-    ]
-    for rule in {block["slope"] for block in blocks}:
-        call("PUT", f"{pit}/slopes/{rule}", {"degrees": 45}, 204)
-    for first in range(0, len(blocks), 150_000):
-        call("POST", f"{pit}/blocks", {"blocks": blocks[first : first + 150_000]})
-    call("PUT", f"{pit}/roads/ramp", {"blocks": [spot(20, y, zs - 1) for y in range(ys)]}, 204)
+def add_deposit(name, value_of):
+    """Adds a pit of the largest size, at 45 degrees and with a road along x 20."""
+    blocks = [block(cell, value_of(*cell), rule_of_bench(cell[2])) for cell in cells_of(LARGEST)]
+    pit = add_pit(name, LARGEST, ALL_45, blocks)
+    put_road(pit, "ramp", [(20, y, 49) for y in range(100)])
     return pit
 
 
@@ -41,8 +32,8 @@ def check_lease(pit):
     assert 0 < len(leased["blocks"]) < 37_664 and leased["gain"]["all"]["blocks"] > 0
 
     columns = [(x, y) for x in range(100) for y in range(100)]
-    beyond = [spot(x, y, 49) for x, y in columns if not (10 <= x <= 79 and 15 <= y <= 84)]
-    call("PUT", f"{pit}/roads/beyond", {"blocks": beyond}, 204)
+    beyond = [(x, y, 49) for x, y in columns if not (10 <= x <= 79 and 15 <= y <= 84)]
+    put_road(pit, "beyond", beyond)
     assert call("POST", f"{pit}/best", ASKED) == leased
     call("DELETE", f"{pit}/roads/beyond", status=204)
 
@@ -51,7 +42,7 @@ def check_column_of_ore():
     def value_of(x, y, z):
         return 1000 if 40 <= x < 60 and 40 <= y < 60 and z < 40 else -100
 
-    pit = add_pit("Column", (100, 100, 50), value_of)
+    pit = add_deposit("Column", value_of)
 
     # Other callers are answered while two planners ask at once.
     with ThreadPoolExecutor() as threads:
@@ -97,16 +88,15 @@ def time_harder_pits():
         grade = math.exp(-distance + rng.gauss(0, 0.6))
         return round(max(-100, 900 * grade - 250) - 0.4 * (50 - z), 2)
 
-    pit = add_pit("Orebody", (100, 100, 50), orebody, lambda x, y, z: z * 32 // 50)
-    for degrees_of in lambda rule: 30 if rule >= 28 else 45, lambda rule: 66 - rule:
-        for rule in range(32):
-            call("PUT", f"{pit}/slopes/{rule}", {"degrees": degrees_of(rule)}, 204)
+    pit = add_deposit("Orebody", orebody)
+    for slopes in WEAK_TOP, FLATTENING:
+        set_slopes(pit, slopes)
         time_best(pit)
 
     def scattered(x, y, z):
         return rng.randint(1, 1800) if rng.random() < 0.1 else -100
 
-    pit = add_pit("Scattered", (100, 100, 50), scattered)
+    pit = add_deposit("Scattered", scattered)
     assert call("POST", f"{pit}/best", {})["blocks"]
     assert call("POST", f"{pit}/best", {"lease": LEASE})["blocks"]
 

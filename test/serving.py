@@ -70,7 +70,3 @@ def call(method, path, body=None, status=200):
     print(f"{time.monotonic() - began:5.1f} s  {method} {path}", flush=True)
     assert reply.status == status, (reply.status, text[:500])
     return json.loads(text, parse_float=Decimal) if text else None
-
-
-def spot(x, y, z):
-    return {"x": x, "y": y, "z": z}

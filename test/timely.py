@@ -9,26 +9,19 @@ import os
 import random
 import time
 
-from serving import call, server, spot
+from pits import add_pit, block, cells_of
+from serving import call, server
 
 IS_SLOW_RUN = "SLOW" in os.environ
 STAGES = {"stages": [50, 60, 70, 80, 90]}
 names = itertools.count()
 
 
-def add_pit(counts, metres, value_of, degrees_of=lambda x, y, z: 45):
-    grid = {f"{axis}_count": count for axis, count in zip("xyz", counts)}
-    grid |= {f"{axis}_metres": side for axis, side in zip("xyz", metres)}
-    pit = f"/pits/{call('POST', '/pits', {'name': str(next(names)), 'grid': grid}, 201)['id']}"
-    blocks = [
-        spot(*cell) | {"tonnes": 1000, "value": value_of(*cell), "slope": str(degrees_of(*cell))}
-        for cell in itertools.product(*map(range, counts))
-    ]
-    for rule in {block["slope"] for block in blocks}:
-        call("PUT", f"{pit}/slopes/{rule}", {"degrees": int(rule)}, 204)
-    for first in range(0, len(blocks), 150_000):
-        call("POST", f"{pit}/blocks", {"blocks": blocks[first : first + 150_000]})
-    return pit
+def add_deposit(counts, metres, value_of, degrees_of=lambda x, y, z: 45):
+    """Each of its slope rules is named after its degrees."""
+    blocks = [block(cell, value_of(*cell), degrees_of(*cell)) for cell in cells_of(counts)]
+    slopes = {each["slope"]: int(each["slope"]) for each in blocks}
+    return add_pit(str(next(names)), counts, slopes, blocks, metres)
 
 
 def best_in_time(pit, asked):
@@ -42,7 +35,11 @@ def best_in_time(pit, asked):
 
 def check_fading_seam(rows):
     """The rich end has to pay for the wall that's 500 cells away."""
-    pit = add_pit((1000, rows, 20), (10, 10, 10), lambda x, y, z: -100 if z else (10_000 - x) / 5)
+
+    def value_of(x, y, z):
+        return -100 if z else (10_000 - x) / 5
+
+    pit = add_deposit((1000, rows, 20), (10, 10, 10), value_of)
     assert best_in_time(pit, {}) == ([10_190 * rows], 6_050 * rows)
 
 
@@ -50,7 +47,7 @@ def check_orebody():
     def value_of(x, y, z):
         return 2500 if 44 <= x <= 81 and 44 <= y <= 81 and z <= 15 else -100
 
-    pit = add_pit((125, 125, 32), (5, 5, 15), value_of, lambda x, y, z: 66 - z)
+    pit = add_deposit((125, 125, 32), (5, 5, 15), value_of, lambda x, y, z: 66 - z)
     ends = [237_461, 239_717, 246_985, 247_542, 250_510, 254_778]
     assert best_in_time(pit, STAGES) == (ends, 33_677_400)
 
@@ -66,7 +63,7 @@ def check_drawn_seam(rng):
         return -100 if cell[2] else round(100 * (benches - 1) + fade * (cell[axis] - length / 2), 2)
 
     print("seam", counts, fade)
-    best_in_time(add_pit(counts, (10, 10, 10), value_of), {})
+    best_in_time(add_deposit(counts, (10, 10, 10), value_of), {})
 
 
 def check_drawn_orebody(rng):
@@ -83,7 +80,8 @@ def check_drawn_orebody(rng):
         return 66 - z * rules // benches * 32 // rules
 
     print("orebody", side, across, rules, radius, grade)
-    best_in_time(add_pit((side, side, benches), (across, across, 15), value_of, degrees_of), STAGES)
+    pit = add_deposit((side, side, benches), (across, across, 15), value_of, degrees_of)
+    best_in_time(pit, STAGES)
 
 
 with server():
