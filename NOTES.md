@@ -32,35 +32,28 @@ None.
 14. A write that's repeated under its `idempotency-key` is done once, so a repeat ends no token.
 
 ## Other rules
-- The service is one mine's, so every account can read every pit.
 - Admins don't list or close accounts. They shut one out by issuing a token for its id, and giving
   that to nobody.
+- A name that's too long gets a 400 in a request's body, and a 404 in its path.
+- A block, a target or a road that's listed twice in one request gets a 400 `repeated`.
+- A protected block that's uploaded again stays protected. A dug or protected block can't be deleted.
+- A withdrawn dig's blocks come back with the figures that were last uploaded for them.
+- `under_road` names the first block in the request that's under a road.
+- Roads are listed by name, and digs from the oldest.
 - Plans and best pits aren't saved. Each is worked out from the pit as it stands when it's asked for.
-- A request that takes over 2 minutes gets its 504.
 - A block's cone keeps one angle all the way up. So weak rock at the foot of a wall flattens the
   whole wall, even where it passes through strong rock.
 - A wall's step back for each bench is rounded up to the millimetre, toward the flatter slope.
-- Nothing is known outside a pit's grid, so a cone stops at its edge. The grid has to be wide enough
-  for the walls, and can't be changed once the pit is made.
-- A pocket is ore that touches face to face. It's judged whole, so it's trapped if any of it is.
-- A pocket counts another's ore only if that one is dug whole with it.
-- Breaking even doesn't count as paying.
-- A pocket that `min_tonnes` leaves out helps no other to pay.
+- A plan's blocks, and those of each stage of a best pit, run from the top bench down.
 - A refusal shows one chain, to the lowest protected block that's needed. For a pocket, that may
   start at a block other than the one that the planner named. If several roads protect the chain's
   last block, it names the first by name.
-- A group's `saving` is left out if it's too large to count, at over 92,000,000,000,000,000.
+- A pocket counts another's ore only if that one is dug whole with it.
 - A trapped pocket's `alone` is what it would be worth if no road were there.
-- A block, a target or a road that's listed twice in one request is refused.
+- A group's `saving` is left out if it's too large to count, at over 92,000,000,000,000,000.
 - A road that's listed twice in `if_moved` gets its 400 even if the pit lacks it. Any other name that
   the pit lacks gets `no_road`, even one that no road could have, such as an empty one.
-- Within a stage, the best pit's blocks run from the top bench down, as a plan's do.
 - `gain` compares the best pits at 100 percent, whatever the `stages` are.
 - A `lease` of null is no lease.
 - A lease is checked against the grid after the pit is found, and before the roads in `if_moved` are.
   If both its `x_to` and its `y_to` are wrong, the 400 names `lease.x_to`.
-- A block that's uploaded again stays dug or protected. Such a block can't be deleted.
-- A dig that breaks a slope rule is refused unless it's `despite_slope`.
-- `under_road` names the first block in the request that's under a road. A road can still be laid
-  over cells that were dug earlier.
-- Withdrawing a dig puts its blocks back, even if later digs lie under them.
