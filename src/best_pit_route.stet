@@ -123,7 +123,7 @@ fn best_of(ground: Ground, asked: BestRequest, freed: Set<Spot>) -> ShownBest {
   }
 
   schedule = Schedule(pit, asked.stages.map(percent => Percent(percent)))
-  proof cover.uncovered_walls_are_safe(ground, schedule.blocks)
+  proof cover.whole_cones_keep_walls_safe(ground, schedule.blocks)
   ShownBest {
     totals: schedule.totals,
     stages: schedule.stages,

@@ -34,7 +34,7 @@ pub proof fn plan_can_be_recorded(ground: Ground, spots: [Spot], step: Size, lat
   }
 }
 
-pub proof fn uncovered_walls_are_safe(ground: Ground, spots: [Spot]) {
+pub proof fn whole_cones_keep_walls_safe(ground: Ground, spots: [Spot]) {
   claim if ground.spots_have_whole_cones(spots) { ground.keeps_walls_safe(spots) }
 
   prove every taken in ground.blocks {
@@ -51,7 +51,7 @@ pub proof fn uncovered_walls_are_safe(ground: Ground, spots: [Spot]) {
   }
 }
 
-proof fn stays_uncovered(earlier: Ground, later: Ground, spots: [Spot]) {
+proof fn cones_stay_whole(earlier: Ground, later: Ground, spots: [Spot]) {
   require later.remains_of(earlier), earlier.spots_have_whole_cones(spots)
   claim every lower in later.blocks {
     every upper in later.blocks {
@@ -84,7 +84,7 @@ pub fn Look.again(self, ground: Ground, spots: [Spot]) -> Standing? {
   }
 
   if @standing is none and spots == @spots and is_within(ground, @ground) {
-    proof stays_uncovered(@ground, ground, spots)
+    proof cones_stay_whole(@ground, ground, spots)
     return none
   }
 

@@ -93,7 +93,7 @@ fn record_dig(surveyor: Surveyor, edit tx: Tx, asked: Asked) -> Created<Dig> {
     refuse_if_covered(look.standing)
     survey = surveys.load(edit tx, locked.pit)
     refuse_if_covered(look.again(survey.ground, asked.blocks))
-    proof cover.uncovered_walls_are_safe(survey.ground, asked.blocks)
+    proof cover.whole_cones_keep_walls_safe(survey.ground, asked.blocks)
   }
 
   Created(save_dig(surveyor, edit tx, locked, asked.blocks, asked.walls is :despite_slope))

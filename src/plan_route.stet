@@ -108,7 +108,7 @@ fn answer(survey: Survey, wanted: [List<Size>]) -> Answer {
       }
 
       spots = plan.digging_order()
-      prove pit.keeps_walls_safe(spots) by { cover.uncovered_walls_are_safe(pit, spots) }
+      prove pit.keeps_walls_safe(spots) by { cover.whole_cones_keep_walls_safe(pit, spots) }
       :planned(ShownPlan {
         totals: plan.totals,
         shared: shares.shared,

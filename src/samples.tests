@@ -18,7 +18,7 @@ pub table Rule | degrees: Degrees {
 // Returns a section through a pit of 10 m cubes, drawn with its top bench first. Each block weighs
 // a tonne, and stands at 45 degrees.
 //   .  waste that costs 1        1 to 9  ore that earns that much
-//   =  waste under a haul road   ~       clay that costs 1, whose wall steps back two blocks a bench
+//   =  waste under a haul road   ~       waste of clay, which steps back two blocks a bench
 pub fn section(rows: [Str]) -> Ground {
   var blocks = List<Block>()
   for z, row in rows.reversed() {
